@@ -1,0 +1,109 @@
+// Scales, which turn a column's values into pixels.
+//
+// That takes two steps. A kind of scale *transforms* a value into a coordinate, and a scale
+// *places* the coordinate on the screen. Only the second step depends on the zoom and the size.
+
+pub type Kind = linear | log | time
+
+// The range of a Moment, in milliseconds on each side of 1970.
+const max_time = 576_460_752_303_423.0
+
+pub inline fn Kind.can_show(self, value: F64) -> Bool {
+  claim if result { value.is_finite() }
+  claim if result and self == :log { value > 0.0 }
+
+  match self {
+    :linear => value.abs() <= F64.max_value()
+    :log => (value > 0.0) & (value <= F64.max_value())
+    :time => value.abs() <= max_time
+  }
+}
+
+// Turns values that this kind can show into coordinates.
+pub simd fn transform_all(kind: Kind, edit values: [F64]) {
+  if kind is not :log { return }
+  for edit value in values { value = value.log10() }
+}
+
+inline fn Kind.transform(self, value: F64) -> F64 {
+  if self is :log { value.log10() } else { value }
+}
+
+pub type ScaleError =
+  | domain_not_showable
+  | empty_domain
+  | pixels_not_finite
+  | empty_pixels
+  | out_of_range
+
+ScaleError is Shown {
+  fn text(self) -> Text {
+    match self {
+      :domain_not_showable => "this kind of scale can't show an end of its domain"
+      :empty_domain => "the ends of a scale's domain have to differ"
+      :pixels_not_finite => "the ends of a scale's pixels have to be finite"
+      :empty_pixels => "the ends of a scale's pixels have to differ"
+      :out_of_range => "a scale's domain times its pixels has to fit in a float"
+    }
+  }
+}
+
+// The coordinate `low` is placed at the pixel `start`, and `high` at `end`.
+pub type Scale { pub readonly kind: Kind, low: F64, high: F64, start: F64, end: F64 }
+
+Scale is Equal
+
+// The domain's first value is drawn at the first pixel, and its second at the second. Either pair
+// may run backward.
+pub fn Scale.linear(domain: (F64, F64), pixels: (F64, F64)) -> Scale fails ScaleError {
+  checked_scale(:linear, domain, pixels)
+}
+
+pub fn Scale.log(domain: (F64, F64), pixels: (F64, F64)) -> Scale fails ScaleError {
+  checked_scale(:log, domain, pixels)
+}
+
+// A time scale's column holds milliseconds since the start of 1970.
+pub fn Scale.time(domain: (Moment, Moment), pixels: (F64, F64)) -> Scale fails ScaleError {
+  checked_scale(:time, (float_ms(domain.0), float_ms(domain.1)), pixels)
+}
+
+fn float_ms(moment: Moment) -> F64 {
+  F64(moment.ms()) + F64(moment.micros().floor_mod(1000)) / 1000.0
+}
+
+fn checked_scale(kind: Kind, domain: (F64, F64), pixels: (F64, F64)) -> Scale fails ScaleError {
+  if not (kind.can_show(domain.0) and kind.can_show(domain.1)) { fail :domain_not_showable }
+  (first, second) = (kind.transform(domain.0), kind.transform(domain.1))
+  if first == second { fail :empty_domain }
+
+  (start, end) = pixels
+  if not (start.is_finite() and end.is_finite()) { fail :pixels_not_finite }
+  if start == end { fail :empty_pixels }
+
+  // `place` computes this product, and would put values in the wrong place if it didn't fit.
+  product = ((second - first) * (end - start)).abs()
+  if not F64.smallest_normal() <= product <= F64.max_value() { fail :out_of_range }
+
+  if first < second {
+    Scale { kind, low: first, high: second, start, end }
+  } else {
+    Scale { kind, low: second, high: first, start: end, end: start }
+  }
+}
+
+// Returns the pixel where a value is drawn, or none if the scale can't show it.
+pub fn Scale.position(self, value: F64) -> F64? {
+  if @kind.can_show(value) { place(self, @kind.transform(value)) } else { none }
+}
+
+// Returns a coordinate's pixel. Even with rounding, this never reverses direction as the coordinate
+// grows, so a group of records always lies between the pixels of its extremes.
+pub inline fn place(scale: Scale, coordinate: F64) -> F64 {
+  Scale { low, high, start, end, .. } = scale
+  pixel = start + (coordinate - low) * (end - start) / (high - low)
+
+  // Rounding mustn't push the largest value off the chart, where a full-width brush would miss it.
+  is_past_end = if start < end { pixel > end } else { pixel < end }
+  if (coordinate == high) | (is_past_end != (coordinate > high)) { end } else { pixel }
+}

@@ -1,0 +1,60 @@
+const nan = F64.nan()
+const infinity = F64.infinity()
+
+test "a linear scale places values in and beyond its domain" {
+  scale = Scale.linear((0.0, 100.0), (0.0, 800.0))
+  expect [0.0, 7.0, 100.0, -50.0, 200.0].map(v => scale.position(v))
+    == [0.0, 56.0, 800.0, -400.0, 1600.0]
+}
+
+test "the domain and the pixels may run backward" {
+  expect Scale.linear((0.0, 100.0), (600.0, 0.0)).position(25.0) == 450.0
+  expect Scale.linear((100.0, 0.0), (0.0, 600.0)).position(25.0) == 450.0
+  expect Scale.linear((100.0, 0.0), (600.0, 0.0)).position(25.0) == 150.0
+}
+
+test "a logarithmic scale spaces the powers of ten evenly" {
+  scale = Scale.log((1.0, 1000.0), (0.0, 300.0))
+  expect [0.1, 1.0, 10.0, 100.0, 1000.0].map(v => scale.position(v))
+    == [-100.0, 0.0, 100.0, 200.0, 300.0]
+}
+
+test "a time scale reads milliseconds" {
+  start = Moment.from_ms(each(1_800_000_000_000, -1_800_000_000_000))
+  expect Scale.time((start, start + 24h), (0.0, 240.0)).position(F64((start + 6h).ms())) == 60.0
+  expect Scale.time((start - 250us, start + 750us), (0.0, 100.0)).position(F64(start.ms())) == 25.0
+}
+
+test "each kind has values that it can't show" {
+  expect not each(Kind.all).can_show(each(nan, infinity, -infinity))
+  expect not Kind.log.can_show(each(0.0, -0.0, -1.0))
+  expect Kind.log.can_show(each(5e-324, F64.max_value()))
+  expect Kind.linear.can_show(each(0.0, F64.min_value(), F64.max_value()))
+  expect not Kind.time.can_show(1.8e15)  // This is a date in microseconds.
+}
+
+test "a scale that couldn't place values is refused" {
+  expect Scale.linear((0.0, nan), (0.0, 1.0)) fails :domain_not_showable
+  expect Scale.log((0.0, 10.0), (0.0, 1.0)) fails :domain_not_showable
+  expect Scale.linear((2.0, 2.0), (0.0, 1.0)) fails :empty_domain
+  expect Scale.linear((0.0, 1.0), (0.0, infinity)) fails :pixels_not_finite
+  expect Scale.linear((0.0, 1.0), (5.0, 5.0)) fails :empty_pixels
+  expect Scale.linear((-1e308, 1e308), (0.0, 1.0)) fails :out_of_range
+  expect Scale.linear((0.0, 1e-200), (0.0, 1e-200)) fails :out_of_range
+}
+
+test "the domain's ends land exactly on the chart's" (a: i16, b: i16, c: i16, d: i16) {
+  if a == b or c == d { return }
+  domain = (F64(a) / 7.0, F64(b) / 7.0)
+  pixels = (F64(c) / 10.0, F64(d) / 10.0)
+  scale = Scale.linear(domain, pixels)
+  expect scale.position(domain.0) == pixels.0 and scale.position(domain.1) == pixels.1
+}
+
+test "pixels keep the order of values" (domain: (F64, F64), pixels: (F64, F64), values: List<F64>) {
+  scale = Scale.linear(domain, pixels) catch _ { return }
+  near_end = [-infinity, scale.high, infinity].map(toward => scale.high.nextafter(toward))
+  var placed = (values + near_end).filter(v => v.is_finite()).sorted().map(v => place(scale, v))
+  if scale.start > scale.end { placed.reverse() }
+  expect placed.all(pixel => not pixel.is_nan()) and placed.is_sorted()
+}
