@@ -1,0 +1,21 @@
+test "a mask agrees with a list of Bools" (flips: List<u8>) {
+  var mask = Mask.new(256), model = [false; 256]
+  for record in flips {
+    mask.flip(record)
+    model[record] = not model[record]
+  }
+
+  expected = List.filled_by(256, i => Record(i)).filter(record => model[record])
+  expect mask.list() == expected and mask.count == expected.size
+}
+
+test "a mask of values covers whole words and the part that's left" {
+  values = List.filled_by(each(0, 1, 63, 64, 65, 128, 200), i => F64(i))
+  evens = Mask.of(values, v => v.floor_mod(2.0) == 0.0)
+  thirds = Mask.of(values, v => v.floor_mod(3.0) == 0.0)
+  expect evens.count == values.size.ceil_div(2)
+
+  both = evens.intersection(thirds)
+  expect both.list() == List.filled_by(values.size.ceil_div(6), i => Record(6 * i))
+  expect both.count == values.size.ceil_div(6)
+}
