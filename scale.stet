@@ -6,7 +6,7 @@
 pub type Kind = linear | log | time
 
 // The range of a Moment, in milliseconds on each side of 1970.
-const max_time = 576_460_752_303_423.0
+const max_time = F64(1 << 59) / 1000.0
 
 pub inline fn Kind.can_show(self, value: F64) -> Bool {
   claim if result { value.is_finite() }
@@ -107,3 +107,6 @@ pub inline fn place(scale: Scale, coordinate: F64) -> F64 {
   is_past_end = if start < end { pixel > end } else { pixel < end }
   if (coordinate == high) | (is_past_end != (coordinate > high)) { end } else { pixel }
 }
+
+// A chart's two scales, at one zoom and size.
+pub data View { x: Scale, y: Scale }

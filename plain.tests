@@ -1,0 +1,56 @@
+// The plain version, which works out one record at a time and remembers nothing. It shares only
+// types with the package, and has to stay that way, or one slip could change both.
+
+import arrays
+import ./scale { Kind }
+import ./shape { Point, Shape }
+
+pub data Axis { kind: Kind, domain: (F64, F64), pixels: (F64, F64) }
+
+pub fn Axis.position(self, value: F64) -> F64? {
+  if not value.is_finite() { return none }
+  if @kind == :log and value <= 0.0 { return none }
+  if @kind == :time and value.abs() > 2.0.powi(59) / 1000.0 { return none }
+
+  [at, first, second] = arrays.map([value, @domain.0, @domain.1], v => {
+    if @kind == :log { v.log10() } else { v }
+  })
+
+  (low, high) = (min(first, second), max(first, second))
+  (start, end) = if first < second { @pixels } else { (@pixels.1, @pixels.0) }
+  pixel = start + (at - low) * (end - start) / (high - low)
+
+  // A value stays on its own side of the chart's end, however that was rounded.
+  if at == high {
+    end
+  } else if (at < high) == (start < end) {
+    min(pixel, end)
+  } else {
+    max(pixel, end)
+  }
+}
+
+pub data Chart { xs: List<F64>, ys: List<F64>, x: Axis, y: Axis }
+
+pub fn Chart.position(self, record: Int) -> Point? {
+  Point { x: try @x.position(@xs[record]), y: try @y.position(@ys[record]) }
+}
+
+// Returns whether a shape catches each record.
+pub fn Chart.select(self, shape: Shape) -> List<Bool> {
+  List.filled_by(@xs.size, record => @position(record) is some(point) and contains(shape, point))
+}
+
+pub fn contains(shape: Shape, point: Point) -> Bool {
+  match shape {
+    :box(a, b) => is_between(point.x, a.x, b.x) and is_between(point.y, a.y, b.y)
+    :x_range(a, b) => is_between(point.x, a, b)
+    :y_range(a, b) => is_between(point.y, a, b)
+  }
+}
+
+fn is_between(value: F64, a: F64, b: F64) -> Bool { a <= value <= b or b <= value <= a }
+
+pub fn records_where(count: Size, is_in: fn(Int) -> Bool) -> List<u32> {
+  List.filled_by(count, record => u32(record)).filter(record => is_in(record))
+}

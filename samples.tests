@@ -1,0 +1,108 @@
+// Random charts and shapes, with many ties, extremes and values that can't be shown.
+
+import random { Rng }
+import ./plain { Axis, Chart }
+import ./scale { Kind, Scale, View }
+import ./shape { Point, Shape }
+
+const odd_values = [
+  0.0,
+  -0.0,
+  -1.0,
+  5e-324,
+  1e-300,
+  1e15,
+  1e300,
+  F64.max_value(),
+  F64.min_value(),
+  F64.infinity(),
+  -F64.infinity(),
+  F64.nan(),
+]
+
+fn one_of<T: Copy>(edit rng: Rng, items: [T]) -> T { items[rng.below(items.size)] }
+
+// Most values are from 0 to 100, and in half of the columns they're whole numbers.
+pub fn column(edit rng: Rng, count: Size) -> List<F64> {
+  is_whole = rng.chance(0.5)
+  odd_share = one_of(edit rng, [0.0, 0.01, 0.3])
+  List.filled_by(count, _ => {
+    if rng.chance(odd_share) { return one_of(edit rng, odd_values) }
+    if is_whole { F64(5 * rng.below(21)) } else { 100.0 * rng.float() }
+  })
+}
+
+pub fn axis(edit rng: Rng, kind: Kind) -> Axis {
+  domain = one_of(edit rng, [(5.0, 105.0), (105.0, 5.0), (1.0, 100.0), (40.0, 45.0), (3.0, 70.0)])
+  pixels = one_of(edit rng, [(5.0, 105.0), (100.0, 0.0), (0.1, 99.7)])
+  Axis { kind, domain, pixels }
+}
+
+pub fn chart(edit rng: Rng, count: Size) -> Chart {
+  (x_kind, y_kind) = (one_of(edit rng, Kind.all), one_of(edit rng, Kind.all))
+  Chart {
+    xs: column(edit rng, count),
+    ys: column(edit rng, count),
+    x: axis(edit rng, x_kind),
+    y: axis(edit rng, y_kind),
+  }
+}
+
+pub fn zoom(edit rng: Rng, edit zoomed: Chart) {
+  zoomed.x = axis(edit rng, zoomed.x.kind)
+  zoomed.y = axis(edit rng, zoomed.y.kind)
+}
+
+// Returns the package's scales for a plain chart.
+pub fn view_of(plain_chart: Chart) -> View {
+  View { x: scale_of(plain_chart.x), y: scale_of(plain_chart.y) }
+}
+
+fn scale_of(plain_axis: Axis) -> Scale {
+  Axis { kind, domain, pixels } = plain_axis
+  match kind {
+    :linear => Scale.linear(domain, pixels)
+    :log => Scale.log(domain, pixels)
+    :time => Scale.time((moment(domain.0), moment(domain.1)), pixels)
+  }
+}
+
+fn moment(ms: F64) -> Moment {
+  Moment.from_ms(ms.to_int() else panic("domains are whole numbers"))
+}
+
+// Returns a point that's often exactly on a record, or in line with one.
+pub fn point(edit rng: Rng, on: Chart) -> Point {
+  if not on.xs.is_empty() and rng.chance(0.3) and on.position(rng.below(on.xs.size)) is some(at) {
+    if at.x.abs() <= 1e150 and at.y.abs() <= 1e150 { return at }
+  }
+
+  Point { x: pixel(edit rng), y: pixel(edit rng) }
+}
+
+fn pixel(edit rng: Rng) -> F64 {
+  match rng.below(20) {
+    0 => one_of(edit rng, [-1e150, 1e150, -0.0, 1e-320])
+    1..=10 => F64(5 * rng.below(21))
+    else => 120.0 * rng.float() - 10.0
+  }
+}
+
+pub fn new_shape(edit rng: Rng, on: Chart) -> Shape {
+  (a, b) = (point(edit rng, on), point(edit rng, on))
+  match rng.below(4) {
+    0 => :x_range(a.x, b.x)
+    1 => :y_range(a.y, b.y)
+    else => :box(a, b)
+  }
+}
+
+// Returns the shape as it might be after the pointer has moved.
+pub fn dragged(edit rng: Rng, on: Chart, from: Shape) -> Shape {
+  to = point(edit rng, on)
+  match from {
+    :box(anchor, _) => :box(anchor, to)
+    :x_range(anchor, _) => :x_range(anchor, to.x)
+    :y_range(anchor, _) => :y_range(anchor, to.y)
+  }
+}
