@@ -46,7 +46,21 @@ pub fn contains(shape: Shape, point: Point) -> Bool {
     :box(a, b) => is_between(point.x, a.x, b.x) and is_between(point.y, a.y, b.y)
     :x_range(a, b) => is_between(point.x, a, b)
     :y_range(a, b) => is_between(point.y, a, b)
+    :lasso(points) => crossings(points, point) % 2 == 1
   }
+}
+
+// Counts the sides of a loop that a ray crosses as it goes right from a point.
+fn crossings(points: [Point], from: Point) -> Int {
+  var count = 0
+  for at, a in points {
+    b = points[if at == 0 { points.size - 1 } else { at - 1 }]
+    if (a.y <= from.y) == (b.y <= from.y) { continue }
+    (p, q) = if a.y <= from.y { (a, b) } else { (b, a) }
+    if (from.x - p.x) * (q.y - p.y) < (from.y - p.y) * (q.x - p.x) { count += 1 }
+  }
+
+  count
 }
 
 fn is_between(value: F64, a: F64, b: F64) -> Bool { a <= value <= b or b <= value <= a }

@@ -20,8 +20,31 @@ const unbounded = -F64.infinity()
 // A term that catches the pixels whose x and y are both at least its own.
 type Corner { x: F64, y: F64 }
 
+// A side of a lasso, as a term that catches the pixels to its left, from `min_y` up to but not
+// including `max_y`. It starts at (`x`, `min_y`), and moves right by `run`, which may be negative.
+type Edge { x: F64, run: F64, min_y: F64, max_y: F64 }
+
+fn Edge.between(a: Point, b: Point) -> Edge {
+  (first, last) = if a.y < b.y { (a, b) } else { (b, a) }
+  Edge { x: first.x, run: last.x - first.x, min_y: first.y, max_y: last.y }
+}
+
+// A pixel is to the left of the edge if `across(x) < along(y)`. Rounding can't make either of these
+// reverse direction, so their values at a cell's borders decide exactly for all that's inside it.
+inline fn Edge.across(self, x: F64) -> F64 { (x - @x) * (@max_y - @min_y) }
+inline fn Edge.along(self, y: F64) -> F64 { (y - @min_y) * @run }
+
+inline fn Edge.catches(self, x: F64, y: F64) -> Bool {
+  (y >= @min_y) & (y < @max_y) & (@across(x) < @along(y))
+}
+
 // `is_inverted` stands for one more term, which catches everything.
-type Region { view: View, is_inverted: Bool = false, corners: List<Corner> = [] }
+type Region {
+  view: View,
+  is_inverted: Bool = false,
+  corners: List<Corner> = [],
+  edges: List<Edge> = [],
+}
 
 // Visits each record that's caught by just one of the two drawings, in no particular order.
 pub fn each_difference(index: Index, before: Drawing?, after: Drawing, visit: fn(Record)) {
@@ -52,6 +75,12 @@ fn Region.of(drawing: Drawing) -> Region {
     }
     :x_range(a, b) => for x in borders(a, b) { region.toggle(Corner { x, y: unbounded }) }
     :y_range(a, b) => for y in borders(a, b) { region.toggle(Corner { x: unbounded, y }) }
+    :lasso(points) => {
+      for at, point in points {
+        next = points[(at + 1) % points.size]
+        if next.y != point.y { region.edges.push(Edge.between(point, next)) }
+      }
+    }
   }
 
   region
@@ -73,9 +102,16 @@ fn Region.toggle(edit self, corner: Corner) {
 
 fn Region.toggle_all(edit self, other: Region) {
   for corner in other.corners { @toggle(corner) }
+
+  // A drag adds, moves or removes points in one place, so the shared edges are at the two ends.
+  head = @edges.common_prefix(other.edges).size
+  tail = @edges[head..].common_suffix(other.edges[head..]).size
+  @edges.truncate(@edges.size - tail)
+  @edges.remove_range(0, head)
+  @edges.extend(other.edges[head..other.edges.size - tail])
 }
 
-fn Region.is_uniform(self) -> Bool { @corners.is_empty() }
+fn Region.is_uniform(self) -> Bool { @corners.is_empty() and @edges.is_empty() }
 
 fn walk(
   index: Index,
@@ -115,9 +151,11 @@ fn Region.narrow_from(edit self, outer: Region, bounds: Bounds) {
   @view = outer.view
   @is_inverted = outer.is_inverted
   @corners.clear()
+  @edges.clear()
 
   cell = pixel_bounds(bounds, outer.view)
   for corner in outer.corners { @toggle_within(corner, cell) }
+  for edge in outer.edges { @add_within(edge, cell) }
 }
 
 fn pixel_bounds(bounds: Bounds, view: View) -> Bounds {
@@ -135,6 +173,19 @@ inline fn Region.toggle_within(edit self, corner: Corner, cell: Bounds) {
   })
 }
 
+inline fn Region.add_within(edit self, edge: Edge, cell: Bounds) {
+  if cell.max_y < edge.min_y or cell.min_y >= edge.max_y { return }
+  a = edge.along(max(cell.min_y, edge.min_y))
+  b = edge.along(min(cell.max_y, edge.max_y))
+  if edge.across(cell.max_x) < min(a, b) {
+    // The whole cell is to the left, so only y matters. Neighboring edges' corners cancel.
+    @toggle_within(Corner { x: unbounded, y: edge.min_y }, cell)
+    @toggle_within(Corner { x: unbounded, y: edge.max_y }, cell)
+  } else if edge.across(cell.min_x) < max(a, b) {
+    @edges.push(edge)
+  }
+}
+
 // Returns a bit for each of the tile's records that an odd number of terms catch.
 simd fn caught_lanes(tile: Tile, regions: [Region]) -> u64 {
   var caught: u64 = 0, xs = [0.0; tile_size], ys = [0.0; tile_size]
@@ -145,6 +196,10 @@ simd fn caught_lanes(tile: Tile, regions: [Region]) -> u64 {
     if region.is_inverted { caught = ~caught }
     for corner in region.corners {
       caught ^= masks.bitmask_x64(lane => (xs[lane] >= corner.x) & (ys[lane] >= corner.y))
+    }
+
+    for edge in region.edges {
+      caught ^= masks.bitmask_x64(lane => edge.catches(xs[lane], ys[lane]))
     }
   }
 

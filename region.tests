@@ -38,6 +38,46 @@ test "boxes and ranges include their borders, whichever way they're drawn" {
   expect caught_on_grid(:y_range(-5.0, -0.0)) == [0, 1, 2, 3, 4, 5, 6, 7, 8, 9]
 }
 
+fn square(low: F64, high: F64) -> List<Point> {
+  [at(low, low), at(high, low), at(high, high), at(low, high)]
+}
+
+test "a lasso catches what's inside it, and not what's in its notch" {
+  notched: List<Point> = [
+    at(0.5, 0.5),
+    at(3.5, 0.5),
+    at(3.5, 2.5),
+    at(2.5, 2.5),
+    at(2.0, 1.5),
+    at(1.5, 2.5),
+    at(0.5, 2.5),
+  ]
+
+  expect caught_on_grid(:lasso(each(notched, notched.reversed()))) == [11, 12, 13, 21, 23]
+}
+
+test "a lasso includes its left and top borders, and not the others" {
+  expect caught_on_grid(:lasso(square(1.0, 3.0))) == [11, 12, 21, 22]
+}
+
+test "two lassos that share a side never both catch a record on it" {
+  upper = caught_on_grid(:lasso([at(0.0, 0.0), at(7.0, 0.0), at(7.0, 7.0)]))
+  lower = caught_on_grid(:lasso([at(0.0, 0.0), at(7.0, 7.0), at(0.0, 7.0)]))
+  expect (upper + lower).sorted() == caught_on_grid(:lasso(square(0.0, 7.0)))
+}
+
+test "a lasso with no area, or that goes around twice, catches nothing" {
+  expect caught_on_grid(:lasso(square(1.0, 3.0)[..each(0..3)].list())) == []
+  expect caught_on_grid(:lasso(square(1.0, 3.0).repeat(2))) == []
+}
+
+test "adding a point to a long lasso leaves three edges to test" {
+  view = samples.view_of(grid())
+  points = List.filled_by(500, i => at(F64(i).cos(), F64(i).sin()))
+  before = Drawing { shape: :lasso(points[..499].list()), view }
+  expect difference(before, Drawing { shape: :lasso(points), view })[0].edges.size == 3
+}
+
 test "a drag finds just the records whose plain answer changed" (seed: u32) {
   var rng = random.new(seed)
   count = [0, 1, 64, 300, 1500][rng.below(5)]

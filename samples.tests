@@ -90,10 +90,11 @@ fn pixel(edit rng: Rng) -> F64 {
 
 pub fn new_shape(edit rng: Rng, on: Chart) -> Shape {
   (a, b) = (point(edit rng, on), point(edit rng, on))
-  match rng.below(4) {
+  match rng.below(7) {
     0 => :x_range(a.x, b.x)
     1 => :y_range(a.y, b.y)
-    else => :box(a, b)
+    2 | 3 => :box(a, b)
+    else => :lasso(List.filled_by(rng.below(9), _ => point(edit rng, on)))
   }
 }
 
@@ -104,5 +105,20 @@ pub fn dragged(edit rng: Rng, on: Chart, from: Shape) -> Shape {
     :box(anchor, _) => :box(anchor, to)
     :x_range(anchor, _) => :x_range(anchor, to.x)
     :y_range(anchor, _) => :y_range(anchor, to.y)
+    :lasso(points) => :lasso(edited_loop(edit rng, points, to))
   }
+}
+
+fn edited_loop(edit rng: Rng, take points: List<Point>, to: Point) -> List<Point> {
+  if points.is_empty() { return [to] }
+  var edited = points
+  at = rng.below(edited.size)
+  match rng.below(6) {
+    0 => edited[at] = to
+    1 => _ = edited.remove(at)
+    2 => edited.append(copy edited[..at + 1])  // This goes over the same sides again.
+    else => edited.push(to)
+  }
+
+  edited
 }
