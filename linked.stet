@@ -5,8 +5,13 @@ pub module
 import ./chart as charts { Chart, Column }
 import ./mask
 import ./scale { View }
+import ./selection as selections { Selection }
+import ./shape as shapes
 
 pub type Record = mask.Record
+pub type Mask = mask.Mask
+pub type Point = shapes.Point
+pub type Shape = shapes.Shape
 pub type Scale = scale.Scale
 pub type ScaleKind = scale.Kind
 pub type ScaleError = scale.ScaleError
@@ -14,6 +19,13 @@ pub type Positions = charts.Positions
 
 // A column's name, and the scale that draws it.
 pub data Axis { column: Text, scale: Scale }
+
+// Whether a record is highlighted when all of the selections hold it, or when any does. With no
+// selections, nothing is highlighted.
+pub type Combine = intersection | union
+
+// The records that a call added to the highlight and removed from it, each in ascending order.
+pub data Change { entered: List<Record> = [], left: List<Record> = [] }
 
 // Why a call was refused. A call that's refused changes nothing.
 pub type Problem =
@@ -24,6 +36,7 @@ pub type Problem =
   | no_chart(Text)
   | no_record(Record)
   | scale_kind_changed
+  | shape_out_of_range
 
 Problem is Shown {
   fn text(self) -> Text {
@@ -35,6 +48,7 @@ Problem is Shown {
       :no_chart(name) => "there's no chart named {name}"
       :no_record(record) => "there's no record {record}"
       :scale_kind_changed => "a chart's scales can't change their kind"
+      :shape_out_of_range => "a shape's pixels have to be numbers within {shapes.max_pixel} of zero"
     }
   }
 }
@@ -42,16 +56,20 @@ Problem is Shown {
 // A Record has 32 bits.
 const max_records = 1 << 32
 
-// Columns and charts each have their own set of names.
+// Columns, charts and selections each have their own set of names.
 pub type Dashboard {
   pub readonly record_count: Size,
+  pub readonly combine: Combine,
+  pub readonly highlighted: Mask,
   columns: Map<Text, Column> = Map(),
   charts: Map<Text, Chart> = Map(),
+  selections: Map<Text, Selection> = Map(),
 }
 
-pub fn Dashboard.new(record_count: Int) -> Dashboard fails Problem {
+pub fn Dashboard.new(record_count: Int, combine: Combine = :intersection) -> Dashboard
+    fails Problem {
   if not 0 <= record_count <= max_records { fail :bad_record_count(record_count) }
-  Dashboard { record_count }
+  Dashboard { record_count, combine, highlighted: Mask.new(record_count) }
 }
 
 // Adds a value for each record. Use NaN for one that's missing.
@@ -76,6 +94,62 @@ pub fn Dashboard.rescale(edit self, chart: Str, x: Scale, y: Scale) fails Proble
   view = View { x, y }
   if not target.can_use(view) { fail :scale_kind_changed }
   target.set_view(view)
+}
+
+// Starts a selection, or replaces its shape. Call it for each move of the pointer, with the whole
+// shape in the chart's current pixels. A selection that was on another chart moves to this one.
+pub fn Dashboard.draw(edit self, name: Str, chart: Str, take shape: Shape) -> ignorable Change
+    fails Problem {
+  target = @charts.get(chart) else fail :no_chart(chart)
+  if not shape.is_in_range() { fail :shape_out_of_range }
+
+  if edit @selections.get(name) is some(existing) and existing.chart == chart {
+    changed_words = existing.redraw(target, shape)
+    return @refresh(changed_words)
+  }
+
+  @selections[name] = Selection.new(chart, target, shape, @record_count)
+  @refresh_all()
+}
+
+// Removes a selection, if there is one.
+pub fn Dashboard.clear(edit self, name: Str) -> ignorable Change {
+  if @selections.swap_remove(name) is none { Change {} } else { @refresh_all() }
+}
+
+// Returns the records that one selection holds, whatever the others do.
+pub fn Dashboard.selection(self, name: Str) -> read Mask? { (try @selections.get(name)).caught }
+
+// Adding or removing a selection can affect any record.
+fn Dashboard.refresh_all(edit self) -> Change {
+  @refresh(List.filled_by(@highlighted.words.size, index => u32(index)))
+}
+
+// Brings some words of the highlight up to date. Their indexes are in ascending order.
+simd fn Dashboard.refresh(edit self, indexes: [u32]) -> Change {
+  var change = Change {}
+  for index in indexes {
+    (before, after) = (@highlighted.words[index], @combined_word(index))
+    if before == after { continue }
+    @highlighted.set_word(index, after)
+    mask.push_records(edit change.entered, index, after & ~before)
+    mask.push_records(edit change.left, index, before & ~after)
+  }
+
+  change
+}
+
+inline fn Dashboard.combined_word(self, index: Int) -> u64 {
+  var in_all = u64.max_value(), in_any: u64 = 0
+  for _, each_selection in @selections {
+    in_all &= each_selection.caught.words[index]
+    in_any |= each_selection.caught.words[index]
+  }
+
+  match @combine {
+    :intersection => if @selections.is_empty() { 0 } else { in_all }
+    :union => in_any
+  }
 }
 
 // Returns every record that a chart can show, in ascending order, with its position. That includes

@@ -9,10 +9,12 @@ pub type Record = u32
 pub type Mask { pub readonly words: List<u64>, pub readonly count: Int }
 
 // Returns an empty mask with room for the numbers below `size`.
-pub fn Mask.new(size: Size) -> Mask { Mask { words: List.filled(size.ceil_div(64), 0), count: 0 } }
+internal fn Mask.new(size: Size) -> Mask {
+  Mask { words: List.filled(size.ceil_div(64), 0), count: 0 }
+}
 
 // Returns the mask of the values that pass a test.
-pub inline fn Mask.of(values: [F64], passes: fn(F64) -> Bool) -> Mask {
+internal inline fn Mask.of(values: [F64], passes: fn(F64) -> Bool) -> Mask {
   var mask = Mask.new(values.size)
   whole_words = values.size / 64
   for index in 0..whole_words {
@@ -27,21 +29,28 @@ pub inline fn Mask.of(values: [F64], passes: fn(F64) -> Bool) -> Mask {
   mask
 }
 
-pub inline fn Mask.has(self, record: Record) -> Bool { @words[record / 64] & bit_of(record) != 0 }
+pub inline fn Mask.has(self, record: Record) -> Bool {
+  @words.get(record / 64) is some(word) and word & bit_of(record) != 0
+}
 
-pub inline fn Mask.flip(edit self, record: Record) {
+internal inline fn Mask.add(edit self, record: Record) {
+  @count += Int(not @has(record))
+  @words[record / 64] |= bit_of(record)
+}
+
+internal inline fn Mask.flip(edit self, record: Record) {
   @count += 1 - 2 * Int(@has(record))
   @words[record / 64] ^= bit_of(record)
 }
 
-pub inline fn Mask.set_word(edit self, index: Int, word: u64) {
+internal inline fn Mask.set_word(edit self, index: Int, word: u64) {
   @count += word.count_ones() - @words[index].count_ones()
   @words[index] = word
 }
 
 inline fn bit_of(record: Record) -> u64 { u64(1) << (record % 64) }
 
-pub simd fn Mask.intersection(self, other: Mask) -> Mask {
+internal simd fn Mask.intersection(self, other: Mask) -> Mask {
   require @words.size == other.words.size
 
   words = List.filled_by(@words.size, index => @words[index] & other.words[index])

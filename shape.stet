@@ -5,3 +5,16 @@ pub data Point { x: F64, y: F64 }
 // A box is given by two opposite corners, and a range by its ends, in either order. Both include
 // their borders. A lasso is closed by a straight line, and follows the even-odd rule.
 pub type Shape = box(Point, Point) | x_range(F64, F64) | y_range(F64, F64) | lasso(List<Point>)
+
+// A lasso's test multiplies two distances, and beyond this limit that could overflow.
+pub const max_pixel = 1e150
+
+pub fn Shape.is_in_range(self) -> Bool {
+  match self {
+    :box(a, b) => a.is_in_range() and b.is_in_range()
+    :x_range(a, b) | :y_range(a, b) => Point { x: a, y: b }.is_in_range()
+    :lasso(points) => points.all(point => point.is_in_range())
+  }
+}
+
+fn Point.is_in_range(self) -> Bool { @x.abs() <= max_pixel and @y.abs() <= max_pixel }
