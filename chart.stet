@@ -10,15 +10,19 @@ pub type Column = Frozen<List<F64>>
 // `records[i]` is drawn at the pixel (`xs[i]`, `ys[i]`).
 pub data Positions { records: List<Record>, xs: List<F64>, ys: List<F64> }
 
+// A chart's records, by whether its scales can show them. The zoom makes no difference to these.
+pub data Counts { shown: Int, unshown: Int, highlighted_shown: Int, highlighted_unshown: Int }
+
 pub type Chart {
   xs: Column,
   ys: Column,
   pub readonly view: View,
   pub readonly shown: Mask,
   pub readonly index: Index,
+  highlighted_shown: Int,
 }
 
-pub fn Chart.new(take xs: Column, take ys: Column, view: View) -> Chart {
+pub fn Chart.new(take xs: Column, take ys: Column, view: View, highlighted: Mask) -> Chart {
   require xs.size == ys.size
 
   shown = showable(view.x.kind, xs).intersection(showable(view.y.kind, ys))
@@ -28,7 +32,7 @@ pub fn Chart.new(take xs: Column, take ys: Column, view: View) -> Chart {
     Source { values: ys, kind: view.y.kind },
   )
 
-  Chart { xs, ys, view, shown, index }
+  Chart { xs, ys, view, shown, index, highlighted_shown: shown.intersection(highlighted).count }
 }
 
 simd fn showable(kind: Kind, values: [F64]) -> Mask {
@@ -49,6 +53,21 @@ pub fn Chart.set_view(edit self, view: View) {
   require @can_use(view)
 
   @view = view
+}
+
+// Keeps the count up to date when one word of the highlight changes.
+pub inline fn Chart.recount(edit self, index: Int, before: u64, after: u64) {
+  shown = @shown.words[index]
+  @highlighted_shown += (after & shown).count_ones() - (before & shown).count_ones()
+}
+
+pub fn Chart.counts(self, highlighted: Mask) -> Counts {
+  Counts {
+    shown: @shown.count,
+    unshown: @xs.size - @shown.count,
+    highlighted_shown: @highlighted_shown,
+    highlighted_unshown: highlighted.count - @highlighted_shown,
+  }
 }
 
 // The chart must be able to show all of the records.

@@ -15,6 +15,7 @@ pub type Shape = shapes.Shape
 pub type Scale = scale.Scale
 pub type ScaleKind = scale.Kind
 pub type ScaleError = scale.ScaleError
+pub type Counts = charts.Counts
 pub type Positions = charts.Positions
 
 // A column's name, and the scale that draws it.
@@ -85,7 +86,14 @@ pub fn Dashboard.add_chart(edit self, name: Str, x: Axis, y: Axis) fails Problem
   if @charts.has(name) { fail :name_taken(name) }
   xs = @columns.get(x.column) else fail :no_column(x.column)
   ys = @columns.get(y.column) else fail :no_column(y.column)
-  @charts[name] = Chart.new(xs, ys, View { x: x.scale, y: y.scale })
+  @charts[name] = Chart.new(xs, ys, View { x: x.scale, y: y.scale }, @highlighted)
+}
+
+// Removes a chart and the selections on it.
+pub fn Dashboard.remove_chart(edit self, chart: Str) -> ignorable Change fails Problem {
+  if @charts.swap_remove(chart) is none { fail :no_chart(chart) }
+  @selections.retain((_, each_selection) => each_selection.chart != chart)
+  @refresh_all()
 }
 
 // Zooms, pans or resizes a chart, in constant time.
@@ -132,6 +140,7 @@ simd fn Dashboard.refresh(edit self, indexes: [u32]) -> Change {
     (before, after) = (@highlighted.words[index], @combined_word(index))
     if before == after { continue }
     @highlighted.set_word(index, after)
+    for _, edit chart in @charts { chart.recount(index, before, after) }
     mask.push_records(edit change.entered, index, after & ~before)
     mask.push_records(edit change.left, index, before & ~after)
   }
@@ -150,6 +159,16 @@ inline fn Dashboard.combined_word(self, index: Int) -> u64 {
     :intersection => if @selections.is_empty() { 0 } else { in_all }
     :union => in_any
   }
+}
+
+pub fn Dashboard.counts(self, chart: Str) -> Counts fails Problem {
+  @chart_named(chart).counts(@highlighted)
+}
+
+// Returns the highlighted records that a chart can show, in ascending order, with their positions.
+pub fn Dashboard.highlights(self, chart: Str) -> Positions fails Problem {
+  target = @chart_named(chart)
+  target.positions(target.shown.intersection(@highlighted).list())
 }
 
 // Returns every record that a chart can show, in ascending order, with its position. That includes

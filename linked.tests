@@ -77,6 +77,25 @@ test "a range doesn't catch a record that the chart's other scale can't show" {
   expect board.draw("brush", "sizes", :x_range(-1e150, 1e150)) == Change { entered: [1], left: [4] }
 }
 
+test "a record that a chart can't show is counted there, and lights up elsewhere" {
+  var board = shop()
+  board.draw("brush", "sizes", :x_range(10.0, 30.0))
+  expect board.highlights("sizes").records == [0, 1, 2]
+  expect board.highlights("prices")
+    == Positions { records: [0, 2], xs: [10.0, 30.0], ys: [0.0, 100.0] }
+  expect board.counts("prices")
+    == Counts { shown: 4, unshown: 1, highlighted_shown: 2, highlighted_unshown: 1 }
+}
+
+test "removing a chart removes its selections" {
+  var board = shop()
+  board.draw("narrow", "sizes", :x_range(0.0, 30.0))
+  board.draw("dear", "prices", :y_range(100.0, 300.0))
+  expect board.remove_chart("sizes") == Change { entered: [3, 4] }
+  expect board.selection("narrow") is none
+  expect board.remove_chart("sizes") fails :no_chart("sizes")
+}
+
 test "a bad shape is refused, and the selection stays" {
   var board = shop()
   board.draw("brush", "sizes", :x_range(10.0, 20.0))
@@ -91,9 +110,10 @@ test "a bad shape is refused, and the selection stays" {
 
 fn Dashboard.add_plain(edit self, name: Str, model: plain.Chart) {
   View { x, y } = samples.view_of(model)
-  @add_column("{name} x", model.xs)
-  @add_column("{name} y", model.ys)
-  @add_chart(name, Axis { column: "{name} x", scale: x }, Axis { column: "{name} y", scale: y })
+  (x_column, y_column) = ("x{@columns.size}", "y{@columns.size}")
+  @add_column(x_column, model.xs)
+  @add_column(y_column, model.ys)
+  @add_chart(name, Axis { column: x_column, scale: x }, Axis { column: y_column, scale: y })
 }
 
 fn plain_positions(model: plain.Chart, records: [Record]) -> Positions {
@@ -113,4 +133,127 @@ test "positions are the plain ones, across several batches" {
   model = samples.chart(edit rng, 9000)
   board.add_plain("chart", model)
   expect board.positions("chart") == plain_positions(model, plain.records_where(9000, _ => true))
+}
+
+// The plain dashboard decides what a shape catches when it's drawn, and never looks at it again.
+type PlainSelection { chart: Text, shape: Shape, caught: List<Bool> }
+
+type PlainBoard {
+  size: Size,
+  combine: Combine,
+  charts: Map<Text, plain.Chart> = Map(),
+  selections: Map<Text, PlainSelection> = Map(),
+}
+
+fn PlainBoard.highlighted(self) -> List<Record> {
+  plain.records_where(@size, record => {
+    votes = @selections.count((_, selected) => selected.caught[record])
+    votes > 0 and (@combine == :union or votes == @selections.size)
+  })
+}
+
+fn expect_same(board: Dashboard, model: PlainBoard) {
+  lit = model.highlighted()
+  expect board.highlighted.list() == lit and board.highlighted.count == lit.size
+
+  for name in Brush.all.map(brush => brush.name) {
+    expected =
+      model.selections.get(name).map(s => plain.records_where(model.size, r => s.caught[r]))
+    expect board.selection(name)?.list() == expected
+    expect board.selection(name)?.count == expected?.size
+  }
+
+  for name, chart in model.charts {
+    positions = plain_positions(chart, lit)
+    expect board.highlights(name) == positions
+
+    shown = plain.records_where(model.size, record => chart.position(record) is not none).size
+    expect board.counts(name) == Counts {
+      shown,
+      unshown: model.size - shown,
+      highlighted_shown: positions.records.size,
+      highlighted_unshown: lit.size - positions.records.size,
+    }
+  }
+}
+
+fn without(records: [Record], others: [Record]) -> List<Record> {
+  excluded = Set.of(others)
+  records.filter(record => not excluded.has(record))
+}
+
+type Brush = red | green | blue
+type Panel = top | bottom
+type Step = draw(Brush, Panel) | drag(Brush) | clear(Brush) | zoom(Panel) | replace_chart(Panel)
+
+// Takes a step in both dashboards, and returns the change that the real one reported.
+fn take_step(
+  step: Step,
+  edit board: Dashboard,
+  edit model: PlainBoard,
+  edit rng: random.Rng,
+) -> Change {
+  match step {
+    :draw(brush, panel) => {
+      shape = samples.new_shape(edit rng, model.charts[panel.name])
+      draw_in_both(edit board, edit model, brush, panel.name, shape)
+    }
+    :drag(brush) => {
+      PlainSelection { chart, shape, .. } = copy model.selections.get(brush.name)
+        else return Change {}
+      moved = samples.dragged(edit rng, model.charts[chart], shape)
+      draw_in_both(edit board, edit model, brush, chart, moved)
+    }
+    :clear(brush) => {
+      _ = model.selections.swap_remove(brush.name)
+      board.clear(brush.name)
+    }
+    :zoom(panel) => {
+      samples.zoom(edit rng, edit model.charts[panel.name])
+      View { x, y } = samples.view_of(model.charts[panel.name])
+      board.rescale(panel.name, x, y)
+      Change {}
+    }
+    :replace_chart(panel) => {
+      change = board.remove_chart(panel.name)
+      model.selections.retain((_, selected) => selected.chart != panel.name)
+      model.charts[panel.name] = samples.chart(edit rng, model.size)
+      board.add_plain(panel.name, model.charts[panel.name])
+      change
+    }
+  }
+}
+
+fn draw_in_both(
+  edit board: Dashboard,
+  edit model: PlainBoard,
+  brush: Brush,
+  chart: Str,
+  shape: Shape,
+) -> Change {
+  caught = model.charts[chart].select(shape)
+  model.selections[brush.name] = PlainSelection { chart, shape, caught }
+  board.draw(brush.name, chart, shape)
+}
+
+test "a dashboard agrees with a full recalculation after every step" (
+  steps: List<Step>,
+  combine: Combine,
+  seed: u32,
+) {
+  var rng = random.new(seed)
+  size = [0, 1, 64, 130, 400][rng.below(5)]
+  var board = Dashboard.new(size, combine), model = PlainBoard { size, combine }
+  for panel in Panel.all {
+    model.charts[panel.name] = samples.chart(edit rng, size)
+    board.add_plain(panel.name, model.charts[panel.name])
+  }
+
+  for step in steps {
+    before = model.highlighted()
+    change = take_step(step, edit board, edit model, edit rng)
+    after = model.highlighted()
+    expect change == Change { entered: without(after, before), left: without(before, after) }
+    expect_same(board, model)
+  }
 }
