@@ -128,6 +128,13 @@ pub fn Dashboard.clear(edit self, name: Str) -> ignorable Change {
 // Returns the records that one selection holds, whatever the others do.
 pub fn Dashboard.selection(self, name: Str) -> read Mask? { (try @selections.get(name)).caught }
 
+// Returns a selection's shape in its chart's current pixels, to draw or drag it after a zoom.
+pub fn Dashboard.outline(self, name: Str) -> Shape? {
+  Selection { chart, drawing, .. } = try @selections.get(name)
+  target = @charts.get(chart) else panic("a chart's selections are removed with it")
+  shapes.converted(drawing.shape, drawing.view, target.view)
+}
+
 // Adding or removing a selection can affect any record.
 fn Dashboard.refresh_all(edit self) -> Change {
   @refresh(List.filled_by(@highlighted.words.size, index => u32(index)))

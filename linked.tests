@@ -96,6 +96,42 @@ test "removing a chart removes its selections" {
   expect board.remove_chart("sizes") fails :no_chart("sizes")
 }
 
+test "a zoom moves a selection's outline and highlights, and keeps its records" {
+  var board = shop()
+  board.draw("brush", "prices", :box(Point { x: 25.0, y: 100.0 }, Point { x: 40.0, y: 200.0 }))
+  board.rescale(
+    "prices",
+    Scale.linear((3.5, 4.5), (0.0, 10.0)),
+    Scale.log((10.0, 100.0), (50.0, 0.0)),
+  )
+  expect board.highlights("prices")
+    == Positions { records: [2, 3], xs: [-5.0, 5.0], ys: [50.0, 0.0] }
+
+  outline: Shape = :box(Point { x: -10.0, y: 50.0 }, Point { x: 5.0, y: 0.0 })
+  expect board.outline("brush") == outline and board.outline("other") is none
+  expect board.draw("brush", "prices", outline) == Change {}
+}
+
+test "every kind of outline follows a resize, and comes back exactly" {
+  cases: List<(Shape, Shape)> = [
+    (:x_range(0.1, 50.0), :x_range(0.2, 100.0)),
+    (:y_range(10.0, 100.0), :y_range(90.0, 0.0)),
+    (:lasso([Point { x: 10.0, y: 30.0 }]), :lasso([Point { x: 20.0, y: 70.0 }])),
+  ]
+
+  (drawn, resized) = cases[each(0..3)]
+  var board = shop()
+  board.draw("brush", "sizes", drawn)
+  board.rescale(
+    "sizes",
+    Scale.linear((0.0, 10.0), (0.0, 200.0)),
+    Scale.linear((0.0, 10.0), (100.0, 0.0)),
+  )
+  expect board.outline("brush") == resized
+  board.rescale("sizes", linear(), linear())
+  expect board.outline("brush") == drawn
+}
+
 test "a bad shape is refused, and the selection stays" {
   var board = shop()
   board.draw("brush", "sizes", :x_range(10.0, 20.0))

@@ -108,5 +108,12 @@ pub inline fn place(scale: Scale, coordinate: F64) -> F64 {
   if (coordinate == high) | (is_past_end != (coordinate > high)) { end } else { pixel }
 }
 
+// Returns where `to` draws what `from` draws at a pixel. The scales are of the same kind.
+pub fn convert(pixel: F64, from: Scale, to: Scale) -> F64 {
+  if from == to { return pixel }
+  Scale { low, high, start, end, .. } = from
+  place(to, if pixel == end { high } else { low + (pixel - start) * (high - low) / (end - start) })
+}
+
 // A chart's two scales, at one zoom and size.
 pub data View { x: Scale, y: Scale }

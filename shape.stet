@@ -1,5 +1,7 @@
 // What a user draws on a chart, in pixels.
 
+import ./scale { View, convert }
+
 pub data Point { x: F64, y: F64 }
 
 // A box is given by two opposite corners, and a range by its ends, in either order. Both include
@@ -9,7 +11,7 @@ pub type Shape = box(Point, Point) | x_range(F64, F64) | y_range(F64, F64) | las
 // A lasso's test multiplies two distances, and beyond this limit that could overflow.
 pub const max_pixel = 1e150
 
-pub fn Shape.is_in_range(self) -> Bool {
+internal fn Shape.is_in_range(self) -> Bool {
   match self {
     :box(a, b) => a.is_in_range() and b.is_in_range()
     :x_range(a, b) | :y_range(a, b) => Point { x: a, y: b }.is_in_range()
@@ -18,3 +20,18 @@ pub fn Shape.is_in_range(self) -> Bool {
 }
 
 fn Point.is_in_range(self) -> Bool { @x.abs() <= max_pixel and @y.abs() <= max_pixel }
+
+// Returns the shape that covers the same values in another view. A zoom only stretches and shifts
+// pixels, even on a logarithmic scale, so straight sides stay straight.
+pub fn converted(shape: Shape, from: View, to: View) -> Shape {
+  match shape {
+    :box(a, b) => :box(a.converted(from, to), b.converted(from, to))
+    :x_range(a, b) => :x_range(convert(a, from.x, to.x), convert(b, from.x, to.x))
+    :y_range(a, b) => :y_range(convert(a, from.y, to.y), convert(b, from.y, to.y))
+    :lasso(points) => :lasso(points.map(point => point.converted(from, to)))
+  }
+}
+
+fn Point.converted(self, from: View, to: View) -> Point {
+  Point { x: convert(@x, from.x, to.x), y: convert(@y, from.y, to.y) }
+}
