@@ -141,6 +141,7 @@ fn walk(
     mask.each_bit(caught_lanes(tile, scratch[..count]), lane => visit(tile.records[lane]))
   } else {
     for child in node * fan_out..min((node + 1) * fan_out, index.levels[level - 1].size) {
+      // allow(deep-input): The tree over 2^32 records has 14 levels.
       walk(index, level - 1, child, scratch[..count], edit scratch[count..], visit)
     }
   }
