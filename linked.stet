@@ -75,6 +75,8 @@ pub fn Dashboard.new(record_count: Int, combine: Combine = :intersection) -> Das
 
 // Adds a value for each record. Use NaN for one that's missing.
 pub fn Dashboard.add_column(edit self, name: Str, take values: List<F64>) fails Problem {
+  claim if fails { identical(self, old self) }
+
   if @columns.has(name) { fail :name_taken(name) }
   if values.size != @record_count { fail :wrong_column_size(values.size) }
   @columns[name] = Frozen.of(values)
@@ -83,6 +85,8 @@ pub fn Dashboard.add_column(edit self, name: Str, take values: List<F64>) fails 
 // Adds a chart and indexes its records, which is the one slow call. For a chart with a single
 // axis, such as a histogram, pass that axis twice.
 pub fn Dashboard.add_chart(edit self, name: Str, x: Axis, y: Axis) fails Problem {
+  claim if fails { identical(self, old self) }
+
   if @charts.has(name) { fail :name_taken(name) }
   xs = @columns.get(x.column) else fail :no_column(x.column)
   ys = @columns.get(y.column) else fail :no_column(y.column)
@@ -91,13 +95,26 @@ pub fn Dashboard.add_chart(edit self, name: Str, x: Axis, y: Axis) fails Problem
 
 // Removes a chart and the selections on it.
 pub fn Dashboard.remove_chart(edit self, chart: Str) -> ignorable Change fails Problem {
-  if @charts.swap_remove(chart) is none { fail :no_chart(chart) }
+  claim if fails { identical(self, old self) }
+
+  if not @charts.has(chart) { fail :no_chart(chart) }
+  _ = @charts.swap_remove(chart)
   @selections.retain((_, each_selection) => each_selection.chart != chart)
   @refresh_all()
 }
 
 // Zooms, pans or resizes a chart, in constant time.
 pub fn Dashboard.rescale(edit self, chart: Str, x: Scale, y: Scale) fails Problem {
+  // Any scales of the right kinds are taken, and no selection or highlight changes.
+  claim succeeds
+    == ((old @charts).get(chart) is some(c) and c.view.x.kind == x.kind and c.view.y.kind == y.kind)
+  claim if succeeds {
+    @charts.get(chart) is some(c) and identical(c.view, View { x, y })
+  }
+
+  claim identical(@selections, old @selections) and identical(@highlighted, old @highlighted)
+  claim if fails { identical(self, old self) }
+
   edit target = @charts.get(chart) else fail :no_chart(chart)
   view = View { x, y }
   if not target.can_use(view) { fail :scale_kind_changed }
@@ -108,6 +125,13 @@ pub fn Dashboard.rescale(edit self, chart: Str, x: Scale, y: Scale) fails Proble
 // shape in the chart's current pixels. A selection that was on another chart moves to this one.
 pub fn Dashboard.draw(edit self, name: Str, chart: Str, take shape: Shape) -> ignorable Change
     fails Problem {
+  // Drawing one selection never disturbs another.
+  claim every other: Text {
+    other == name or identical(@selections.get(other), (old @selections).get(other))
+  }
+
+  claim if fails { identical(self, old self) }
+
   target = @charts.get(chart) else fail :no_chart(chart)
   if not shape.is_in_range() { fail :shape_out_of_range }
 

@@ -10,7 +10,8 @@ const max_time = F64(1 << 59) / 1000.0
 
 pub inline fn Kind.can_show(self, value: F64) -> Bool {
   claim if result { value.is_finite() }
-  claim if result and self == :log { value > 0.0 }
+  claim if self == :linear { result == value.is_finite() }
+  claim if self == :log { result == (value.is_finite() and value > 0.0) }
 
   match self {
     :linear => value.abs() <= F64.max_value()
