@@ -23,3 +23,10 @@
 5. If I apply what entered and left to what I had, I get what's highlighted now. Nothing is
    reported that didn't change.
 6. A call that's refused changes nothing.
+
+## Other rules
+- Drawing a selection on another chart moves it there, and its old shape is forgotten.
+- A shape that catches nothing, such as a lasso of under three points, is still a selection. It
+  empties an intersection until it's cleared.
+- Clearing a selection that doesn't exist does nothing.
+- A scale with no width, as a hidden chart might have, is refused. Keep the chart's last scales.
