@@ -1,7 +1,6 @@
 // The plain version, which works out one record at a time and remembers nothing. It shares only
 // types with the package, and has to stay that way, or one slip could change both.
 
-import arrays
 import ./scale { Kind }
 import ./shape { Point, Shape }
 
@@ -12,10 +11,7 @@ pub fn Axis.position(self, value: F64) -> F64? {
   if @kind == :log and value <= 0.0 { return none }
   if @kind == :time and value.abs() > 2.0.powi(59) / 1000.0 { return none }
 
-  [at, first, second] = arrays.map([value, @domain.0, @domain.1], v => {
-    if @kind == :log { v.log10() } else { v }
-  })
-
+  (at, first, second) = (@spaced(value), @spaced(@domain.0), @spaced(@domain.1))
   (low, high) = (min(first, second), max(first, second))
   (start, end) = if first < second { @pixels } else { (@pixels.1, @pixels.0) }
   pixel = start + (at - low) * (end - start) / (high - low)
@@ -28,6 +24,10 @@ pub fn Axis.position(self, value: F64) -> F64? {
   } else {
     max(pixel, end)
   }
+}
+
+fn Axis.spaced(self, value: F64) -> F64 {
+  if @kind == :log { value.log10() } else { value }
 }
 
 pub data Chart { xs: List<F64>, ys: List<F64>, x: Axis, y: Axis }
