@@ -32,7 +32,7 @@ pub fn Chart.new(take xs: Column, take ys: Column, view: View, highlighted: Mask
     Source { values: ys, kind: view.y.kind },
   )
 
-  Chart { xs, ys, view, shown, index, highlighted_shown: shown.intersection(highlighted).count }
+  Chart { xs, ys, view, shown, index, highlighted_shown: shown.overlap(highlighted) }
 }
 
 simd fn showable(kind: Kind, values: [F64]) -> Mask {
@@ -55,10 +55,12 @@ pub fn Chart.set_view(edit self, view: View) {
   @view = view
 }
 
-// Keeps the count up to date when one word of the highlight changes.
-pub inline fn Chart.recount(edit self, index: Int, before: u64, after: u64) {
-  shown = @shown.words[index]
-  @highlighted_shown += (after & shown).count_ones() - (before & shown).count_ones()
+pub fn Chart.recount(edit self, highlighted: Mask) {
+  @highlighted_shown = if @shown.count == @xs.size {
+    highlighted.count
+  } else {
+    @shown.overlap(highlighted)
+  }
 }
 
 pub fn Chart.counts(self, highlighted: Mask) -> Counts {

@@ -3,6 +3,7 @@
 pub module
 
 import ./chart as charts { Chart, Column }
+import ./highlight { Goal }
 import ./mask
 import ./scale { View }
 import ./selection as selections { Selection }
@@ -15,18 +16,13 @@ pub type Shape = shapes.Shape
 pub type Scale = scale.Scale
 pub type ScaleKind = scale.Kind
 pub type ScaleError = scale.ScaleError
+pub type Combine = highlight.Combine
+pub type Change = highlight.Change
 pub type Counts = charts.Counts
 pub type Positions = charts.Positions
 
 // A column's name, and the scale that draws it.
 pub data Axis { column: Text, scale: Scale }
-
-// Whether a record is highlighted when all of the selections hold it, or when any does. With no
-// selections, nothing is highlighted.
-pub type Combine = intersection | union
-
-// The records that a call added to the highlight and removed from it, each in ascending order.
-pub data Change { entered: List<Record> = [], left: List<Record> = [] }
 
 // Why a call was refused. A call that's refused changes nothing.
 pub type Problem =
@@ -65,7 +61,12 @@ pub type Dashboard {
   columns: Map<Text, Column> = Map(),
   charts: Map<Text, Chart> = Map(),
   selections: Map<Text, Selection> = Map(),
+  backdrop: Backdrop? = none,
 }
+
+// The other selections, combined, while one is dragged. A move then reads two masks, however many
+// selections there are. `words` is none if there are no others.
+type Backdrop { dragged: Text, words: List<u64>? }
 
 pub fn Dashboard.new(record_count: Int, combine: Combine = :intersection) -> Dashboard
     fails Problem {
@@ -136,12 +137,12 @@ pub fn Dashboard.draw(edit self, name: Str, chart: Str, take shape: Shape) -> ig
   if not shape.is_in_range() { fail :shape_out_of_range }
 
   if edit @selections.get(name) is some(existing) and existing.chart == chart {
-    changed_words = existing.redraw(target, shape)
-    return @refresh(changed_words)
+    is_stale = existing.redraw(target, shape)
+    return @refresh(name, is_stale)
   }
 
   @selections[name] = Selection.new(chart, target, shape, @record_count)
-  @refresh_all()
+  @refresh(name, @highlighted.every_block(true))
 }
 
 // Removes a selection, if there is one.
@@ -159,37 +160,54 @@ pub fn Dashboard.outline(self, name: Str) -> Shape? {
   shapes.converted(drawing.shape, drawing.view, target.view)
 }
 
-// Adding or removing a selection can affect any record.
-fn Dashboard.refresh_all(edit self) -> Change {
-  @refresh(List.filled_by(@highlighted.words.size, index => u32(index)))
-}
-
-// Brings some words of the highlight up to date. Their indexes are in ascending order.
-simd fn Dashboard.refresh(edit self, indexes: [u32]) -> Change {
-  var change = Change {}
-  for index in indexes {
-    (before, after) = (@highlighted.words[index], @combined_word(index))
-    if before == after { continue }
-    @highlighted.set_word(index, after)
-    for _, edit chart in @charts { chart.recount(index, before, after) }
-    mask.push_records(edit change.entered, index, after & ~before)
-    mask.push_records(edit change.left, index, before & ~after)
+// Brings the highlight up to date after one selection has changed in some blocks.
+fn Dashboard.refresh(edit self, name: Str, is_stale: [Bool]) -> Change {
+  if @backdrop?.dragged != name {
+    @backdrop = Backdrop { dragged: name, words: @combined(except: name) }
   }
 
+  first = (@selections.get(name) else panic("it was just drawn")).caught.words[..]
+  second = if @backdrop is some(backdrop) and backdrop.words is some(words) {
+    words[..]
+  } else {
+    first
+  }
+
+  change = highlight.refresh(edit @highlighted, Goal { combine: @combine, first, second }, is_stale)
+  @record(change)
   change
 }
 
-inline fn Dashboard.combined_word(self, index: Int) -> u64 {
-  var in_all = u64.max_value(), in_any: u64 = 0
-  for _, each_selection in @selections {
-    in_all &= each_selection.caught.words[index]
-    in_any |= each_selection.caught.words[index]
+// Removing a selection can affect any record.
+fn Dashboard.refresh_all(edit self) -> Change {
+  @backdrop = none
+  words = @combined(except: none) else List.filled(@highlighted.words.size, u64(0))
+  goal = Goal { combine: @combine, first: words, second: words }
+  is_stale = @highlighted.every_block(true)
+  change = highlight.refresh(edit @highlighted, goal, is_stale)
+  @record(change)
+  change
+}
+
+// Returns the words of the selections combined, or none if there are no selections to combine.
+fn Dashboard.combined(self, except: Str?) -> List<u64>? {
+  var total: List<u64>? = none
+  for name, each_selection in @selections {
+    if except == name { continue }
+    if edit total is some(words) {
+      @combine.add_to(edit words, each_selection.caught.words)
+    } else {
+      total = each_selection.caught.words
+    }
   }
 
-  match @combine {
-    :intersection => if @selections.is_empty() { 0 } else { in_all }
-    :union => in_any
-  }
+  total
+}
+
+// Brings the charts' counts up to date after a change of the highlight.
+fn Dashboard.record(edit self, change: Change) {
+  if change.entered.is_empty() and change.left.is_empty() { return }
+  for _, edit chart in @charts { chart.recount(@highlighted) }
 }
 
 pub fn Dashboard.counts(self, chart: Str) -> Counts fails Problem {

@@ -1,12 +1,54 @@
 // Sets of records, with a bit for each record.
 
 import masks
+import parallel
 
 // A record's row in its columns.
 pub type Record = u32
 
 // Bit k of word w stands for the number 64 * w + k.
 pub type Mask { pub readonly words: List<u64>, pub readonly count: Int }
+
+// Vector loops take a mask's words a block at a time.
+pub const block_words = 64
+pub const block_size = 64 * block_words
+
+// Returns a flag for each block.
+internal fn Mask.every_block(self, flag: Bool) -> List<Bool> {
+  List.filled(@words.size.ceil_div(block_words), flag)
+}
+
+// A shard is a run of whole blocks that one core works on, and keeps in its cache between calls.
+// A u16 can number its words.
+pub const max_shard_words = 1 << 16
+
+// Returns the word at which each shard starts, and then the number of words. Shards come in fours,
+// which keeps two or four cores evenly busy.
+internal fn Mask.shard_bounds(self) -> List<Int> {
+  count = max(@words.size.ceil_div(max_shard_words), 1).round_up(4)
+  size = max(@words.size.ceil_div(count), 1).round_up(block_words)
+  List.filled_by(@words.size.ceil_div(size) + 1, shard => min(shard * size, @words.size))
+}
+
+// Edits the shards in parallel. `change` gets a shard's number, the index of its first word and its
+// words, and returns how many more bits they now have, with a result of its own.
+internal inline fn Mask.edit_shards<R: Owned>(
+  edit self,
+  change: pure fn(Int, Int, edit [u64]) -> (Int, R),
+) -> List<R> {
+  bounds = @shard_bounds()
+  outcomes = parallel.map_parts(edit @words, bounds, (shard, edit words) => {
+    change(shard, bounds[shard], edit words)
+  })
+
+  var results = List<R>()
+  for (gain, outcome) in take outcomes {
+    @count += gain
+    results.push(outcome)
+  }
+
+  results
+}
 
 // Returns an empty mask with room for the numbers below `size`.
 internal fn Mask.new(size: Size) -> Mask {
@@ -33,11 +75,6 @@ pub inline fn Mask.has(self, record: Record) -> Bool {
   @words.get(record / 64) is some(word) and word & bit_of(record) != 0
 }
 
-internal inline fn Mask.add(edit self, record: Record) {
-  @count += Int(not @has(record))
-  @words[record / 64] |= bit_of(record)
-}
-
 internal inline fn Mask.flip(edit self, record: Record) {
   @count += 1 - 2 * Int(@has(record))
   @words[record / 64] ^= bit_of(record)
@@ -57,17 +94,69 @@ internal simd fn Mask.intersection(self, other: Mask) -> Mask {
   Mask { words, count: words.sum(word => word.count_ones()) }
 }
 
+// Returns how many records are in both masks.
+internal simd fn Mask.overlap(self, other: Mask) -> Int {
+  require @words.size == other.words.size
+
+  var count = 0
+  for index, word in @words { count += (word & other.words[index]).count_ones() }
+  count
+}
+
 // Returns the records in ascending order.
 pub simd fn Mask.list(self) -> List<Record> {
-  var records = List<Record>()
+  var records = List<Record>(), buffer = block_buffer()
   records.reserve(@count)
-  for index, word in @words { push_records(edit records, index, word) }
+  for number in 0..@words.size.ceil_div(block_words) {
+    block = block_at(@words, number)
+    records.extend(buffer[..list_block(block, number, edit buffer)])
+  }
+
   records
 }
 
-// Appends the records that are set in a word, which is at `index` in its mask.
-pub inline fn push_records(edit records: List<Record>, index: Int, word: u64) {
-  each_bit(word, bit => records.push(Record(64 * index + bit)))
+pub type Block = [u64; block_words]
+
+// Returns one block of some words, padded with zeros if it's the last.
+pub inline fn block_at(words: [u64], number: Int) -> Block {
+  var block: Block = [0; block_words]
+  part = words.chunk_up_to(number, block_words)
+  if part.size == block_words {
+    for k in 0..block_words { block[k] = part[k] }
+  } else {
+    block[..part.size].copy_from(part)
+  }
+
+  block
+}
+
+// `list_block` writes this many records at a time, even if a word has fewer, as that's quicker
+// than a branch that can't be predicted.
+const burst = 4
+
+pub type BlockBuffer = [Record; block_size + burst]
+
+pub inline fn block_buffer() -> BlockBuffer { [0; block_size + burst] }
+
+// Writes the records of a mask's block at the start of the buffer, and returns their number.
+pub inline fn list_block(block: Block, number: Int, edit buffer: BlockBuffer) -> Int {
+  var count = 0
+  each_bit(masks.bitmask_x64(k => block[k] != 0), k => {
+    first = Record(block_size * number + 64 * k)
+    var rest = block[k], at = count
+    count += rest.count_ones()
+    while rest != 0 {
+      edit slots = buffer[at..at + burst]
+      for slot in 0..burst {
+        slots[slot] = first | u32(masks.first_set_bit(rest))
+        rest = masks.clear_first_set_bit(rest)
+      }
+
+      at += burst
+    }
+  })
+
+  count
 }
 
 pub inline fn each_bit(word: u64, visit: fn(Int)) {

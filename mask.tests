@@ -17,5 +17,15 @@ test "a mask of values covers whole words and the part that's left" {
 
   both = evens.intersection(thirds)
   expect both.list() == List.filled_by(values.size.ceil_div(6), i => Record(6 * i))
-  expect both.count == values.size.ceil_div(6)
+  expect both.count == values.size.ceil_div(6) and evens.overlap(thirds) == both.count
+}
+
+test "shards are whole blocks that cover the mask, and a u16 can number their words" {
+  mask = Mask.new(each(0, 1, 4096, 4097, 1 << 24, (1 << 24) + 1))
+  bounds = mask.shard_bounds()
+  expect bounds[0] == 0 and bounds.last() == mask.words.size
+  for shard in 1..bounds.size {
+    expect bounds[shard - 1] % block_words == 0
+    expect 0 < bounds[shard] - bounds[shard - 1] <= 1 << 16
+  }
 }

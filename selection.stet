@@ -18,16 +18,16 @@ pub fn Selection.new(chart_name: Str, chart: Chart, take drawn: Shape, size: Siz
   Selection { chart: chart_name, drawing, caught }
 }
 
-// Changes the shape, on the chart that the selection was made on. Returns the indexes of the mask's
-// words that changed, in ascending order.
-pub fn Selection.redraw(edit self, chart: Chart, take drawn: Shape) -> List<u32> {
+// Changes the shape, on the chart that the selection was made on. Returns whether each block of the
+// mask may have changed.
+pub fn Selection.redraw(edit self, chart: Chart, take drawn: Shape) -> List<Bool> {
   drawing = Drawing { shape: drawn, view: chart.view }
-  var changed_words = Mask.new(@caught.words.size)
+  var is_changed = @caught.every_block(false)
   region.each_difference(chart.index, @drawing, drawing, record => {
     @caught.flip(record)
-    changed_words.add(record / 64)
+    is_changed[record / mask.block_size] = true
   })
 
   @drawing = drawing
-  changed_words.list()
+  is_changed
 }
