@@ -94,6 +94,13 @@ internal simd fn Mask.intersection(self, other: Mask) -> Mask {
   Mask { words, count: words.sum(word => word.count_ones()) }
 }
 
+// Visits the records from `first`, which starts a word, up to `end`, which ends one or the mask.
+internal inline fn Mask.each_between(self, first: Int, end: Int, visit: fn(Int)) {
+  for index in first / 64..end.ceil_div(64) {
+    each_bit(@words[index], bit => visit(64 * index + bit))
+  }
+}
+
 // Returns how many records are in both masks.
 internal simd fn Mask.overlap(self, other: Mask) -> Int {
   require @words.size == other.words.size

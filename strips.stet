@@ -1,0 +1,216 @@
+// A chart's index of one shard, which lets a drag skip the records that are far from what it
+// changed.
+//
+// The records are cut into strips by y, and each strip into tiles by x. The order only affects
+// speed, since each span is measured from its contents. Everything here is in coordinates and not
+// pixels, so a zoom or a resize doesn't touch it.
+
+import sorted/numbers
+import ./column { Source }
+import ./mask { Mask, Record }
+
+pub const tile_size = 64
+pub const max_strip_tiles = 512
+const max_strip_size = tile_size * max_strip_tiles
+
+pub data Span { low: F64, high: F64 }
+
+// A span is cut into this many equal steps, so that a byte says roughly where a record is in it.
+pub const steps = 256
+
+// Which step of its tile's x span and of its strip's y span each record is in.
+pub data Spots { xs: [u8; tile_size], ys: [u8; tile_size] }
+
+// Where each of a tile's records is in its shard of a mask.
+pub data Members { words: [u16; tile_size], bits: [u8; tile_size] }
+
+// Only a strip's last tile can be partly filled, and `last_lanes` has a bit for each record in it.
+pub data Strip { y: Span, first_tile: Int, tile_count: Int, last_lanes: u64 }
+
+// `spans`, `spots` and `members` have an item for each tile. Along a strip, neither end of the
+// tiles' x spans ever goes down.
+pub type Index {
+  pub readonly first_record: Int,
+  pub readonly strips: List<Strip> = [],
+  pub readonly spans: List<Span> = [],
+  pub readonly spots: List<Spots> = [],
+  pub readonly members: List<Members> = [],
+}
+
+// Indexes the records from `first` up to `end` that are in `shown`.
+pub fn Index.new(shown: Mask, first: Int, end: Int, x: Source, y: Source) -> Index {
+  (records, starts) = bucketed(shown, first, end, y)
+  var index = Index { first_record: first }, scratch = Scratch {}
+  most_tiles = records.size / tile_size + starts.size
+  index.spans.reserve_exact(most_tiles)
+  index.spots.reserve_exact(most_tiles)
+  index.members.reserve_exact(most_tiles)
+
+  for bucket in 1..starts.size {
+    for strip in records[starts[bucket - 1]..starts[bucket]].chunks(max_strip_size) {
+      scratch.load(strip, x, y)
+      index.add_strip(strip, scratch)
+    }
+  }
+
+  index
+}
+
+pub inline fn Index.record(self, tile: Int, lane: Int) -> Record {
+  members = @members[tile]
+  Record(@first_record + 64 * Int(members.words[lane]) + members.bits[lane])
+}
+
+// Groups the shown records into buckets by their values. Returns the records, with the position at
+// which each bucket starts and then their number.
+fn bucketed(shown: Mask, first: Int, end: Int, y: Source) -> (List<Record>, List<Int>) {
+  limits = bucket_limits(shown, first, end, y)
+  buckets = List.filled_by(end - first, at => bucket_of(y.value(first + at), limits))
+
+  var starts = List.filled(limits.size + 1, 0)
+  shown.each_between(first, end, record => starts[Int(buckets[record - first]) + 1] += 1)
+  for bucket in 1..starts.size { starts[bucket] += starts[bucket - 1] }
+
+  var next = copy starts, records = List.filled(starts[limits.size], Record(0))
+  shown.each_between(first, end, record => {
+    edit at = next[buckets[record - first]]
+    records[at] = Record(record)
+    at += 1
+  })
+
+  (records, starts)
+}
+
+// Returns the value at which each bucket starts, padded to a power of two. There are about as many
+// buckets as a bucket has tiles.
+fn bucket_limits(shown: Mask, first: Int, end: Int, y: Source) -> List<F64> {
+  per_bucket = 32
+  var sample = List<F64>()
+  for n in 0..per_bucket * ((end - first) / tile_size).isqrt() {
+    // Steps of the golden ratio spread evenly, and don't fall in with data that repeats.
+    record = first + Int((u64(n) *% 0x9e37_79b9_7f4a_7c15).mul_high(u64(end - first)))
+    if shown.has(Record(record)) { sample.push(y.value(record)) }
+  }
+
+  sample.sort()
+  var limits: List<F64> = [-F64.infinity()]
+  for at in 0..sample.size by per_bucket {
+    value = sample[at]
+    if value > limits[limits.size - 1] { limits.push(value) }
+
+    // A very common value gets a bucket to itself, which a shape's border then can't cut through.
+    if sample.get(at + per_bucket / 2) == value and value == limits[limits.size - 1] {
+      limits.push(value.nextafter(F64.infinity()))
+    }
+  }
+
+  limits.grow_to(1 << u64(limits.size - 1).bit_width(), F64.infinity())
+  limits
+}
+
+// A binary search with no branches. The number of limits is a power of two.
+inline fn bucket_of(value: F64, limits: [F64]) -> u16 {
+  var bucket = 0, step = limits.size / 2
+  while step > 0 {
+    bucket += step * Int(value >= limits[bucket + step])
+    step /= 2
+  }
+
+  u16(bucket)
+}
+
+// One strip's coordinates. Each key ends with a position in those, and the keys are in order of x.
+type Scratch { xs: List<F64> = [], ys: List<F64> = [], keys: List<u64> = [] }
+
+const position_bits = u64(max_strip_size - 1)
+
+inline fn position_in(key: u64) -> Int { Int(key & position_bits) }
+
+simd fn Scratch.load(edit self, records: [Record], x: Source, y: Source) {
+  resize(edit @xs, records.size, 0.0)
+  resize(edit @ys, records.size, 0.0)
+  resize(edit @keys, records.size, 0)
+  x.read_coordinates(records, edit @xs)
+  y.read_coordinates(records, edit @ys)
+  for at, edit key in @keys { key = (@xs[at].ordered_bits() & ~position_bits) | u64(at) }
+  if not @keys.is_sorted() { numbers.sort_u64s(edit @keys) }
+}
+
+fn resize<T: Copy>(edit items: List<T>, size: Size, filler: T) {
+  from filler
+
+  items.truncate(size)
+  items.grow_to(size, filler)
+}
+
+simd fn Index.add_strip(edit self, records: [Record], scratch: Scratch) {
+  require not records.is_empty()
+
+  tile_count = records.size.ceil_div(tile_size)
+  strip = Strip {
+    y: span_of(scratch.ys),
+    first_tile: @spans.size,
+    tile_count,
+    last_lanes: u64.max_value() >> (tile_count * tile_size - records.size),
+  }
+
+  @spans.append(tile_spans(scratch))
+
+  var xs = [0.0; tile_size], ys = [0.0; tile_size], offsets = [u32(0); tile_size]
+  for tile, span in @spans[strip.first_tile..] {
+    keys = scratch.keys.chunk_up_to(tile, tile_size)
+    for lane in 0..tile_size {
+      at = position_in(keys[min(lane, keys.size - 1)])
+      (xs[lane], ys[lane]) = (scratch.xs[at], scratch.ys[at])
+      offsets[lane] = records[at] - u32(@first_record)
+    }
+
+    @spots.push(Spots { xs: steps_in(span, xs), ys: steps_in(strip.y, ys) })
+
+    var members = Members { words: [0; tile_size], bits: [0; tile_size] }
+    for lane in 0..tile_size { members.words[lane] = u16(offsets[lane] / 64) }
+    for lane in 0..tile_size { members.bits[lane] = u8(offsets[lane] % 64) }
+    @members.push(members)
+  }
+
+  @strips.push(strip)
+}
+
+// The keys leave out the last bits of x, so spans may have to be widened to be in order.
+inline fn tile_spans(scratch: Scratch) -> List<Span> {
+  var xs = [0.0; tile_size], spans = List<Span>()
+  for keys in scratch.keys.chunks(tile_size) {
+    for lane, key in keys { xs[lane] = scratch.xs[position_in(key)] }
+    spans.push(span_of(xs[..keys.size]))
+  }
+
+  for at in 1..spans.size { spans[at].high = max(spans[at].high, spans[at - 1].high) }
+  for at in reverse 1..spans.size { spans[at - 1].low = min(spans[at - 1].low, spans[at].low) }
+  spans
+}
+
+inline fn span_of(values: [F64]) -> Span {
+  var low = F64.infinity(), high = -F64.infinity()
+  for value in values {
+    low = min(low, value)
+    high = max(high, value)
+  }
+
+  Span { low, high }
+}
+
+inline fn steps_in(span: Span, values: [F64; tile_size]) -> [u8; tile_size] {
+  var numbers = [u8(0); tile_size]
+  if span.low == span.high { return numbers }
+
+  // Halving keeps the widest spans from overflowing, but would round the narrowest.
+  factor = if (span.high - span.low).is_finite() { 1.0 } else { 0.5 }
+  (low, width) = (factor * span.low, factor * span.high - factor * span.low)
+  for lane in 0..tile_size {
+    // The high end itself belongs to the last step.
+    numbers[lane] =
+      u8(((factor * values[lane] - low) / width * F64(steps)).to_int_clamped(0, steps - 1))
+  }
+
+  numbers
+}

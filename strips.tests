@@ -1,0 +1,70 @@
+import random
+import ./samples
+import ./scale { Kind }
+
+fn index_of(xs: [F64], ys: [F64], first: Int) -> (Index, List<Record>) {
+  shown =
+    Mask.of(xs, x => Kind.linear.can_show(x)).intersection(Mask.of(ys, y => Kind.log.can_show(y)))
+  (x, y) = (Source { values: xs, kind: :linear }, Source { values: ys, kind: :log })
+  (Index.new(shown, first, xs.size, x, y), shown.list().filter(record => record >= first))
+}
+
+// Halves, with a little to spare, since a span can be as wide as the floats are.
+fn is_in_step(value: F64, span: Span, step: u8) -> Bool {
+  width = span.high / 512.0 - span.low / 512.0
+  offset = value / 2.0 - span.low / 2.0
+  span.low <= value <= span.high
+    and (F64(step) - 0.001) * width - 1e-320 <= offset <= (F64(step) + 1.001) * width + 1e-320
+}
+
+fn expect_sound(xs: [F64], ys: [F64], first: Int) {
+  (index, shown) = index_of(xs, ys, first)
+  var records = List<Record>()
+  for strip in index.strips {
+    expect 0 < strip.tile_count <= max_strip_tiles
+    spans = index.spans[strip.first_tile..][..strip.tile_count]
+    expect spans.is_sorted_by(span => span.low) and spans.is_sorted_by(span => span.high)
+    for at, span in spans {
+      tile = strip.first_tile + at
+      mask.each_bit(if at == spans.size - 1 { strip.last_lanes } else { u64.max_value() }, lane => {
+        record = index.record(tile, lane)
+        records.push(record)
+        expect is_in_step(xs[record], span, index.spots[tile].xs[lane])
+        expect is_in_step(ys[record].log10(), strip.y, index.spots[tile].ys[lane])
+      })
+    }
+  }
+
+  expect records.sorted() == shown
+}
+
+test "each shown record is in one tile, inside its spans and its steps" {
+  count = each(0, 1, 63, 64, 65, 257, 3000)
+  var rng = random.new(each(0..8))
+  xs = samples.column(edit rng, count)
+  expect_sound(xs, samples.column(edit rng, count), if count > 128 { 128 } else { 0 })
+}
+
+test "values that differ only in their last bits keep their spans in order" {
+  var rng = random.new(1)
+  xs = List.filled_by(1000, _ => 1.0 + F64(rng.below(1000)) * F64.epsilon())
+  expect_sound(xs, List.filled(1000, 1.0), 0)
+}
+
+test "a value that's too common for one strip gets several" {
+  count = max_strip_size + 100
+  expect_sound(List.filled_by(count, n => F64(n % 1000)), List.filled(count, 3.0), 0)
+}
+
+test "tiles overlap little, so a drag touches few of them" {
+  var rng = random.new(1)
+  xs = List.filled_by(20_000, _ => rng.float())
+  (index, _) = index_of(xs, List.filled_by(20_000, _ => 10.0.pow(rng.float())), 0)
+  area = index.strips.sum(strip => {
+    spans = index.spans[strip.first_tile..][..strip.tile_count]
+    (strip.y.high - strip.y.low) * spans.sum(span => span.high - span.low)
+  })
+
+  // The records fill a square of area 1. In their own order, the tiles' areas would add up to 300.
+  expect area <= 1.0 and index.strips.size > 10
+}
