@@ -109,6 +109,12 @@ pub inline fn place(scale: Scale, coordinate: F64) -> F64 {
   if (coordinate == high) | (is_past_end != (coordinate > high)) { end } else { pixel }
 }
 
+// Whether larger coordinates are at smaller pixels.
+pub inline fn is_reversed(scale: Scale) -> Bool { scale.start > scale.end }
+
+// The rounding in `place` grows with this, as well as with the pixel that it returns.
+pub inline fn reach(scale: Scale) -> F64 { scale.start.abs() + scale.end.abs() }
+
 // Returns where `to` draws what `from` draws at a pixel. The scales are of the same kind.
 pub fn convert(pixel: F64, from: Scale, to: Scale) -> F64 {
   if from == to { return pixel }

@@ -1,0 +1,96 @@
+// Shapes as edges, which is the one form that records are tested against.
+//
+// A shape catches a pixel if an odd number of its edges do. So the pixels that *changed* are those
+// that the old and new edges together catch, and any edge that's in both cancels out.
+
+import ./shape { Point, Shape }
+
+const infinity = F64.infinity()
+
+// Catches the pixels to its left, from `min_y` up to but not including `max_y`. Its line passes
+// through (`x`, `y`), and moves right by `run`, which may be negative, as it rises by `rise`.
+pub data Edge { x: F64, y: F64, run: F64, rise: F64, min_y: F64, max_y: F64 }
+
+fn Edge.between(a: Point, b: Point) -> Edge {
+  (first, last) = if a.y < b.y { (a, b) } else { (b, a) }
+  Point { x, y } = first
+  Edge { x, y, run: last.x - x, rise: last.y - y, min_y: y, max_y: last.y }
+}
+
+// Any of the three may be infinite.
+pub inline fn Edge.upright(x: F64, min_y: F64, max_y: F64) -> Edge {
+  Edge { x, y: 0.0, run: 0.0, rise: 1.0, min_y, max_y }
+}
+
+// Catches every pixel from `min_y` on.
+pub inline fn Edge.level(min_y: F64) -> Edge { Edge.upright(infinity, min_y, infinity) }
+
+// A pixel is to the left of the edge if `across(x) < along(y)`. Rounding can't make either of these
+// reverse direction, so their values at a tile's borders decide exactly for all that's inside it.
+pub inline fn Edge.across(self, x: F64) -> F64 { (x - @x) * @rise }
+pub inline fn Edge.along(self, y: F64) -> F64 { (y - @y) * @run }
+
+// The pixel has to be finite.
+pub inline fn Edge.catches(self, x: F64, y: F64) -> Bool {
+  (y >= @min_y) & (y < @max_y) & (@across(x) < @along(y))
+}
+
+// A record that's far out of view can be placed at infinity. The largest float is on the same side
+// of every shape's border, and an edge can test it.
+pub inline fn finite(pixel: F64) -> F64 {
+  if pixel.abs() == infinity { F64.max_value().copysign(pixel) } else { pixel }
+}
+
+// Returns edges that together catch what just one of two shapes does. At each y, an even number of
+// them begin or end.
+pub fn difference(before: Shape?, after: Shape) -> List<Edge> {
+  var edges = sides(after), ends = corners(after)
+  if before is some(shape) {
+    ends.append(corners(shape))
+
+    // A drag adds, moves or removes points in one place, so the shared edges are at the two ends.
+    others = sides(shape)
+    head = edges.common_prefix(others).size
+    tail = edges[head..].common_suffix(others[head..]).size
+    edges.truncate(edges.size - tail)
+    edges.remove_range(0, head)
+    edges.extend(others[head..others.size - tail])
+  }
+
+  // Joining the corners in order leaves out what two sides on the same line share.
+  ends.sort_with((a, b) => a.x < b.x or (a.x == b.x and a.y < b.y))
+  for pair in ends.chunks(2) {
+    if pair[0].y != pair[1].y { edges.push(Edge.upright(pair[0].x, pair[0].y, pair[1].y)) }
+  }
+
+  edges
+}
+
+// Returns a lasso's edges, in the order that they were drawn.
+fn sides(shape: Shape) -> List<Edge> {
+  :lasso(points) = shape else return []
+  var edges = List<Edge>()
+  edges.reserve(points.size)
+  for at, point in points {
+    next = points[if at + 1 == points.size { 0 } else { at + 1 }]
+    if next.y != point.y { edges.push(Edge.between(point, next)) }
+  }
+
+  edges
+}
+
+// Returns the ends of the two upright edges of a box. A range is a box that's endless one way.
+fn corners(shape: Shape) -> List<Point> {
+  endless = [-infinity, infinity]
+  (xs, ys) = match shape {
+    :box(a, b) => (borders(a.x, b.x), borders(a.y, b.y))
+    :x_range(a, b) => (borders(a, b), endless)
+    :y_range(a, b) => (endless, borders(a, b))
+    :lasso(_) => return []
+  }
+
+  List.filled_by(4, n => Point { x: xs[n / 2], y: ys[n % 2] })
+}
+
+// Returns the first pixel that's in a range, and the first that's past it.
+fn borders(a: F64, b: F64) -> [F64; 2] { [min(a, b), max(a, b).nextafter(infinity)] }

@@ -1,0 +1,36 @@
+import random
+import ./plain
+import ./samples
+
+fn at(x: F64, y: F64) -> Point { Point { x, y } }
+
+test "the edges of a change catch the pixels that just one of its shapes does" (seed: u32) {
+  var rng = random.new(seed)
+  chart = samples.chart(edit rng, 60)
+  before = samples.new_shape(edit rng, chart)
+  after = if rng.chance(0.5) {
+    samples.dragged(edit rng, chart, before)
+  } else {
+    samples.new_shape(edit rng, chart)
+  }
+
+  edges = difference(before, after)
+  for record in 0..60 {
+    point = chart.position(record) else continue
+    votes = edges.count(edge => edge.catches(finite(point.x), finite(point.y)))
+    expect (votes % 2 == 1) == (plain.contains(before, point) != plain.contains(after, point))
+  }
+
+  ends = edges.flat_map(edge => [edge.min_y, edge.max_y])
+  expect ends.all(y => ends.count(other => other == y) % 2 == 0)
+}
+
+test "adding a point to a long lasso leaves three edges to test" {
+  points = List.filled_by(500, i => at(F64(i).cos(), F64(i).sin()))
+  expect difference(:lasso(points[..499].list()), :lasso(points)).size == 3
+}
+
+test "the sides of a box that didn't move leave nothing to test" {
+  edges = difference(:box(at(1.0, 1.0), at(7.0, 7.0)), :box(at(1.0, 1.0), at(8.0, 8.0)))
+  expect edges.all(edge => edge.x > 7.0 or edge.min_y > 7.0)
+}

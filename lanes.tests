@@ -1,0 +1,83 @@
+import random { Rng }
+import ./column { Source }
+import ./mask { Mask }
+import ./plain { Chart }
+import ./samples
+import ./shape { Point, Shape }
+import ./strips { Index }
+
+// Checks every verdict on every tile, and returns how many records were left in doubt.
+fn doubts(chart: Chart, drawn: Shape) -> Int {
+  view = samples.view_of(chart)
+  shown = Mask
+    .of(chart.xs, x => chart.x.position(x) is not none)
+    .intersection(Mask.of(chart.ys, y => chart.y.position(y) is not none))
+  x = Source { values: chart.xs, kind: chart.x.kind }
+  index = Index.new(shown, 0, chart.xs.size, x, Source { values: chart.ys, kind: chart.y.kind })
+
+  var count = 0
+  for edge in edges.difference(none, drawn) {
+    for strip in index.strips {
+      crossing = Crossing.new(edge, pixels_of(strip.y, view.y), view.y)
+      for tile in strip.first_tile..strip.first_tile + strip.tile_count {
+        ruler = Ruler.new(pixels_of(index.spans[tile], view.x), view.x)
+        Verdict { sure, possible } = crossing.test_cut(index.spots[tile], ruler)
+        count += (possible & ~sure).count_ones()
+        for lane in 0..tile_size {
+          point = chart.position(index.record(tile, lane)) else panic("it's shown")
+          is_caught = edge.catches(finite(point.x), finite(point.y))
+          expect (if is_caught { possible } else { ~sure }) & (u64(1) << lane) != 0
+        }
+      }
+    }
+  }
+
+  count
+}
+
+test "a record that isn't in doubt has the exact answer" (seed: u32) {
+  var rng = random.new(seed)
+  chart = samples.chart(edit rng, 200)
+  _ = doubts(chart, samples.new_shape(edit rng, chart))
+}
+
+// The values are a few floats apart, or as far apart as can be, and the pixels may be too.
+fn strained(edit rng: Rng) -> (List<F64>, plain.Axis) {
+  (middle, gap) =
+    [(1.0, 2e-16), (0.0, 5e-324), (1e15, 0.125), (0.0, 1e305), (7.0, 1e-3)][rng.below(5)]
+  values = List.filled_by(150, _ => middle + gap * F64(rng.between(-1500, 1500)))
+  loop {
+    domain =
+      [(0.0, 1.0), (middle, middle + 700.0 * gap), (-1e100, 3.0), (0.0, 1e-300)][rng.below(4)]
+    pixels =
+      [(0.0, 1.0), (800.0, 0.3), (1e9, 1e9 + 1.0), (-1e140, 1e-5), (1e-100, 0.0)][rng.below(5)]
+    _ = Scale.linear(domain, pixels) catch _ { continue }
+    return (values, plain.Axis { kind: :linear, domain, pixels })
+  }
+}
+
+test "that holds where rounding, overflow or underflow is larger than a step" (seed: u32) {
+  var rng = random.new(seed)
+  ((xs, x), (ys, y)) = (strained(edit rng), strained(edit rng))
+  chart = Chart { xs, ys, x, y }
+  points = List.filled_by(4, _ => {
+    point = chart.position(rng.below(xs.size)) else panic("it's shown")
+    Point { x: point.x.clamp(-1e150, 1e150), y: point.y.clamp(-1e150, 1e150) }
+  })
+
+  _ = doubts(chart, :lasso(points))
+  _ = doubts(chart, :box(points[0], points[1]))
+}
+
+test "few ordinary records are in doubt" {
+  var rng = random.new(1)
+  axis = plain.Axis { kind: :linear, domain: (0.0, 1.0), pixels: (600.0, 0.0) }
+  xs = List.filled_by(2000, _ => rng.float())
+  chart = Chart { xs, ys: List.filled_by(2000, _ => rng.float()), x: axis, y: axis }
+  triangle: List<Point> = [
+    Point { x: 50.0, y: 50.0 },
+    Point { x: 550.0, y: 200.0 },
+    Point { x: 200.0, y: 550.0 },
+  ]
+  expect doubts(chart, :lasso(triangle)) < 20
+}
