@@ -1,8 +1,10 @@
 // One chart: which records it can show, and where it draws them.
 
+import parallel
+import ./column { Source }
 import ./mask { Mask, Record }
 import ./scale { Kind, Scale, View, place }
-import ./tiles { Index, Source }
+import ./strips { Index }
 
 // Columns are shared with the dashboard and its other charts.
 pub type Column = Frozen<List<F64>>
@@ -18,7 +20,7 @@ pub type Chart {
   ys: Column,
   pub readonly view: View,
   pub readonly shown: Mask,
-  pub readonly index: Index,
+  pub readonly indexes: List<Index>,  // There's one for each shard.
   highlighted_shown: Int,
 }
 
@@ -26,13 +28,17 @@ pub fn Chart.new(take xs: Column, take ys: Column, view: View, highlighted: Mask
   require xs.size == ys.size
 
   shown = showable(view.x.kind, xs).intersection(showable(view.y.kind, ys))
-  index = Index.new(
-    shown.list(),
-    Source { values: xs, kind: view.x.kind },
-    Source { values: ys, kind: view.y.kind },
-  )
+  (x, y) = (Source { values: xs, kind: view.x.kind }, Source { values: ys, kind: view.y.kind })
+  bounds = shown.shard_bounds()
+  indexes = parallel.filled_by(bounds.size - 1, shard => {
+    Index.new(shown, 64 * bounds[shard], min(64 * bounds[shard + 1], xs.size), x, y)
+  })
 
-  Chart { xs, ys, view, shown, index, highlighted_shown: shown.overlap(highlighted) }
+  Chart { xs, ys, view, shown, indexes, highlighted_shown: shown.overlap(highlighted) }
+}
+
+pub fn Chart.sources(self) -> (Source, Source) {
+  (Source { values: @xs, kind: @view.x.kind }, Source { values: @ys, kind: @view.y.kind })
 }
 
 simd fn showable(kind: Kind, values: [F64]) -> Mask {

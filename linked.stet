@@ -136,7 +136,9 @@ pub fn Dashboard.draw(edit self, name: Str, chart: Str, take shape: Shape) -> ig
   target = @charts.get(chart) else fail :no_chart(chart)
   if not shape.is_in_range() { fail :shape_out_of_range }
 
-  if edit @selections.get(name) is some(existing) and existing.chart == chart {
+  if edit @selections.get(name) is some(existing)
+      and existing.chart == chart
+      and existing.view == target.view {
     is_stale = existing.redraw(target, shape)
     return @refresh(name, is_stale)
   }
@@ -155,9 +157,9 @@ pub fn Dashboard.selection(self, name: Str) -> read Mask? { (try @selections.get
 
 // Returns a selection's shape in its chart's current pixels, to draw or drag it after a zoom.
 pub fn Dashboard.outline(self, name: Str) -> Shape? {
-  Selection { chart, drawing, .. } = try @selections.get(name)
+  Selection { chart, shape, view, .. } = try @selections.get(name)
   target = @charts.get(chart) else panic("a chart's selections are removed with it")
-  shapes.converted(drawing.shape, drawing.view, target.view)
+  shapes.converted(shape, view, target.view)
 }
 
 // Brings the highlight up to date after one selection has changed in some blocks.

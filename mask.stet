@@ -75,7 +75,7 @@ pub inline fn Mask.has(self, record: Record) -> Bool {
   @words.get(record / 64) is some(word) and word & bit_of(record) != 0
 }
 
-internal inline fn Mask.flip(edit self, record: Record) {
+inline fn Mask.flip(edit self, record: Record) {
   @count += 1 - 2 * Int(@has(record))
   @words[record / 64] ^= bit_of(record)
 }
