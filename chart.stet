@@ -1,13 +1,10 @@
 // One chart: which records it can show, and where it draws them.
 
 import parallel
-import ./column { Source }
+import ./column { Column, Source }
 import ./mask { Mask, Record }
-import ./scale { Kind, Scale, View, place }
+import ./scale { Kind, View }
 import ./strips { Index }
-
-// Columns are shared with the dashboard and its other charts.
-pub type Column = Frozen<List<F64>>
 
 // `records[i]` is drawn at the pixel (`xs[i]`, `ys[i]`).
 pub data Positions { records: List<Record>, xs: List<F64>, ys: List<F64> }
@@ -16,29 +13,25 @@ pub data Positions { records: List<Record>, xs: List<F64>, ys: List<F64> }
 pub data Counts { shown: Int, unshown: Int, highlighted_shown: Int, highlighted_unshown: Int }
 
 pub type Chart {
-  xs: Column,
-  ys: Column,
+  pub readonly x: Source,
+  pub readonly y: Source,
   pub readonly view: View,
   pub readonly shown: Mask,
   pub readonly indexes: List<Index>,  // There's one for each shard.
+  size: Size,
   highlighted_shown: Int,
 }
 
 pub fn Chart.new(take xs: Column, take ys: Column, view: View, highlighted: Mask) -> Chart {
-  require xs.size == ys.size
-
-  shown = showable(view.x.kind, xs).intersection(showable(view.y.kind, ys))
-  (x, y) = (Source { values: xs, kind: view.x.kind }, Source { values: ys, kind: view.y.kind })
+  size = xs.values.size
+  shown = showable(view.x.kind, xs.values).intersection(showable(view.y.kind, ys.values))
+  (x, y) = (Source { column: xs, kind: view.x.kind }, Source { column: ys, kind: view.y.kind })
   bounds = shown.shard_bounds()
   indexes = parallel.filled_by(bounds.size - 1, shard => {
-    Index.new(shown, 64 * bounds[shard], min(64 * bounds[shard + 1], xs.size), x, y)
+    Index.new(shown, 64 * bounds[shard], min(64 * bounds[shard + 1], size), x, y)
   })
 
-  Chart { xs, ys, view, shown, indexes, highlighted_shown: shown.overlap(highlighted) }
-}
-
-pub fn Chart.sources(self) -> (Source, Source) {
-  (Source { values: @xs, kind: @view.x.kind }, Source { values: @ys, kind: @view.y.kind })
+  Chart { x, y, view, shown, indexes, size, highlighted_shown: shown.overlap(highlighted) }
 }
 
 simd fn showable(kind: Kind, values: [F64]) -> Mask {
@@ -61,46 +54,41 @@ pub fn Chart.set_view(edit self, view: View) {
   @view = view
 }
 
+pub fn Chart.shows_all(self) -> Bool { @shown.count == @size }
+
+// Whether each record's x and y pixels are the same.
+pub fn Chart.has_one_axis(self) -> Bool { @x.is_same(@y) and @view.x == @view.y }
+
 pub fn Chart.recount(edit self, highlighted: Mask) {
-  @highlighted_shown = if @shown.count == @xs.size {
-    highlighted.count
-  } else {
-    @shown.overlap(highlighted)
-  }
+  @highlighted_shown = if @shows_all() { highlighted.count } else { @shown.overlap(highlighted) }
 }
 
 pub fn Chart.counts(self, highlighted: Mask) -> Counts {
   Counts {
     shown: @shown.count,
-    unshown: @xs.size - @shown.count,
+    unshown: @size - @shown.count,
     highlighted_shown: @highlighted_shown,
     highlighted_unshown: highlighted.count - @highlighted_shown,
   }
 }
 
+// A batch's records stay in the cache from one axis to the other.
+const batch_size = 2048
+
 // The chart must be able to show all of the records.
 pub fn Chart.positions(self, take records: List<Record>) -> Positions {
-  xs = project(@view.x, @xs, records)
-  ys = project(@view.y, @ys, records)
-  Positions { records, xs, ys }
-}
-
-// A batch stays in the cache from one of its loops to the next.
-const batch_size = 4096
-
-fn project(along: Scale, values: [F64], records: [Record]) -> List<F64> {
-  var pixels = List.filled(records.size, 0.0)
-  pixels.parallel_chunks(batch_size, (first, edit batch) => {
-    project_batch(along, values, records[first..first + batch.size], edit batch)
+  var xs = List.filled(records.size, 0.0), ys = List.filled(records.size, 0.0)
+  parallel.each_index(records.size.ceil_div(batch_size), number => {
+    edit batch_xs = xs.chunk_up_to(number, batch_size)
+    edit batch_ys = ys.chunk_up_to(number, batch_size)
+    batch = records.chunk_up_to(number, batch_size)
+    @x.read_pixels(@view.x, batch, edit batch_xs)
+    if @has_one_axis() {
+      batch_ys.copy_from(batch_xs)
+    } else {
+      @y.read_pixels(@view.y, batch, edit batch_ys)
+    }
   })
 
-  pixels
-}
-
-simd fn project_batch(along: Scale, values: [F64], records: [Record], edit pixels: [F64]) {
-  require pixels.size == records.size
-
-  for at, record in records { pixels[at] = values[record] }
-  scale.transform_all(along.kind, edit pixels)
-  for edit pixel in pixels { pixel = place(along, pixel) }
+  Positions { records, xs, ys }
 }

@@ -1,21 +1,49 @@
-// Reads a column's values the way that a kind of scale sees them.
+// Columns, and their values the way that a kind of scale sees them.
 
 import ./mask { Record }
-import ./scale { Kind }
+import ./scale { Kind, Row, Scale, row_size }
+
+// Columns are shared by the dashboard and its charts. No two of a dashboard's have the same `id`.
+pub data Column { id: Int, values: Frozen<List<F64>> }
 
 // A column, and the kind of scale that it's drawn with.
-pub data Source { values: [F64], kind: Kind }
+pub data Source { column: Column, kind: Kind }
 
-pub inline fn Source.value(self, record: Int) -> F64 { @values[record] }
+pub fn Source.is_same(self, other: Source) -> Bool {
+  @column.id == other.column.id and @kind == other.kind
+}
 
-// Finds the coordinates of some records, which the kind of scale must be able to show.
-pub fn Source.read_coordinates(self, records: [Record], edit coordinates: [F64]) {
-  require coordinates.size == records.size
+pub inline fn Source.value(self, record: Int) -> F64 { @column.values[record] }
 
-  for at, record in records {
-    if records.get(at + 32) is some(later) { @values.prefetch(later) }
-    coordinates[at] = @values[record]
+// Finds some records' coordinates. Just those that the kind of scale can't show aren't finite.
+pub simd fn Source.read_coordinates(self, records: [Record], edit coordinates: [F64]) {
+  @read(records, edit coordinates, value => value)
+}
+
+// Finds the pixels of some records, which the scale must be able to show.
+pub simd fn Source.read_pixels(self, along: Scale, records: [Record], edit pixels: [F64]) {
+  @read(records, edit pixels, coordinate => scale.place(along, coordinate))
+}
+
+// About this many reads can be on their way from memory at once.
+const lookahead = 48
+
+inline fn Source.read(self, records: [Record], edit out: [F64], finish: fn(F64) -> F64) {
+  require out.size == records.size
+
+  values = @column.values[..]
+  for record in records.first_items(lookahead) { values.prefetch(record) }
+  var row: Row = [1.0; row_size]
+  for number in 0..records.size.ceil_div(row_size) {
+    at = number * row_size
+    if at + lookahead + row_size <= records.size {
+      for record in records[at + lookahead..][..row_size] { values.prefetch(record) }
+    }
+
+    part = records.chunk_up_to(number, row_size)
+    for lane, record in part { row[lane] = values[record] }
+    scale.transform_row(@kind, edit row)
+    for lane in 0..row_size { row[lane] = finish(row[lane]) }
+    scale.store_row(row, edit out.chunk_up_to(number, row_size))
   }
-
-  scale.transform_all(@kind, edit coordinates)
 }

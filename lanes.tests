@@ -1,5 +1,4 @@
 import random { Rng }
-import ./column { Source }
 import ./mask { Mask }
 import ./plain { Chart }
 import ./samples
@@ -12,8 +11,8 @@ fn doubts(chart: Chart, drawn: Shape) -> Int {
   shown = Mask
     .of(chart.xs, x => chart.x.position(x) is not none)
     .intersection(Mask.of(chart.ys, y => chart.y.position(y) is not none))
-  x = Source { values: chart.xs, kind: chart.x.kind }
-  index = Index.new(shown, 0, chart.xs.size, x, Source { values: chart.ys, kind: chart.y.kind })
+  (x, y) = samples.sources_of(chart)
+  index = Index.new(shown, 0, chart.xs.size, x, y)
 
   var count = 0
   for edge in edges.difference(none, drawn) {

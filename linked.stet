@@ -2,7 +2,8 @@
 
 pub module
 
-import ./chart as charts { Chart, Column }
+import ./chart as charts { Chart }
+import ./column { Column }
 import ./highlight { Goal }
 import ./mask
 import ./scale { View }
@@ -80,7 +81,7 @@ pub fn Dashboard.add_column(edit self, name: Str, take values: List<F64>) fails 
 
   if @columns.has(name) { fail :name_taken(name) }
   if values.size != @record_count { fail :wrong_column_size(values.size) }
-  @columns[name] = Frozen.of(values)
+  @columns[name] = Column { id: @columns.size, values: Frozen.of(values) }
 }
 
 // Adds a chart and indexes its records, which is the one slow call. For a chart with a single
@@ -219,7 +220,7 @@ pub fn Dashboard.counts(self, chart: Str) -> Counts fails Problem {
 // Returns the highlighted records that a chart can show, in ascending order, with their positions.
 pub fn Dashboard.highlights(self, chart: Str) -> Positions fails Problem {
   target = @chart_named(chart)
-  target.positions(target.shown.intersection(@highlighted).list())
+  target.positions(target.shown.list_shared(@highlighted))
 }
 
 // Returns every record that a chart can show, in ascending order, with its position. That includes
@@ -232,8 +233,8 @@ pub fn Dashboard.positions(self, chart: Str) -> Positions fails Problem {
 // Returns those of the records that a chart can show, in the same order, with their positions.
 pub fn Dashboard.positions_of(self, chart: Str, records: [Record]) -> Positions fails Problem {
   target = @chart_named(chart)
-  if records.first_where(record => record >= @record_count) is some(bad) { fail :no_record(bad) }
-  target.positions(records.filter(record => target.shown.has(record)))
+  if mask.first_beyond(records, @record_count) is some(bad) { fail :no_record(bad) }
+  target.positions(if target.shows_all() { records.list() } else { target.shown.filter(records) })
 }
 
 fn Dashboard.chart_named(self, name: Str) -> read Chart fails Problem {

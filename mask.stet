@@ -102,24 +102,83 @@ internal inline fn Mask.each_between(self, first: Int, end: Int, visit: fn(Int))
 }
 
 // Returns how many records are in both masks.
-internal simd fn Mask.overlap(self, other: Mask) -> Int {
-  require @words.size == other.words.size
+internal fn Mask.overlap(self, other: Mask) -> Int { overlap_of(@words, other.words) }
+
+simd fn overlap_of(a: [u64], b: [u64]) -> Int {
+  require a.size == b.size
 
   var count = 0
-  for index, word in @words { count += (word & other.words[index]).count_ones() }
+  for index, word in a { count += (word & b[index]).count_ones() }
   count
 }
 
 // Returns the records in ascending order.
-pub simd fn Mask.list(self) -> List<Record> {
-  var records = List<Record>(), buffer = block_buffer()
-  records.reserve(@count)
-  for number in 0..@words.size.ceil_div(block_words) {
-    block = block_at(@words, number)
-    records.extend(buffer[..list_block(block, number, edit buffer)])
-  }
+pub fn Mask.list(self) -> List<Record> { @list_shared(self) }
+
+// One core takes this many words or records at a time.
+const part_size = 64 * block_words
+
+// Returns the records that are in both masks, in ascending order.
+internal fn Mask.list_shared(self, other: Mask) -> List<Record> {
+  require @words.size == other.words.size
+
+  bounds = starts_of(parallel.filled_by(@words.size.ceil_div(part_size), part => {
+    overlap_of(@words.chunk_up_to(part, part_size), other.words.chunk_up_to(part, part_size))
+  }))
+
+  var records = List.filled(bounds[bounds.size - 1], Record(0))
+  parallel.parts(edit records, bounds, (part, edit out) => {
+    list_part(@words, other.words, part * part_size / block_words, edit out)
+  })
 
   records
+}
+
+// Fills `out` with the records that two masks' words share, from a block on.
+simd fn list_part(a: [u64], b: [u64], first_block: Int, edit out: [Record]) {
+  var buffer = block_buffer(), number = first_block, filled = 0
+  while filled < out.size {
+    var block = block_at(a, number)
+    other = block_at(b, number)
+    for k in 0..block_words { block[k] &= other[k] }
+    count = list_block(block, number, edit buffer)
+    out[filled..filled + count].copy_from(buffer[..count])
+    filled += count
+    number += 1
+  }
+}
+
+// Returns those of the records that are in the mask, in the same order.
+internal fn Mask.filter(self, records: [Record]) -> List<Record> {
+  bounds = starts_of(parallel.filled_by(records.size.ceil_div(part_size), part => {
+    records.chunk_up_to(part, part_size).sum(record => Int(@has(record)))
+  }))
+
+  var kept = List.filled(bounds[bounds.size - 1], Record(0))
+  parallel.parts(edit kept, bounds, (part, edit out) => {
+    var filled = 0
+    for record in records.chunk_up_to(part, part_size) {
+      if filled == out.size { break }
+      out[filled] = record
+      filled += Int(@has(record))
+    }
+  })
+
+  kept
+}
+
+// Returns where each part would start if they were joined, and then where the last would end.
+fn starts_of(sizes: [Int]) -> List<Int> {
+  var starts = List.filled(sizes.size + 1, 0)
+  for part, size in sizes { starts[part + 1] = starts[part] + size }
+  starts
+}
+
+// Returns the first of the records that isn't below `count`.
+pub simd fn first_beyond(records: [Record], count: Size) -> Record? {
+  var greatest: Record = 0
+  for record in records { greatest = max(greatest, record) }
+  if greatest < count { none } else { records.first_where(record => record >= count) }
 }
 
 pub type Block = [u64; block_words]

@@ -29,3 +29,11 @@ test "shards are whole blocks that cover the mask, and a u16 can number their wo
     expect 0 < bounds[shard] - bounds[shard - 1] <= 1 << 16
   }
 }
+
+test "listing and filtering join their parts in order" {
+  values = List.filled_by(64 * part_size + 100, i => F64(i % 7))
+  (low, odd) = (Mask.of(values, v => v < 3.0), Mask.of(values, v => v.floor_mod(2.0) == 1.0))
+  expected = List.filled_by(values.size, i => Record(i)).filter(record => record % 7 == 1)
+  expect low.list_shared(odd) == expected
+  expect low.filter(odd.list().reversed()) == expected.reversed()
+}

@@ -1,6 +1,7 @@
 // Random charts and shapes, with many ties, extremes and values that can't be shown.
 
 import random { Rng }
+import ./column as columns { Column, Source }
 import ./plain { Axis, Chart }
 import ./scale { Kind, Scale, View }
 import ./shape { Point, Shape }
@@ -51,6 +52,15 @@ pub fn chart(edit rng: Rng, count: Size) -> Chart {
 pub fn zoom(edit rng: Rng, edit zoomed: Chart) {
   zoomed.x = axis(edit rng, zoomed.x.kind)
   zoomed.y = axis(edit rng, zoomed.y.kind)
+}
+
+// Returns the package's columns for a plain chart.
+pub fn sources_of(plain_chart: Chart) -> (Source, Source) {
+  Chart { xs, ys, x, y } = plain_chart
+  (
+    Source { column: Column { id: 0, values: Frozen.of(xs) }, kind: x.kind },
+    Source { column: Column { id: 1, values: Frozen.of(ys) }, kind: y.kind },
+  )
 }
 
 // Returns the package's scales for a plain chart.

@@ -20,10 +20,28 @@ pub inline fn Kind.can_show(self, value: F64) -> Bool {
   }
 }
 
-// Turns values that this kind can show into coordinates.
-pub simd fn transform_all(kind: Kind, edit values: [F64]) {
-  if kind is not :log { return }
-  for edit value in values { value = value.log10() }
+// Vector loops take this many values at a time.
+pub const row_size = 16
+pub type Row = [F64; row_size]
+
+// Turns values into coordinates. Just those that this kind can't show then aren't finite.
+pub inline fn transform_row(kind: Kind, edit row: Row) {
+  match kind {
+    :linear => {}
+    :log => for lane in 0..row_size { row[lane] = row[lane].log10() }
+    :time => for lane in 0..row_size {
+      row[lane] = if Kind.time.can_show(row[lane]) { row[lane] } else { F64.nan() }
+    }
+  }
+}
+
+// Copies as much of a row as there's room for.
+pub inline fn store_row(row: Row, edit to: [F64]) {
+  if to.size == row_size {
+    for lane in 0..row_size { to[lane] = row[lane] }
+  } else {
+    to.copy_from(row[..to.size])
+  }
 }
 
 inline fn Kind.transform(self, value: F64) -> F64 {

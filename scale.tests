@@ -58,3 +58,10 @@ test "pixels keep the order of values" (domain: (F64, F64), pixels: (F64, F64), 
   if scale.start > scale.end { placed.reverse() }
   expect placed.all(pixel => not pixel.is_nan()) and placed.is_sorted()
 }
+
+test "a coordinate is finite just when its value can be shown" (value: F64, kind: Kind) {
+  var row = [each(value, 0.0, -0.0, 5e-324, infinity, -infinity, nan); row_size]
+  is_shown = kind.can_show(row[0])
+  transform_row(kind, edit row)
+  expect row.all(coordinate => coordinate.is_finite() == is_shown)
+}

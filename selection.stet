@@ -41,10 +41,10 @@ pub fn Selection.redraw(edit self, chart: Chart, take shape: Shape) -> List<Bool
 }
 
 fn Selection.flip_caught(edit self, chart: Chart, edges: [Edge]) -> List<Bool> {
-  (x, y) = chart.sources()
   layouts = @layouts[..]
   is_changed = @caught.edit_shards((shard, _, edit words) => {
-    flips = sweep.flip_caught(edit words, chart.indexes[shard], layouts[shard], edges, x, y)
+    flips =
+      sweep.flip_caught(edit words, chart.indexes[shard], layouts[shard], edges, chart.x, chart.y)
     (flips.gain, flips.is_changed[..words.size.ceil_div(block_words)].list())
   })
 

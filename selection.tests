@@ -4,12 +4,8 @@ import ./samples
 import ./shape { Point }
 
 fn real_chart(model: plain.Chart) -> Chart {
-  Chart.new(
-    Frozen.of(model.xs),
-    Frozen.of(model.ys),
-    samples.view_of(model),
-    Mask.new(model.xs.size),
-  )
+  (x, y) = samples.sources_of(model)
+  Chart.new(x.column, y.column, samples.view_of(model), Mask.new(model.xs.size))
 }
 
 // Record 10 * y + x is at the pixel (x, y).

@@ -1,11 +1,13 @@
 import random
+import ./plain
 import ./samples
 import ./scale { Kind }
 
 fn index_of(xs: [F64], ys: [F64], first: Int) -> (Index, List<Record>) {
   shown =
     Mask.of(xs, x => Kind.linear.can_show(x)).intersection(Mask.of(ys, y => Kind.log.can_show(y)))
-  (x, y) = (Source { values: xs, kind: :linear }, Source { values: ys, kind: :log })
+  axis = plain.Axis { kind: :linear, domain: (1.0, 2.0), pixels: (0.0, 1.0) }
+  (x, y) = samples.sources_of(plain.Chart { xs, ys, x: axis, y: plain.Axis { ..axis, kind: :log } })
   (Index.new(shown, first, xs.size, x, y), shown.list().filter(record => record >= first))
 }
 
