@@ -59,6 +59,8 @@ pub fn Chart.shows_all(self) -> Bool { @shown.count == @size }
 // Whether each record's x and y pixels are the same.
 pub fn Chart.has_one_axis(self) -> Bool { @x.is_same(@y) and @view.x == @view.y }
 
+pub fn Chart.add_to_count(edit self, gain: Int) { @highlighted_shown += gain }
+
 pub fn Chart.recount(edit self, highlighted: Mask) {
   @highlighted_shown = if @shows_all() { highlighted.count } else { @shown.overlap(highlighted) }
 }

@@ -272,24 +272,72 @@ fn draw_in_both(
   board.draw(brush.name, chart, shape)
 }
 
-test "a dashboard agrees with a full recalculation after every step" (
-  steps: List<Step>,
-  combine: Combine,
-  seed: u32,
-) {
+fn expect_plain_steps(steps: [Step], combine: Combine, size: Size, seed: Int) {
   var rng = random.new(seed)
-  size = [0, 1, 64, 130, 400][rng.below(5)]
   var board = Dashboard.new(size, combine), model = PlainBoard { size, combine }
+
+  // Some changes are too large to keep.
+  if rng.chance(0.3) { board.recent = Recent.new(limit: 40) }
   for panel in Panel.all {
     model.charts[panel.name] = samples.chart(edit rng, size)
     board.add_plain(panel.name, model.charts[panel.name])
   }
 
+  var last_change = Change {}
   for step in steps {
     before = model.highlighted()
     change = take_step(step, edit board, edit model, edit rng)
     after = model.highlighted()
     expect change == Change { entered: without(after, before), left: without(before, after) }
     expect_same(board, model)
+
+    // A change's positions are kept, and have to be right after a later zoom or new chart too.
+    if change != (Change {}) { last_change = change }
+    for name, chart in model.charts {
+      for records in [last_change.entered, last_change.left, last_change.entered.reversed()] {
+        expect board.positions_of(name, records) == plain_positions(chart, records)
+      }
+    }
+  }
+}
+
+test "a dashboard agrees with a full recalculation after every step" (
+  steps: List<Step>,
+  combine: Combine,
+  seed: u32,
+) {
+  expect_plain_steps(steps, combine, [0, 1, 64, 130, 400][seed % 5], seed)
+}
+
+test "that holds across several shards and pieces" {
+  steps: List<Step> = [
+    :draw(:red, :top),
+    :drag(:red),
+    :draw(:green, :bottom),
+    :drag(:red),
+    :zoom(:bottom),
+    :drag(:green),
+    :replace_chart(:top),
+    :clear(:green),
+  ]
+
+  expect_plain_steps(steps, each(Combine.all), 9000, each(0..3))
+}
+
+test "charts that share columns each get their own positions of a change" {
+  var board = shop()
+  price = Axis { column: "price", scale: log() }
+  board.add_chart("strip", price, price)
+  board.add_chart("kinds", Axis { column: "price", scale: linear() }, price)
+  board.add_chart("sizes of strip", price, Axis {
+    column: "price",
+    scale: Scale.log((1.0, 10.0), (0.0, 1.0)),
+  })
+
+  entered = board.draw("brush", "sizes", :x_range(10.0, 30.0)).entered
+  expect board.positions_of("strip", entered)
+    == Positions { records: [0, 2], xs: [0.0, 100.0], ys: [0.0, 100.0] }
+  for chart in ["sizes", "prices", "strip", "kinds", "sizes of strip"] {
+    expect board.positions_of(chart, entered) == board.highlights(chart)
   }
 }
