@@ -1,10 +1,11 @@
 // One chart: which records it can show, and where it draws them.
 
 import parallel
-import ./column { Column, Source }
 import ./mask { Mask, Record }
-import ./scale { Kind, View }
+import ./scale { View }
+import ./source { Source }
 import ./strips { Index }
+import ./table { Column }
 
 // `records[i]` is drawn at the pixel (`xs[i]`, `ys[i]`).
 pub data Positions { records: List<Record>, xs: List<F64>, ys: List<F64> }
@@ -22,25 +23,22 @@ pub type Chart {
   highlighted_shown: Int,
 }
 
-pub fn Chart.new(take xs: Column, take ys: Column, view: View, highlighted: Mask) -> Chart {
-  size = xs.values.size
-  shown = showable(view.x.kind, xs.values).intersection(showable(view.y.kind, ys.values))
+pub fn Chart.new(
+  take xs: Column,
+  take ys: Column,
+  view: View,
+  size: Size,
+  highlighted: Mask,
+) -> Chart {
   (x, y) = (Source { column: xs, kind: view.x.kind }, Source { column: ys, kind: view.y.kind })
-  bounds = shown.shard_bounds()
-  indexes = parallel.filled_by(bounds.size - 1, shard => {
-    Index.new(shown, 64 * bounds[shard], min(64 * bounds[shard + 1], size), x, y)
+  var shown = Mask.new(size)
+  indexes = shown.edit_shards((_, first_word, edit words) => {
+    first = 64 * first_word
+    index = Index.new(first, min(first + 64 * words.size, size), x, y, edit words)
+    (words.sum(word => word.count_ones()), index)
   })
 
   Chart { x, y, view, shown, indexes, size, highlighted_shown: shown.overlap(highlighted) }
-}
-
-simd fn showable(kind: Kind, values: [F64]) -> Mask {
-  // Each kind gets its own loop, which then has no branch.
-  match kind {
-    :linear => Mask.of(values, value => Kind.linear.can_show(value))
-    :log => Mask.of(values, value => Kind.log.can_show(value))
-    :time => Mask.of(values, value => Kind.time.can_show(value))
-  }
 }
 
 // The index and `shown` were worked out for the kinds of scale, so those have to stay.

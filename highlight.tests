@@ -1,7 +1,8 @@
 import random
+import ./samples
 
 fn random_mask(edit rng: random.Rng, size: Size, share: F64) -> Mask {
-  Mask.of(List.filled_by(size, _ => rng.float()), value => value < share)
+  samples.mask_where(size, _ => rng.chance(share))
 }
 
 test "a refresh finds what entered and left, in every shard and block" {

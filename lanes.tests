@@ -1,5 +1,4 @@
 import random { Rng }
-import ./mask { Mask }
 import ./plain { Chart }
 import ./samples
 import ./shape { Point, Shape }
@@ -8,11 +7,9 @@ import ./strips { Index }
 // Checks every verdict on every tile, and returns how many records were left in doubt.
 fn doubts(chart: Chart, drawn: Shape) -> Int {
   view = samples.view_of(chart)
-  shown = Mask
-    .of(chart.xs, x => chart.x.position(x) is not none)
-    .intersection(Mask.of(chart.ys, y => chart.y.position(y) is not none))
   (x, y) = samples.sources_of(chart)
-  index = Index.new(shown, 0, chart.xs.size, x, y)
+  var shown = List.filled(chart.xs.size.ceil_div(64), u64(0))
+  index = Index.new(0, chart.xs.size, x, y, edit shown)
 
   var count = 0
   for edge in edges.difference(none, drawn) {

@@ -3,13 +3,13 @@
 pub module
 
 import ./chart as charts { Chart }
-import ./column { Column }
 import ./highlight { Goal }
 import ./mask
 import ./recent { Recent }
 import ./scale { View }
 import ./selection as selections { Selection }
 import ./shape as shapes
+import ./table as tables { Column, Loose }
 
 pub type Record = mask.Record
 pub type Mask = mask.Mask
@@ -60,7 +60,10 @@ pub type Dashboard {
   pub readonly record_count: Size,
   pub readonly combine: Combine,
   pub readonly highlighted: Mask,
-  columns: Map<Text, Column> = Map(),
+  column_ids: Map<Text, Int> = Map(),
+  columns: List<Column> = [],
+  // These come after `columns`, and join them with the next chart.
+  loose_columns: List<Loose> = [],
   charts: Map<Text, Chart> = Map(),
   selections: Map<Text, Selection> = Map(),
   backdrop: Backdrop? = none,
@@ -81,9 +84,10 @@ pub fn Dashboard.new(record_count: Int, combine: Combine = :intersection) -> Das
 pub fn Dashboard.add_column(edit self, name: Str, take values: List<F64>) fails Problem {
   claim if fails { identical(self, old self) }
 
-  if @columns.has(name) { fail :name_taken(name) }
+  if @column_ids.has(name) { fail :name_taken(name) }
   if values.size != @record_count { fail :wrong_column_size(values.size) }
-  @columns[name] = Column { id: @columns.size, values: Frozen.of(values) }
+  @column_ids[name] = @columns.size + @loose_columns.size
+  @loose_columns.push(Loose.new(values))
 }
 
 // Adds a chart and indexes its records, which is the one slow call. For a chart with a single
@@ -92,9 +96,11 @@ pub fn Dashboard.add_chart(edit self, name: Str, x: Axis, y: Axis) fails Problem
   claim if fails { identical(self, old self) }
 
   if @charts.has(name) { fail :name_taken(name) }
-  xs = @columns.get(x.column) else fail :no_column(x.column)
-  ys = @columns.get(y.column) else fail :no_column(y.column)
-  @charts[name] = Chart.new(xs, ys, View { x: x.scale, y: y.scale }, @highlighted)
+  x_id = @column_ids.get(x.column) else fail :no_column(x.column)
+  y_id = @column_ids.get(y.column) else fail :no_column(y.column)
+  @columns.append(tables.pack(@loose_columns.take(), @record_count, @columns.size))
+  view = View { x: x.scale, y: y.scale }
+  @charts[name] = Chart.new(@columns[x_id], @columns[y_id], view, @record_count, @highlighted)
 }
 
 // Removes a chart and the selections on it.

@@ -146,7 +146,7 @@ test "a bad shape is refused, and the selection stays" {
 
 fn Dashboard.add_plain(edit self, name: Str, model: plain.Chart) {
   View { x, y } = samples.view_of(model)
-  (x_column, y_column) = ("x{@columns.size}", "y{@columns.size}")
+  (x_column, y_column) = ("x{@column_ids.size}", "y{@column_ids.size}")
   @add_column(x_column, model.xs)
   @add_column(y_column, model.ys)
   @add_chart(name, Axis { column: x_column, scale: x }, Axis { column: y_column, scale: y })

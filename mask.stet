@@ -55,51 +55,11 @@ internal fn Mask.new(size: Size) -> Mask {
   Mask { words: List.filled(size.ceil_div(64), 0), count: 0 }
 }
 
-// Returns the mask of the values that pass a test.
-internal inline fn Mask.of(values: [F64], passes: fn(F64) -> Bool) -> Mask {
-  var mask = Mask.new(values.size)
-  whole_words = values.size / 64
-  for index in 0..whole_words {
-    block = values.chunk(index, 64)
-    mask.set_word(index, masks.bitmask_x64(k => passes(block[k])))
-  }
-
-  for at in 64 * whole_words..values.size {
-    if passes(values[at]) { mask.flip(Record(at)) }
-  }
-
-  mask
-}
-
 pub inline fn Mask.has(self, record: Record) -> Bool {
   @words.get(record / 64) is some(word) and word & bit_of(record) != 0
 }
 
-inline fn Mask.flip(edit self, record: Record) {
-  @count += 1 - 2 * Int(@has(record))
-  @words[record / 64] ^= bit_of(record)
-}
-
-internal inline fn Mask.set_word(edit self, index: Int, word: u64) {
-  @count += word.count_ones() - @words[index].count_ones()
-  @words[index] = word
-}
-
 inline fn bit_of(record: Record) -> u64 { u64(1) << (record % 64) }
-
-internal simd fn Mask.intersection(self, other: Mask) -> Mask {
-  require @words.size == other.words.size
-
-  words = List.filled_by(@words.size, index => @words[index] & other.words[index])
-  Mask { words, count: words.sum(word => word.count_ones()) }
-}
-
-// Visits the records from `first`, which starts a word, up to `end`, which ends one or the mask.
-internal inline fn Mask.each_between(self, first: Int, end: Int, visit: fn(Int)) {
-  for index in first / 64..end.ceil_div(64) {
-    each_bit(@words[index], bit => visit(64 * index + bit))
-  }
-}
 
 // Returns how many records are in both masks.
 internal fn Mask.overlap(self, other: Mask) -> Int { overlap_of(@words, other.words) }

@@ -1,23 +1,20 @@
-test "a mask agrees with a list of Bools" (flips: List<u8>) {
-  var mask = Mask.new(256), model = [false; 256]
-  for record in flips {
-    mask.flip(record)
-    model[record] = not model[record]
-  }
+import ./samples { mask_where }
 
+test "a mask agrees with a list of Bools" (flips: List<u8>) {
+  var model = [false; 256]
+  for record in flips { model[record] = not model[record] }
+
+  mask = mask_where(256, record => model[record])
   expected = List.filled_by(256, i => Record(i)).filter(record => model[record])
   expect mask.list() == expected and mask.count == expected.size
 }
 
-test "a mask of values covers whole words and the part that's left" {
-  values = List.filled_by(each(0, 1, 63, 64, 65, 128, 200), i => F64(i))
-  evens = Mask.of(values, v => v.floor_mod(2.0) == 0.0)
-  thirds = Mask.of(values, v => v.floor_mod(3.0) == 0.0)
-  expect evens.count == values.size.ceil_div(2)
-
-  both = evens.intersection(thirds)
-  expect both.list() == List.filled_by(values.size.ceil_div(6), i => Record(6 * i))
-  expect both.count == values.size.ceil_div(6) and evens.overlap(thirds) == both.count
+test "masks overlap in whole words and in the part that's left" {
+  size = each(0, 1, 63, 64, 65, 128, 200)
+  (evens, thirds) = (mask_where(size, n => n % 2 == 0), mask_where(size, n => n % 3 == 0))
+  expect evens.count == size.ceil_div(2)
+  expect evens.list_shared(thirds) == List.filled_by(size.ceil_div(6), i => Record(6 * i))
+  expect evens.overlap(thirds) == size.ceil_div(6)
 }
 
 test "shards are whole blocks that cover the mask, and a u16 can number their words" {
@@ -31,9 +28,9 @@ test "shards are whole blocks that cover the mask, and a u16 can number their wo
 }
 
 test "listing and filtering join their parts in order" {
-  values = List.filled_by(64 * part_size + 100, i => F64(i % 7))
-  (low, odd) = (Mask.of(values, v => v < 3.0), Mask.of(values, v => v.floor_mod(2.0) == 1.0))
-  expected = List.filled_by(values.size, i => Record(i)).filter(record => record % 7 == 1)
+  size = 64 * part_size + 100
+  (low, odd) = (mask_where(size, n => n % 7 < 3), mask_where(size, n => n % 7 % 2 == 1))
+  expected = List.filled_by(size, i => Record(i)).filter(record => record % 7 == 1)
   expect low.list_shared(odd) == expected
   expect low.filter(odd.list().reversed()) == expected.reversed()
 }

@@ -4,7 +4,7 @@
 // each record from memory once and takes each logarithm once, and it gives the charts' counts too.
 
 import ./chart as charts { Chart, Positions }
-import ./column { Source }
+import ./source { Source }
 import ./highlight { Change }
 import ./mask { Record }
 import ./scale { Row, Scale, row_size }

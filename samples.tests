@@ -1,10 +1,12 @@
 // Random charts and shapes, with many ties, extremes and values that can't be shown.
 
 import random { Rng }
-import ./column as columns { Column, Source }
+import ./mask { Mask }
 import ./plain { Axis, Chart }
 import ./scale { Kind, Scale, View }
 import ./shape { Point, Shape }
+import ./source { Source }
+import ./table as tables { Loose }
 
 const odd_values = [
   0.0,
@@ -57,10 +59,23 @@ pub fn zoom(edit rng: Rng, edit zoomed: Chart) {
 // Returns the package's columns for a plain chart.
 pub fn sources_of(plain_chart: Chart) -> (Source, Source) {
   Chart { xs, ys, x, y } = plain_chart
-  (
-    Source { column: Column { id: 0, values: Frozen.of(xs) }, kind: x.kind },
-    Source { column: Column { id: 1, values: Frozen.of(ys) }, kind: y.kind },
-  )
+  columns = tables.pack([Loose.new(xs), Loose.new(ys)], xs.size, 0)
+  (Source { column: columns[0], kind: x.kind }, Source { column: columns[1], kind: y.kind })
+}
+
+// Returns the mask of the numbers below `size` that pass a test.
+pub fn mask_where(size: Size, passes: fn(Int) -> Bool) -> Mask {
+  var words = List.filled(size.ceil_div(64), u64(0)), built = Mask.new(size)
+  for n in 0..size {
+    if passes(n) { words[n / 64] |= u64(1) << (n % 64) }
+  }
+
+  _ = built.edit_shards((_, first, edit part) => {
+    part.copy_from(words[first..first + part.size])
+    (part.sum(word => word.count_ones()), 0)
+  })
+
+  built
 }
 
 // Returns the package's scales for a plain chart.

@@ -5,7 +5,7 @@ import ./shape { Point }
 
 fn real_chart(model: plain.Chart) -> Chart {
   (x, y) = samples.sources_of(model)
-  Chart.new(x.column, y.column, samples.view_of(model), Mask.new(model.xs.size))
+  Chart.new(x.column, y.column, samples.view_of(model), model.xs.size, Mask.new(model.xs.size))
 }
 
 // Record 10 * y + x is at the pixel (x, y).

@@ -5,9 +5,11 @@
 // speed, since each span is measured from its contents. Everything here is in coordinates and not
 // pixels, so a zoom or a resize doesn't touch it.
 
+import masks
 import sorted/numbers
-import ./column { Source }
-import ./mask { Mask, Record }
+import ./mask { Record }
+import ./scale { Kind }
+import ./source { Source }
 
 pub const tile_size = 64
 pub const max_strip_tiles = 512
@@ -37,9 +39,10 @@ pub type Index {
   pub readonly members: List<Members> = [],
 }
 
-// Indexes the records from `first` up to `end` that are in `shown`.
-pub fn Index.new(shown: Mask, first: Int, end: Int, x: Source, y: Source) -> Index {
-  (records, starts) = bucketed(shown, first, end, y)
+// Indexes the records from `first` up to `end` that both sources can show, and marks those in
+// `shown`, which is their shard of a mask.
+pub fn Index.new(first: Int, end: Int, x: Source, y: Source, edit shown: [u64]) -> Index {
+  (records, starts) = bucketed(first, end, x, y, edit shown)
   var index = Index { first_record: first }, scratch = Scratch {}
   most_tiles = records.size / tile_size + starts.size
   index.spans.reserve_exact(most_tiles)
@@ -61,35 +64,63 @@ pub inline fn Index.record(self, tile: Int, lane: Int) -> Record {
   Record(@first_record + 64 * Int(members.words[lane]) + members.bits[lane])
 }
 
-// Groups the shown records into buckets by their values. Returns the records, with the position at
-// which each bucket starts and then their number.
-fn bucketed(shown: Mask, first: Int, end: Int, y: Source) -> (List<Record>, List<Int>) {
-  limits = bucket_limits(shown, first, end, y)
-  buckets = List.filled_by(end - first, at => bucket_of(y.value(first + at), limits))
+// Groups the shown records into buckets by their y values. Returns the records, with the position
+// at which each bucket starts and then their number.
+simd fn bucketed(
+  first: Int,
+  end: Int,
+  x: Source,
+  y: Source,
+  edit shown: [u64],
+) -> (List<Record>, List<Int>) {
+  limits = bucket_limits(first, end, x, y)
+  var buckets = List.filled(shown.size, [u16(0); 64]), starts = List.filled(limits.size + 1, 0)
+  var xs = [0.0; 64], ys = [0.0; 64]
+  (x_values, y_values) = (x.column.reader(), y.column.reader())
+  for index, edit word in shown {
+    size = min(64, end - first - 64 * index)
+    for bit in 0..size {
+      record = Record(first + 64 * index + bit)
+      (xs[bit], ys[bit]) = (x_values.value(record), y_values.value(record))
+    }
 
-  var starts = List.filled(limits.size + 1, 0)
-  shown.each_between(first, end, record => starts[Int(buckets[record - first]) + 1] += 1)
+    word = showable(x.kind, xs) & showable(y.kind, ys) & (u64.max_value() >> (64 - size))
+    buckets[index] = buckets_of(ys, limits)
+    mask.each_bit(word, bit => starts[Int(buckets[index][bit]) + 1] += 1)
+  }
+
   for bucket in 1..starts.size { starts[bucket] += starts[bucket - 1] }
-
   var next = copy starts, records = List.filled(starts[limits.size], Record(0))
-  shown.each_between(first, end, record => {
-    edit at = next[buckets[record - first]]
-    records[at] = Record(record)
-    at += 1
-  })
+  for index, word in shown {
+    mask.each_bit(word, bit => {
+      edit at = next[buckets[index][bit]]
+      records[at] = Record(first + 64 * index + bit)
+      at += 1
+    })
+  }
 
   (records, starts)
 }
 
+inline fn showable(kind: Kind, values: [F64; 64]) -> u64 {
+  // Each kind gets its own loop, which then has no branch.
+  match kind {
+    :linear => masks.bitmask_x64(k => Kind.linear.can_show(values[k]))
+    :log => masks.bitmask_x64(k => Kind.log.can_show(values[k]))
+    :time => masks.bitmask_x64(k => Kind.time.can_show(values[k]))
+  }
+}
+
 // Returns the value at which each bucket starts, padded to a power of two. There are about as many
 // buckets as a bucket has tiles.
-fn bucket_limits(shown: Mask, first: Int, end: Int, y: Source) -> List<F64> {
+fn bucket_limits(first: Int, end: Int, x: Source, y: Source) -> List<F64> {
   per_bucket = 32
   var sample = List<F64>()
   for n in 0..per_bucket * ((end - first) / tile_size).isqrt() {
     // Steps of the golden ratio spread evenly, and don't fall in with data that repeats.
-    record = first + Int((u64(n) *% 0x9e37_79b9_7f4a_7c15).mul_high(u64(end - first)))
-    if shown.has(Record(record)) { sample.push(y.value(record)) }
+    record = Record(first + Int((u64(n) *% 0x9e37_79b9_7f4a_7c15).mul_high(u64(end - first))))
+    (x_value, y_value) = (x.column.reader().value(record), y.column.reader().value(record))
+    if x.kind.can_show(x_value) and y.kind.can_show(y_value) { sample.push(y_value) }
   }
 
   sample.sort()
@@ -108,15 +139,19 @@ fn bucket_limits(shown: Mask, first: Int, end: Int, y: Source) -> List<F64> {
   limits
 }
 
-// A binary search with no branches. The number of limits is a power of two.
-inline fn bucket_of(value: F64, limits: [F64]) -> u16 {
-  var bucket = 0, step = limits.size / 2
+// Binary searches side by side, with no branches. The number of limits is a power of two.
+inline fn buckets_of(values: [F64; 64], limits: [F64]) -> [u16; 64] {
+  var buckets = [u16(0); 64], step = u16(limits.size / 2)
   while step > 0 {
-    bucket += step * Int(value >= limits[bucket + step])
+    for k in 0..64 {
+      probe = buckets[k] | step
+      buckets[k] |= step * u16(Int(values[k] >= limits[probe]))
+    }
+
     step /= 2
   }
 
-  u16(bucket)
+  buckets
 }
 
 // One strip's coordinates. Each key ends with a position in those, and the keys are in order of x.

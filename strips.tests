@@ -1,14 +1,18 @@
 import random
 import ./plain
 import ./samples
-import ./scale { Kind }
 
+// Returns the index, and the records that it should have.
 fn index_of(xs: [F64], ys: [F64], first: Int) -> (Index, List<Record>) {
-  shown =
-    Mask.of(xs, x => Kind.linear.can_show(x)).intersection(Mask.of(ys, y => Kind.log.can_show(y)))
   axis = plain.Axis { kind: :linear, domain: (1.0, 2.0), pixels: (0.0, 1.0) }
-  (x, y) = samples.sources_of(plain.Chart { xs, ys, x: axis, y: plain.Axis { ..axis, kind: :log } })
-  (Index.new(shown, first, xs.size, x, y), shown.list().filter(record => record >= first))
+  chart = plain.Chart { xs, ys, x: axis, y: plain.Axis { ..axis, kind: :log } }
+  shown = samples.mask_where(xs.size, n => n >= first and chart.position(n) is not none)
+
+  (x, y) = samples.sources_of(chart)
+  var words = List.filled((xs.size - first).ceil_div(64), u64(0))
+  index = Index.new(first, xs.size, x, y, edit words)
+  expect words == shown.words[first / 64..]
+  (index, shown.list())
 }
 
 // Halves, with a little to spare, since a span can be as wide as the floats are.

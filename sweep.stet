@@ -5,7 +5,7 @@
 // are visited. The work is done in stages, so that each can prefetch what the next will read.
 
 import masks
-import ./column { Source }
+import ./source { Source }
 import ./edge as edges { Edge, finite }
 import ./lanes { Crossing, Ruler, Verdict, pixels_of }
 import ./mask { Record, block_words }

@@ -1,10 +1,8 @@
-// Columns, and their values the way that a kind of scale sees them.
+// Reads a column's values the way that a kind of scale sees them.
 
 import ./mask { Record }
 import ./scale { Kind, Row, Scale, row_size }
-
-// Columns are shared by the dashboard and its charts. No two of a dashboard's have the same `id`.
-pub data Column { id: Int, values: Frozen<List<F64>> }
+import ./table { Column }
 
 // A column, and the kind of scale that it's drawn with.
 pub data Source { column: Column, kind: Kind }
@@ -12,8 +10,6 @@ pub data Source { column: Column, kind: Kind }
 pub fn Source.is_same(self, other: Source) -> Bool {
   @column.id == other.column.id and @kind == other.kind
 }
-
-pub inline fn Source.value(self, record: Int) -> F64 { @column.values[record] }
 
 // Finds some records' coordinates. Just those that the kind of scale can't show aren't finite.
 pub simd fn Source.read_coordinates(self, records: [Record], edit coordinates: [F64]) {
@@ -31,7 +27,7 @@ const lookahead = 48
 inline fn Source.read(self, records: [Record], edit out: [F64], finish: fn(F64) -> F64) {
   require out.size == records.size
 
-  values = @column.values[..]
+  values = @column.reader()
   for record in records.first_items(lookahead) { values.prefetch(record) }
   var row: Row = [1.0; row_size]
   for number in 0..records.size.ceil_div(row_size) {
@@ -41,7 +37,7 @@ inline fn Source.read(self, records: [Record], edit out: [F64], finish: fn(F64) 
     }
 
     part = records.chunk_up_to(number, row_size)
-    for lane, record in part { row[lane] = values[record] }
+    for lane, record in part { row[lane] = values.value(record) }
     scale.transform_row(@kind, edit row)
     for lane in 0..row_size { row[lane] = finish(row[lane]) }
     scale.store_row(row, edit out.chunk_up_to(number, row_size))
