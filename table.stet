@@ -2,43 +2,89 @@
 //
 // A drag changes records that are scattered all over the columns, and each chart then needs theirs.
 
+import ./dictionary { Coded }
+
 // A row this wide fills a line of the cache. More columns go in another table.
 const max_stride = 8
 
-// Each record has a row of `stride` words.
-type Table { stride: Int where 1 <= it <= max_stride, words: List<u64> }
+type Stride = Int where 1 <= it <= max_stride
 
-// One word of each row. No two of a dashboard's columns have the same `id`.
-pub type Column { pub readonly id: Int, table: Frozen<Table>, word: Int where 0 <= it < max_stride }
+// Each record has a row of `stride` words.
+type Table { stride: Stride, words: List<u64> }
+
+// A row's word holds one value or four codes, so places in it are counted in quarters of a word.
+type Quarter = Int where 0 <= it < 4 * max_stride
+
+// No two of a dashboard's columns have the same `id`. `dictionary` has the value for each code, and
+// is empty if the table has the values themselves.
+pub type Column {
+  pub readonly id: Int,
+  table: Frozen<Table>,
+  quarter: Quarter,
+  dictionary: Frozen<List<F64>>,
+}
 
 // A column that isn't in a table yet.
-pub type Loose { values: List<F64> }
+pub type Loose = plain(List<F64>) | coded(Coded)
 
-pub fn Loose.new(take values: List<F64>) -> Loose { Loose { values } }
+pub fn Loose.new(take values: List<F64>) -> Loose {
+  if dictionary.encode(values) is some(coded) { :coded(coded) } else { :plain(values) }
+}
 
 // Returns a column for each loose one, with ids from `first_id` on. They have `size` values each.
 pub fn pack(loose: [Loose], size: Size, first_id: Int) -> List<Column> {
   var columns = List<Column>()
-  for group in loose.chunks(max_stride) {
-    table = Frozen.of(Table.of(group, size))
-    for word in 0..group.size {
-      columns.push(Column { id: first_id + columns.size, table, word })
+  while columns.size < loose.size {
+    (quarters, stride) = arrange(loose[columns.size..])
+    group = loose[columns.size..][..quarters.size]
+    table = Frozen.of(Table.of(group, quarters, stride, size))
+    for number, quarter in quarters {
+      values = if group[number] is :coded(coded) { coded.values } else { List<F64>() }
+      columns.push(Column {
+        id: first_id + columns.size,
+        table,
+        quarter,
+        dictionary: Frozen.of(values),
+      })
     }
   }
 
   columns
 }
 
+// Returns places for as many of the columns as fit in one row, and the width of that row.
+fn arrange(loose: [Loose]) -> (List<Quarter>, Stride) {
+  var quarters = List<Quarter>(), stride = 0, next_code = 0
+  for column in loose {
+    var quarter = next_code
+    if column is :plain(_) or next_code % 4 == 0 {
+      if stride == max_stride { break }
+      quarter = 4 * stride
+      stride += 1
+    }
+
+    if column is :coded(_) { next_code = quarter + 1 }
+    quarters.push(quarter)
+  }
+
+  (quarters, stride)
+}
+
 // This many rows stay in the cache while each column is written to them.
 const batch_size = 512
 
-fn Table.of(group: [Loose], size: Size) -> Table {
-  stride = group.size
+fn Table.of(group: [Loose], quarters: [Quarter], stride: Stride, size: Size) -> Table {
   var words = List.filled(size * stride, u64(0))
-  words.parallel_chunks(batch_size * stride, (first, edit rows) => {
-    for word, column in group {
-      for at, value in column.values[first / stride..].first_items(batch_size) {
-        rows[at * stride + word] = value.bits()
+  words.parallel_chunks(batch_size * stride, (start, edit rows) => {
+    first = start / stride
+    for number, quarter in quarters {
+      match group[number] {
+        :plain(values) => for at, value in values[first..].first_items(batch_size) {
+          rows[at * stride + quarter / 4] = value.bits()
+        }
+        :coded(coded) => for at, code in coded.codes[first..].first_items(batch_size) {
+          rows[at * stride + quarter / 4] |= u64(code) << (16 * (quarter % 4))
+        }
       }
     }
   })
@@ -47,18 +93,21 @@ fn Table.of(group: [Loose], size: Size) -> Table {
 }
 
 // Borrows what a loop needs to read a column.
-pub type Reader {
-  words: [u64],
-  stride: Int where 1 <= it <= max_stride,
-  word: Int where 0 <= it < max_stride,
-}
+pub type Reader { words: [u64], stride: Stride, quarter: Quarter, dictionary: [F64] }
 
 pub inline fn Column.reader(self) -> Reader {
-  Reader { words: @table.words, stride: @table.stride, word: @word }
+  Reader { words: @table.words, stride: @table.stride, quarter: @quarter, dictionary: @dictionary }
 }
 
-pub inline fn Reader.value(self, record: u32) -> F64 { F64.from_bits(@words[@place(record)]) }
+pub inline fn Reader.value(self, record: u32) -> F64 {
+  word = @words[@place(record)]
+  if @dictionary.is_empty() {
+    F64.from_bits(word)
+  } else {
+    @dictionary[u16.wrap(word >> (16 * (@quarter % 4)))]
+  }
+}
 
 pub inline fn Reader.prefetch(self, record: u32) { @words.prefetch(@place(record)) }
 
-inline fn Reader.place(self, record: u32) -> Int { Int(record) * @stride + @word }
+inline fn Reader.place(self, record: u32) -> Int { Int(record) * @stride + @quarter / 4 }
