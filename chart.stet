@@ -54,9 +54,6 @@ pub fn Chart.set_view(edit self, view: View) {
 
 pub fn Chart.shows_all(self) -> Bool { @shown.count == @size }
 
-// Whether each record's x and y pixels are the same.
-pub fn Chart.has_one_axis(self) -> Bool { @x.is_same(@y) and @view.x == @view.y }
-
 pub fn Chart.add_to_count(edit self, gain: Int) { @highlighted_shown += gain }
 
 pub fn Chart.recount(edit self, highlighted: Mask) {
@@ -72,23 +69,29 @@ pub fn Chart.counts(self, highlighted: Mask) -> Counts {
   }
 }
 
-// A batch's records stay in the cache from one axis to the other.
-const batch_size = 2048
+// One core takes this many records at a time.
+const batch_size = 4096
 
 // The chart must be able to show all of the records.
 pub fn Chart.positions(self, take records: List<Record>) -> Positions {
   var xs = List.filled(records.size, 0.0), ys = List.filled(records.size, 0.0)
   parallel.each_index(records.size.ceil_div(batch_size), number => {
-    edit batch_xs = xs.chunk_up_to(number, batch_size)
-    edit batch_ys = ys.chunk_up_to(number, batch_size)
-    batch = records.chunk_up_to(number, batch_size)
-    @x.read_pixels(@view.x, batch, edit batch_xs)
-    if @has_one_axis() {
-      batch_ys.copy_from(batch_xs)
-    } else {
-      @y.read_pixels(@view.y, batch, edit batch_ys)
-    }
+    @place_batch(
+      records.chunk_up_to(number, batch_size),
+      edit xs.chunk_up_to(number, batch_size),
+      edit ys.chunk_up_to(number, batch_size),
+    )
   })
 
   Positions { records, xs, ys }
+}
+
+simd fn Chart.place_batch(self, records: [Record], edit xs: [F64], edit ys: [F64]) {
+  View { x, y } = @view
+  source.each_row(@x, @y, records, (first, edit x_row, edit y_row) => {
+    for edit value in x_row { value = scale.place(x, value) }
+    for edit value in y_row { value = scale.place(y, value) }
+    scale.store_row(x_row, edit xs[first..])
+    scale.store_row(y_row, edit ys[first..])
+  })
 }

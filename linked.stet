@@ -109,7 +109,6 @@ pub fn Dashboard.remove_chart(edit self, chart: Str) -> ignorable Change fails P
 
   if not @charts.has(chart) { fail :no_chart(chart) }
   _ = @charts.swap_remove(chart)
-  @recent.forget()
   @selections.retain((_, each_selection) => each_selection.chart != chart)
   @refresh_all()
 }
@@ -130,7 +129,6 @@ pub fn Dashboard.rescale(edit self, chart: Str, x: Scale, y: Scale) fails Proble
   view = View { x, y }
   if not target.can_use(view) { fail :scale_kind_changed }
   target.set_view(view)
-  @recent.forget()
 }
 
 // Starts a selection, or replaces its shape. Call it for each move of the pointer, with the whole
@@ -217,12 +215,12 @@ fn Dashboard.combined(self, except: Str?) -> List<u64>? {
   total
 }
 
-// Brings the charts' counts and the recent positions up to date after a change of the highlight.
+// Brings the charts' counts and the recent coordinates up to date after a change of the highlight.
 fn Dashboard.record(edit self, change: Change) {
   if change.entered.is_empty() and change.left.is_empty() { return }
   is_kept = @recent.keep(change, @charts)
-  for name, edit chart in @charts {
-    if is_kept { chart.add_to_count(@recent.gain(name)) } else { chart.recount(@highlighted) }
+  for _, edit chart in @charts {
+    if is_kept { chart.add_to_count(@recent.gain(chart)) } else { chart.recount(@highlighted) }
   }
 }
 
@@ -246,7 +244,7 @@ pub fn Dashboard.positions(self, chart: Str) -> Positions fails Problem {
 // Returns those of the records that a chart can show, in the same order, with their positions.
 pub fn Dashboard.positions_of(self, chart: Str, records: [Record]) -> Positions fails Problem {
   target = @chart_named(chart)
-  if @recent.positions(chart, target, records) is some(found) { return found }
+  if @recent.positions(target, records) is some(found) { return found }
   if mask.first_beyond(records, @record_count) is some(bad) { fail :no_record(bad) }
   target.positions(if target.shows_all() { records.list() } else { target.shown.filter(records) })
 }

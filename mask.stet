@@ -64,7 +64,7 @@ inline fn bit_of(record: Record) -> u64 { u64(1) << (record % 64) }
 // Returns how many records are in both masks.
 internal fn Mask.overlap(self, other: Mask) -> Int { overlap_of(@words, other.words) }
 
-simd fn overlap_of(a: [u64], b: [u64]) -> Int {
+pub simd fn overlap_of(a: [u64], b: [u64]) -> Int {
   require a.size == b.size
 
   var count = 0

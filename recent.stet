@@ -1,165 +1,186 @@
-// The positions, on every chart, of the records that last entered or left the highlight.
+// The coordinates of the records that last entered or left the highlight, in every charted column.
 //
-// A caller nearly always asks for these next, one chart at a time. Finding them all together reads
-// each record from memory once and takes each logarithm once, and it gives the charts' counts too.
+// A caller nearly always asks for their positions next, one chart at a time. Gathering them
+// together reads each record from memory once and takes each logarithm once, and it gives the
+// charts' counts too. Columns never change, so what's kept here can't go out of date.
 
+import masks
 import ./chart as charts { Chart, Positions }
-import ./source { Source }
 import ./highlight { Change }
 import ./mask { Record }
 import ./scale { Row, Scale, row_size }
+import ./source { Source, SourceId }
 
-// This bounds the memory that's kept, at 20 bytes each. A larger change is worked out when asked.
-const max_positions = 1 << 21
+// This bounds the memory that's kept, at 8 bytes each. A larger change is worked out when asked.
+const max_coordinates = 1 << 22
 
 // Each list of records is cut into up to this many pieces, so that cores can share the work.
 const max_pieces = 8
 
-// A batch's coordinates stay in the cache while each chart places them.
-const batch_size = 256
+// Fewer records than this aren't worth handing to another core.
+const min_shared = 2048
 
-// One piece of each list, with an item for each chart. Its lists are reused for the next change.
-type Piece { entered: List<Positions> = [], left: List<Positions> = [] }
+// One source's coordinates for some records, with a bit for each that it can show. The last row is
+// padded, and those bits are clear.
+type Gathered { rows: List<Row> = [], shown: List<u64> = [] }
+
+// One piece of each list, with an item for each source. Its lists are reused for the next change.
+type Piece { entered: List<Gathered> = [], left: List<Gathered> = [] }
 
 // Only the first `piece_count` pieces are in use.
 pub type Recent {
   limit: Size,
   change: Change = Change {},
-  chart_names: List<Text> = [],
+  sources: List<SourceId> = [],
   pieces: List<Piece> = [],
   piece_count: Size = 0,
 }
 
-pub fn Recent.new(limit: Size = max_positions) -> Recent { Recent { limit } }
+pub fn Recent.new(limit: Size = max_coordinates) -> Recent { Recent { limit } }
 
-// Call this when a chart's positions change, or its name could come to mean another chart.
-pub fn Recent.forget(edit self) { self = Recent.new(@limit) }
-
-// The different sources that some charts have, and which two of them each chart uses.
-type Plan { sources: List<Source> = [], uses: List<Use> = [] }
-type Use { chart: read Chart, x: Int, y: Int }
-
-fn Plan.number_of(edit self, source: Source) -> Int {
-  if @sources.find_where(other => other.is_same(source)) is some(number) { return number }
-  @sources.push(source)
-  @sources.size - 1
-}
-
-// Finds and keeps a change's positions. Returns false, and keeps none, if there are too many.
+// Gathers and keeps a change's coordinates, unless there are too many. Returns whether it did.
 pub fn Recent.keep(edit self, change: Change, all_charts: Map<Text, Chart>) -> Bool {
-  count = change.entered.size + change.left.size
-  if count * all_charts.size > @limit {
-    @chart_names.clear()
-    return false
+  var sources = List<Source>()
+  for _, chart in all_charts {
+    if not sources.any(other => other.id() == chart.x.id()) { sources.push(chart.x) }
+    if not sources.any(other => other.id() == chart.y.id()) { sources.push(chart.y) }
   }
 
-  var plan = Plan {}
-  for _, chart in all_charts {
-    (x, y) = (plan.number_of(chart.x), plan.number_of(chart.y))
-    plan.uses.push(Use { chart, x, y })
-  }
+  count = change.entered.size + change.left.size
+  if count * sources.size > @limit { return false }
 
   @change = change
-  @chart_names = all_charts.keys()
-  piece_count = min(count.ceil_div(batch_size), max_pieces)
+  @sources = sources.map(each_source => each_source.id())
+  piece_count = min(count.ceil_div(4 * row_size), max_pieces)
   @piece_count = piece_count
   @pieces.grow_to(piece_count, Piece {})
   @pieces[..piece_count].parallel_each((number, edit piece) => {
-    find_positions(plan, share_of(change.entered, number, piece_count), edit piece.entered)
-    find_positions(plan, share_of(change.left, number, piece_count), edit piece.left)
+    gather(sources, share_of(change.entered, number, piece_count), edit piece.entered)
+    gather(sources, share_of(change.left, number, piece_count), edit piece.left)
   })
 
   true
 }
 
+// Each share but the last is a whole number of rows.
 fn share_of(records: [Record], number: Int, count: Int) -> [Record] {
-  records[records.size * number / count..records.size * (number + 1) / count]
+  rows = records.size.ceil_div(row_size)
+  records.first_items(rows * (number + 1) / count * row_size)[rows * number / count * row_size..]
 }
 
-fn find_positions(plan: Plan, records: [Record], edit found: List<Positions>) {
-  found.grow_to(plan.uses.size, Positions { records: [], xs: [], ys: [] })
-  for edit positions in found {
-    positions.records.clear()
-    positions.xs.clear()
-    positions.ys.clear()
+simd fn gather(sources: [Source], records: [Record], edit all: List<Gathered>) {
+  row_count = records.size.ceil_div(row_size)
+  all.grow_to(sources.size, Gathered {})
+  for edit gathered in all {
+    gathered.rows.clear()
+    gathered.rows.reserve(row_count)
+    gathered.shown.clear()
   }
 
-  var coordinates = List.filled(plan.sources.size, [0.0; batch_size])
-  for batch in records.chunks(batch_size) {
-    for number, source in plan.sources {
-      source.read_coordinates(batch, edit coordinates[number][..batch.size])
+  var row: Row = [1.0; row_size]
+  cursors = source.cursors(sources, records)
+  for number in 0..row_count {
+    in_use = u64.max_value() >> max((number + 1) * row_size - records.size, 0)
+    for at, cursor in cursors {
+      cursor.read_row(number, edit row)
+      all[at].rows.push(row)
+      all[at].shown.push(in_use & masks.bitmask_x64(lane => row[lane].abs() <= F64.max_value()))
     }
-
-    for number, Use { chart, x, y } in plan.uses {
-      add_batch(chart, batch, coordinates[x], coordinates[y], edit found[number])
-    }
   }
 }
 
-type Batch = [F64; batch_size]
+// One piece of a list, as a chart sees it.
+data Part { x: read Gathered, y: read Gathered }
 
-// The records are left out if the chart shows all of them, and so are the ys if it has one axis.
-simd fn add_batch(chart: Chart, records: [Record], xs: Batch, ys: Batch, edit found: Positions) {
-  require records.size <= batch_size
-
-  if chart.shows_all() {
-    add_pixels(chart, xs, ys, records.size, edit found)
-    return
+// Returns none if the chart uses a source that wasn't gathered.
+fn Recent.parts(self, chart: Chart, is_entered: Bool) -> List<Part>? {
+  (x, y) = (try @sources.find(chart.x.id()), try @sources.find(chart.y.id()))
+  var parts = List<Part>()
+  for piece in @pieces[..@piece_count] {
+    all = if is_entered { piece.entered[..] } else { piece.left[..] }
+    parts.push(Part { x: all[x], y: all[y] })
   }
 
-  var shown = [Record(0); batch_size], shown_xs = [0.0; batch_size], shown_ys = [0.0; batch_size]
-  var count = 0
-  for at, record in records {
-    (shown[count], shown_xs[count], shown_ys[count]) = (record, xs[at], ys[at])
-    count += Int((xs[at].abs() <= F64.max_value()) & (ys[at].abs() <= F64.max_value()))
-  }
-
-  found.records.extend(shown[..count])
-  add_pixels(chart, shown_xs, shown_ys, count, edit found)
-}
-
-inline fn add_pixels(chart: Chart, xs: Batch, ys: Batch, count: Int, edit found: Positions) {
-  add_placed(chart.view.x, xs, count, edit found.xs)
-  if not chart.has_one_axis() { add_placed(chart.view.y, ys, count, edit found.ys) }
-}
-
-inline fn add_placed(along: Scale, coordinates: Batch, count: Int, edit pixels: List<F64>) {
-  var row: Row = [0.0; row_size]
-  end = pixels.size + count
-  for number in 0..count.ceil_div(row_size) {
-    part = coordinates.chunk(number, row_size)
-    for lane in 0..row_size { row[lane] = scale.place(along, part[lane]) }
-    pixels.extend(row)
-  }
-
-  pixels.truncate(end)
+  parts
 }
 
 // Returns how many more of the highlighted records a chart shows, after the change that was kept.
-pub fn Recent.gain(self, name: Str) -> Int {
-  number = @chart_names.find_where(other => other == name) else panic("every chart was kept")
-  @pieces[..@piece_count].sum(piece => piece.entered[number].xs.size - piece.left[number].xs.size)
+pub fn Recent.gain(self, chart: Chart) -> Int {
+  if chart.shows_all() { return @change.entered.size - @change.left.size }
+  entered = @parts(chart, is_entered: true) else panic("every chart's sources were gathered")
+  left = @parts(chart, is_entered: false) else panic("every chart's sources were gathered")
+  entered.sum(part => mask.overlap_of(part.x.shown, part.y.shown))
+    - left.sum(part => mask.overlap_of(part.x.shown, part.y.shown))
 }
 
-// Returns the records' positions on a chart, if they're the ones that entered or the ones that
-// left.
-pub fn Recent.positions(self, name: Str, chart: Chart, records: [Record]) -> Positions? {
-  number = try @chart_names.find_where(other => other == name)
+// Returns the records' positions on a chart, if they're the ones that entered or those that left.
+pub fn Recent.positions(self, chart: Chart, records: [Record]) -> Positions? {
   is_entered = records == @change.entered
   if not is_entered and records != @change.left { return none }
+  parts = try @parts(chart, is_entered)
 
-  var all = Positions { records: [], xs: [], ys: [] }
-  all.records.reserve_exact(records.size)
-  all.xs.reserve_exact(records.size)
-  all.ys.reserve_exact(records.size)
-  for piece in @pieces[..@piece_count] {
-    part = if is_entered { piece.entered[number] } else { piece.left[number] }
-    all.records.extend(part.records)
-    all.xs.extend(part.xs)
-    all.ys.extend(part.ys)
+  // Each list is written by one core from start to end. Sharing a list would need it zeroed first,
+  // and moving those zeros between cores takes longer than the work does. With a fourth job, each
+  // of four cores gets the same one every time, and finds its memory still in its cache.
+  var jobs = List.filled(4, Positions { records: [], xs: [], ys: [] })
+  jobs[0].xs.reserve_exact(records.size)
+  jobs[1].ys.reserve_exact(records.size)
+  jobs[2].records.reserve_exact(records.size)
+  jobs.parallel_chunks(if records.size < min_shared { 4 } else { 1 }, (first, edit some_jobs) => {
+    for at, edit job in some_jobs {
+      match first + at {
+        0 => job.xs = placed(parts, true, chart.view.x, job.xs.take())
+        1 => job.ys = placed(parts, false, chart.view.y, job.ys.take())
+        2 => job.records = shown_records(parts, records, job.records.take())
+        else => {}
+      }
+    }
+  })
+
+  Positions { xs: jobs[0].xs.take(), ys: jobs[1].ys.take(), records: jobs[2].records.take() }
+}
+
+simd fn placed(parts: [Part], is_x: Bool, along: Scale, take list: List<F64>) -> List<F64> {
+  var pixels = list, row: Row = [0.0; row_size]
+  for Part { x, y } in parts {
+    rows = if is_x { x.rows[..] } else { y.rows[..] }
+    for number, coordinates in rows {
+      rows.prefetch(number + 4)
+      for lane in 0..row_size { row[lane] = scale.place(along, coordinates[lane]) }
+      add_lanes(edit pixels, edit row, x.shown[number] & y.shown[number])
+    }
   }
 
-  if chart.shows_all() { all.records.extend(records) }
-  if chart.has_one_axis() { all.ys.extend(all.xs) }
-  all
+  pixels
+}
+
+simd fn shown_records(parts: [Part], records: [Record], take list: List<Record>) -> List<Record> {
+  var shown = list, row = [Record(0); row_size], first = 0
+  for Part { x, y } in parts {
+    for number, lanes in x.shown {
+      some_records = records[first..].first_items(row_size)
+      row[..some_records.size].copy_from(some_records)
+      add_lanes(edit shown, edit row, lanes & y.shown[number])
+      first += row_size
+    }
+  }
+
+  shown
+}
+
+// Appends the items of a row that have their bits set, and leaves the row in any state.
+inline fn add_lanes<T: Plain>(edit list: List<T>, edit row: [T; row_size], lanes: u64) {
+  if lanes == u64.max_value() {
+    list.extend(row)
+    return
+  }
+
+  // The items before the first gap are in place already.
+  var count = masks.first_set_bit(~lanes)
+  mask.each_bit(lanes & (lanes +% 1), lane => {
+    row[count] = row[lane]
+    count += 1
+  })
+
+  list.extend(row[..count])
 }

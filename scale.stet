@@ -21,7 +21,7 @@ pub inline fn Kind.can_show(self, value: F64) -> Bool {
 }
 
 // Vector loops take this many values at a time.
-pub const row_size = 16
+pub const row_size = 64
 pub type Row = [F64; row_size]
 
 // Turns values into coordinates. Just those that this kind can't show then aren't finite.
@@ -35,9 +35,9 @@ pub inline fn transform_row(kind: Kind, edit row: Row) {
   }
 }
 
-// Copies as much of a row as there's room for.
+// Copies a row to the start of a list, or as much of it as there's room for.
 pub inline fn store_row(row: Row, edit to: [F64]) {
-  if to.size == row_size {
+  if to.size >= row_size {
     for lane in 0..row_size { to[lane] = row[lane] }
   } else {
     to.copy_from(row[..to.size])

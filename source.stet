@@ -1,45 +1,78 @@
 // Reads a column's values the way that a kind of scale sees them.
 
 import ./mask { Record }
-import ./scale { Kind, Row, Scale, row_size }
-import ./table { Column }
+import ./scale { Kind, Row, row_size }
+import ./table { Column, Reader }
 
 // A column, and the kind of scale that it's drawn with.
 pub data Source { column: Column, kind: Kind }
 
-pub fn Source.is_same(self, other: Source) -> Bool {
-  @column.id == other.column.id and @kind == other.kind
+// Two sources of a dashboard have the same coordinates if they have the same id.
+pub data SourceId { column: Int, kind: Kind }
+
+pub fn Source.id(self) -> SourceId { SourceId { column: @column.id, kind: @kind } }
+
+// Reads one source's coordinates for a list of records, a row at a time. It also prefetches the
+// lanes from `first_lane` up to `end_lane` of the next row.
+pub type Cursor { values: Reader, kind: Kind, records: [Record], first_lane: Int, end_lane: Int }
+
+// Returns a cursor for each source, to be read in turn. Those in one table share its prefetching,
+// so that memory is kept busy while each of them computes.
+pub fn cursors(sources: [Source], records: [Record]) -> List<Cursor> {
+  var all = List<Cursor>()
+  for at, source in sources {
+    turn = sources[..at].count(other => other.column.is_beside(source.column))
+    all.push(
+      source.cursor(records, turn, sources.count(other => other.column.is_beside(source.column)))
+    )
+  }
+
+  all
 }
 
-// Finds some records' coordinates. Just those that the kind of scale can't show aren't finite.
-pub simd fn Source.read_coordinates(self, records: [Record], edit coordinates: [F64]) {
-  @read(records, edit coordinates, value => value)
+fn Source.cursor(self, records: [Record], turn: Int, turns: Int) -> Cursor {
+  Cursor {
+    values: @column.reader(),
+    kind: @kind,
+    records,
+    first_lane: row_size * turn / turns,
+    end_lane: row_size * (turn + 1) / turns,
+  }
 }
 
-// Finds the pixels of some records, which the scale must be able to show.
-pub simd fn Source.read_pixels(self, along: Scale, records: [Record], edit pixels: [F64]) {
-  @read(records, edit pixels, coordinate => scale.place(along, coordinate))
+// Just the coordinates that the kind of scale can't show aren't finite. Any lanes that are past the
+// end of the records hold nothing of use.
+pub inline fn Cursor.read_row(self, number: Int, edit row: Row) {
+  if number == 0 { @prefetch(0) }
+  @prefetch(number + 1)
+  @values.read(@records.chunk_up_to(number, row_size), edit row)
+  scale.transform_row(@kind, edit row)
 }
 
-// About this many reads can be on their way from memory at once.
-const lookahead = 48
+inline fn Cursor.prefetch(self, number: Int) {
+  records = @records.first_items(number * row_size + @end_lane)
+  for at in number * row_size + @first_lane..records.size { @values.prefetch(records[at]) }
+}
 
-inline fn Source.read(self, records: [Record], edit out: [F64], finish: fn(F64) -> F64) {
-  require out.size == records.size
+// Passes each row of some records' x and y coordinates to `visit`, with the position of its first.
+pub inline fn each_row(
+  x: Source,
+  y: Source,
+  records: [Record],
+  visit: fn(Int, edit Row, edit Row),
+) {
+  var xs: Row = [1.0; row_size], ys: Row = [1.0; row_size]
+  is_same = x.id() == y.id()
+  x_cursor = x.cursor(records, 0, if is_same or not x.column.is_beside(y.column) { 1 } else { 2 })
+  y_cursor = if x.column.is_beside(y.column) {
+    y.cursor(records, 1, 2)
+  } else {
+    y.cursor(records, 0, 1)
+  }
 
-  values = @column.reader()
-  for record in records.first_items(lookahead) { values.prefetch(record) }
-  var row: Row = [1.0; row_size]
   for number in 0..records.size.ceil_div(row_size) {
-    at = number * row_size
-    if at + lookahead + row_size <= records.size {
-      for record in records[at + lookahead..][..row_size] { values.prefetch(record) }
-    }
-
-    part = records.chunk_up_to(number, row_size)
-    for lane, record in part { row[lane] = values.value(record) }
-    scale.transform_row(@kind, edit row)
-    for lane in 0..row_size { row[lane] = finish(row[lane]) }
-    scale.store_row(row, edit out.chunk_up_to(number, row_size))
+    x_cursor.read_row(number, edit xs)
+    if is_same { ys = copy xs } else { y_cursor.read_row(number, edit ys) }
+    visit(number * row_size, edit xs, edit ys)
   }
 }

@@ -165,8 +165,11 @@ simd fn Scratch.load(edit self, records: [Record], x: Source, y: Source) {
   resize(edit @xs, records.size, 0.0)
   resize(edit @ys, records.size, 0.0)
   resize(edit @keys, records.size, 0)
-  x.read_coordinates(records, edit @xs)
-  y.read_coordinates(records, edit @ys)
+  source.each_row(x, y, records, (first, edit xs, edit ys) => {
+    scale.store_row(xs, edit @xs[first..])
+    scale.store_row(ys, edit @ys[first..])
+  })
+
   for at, edit key in @keys { key = (@xs[at].ordered_bits() & ~position_bits) | u64(at) }
   if not @keys.is_sorted() { numbers.sort_u64s(edit @keys) }
 }

@@ -290,18 +290,14 @@ simd fn settled(
     })
   }
 
-  var xs = List.filled(records.size, 0.0), ys = List.filled(records.size, 0.0)
-  x.read_coordinates(records, edit xs)
-  y.read_coordinates(records, edit ys)
-  for edit value in xs { value = finite(place(view.x, value)) }
-  for edit value in ys { value = finite(place(view.y, value)) }
+  var caught = List<Record>()
+  source.each_row(x, y, records, (first, edit xs, edit ys) => {
+    for edit value in xs { value = finite(place(view.x, value)) }
+    for edit value in ys { value = finite(place(view.y, value)) }
+    for lane, record in records[first..].first_items(xs.size) {
+      if runs[run_numbers[first + lane]].edge.catches(xs[lane], ys[lane]) { caught.push(record) }
+    }
+  })
 
-  var count = 0
-  for at, run in run_numbers {
-    records[count] = records[at]
-    count += Int(runs[run].edge.catches(xs[at], ys[at]))
-  }
-
-  records.truncate(count)
-  records
+  caught
 }

@@ -9,8 +9,8 @@ const max_stride = 8
 
 type Stride = Int where 1 <= it <= max_stride
 
-// Each record has a row of `stride` words.
-type Table { stride: Stride, words: List<u64> }
+// Each record has a row of `stride` words. `id` is that of its first column.
+type Table { id: Int, stride: Stride, words: List<u64> }
 
 // A row's word holds one value or four codes, so places in it are counted in quarters of a word.
 type Quarter = Int where 0 <= it < 4 * max_stride
@@ -37,7 +37,12 @@ pub fn pack(loose: [Loose], size: Size, first_id: Int) -> List<Column> {
   while columns.size < loose.size {
     (quarters, stride) = arrange(loose[columns.size..])
     group = loose[columns.size..][..quarters.size]
-    table = Frozen.of(Table.of(group, quarters, stride, size))
+    table = Frozen.of(Table {
+      id: first_id + columns.size,
+      stride,
+      words: rows_of(group, quarters, stride, size),
+    })
+
     for number, quarter in quarters {
       values = if group[number] is :coded(coded) { coded.values } else { List<F64>() }
       columns.push(Column {
@@ -73,7 +78,7 @@ fn arrange(loose: [Loose]) -> (List<Quarter>, Stride) {
 // This many rows stay in the cache while each column is written to them.
 const batch_size = 512
 
-fn Table.of(group: [Loose], quarters: [Quarter], stride: Stride, size: Size) -> Table {
+fn rows_of(group: [Loose], quarters: [Quarter], stride: Stride, size: Size) -> List<u64> {
   var words = List.filled(size * stride, u64(0))
   words.parallel_chunks(batch_size * stride, (start, edit rows) => {
     first = start / stride
@@ -89,8 +94,10 @@ fn Table.of(group: [Loose], quarters: [Quarter], stride: Stride, size: Size) -> 
     }
   })
 
-  Table { stride, words }
+  words
 }
+
+pub fn Column.is_beside(self, other: Column) -> Bool { @table.id == other.table.id }
 
 // Borrows what a loop needs to read a column.
 pub type Reader { words: [u64], stride: Stride, quarter: Quarter, dictionary: [F64] }
@@ -100,12 +107,23 @@ pub inline fn Column.reader(self) -> Reader {
 }
 
 pub inline fn Reader.value(self, record: u32) -> F64 {
-  word = @words[@place(record)]
+  if @dictionary.is_empty() { @plain_value(record) } else { @coded_value(record) }
+}
+
+// Writes some records' values at the start of `out`.
+pub inline fn Reader.read(self, records: [u32], edit out: [F64]) {
+  edit values = out[..records.size]
   if @dictionary.is_empty() {
-    F64.from_bits(word)
+    for at, record in records { values[at] = @plain_value(record) }
   } else {
-    @dictionary[u16.wrap(word >> (16 * (@quarter % 4)))]
+    for at, record in records { values[at] = @coded_value(record) }
   }
+}
+
+inline fn Reader.plain_value(self, record: u32) -> F64 { F64.from_bits(@words[@place(record)]) }
+
+inline fn Reader.coded_value(self, record: u32) -> F64 {
+  @dictionary[u16.wrap(@words[@place(record)] >> (16 * (@quarter % 4)))]
 }
 
 pub inline fn Reader.prefetch(self, record: u32) { @words.prefetch(@place(record)) }
