@@ -3,10 +3,11 @@
 import parallel
 import ./chart as charts { Chart }
 import ./edge { Edge }
+import ./layout { Layout }
 import ./mask { Mask, block_words }
 import ./scale { View }
 import ./shape as shapes { Shape }
-import ./sweep { Layout }
+import ./sweep
 
 // `view` is the scales that the chart had when the shape was drawn. Records are always tested where
 // those scales put them, which is why a later zoom can't change what the shape catches.
