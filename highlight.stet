@@ -1,6 +1,5 @@
 // Brings the highlight up to date with the selections, and finds what entered and left it.
 
-import masks
 import ./mask { Block, Mask, Record, block_at, block_words }
 
 // Whether a record is highlighted when all of the selections hold it, or when any does. With no
@@ -53,21 +52,20 @@ simd fn refresh_shard(edit words: [u64], first_block: Int, goal: Goal, is_stale:
     number = first_block + at
     if not is_stale[number] { continue }
 
-    before = block_at(words, at)
+    var block = block_at(words, at)
     first = block_at(goal.first, number)
     second = block_at(goal.second, number)
+    var changed: u64 = 0
     for k in 0..block_words {
-      after = goal.combine.apply(first[k], second[k])
-      entered[k] = after & ~before[k]
-      left[k] = before[k] & ~after
+      (before, after) = (block[k], goal.combine.apply(first[k], second[k]))
+      (block[k], entered[k], left[k]) = (after, after & ~before, before & ~after)
+      changed |= before ^ after
     }
 
-    mask.each_bit(masks.bitmask_x64(k => entered[k] | left[k] != 0), k => {
-      words[at * block_words + k] ^= entered[k] | left[k]
-    })
-
-    change.entered.extend(buffer[..mask.list_block(entered, number, edit buffer)])
-    change.left.extend(buffer[..mask.list_block(left, number, edit buffer)])
+    if changed == 0 { continue }
+    mask.store_block(block, edit words, at)
+    change.entered.extend(buffer[..mask.list_block(entered, number, 2, edit buffer)])
+    change.left.extend(buffer[..mask.list_block(left, number, 2, edit buffer)])
   }
 
   change

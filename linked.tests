@@ -341,3 +341,10 @@ test "charts that share columns each get their own positions of a change" {
     expect board.positions_of(chart, entered) == board.highlights(chart)
   }
 }
+
+test "records that only begin and end like the last change get their own positions" {
+  var board = shop()
+  expect board.draw("brush", "prices", :x_range(0.0, 40.0)).entered == [0, 2, 3]
+  expect board.positions_of("prices", [0, 4, 3]).xs == [10.0, 50.0, 40.0]
+  expect board.positions_of("prices", [0, 5, 3]) fails :no_record(5)
+}

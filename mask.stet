@@ -101,7 +101,7 @@ simd fn list_part(a: [u64], b: [u64], first_block: Int, edit out: [Record]) {
     var block = block_at(a, number)
     other = block_at(b, number)
     for k in 0..block_words { block[k] &= other[k] }
-    count = list_block(block, number, edit buffer)
+    count = list_block(block, number, max_burst, edit buffer)
     out[filled..filled + count].copy_from(buffer[..count])
     filled += count
     number += 1
@@ -156,16 +156,27 @@ pub inline fn block_at(words: [u64], number: Int) -> Block {
   block
 }
 
-// `list_block` writes this many records at a time, even if a word has fewer, as that's quicker
-// than a branch that can't be predicted.
-const burst = 4
+pub inline fn store_block(block: Block, edit words: [u64], number: Int) {
+  edit part = words.chunk_up_to(number, block_words)
+  if part.size == block_words {
+    for k in 0..block_words { part[k] = block[k] }
+  } else {
+    part.copy_from(block[..part.size])
+  }
+}
 
-pub type BlockBuffer = [Record; block_size + burst]
+const max_burst = 8
 
-pub inline fn block_buffer() -> BlockBuffer { [0; block_size + burst] }
+pub type BlockBuffer = [Record; block_size + max_burst]
 
-// Writes the records of a mask's block at the start of the buffer, and returns their number.
-pub inline fn list_block(block: Block, number: Int, edit buffer: BlockBuffer) -> Int {
+pub inline fn block_buffer() -> BlockBuffer { [0; block_size + max_burst] }
+
+// Writes the records of a mask's block at the start of the buffer, and returns their number. It
+// writes `burst` of them at a time, even if a word has fewer, as that's quicker than a branch that
+// can't be predicted.
+pub inline fn list_block(block: Block, number: Int, burst: Int, edit buffer: BlockBuffer) -> Int {
+  require 0 < burst <= max_burst
+
   var count = 0
   each_bit(masks.bitmask_x64(k => block[k] != 0), k => {
     first = Record(block_size * number + 64 * k)

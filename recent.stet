@@ -113,31 +113,44 @@ pub fn Recent.gain(self, chart: Chart) -> Int {
     - left.sum(part => mask.overlap_of(part.x.shown, part.y.shown))
 }
 
+// One of the four jobs that make an answer.
+type Job {
+  positions: Positions = Positions { records: [], xs: [], ys: [] },
+  is_match: Bool = false,
+}
+
 // Returns the records' positions on a chart, if they're the ones that entered or those that left.
 pub fn Recent.positions(self, chart: Chart, records: [Record]) -> Positions? {
-  is_entered = records == @change.entered
-  if not is_entered and records != @change.left { return none }
+  is_entered = records.first() == @change.entered.first()
+  kept = if is_entered { @change.entered[..] } else { @change.left[..] }
+  if records.is_empty() or records.size != kept.size or records[0] != kept[0] { return none }
   parts = try @parts(chart, is_entered)
 
   // Each list is written by one core from start to end. Sharing a list would need it zeroed first,
-  // and moving those zeros between cores takes longer than the work does. With a fourth job, each
-  // of four cores gets the same one every time, and finds its memory still in its cache.
-  var jobs = List.filled(4, Positions { records: [], xs: [], ys: [] })
-  jobs[0].xs.reserve_exact(records.size)
-  jobs[1].ys.reserve_exact(records.size)
-  jobs[2].records.reserve_exact(records.size)
-  jobs.parallel_chunks(if records.size < min_shared { 4 } else { 1 }, (first, edit some_jobs) => {
+  // and moving those zeros between cores takes longer than the work does. Meanwhile the fourth core
+  // checks that the rest of the records are the ones that were kept.
+  var jobs = [Job {}, Job {}, Job {}, Job {}]
+  jobs[0].positions.xs.reserve_exact(kept.size)
+  jobs[1].positions.ys.reserve_exact(kept.size)
+  jobs[2].positions.records.reserve_exact(kept.size)
+  jobs.parallel_chunks(if kept.size < min_shared { 4 } else { 1 }, (first, edit some_jobs) => {
     for at, edit job in some_jobs {
+      edit lists = job.positions
       match first + at {
-        0 => job.xs = placed(parts, true, chart.view.x, job.xs.take())
-        1 => job.ys = placed(parts, false, chart.view.y, job.ys.take())
-        2 => job.records = shown_records(parts, records, job.records.take())
-        else => {}
+        0 => lists.xs = placed(parts, true, chart.view.x, lists.xs.take())
+        1 => lists.ys = placed(parts, false, chart.view.y, lists.ys.take())
+        2 => lists.records = shown_records(parts, kept, lists.records.take())
+        else => job.is_match = records == kept
       }
     }
   })
 
-  Positions { xs: jobs[0].xs.take(), ys: jobs[1].ys.take(), records: jobs[2].records.take() }
+  if not jobs[3].is_match { return none }
+  Positions {
+    xs: jobs[0].positions.xs.take(),
+    ys: jobs[1].positions.ys.take(),
+    records: jobs[2].positions.records.take(),
+  }
 }
 
 simd fn placed(parts: [Part], is_x: Bool, along: Scale, take list: List<F64>) -> List<F64> {
@@ -145,8 +158,15 @@ simd fn placed(parts: [Part], is_x: Bool, along: Scale, take list: List<F64>) ->
   for Part { x, y } in parts {
     rows = if is_x { x.rows[..] } else { y.rows[..] }
     for number, coordinates in rows {
-      rows.prefetch(number + 4)
-      for lane in 0..row_size { row[lane] = scale.place(along, coordinates[lane]) }
+      // The rows are in another core's cache, and each line is asked for well ahead.
+      later = rows[min(number + 4, rows.size - 1)]
+      for line in 0..row_size / 8 {
+        later.prefetch(8 * line)
+        for k in 0..8 {
+          row[8 * line + k] = scale.place(along, coordinates[8 * line + k])
+        }
+      }
+
       add_lanes(edit pixels, edit row, x.shown[number] & y.shown[number])
     }
   }

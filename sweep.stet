@@ -18,11 +18,12 @@ pub type Flips {
     [false; mask.max_shard_words / block_words],
 }
 
-inline fn Flips.flip(edit self, edit words: [u64], index: u16, bit: u8) {
+// Flips a record's bit, and returns what it was.
+inline fn Flips.flip(edit self, edit words: [u64], index: u16, bit: u8) -> Int {
   word = words[index]
-  @gain += 1 - 2 * Int((word >> (bit % 64)) & 1)
   words[index] = word ^ (u64(1) << (bit % 64))
   @is_changed[index / block_words] = true
+  Int((word >> (bit % 64)) & 1)
 }
 
 // Flips the bit of each record that an odd number of the edges catch.
@@ -41,7 +42,7 @@ pub fn flip_caught(
   flip_lanes(edit words, edit flips, index, caught)
   for record in settled(index, layout.view, doubts, x, y) {
     offset = record - index.first_record
-    flips.flip(edit words, u16(offset / 64), u8(offset % 64))
+    flips.gain += 1 - 2 * flips.flip(edit words, u16(offset / 64), u8(offset % 64))
   }
 
   flips
@@ -117,16 +118,27 @@ inline fn lanes_of(strip: Strip, tile: Int, bits: u64) -> Lanes {
 }
 
 simd fn flip_lanes(edit words: [u64], edit flips: Flips, index: Index, caught: [Lanes]) {
+  // If most lines of the mask will be needed, it's quicker to fetch them in order.
+  if caught.size * tile_size > words.size / 4 {
+    for at in 0..words.size by 8 { words.prefetch(at) }
+  }
+
   for at, Lanes { tile, bits } in caught {
     if caught.get(at + 8) is some(later) { index.members.prefetch(later.tile) }
     members = index.members[tile]
+    var cleared = 0
     if bits == u64.max_value() {
       for lane in 0..tile_size {
-        flips.flip(edit words, members.words[lane], members.bits[lane])
+        cleared += flips.flip(edit words, members.words[lane], members.bits[lane])
       }
     } else {
-      mask.each_bit(bits, lane => flips.flip(edit words, members.words[lane], members.bits[lane]))
+      mask.each_bit(
+        bits,
+        lane => cleared += flips.flip(edit words, members.words[lane], members.bits[lane]),
+      )
     }
+
+    flips.gain += bits.count_ones() - 2 * cleared
   }
 }
 
