@@ -25,11 +25,15 @@ const odd_values = [
 
 fn one_of<T: Copy>(edit rng: Rng, items: [T]) -> T { items[rng.below(items.size)] }
 
-// Most values are from 0 to 100, and in half of the columns they're whole numbers.
+// Most values are from 0 to 100, and in half of the columns they're whole numbers. In some columns,
+// most records share two values.
 pub fn column(edit rng: Rng, count: Size) -> List<F64> {
   is_whole = rng.chance(0.5)
   odd_share = one_of(edit rng, [0.0, 0.01, 0.3])
+  common_share = one_of(edit rng, [0.0, 0.0, 0.8])
+  common = [50.0, if rng.chance(0.5) { 5.0 } else { one_of(edit rng, odd_values) }]
   List.filled_by(count, _ => {
+    if rng.chance(common_share) { return one_of(edit rng, common) }
     if rng.chance(odd_share) { return one_of(edit rng, odd_values) }
     if is_whole { F64(5 * rng.below(21)) } else { 100.0 * rng.float() }
   })

@@ -98,3 +98,18 @@ test "a drag catches just the records that the plain version does" (seed: u32) {
 }
 
 test "that holds across several shards" { expect_plain_drags(each(0..12), 17_000) }
+
+test "a range takes and drops whole crowds, including one on its border" {
+  axis = plain.Axis { kind: :log, domain: (1.0, 6.0), pixels: (800.0, 0.0) }
+  values = List.filled_by(9000, n => F64(n % 7))
+  model = plain.Chart { xs: values, ys: values, x: axis, y: axis }
+  chart = real_chart(model)
+  expect chart.indexes.all(index => index.crowds.size == 6 and index.strips.is_empty())
+
+  var selection = Selection.new("riders", chart, :x_range(0.0, 0.0), 9000)
+  for riders in [5.0, 2.0, 1.0, 6.0] {
+    _ = selection.redraw(chart, :x_range(0.0, axis.position(riders) else panic("it's shown")))
+    expected = plain.records_where(9000, record => values[record] >= riders)
+    expect selection.caught.list() == expected and selection.caught.count == expected.size
+  }
+}

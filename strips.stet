@@ -7,8 +7,10 @@
 
 import masks
 import sorted/numbers
+import ./crowd { Crowd }
 import ./mask { Record }
-import ./scale { Kind }
+import ./scale { Kind, Row }
+import ./shape { Point }
 import ./source { Source }
 
 pub const tile_size = 64
@@ -29,10 +31,11 @@ pub data Members { words: [u16; tile_size], bits: [u8; tile_size] }
 // Only a strip's last tile can be partly filled, and `last_lanes` has a bit for each record in it.
 pub data Strip { y: Span, first_tile: Int, tile_count: Int, last_lanes: u64 }
 
-// `spans`, `spots` and `members` have an item for each tile. Along a strip, neither end of the
-// tiles' x spans ever goes down.
+// Each record is in a crowd or in a tile. `spans`, `spots` and `members` have an item for each
+// tile. Along a strip, neither end of the tiles' x spans ever goes down.
 pub type Index {
   pub readonly first_record: Int,
+  pub readonly crowds: List<Crowd>,
   pub readonly strips: List<Strip> = [],
   pub readonly spans: List<Span> = [],
   pub readonly spots: List<Spots> = [],
@@ -42,9 +45,12 @@ pub type Index {
 // Indexes the records from `first` up to `end` that both sources can show, and marks those in
 // `shown`, which is their shard of a mask.
 pub fn Index.new(first: Int, end: Int, x: Source, y: Source, edit shown: [u64]) -> Index {
-  (records, starts) = bucketed(first, end, x, y, edit shown)
-  var index = Index { first_record: first }, scratch = Scratch {}
-  most_tiles = records.size / tile_size + starts.size
+  (sample, sample_size) = sample_of(first, end, x, y)
+  var crowds = crowd.common_in(sample, sample_size, shown.size)
+  (records, starts) = bucketed(first, end, x, y, bucket_limits(sample), edit shown, edit crowds)
+
+  var index = Index { first_record: first, crowds }, scratch = Scratch {}
+  most_tiles = records.size / tile_size + min(records.size, max_buckets)
   index.spans.reserve_exact(most_tiles)
   index.spots.reserve_exact(most_tiles)
   index.members.reserve_exact(most_tiles)
@@ -64,34 +70,60 @@ pub inline fn Index.record(self, tile: Int, lane: Int) -> Record {
   Record(@first_record + 64 * Int(members.words[lane]) + members.bits[lane])
 }
 
-// Groups the shown records into buckets by their y values. Returns the records, with the position
-// at which each bucket starts and then their number.
+// There are about as many buckets as a bucket has tiles, each with this many of the sample.
+const per_bucket = 32
+const max_buckets = 256
+
+// Returns the values of those of some records that can be shown, and how many were looked at.
+fn sample_of(first: Int, end: Int, x: Source, y: Source) -> (List<Point>, Size) {
+  var sample = List<Point>()
+  size = per_bucket * min(((end - first) / tile_size).isqrt(), max_buckets - 1)
+  for n in 0..size {
+    // Steps of the golden ratio spread evenly, and don't fall in with data that repeats.
+    record = Record(first + Int((u64(n) *% 0x9e37_79b9_7f4a_7c15).mul_high(u64(end - first))))
+    values = Point { x: x.column.reader().value(record), y: y.column.reader().value(record) }
+    if x.kind.can_show(values.x) and y.kind.can_show(values.y) { sample.push(values) }
+  }
+
+  (sample, size)
+}
+
+// Marks the shown records, adds some to crowds, and groups the rest into buckets by their y values.
+// Returns those, with the position at which each bucket starts and then their number.
 simd fn bucketed(
   first: Int,
   end: Int,
   x: Source,
   y: Source,
+  limits: Limits,
   edit shown: [u64],
+  edit crowds: [Crowd],
 ) -> (List<Record>, List<Int>) {
-  limits = bucket_limits(first, end, x, y)
-  var buckets = List.filled(shown.size, [u16(0); 64]), starts = List.filled(limits.size + 1, 0)
-  var xs = [0.0; 64], ys = [0.0; 64]
+  var rest = List.filled(shown.size, u64(0)), buckets = List.filled(shown.size, [u8(0); 64])
+  var starts = List.filled(max_buckets + 1, 0)
+  var xs: Row = [0.0; 64], ys: Row = [0.0; 64], in_word = [Record(0); 64]
   (x_values, y_values) = (x.column.reader(), y.column.reader())
   for index, edit word in shown {
     size = min(64, end - first - 64 * index)
-    for bit in 0..size {
-      record = Record(first + 64 * index + bit)
-      (xs[bit], ys[bit]) = (x_values.value(record), y_values.value(record))
-    }
-
+    base = Record(first + 64 * index)
+    for bit in 0..64 { in_word[bit] = base | u32(bit) }
+    x_values.read(in_word[..size], edit xs)
+    y_values.read(in_word[..size], edit ys)
     word = showable(x.kind, xs) & showable(y.kind, ys) & (u64.max_value() >> (64 - size))
-    buckets[index] = buckets_of(ys, limits)
-    mask.each_bit(word, bit => starts[Int(buckets[index][bit]) + 1] += 1)
+
+    var left = word
+    for edit each_crowd in crowds { left = each_crowd.take_from(index, left, xs, ys) }
+    rest[index] = left
+    mask.each_bit(left, bit => {
+      bucket = limits.bucket_of(ys[bit])
+      buckets[index][bit] = u8(bucket)
+      starts[bucket + 1] += 1
+    })
   }
 
   for bucket in 1..starts.size { starts[bucket] += starts[bucket - 1] }
-  var next = copy starts, records = List.filled(starts[limits.size], Record(0))
-  for index, word in shown {
+  var next = copy starts, records = List.filled(starts[max_buckets], Record(0))
+  for index, word in rest {
     mask.each_bit(word, bit => {
       edit at = next[buckets[index][bit]]
       records[at] = Record(first + 64 * index + bit)
@@ -111,47 +143,38 @@ inline fn showable(kind: Kind, values: [F64; 64]) -> u64 {
   }
 }
 
-// Returns the value at which each bucket starts, padded to a power of two. There are about as many
-// buckets as a bucket has tiles.
-fn bucket_limits(first: Int, end: Int, x: Source, y: Source) -> List<F64> {
-  per_bucket = 32
-  var sample = List<F64>()
-  for n in 0..per_bucket * ((end - first) / tile_size).isqrt() {
-    // Steps of the golden ratio spread evenly, and don't fall in with data that repeats.
-    record = Record(first + Int((u64(n) *% 0x9e37_79b9_7f4a_7c15).mul_high(u64(end - first))))
-    (x_value, y_value) = (x.column.reader().value(record), y.column.reader().value(record))
-    if x.kind.can_show(x_value) and y.kind.can_show(y_value) { sample.push(y_value) }
-  }
+// `starts` has the y value at which each bucket starts, and `coarse` has every sixteenth of those.
+// NaNs stand for the buckets that aren't used.
+type Limits { starts: [F64; max_buckets], coarse: [F64; 16] }
 
-  sample.sort()
-  var limits: List<F64> = [-F64.infinity()]
-  for at in 0..sample.size by per_bucket {
-    value = sample[at]
-    if value > limits[limits.size - 1] { limits.push(value) }
+fn bucket_limits(sample: [Point]) -> Limits {
+  ys = sample.map(values => values.y).sorted()
+  var starts = [F64.nan(); max_buckets], last = 0
+  starts[0] = -F64.infinity()
+  for at in 0..ys.size by per_bucket {
+    // A value that fills a bucket gets one to itself, which a shape's border can't cut through.
+    start = if at > 0 and ys[at] == ys[at - per_bucket] {
+      ys[at].nextafter(F64.infinity())
+    } else {
+      ys[at]
+    }
 
-    // A very common value gets a bucket to itself, which a shape's border then can't cut through.
-    if sample.get(at + per_bucket / 2) == value and value == limits[limits.size - 1] {
-      limits.push(value.nextafter(F64.infinity()))
+    if start > starts[last] {
+      last += 1
+      starts[last] = start
     }
   }
 
-  limits.grow_to(1 << u64(limits.size - 1).bit_width(), F64.infinity())
-  limits
+  var coarse = [0.0; 16]
+  for group in 0..16 { coarse[group] = starts[16 * group] }
+  Limits { starts, coarse }
 }
 
-// Binary searches side by side, with no branches. The number of limits is a power of two.
-inline fn buckets_of(values: [F64; 64], limits: [F64]) -> [u16; 64] {
-  var buckets = [u16(0); 64], step = u16(limits.size / 2)
-  while step > 0 {
-    for k in 0..64 {
-      probe = buckets[k] | step
-      buckets[k] |= step * u16(Int(values[k] >= limits[probe]))
-    }
-
-    step /= 2
-  }
-
-  buckets
+// The value has to be finite.
+inline fn Limits.bucket_of(self, value: F64) -> Int {
+  group = masks.bitmask_x16(k => value >= @coarse[k]).count_ones() - 1
+  starts = @starts.chunk(group, 16)
+  16 * group + masks.bitmask_x16(k => value >= starts[k]).count_ones() - 1
 }
 
 // One strip's coordinates. Each key ends with a position in those, and the keys are in order of x.

@@ -41,12 +41,22 @@ fn expect_sound(xs: [F64], ys: [F64], first: Int) {
     }
   }
 
+  for Crowd { values, words } in index.crowds {
+    for at, word in words {
+      mask.each_bit(word, bit => {
+        record = Record(first + 64 * at + bit)
+        records.push(record)
+        expect xs[record] == values.x and ys[record] == values.y
+      })
+    }
+  }
+
   expect records.sorted() == shown
 }
 
-test "each shown record is in one tile, inside its spans and its steps" {
+test "each shown record is in one crowd or one tile, and where that says it is" {
   count = each(0, 1, 63, 64, 65, 257, 3000)
-  var rng = random.new(each(0..8))
+  var rng = random.new(each(0..24))
   xs = samples.column(edit rng, count)
   expect_sound(xs, samples.column(edit rng, count), if count > 128 { 128 } else { 0 })
 }
@@ -60,6 +70,13 @@ test "values that differ only in their last bits keep their spans in order" {
 test "a value that's too common for one strip gets several" {
   count = max_strip_size + 100
   expect_sound(List.filled_by(count, n => F64(n % 1000)), List.filled(count, 3.0), 0)
+}
+
+test "common points become crowds, and the rest stay in tiles" {
+  values = List.filled_by(5000, n => if n % 10 == 0 { F64(n) } else { F64(1 + n % 3) })
+  expect_sound(values, values, 0)
+  expect index_of(values, values, 0).0.crowds.map(each_crowd => each_crowd.values.x)
+    == [1.0, 2.0, 3.0]
 }
 
 test "tiles overlap little, so a drag touches few of them" {

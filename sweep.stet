@@ -36,6 +36,12 @@ pub fn flip_caught(
   y: Source,
 ) -> Flips {
   var flips = Flips {}
+  for crowd in index.crowds {
+    if not crowd.is_caught(changed, layout.view) { continue }
+    flips.gain += crowd.flip(edit words)
+    flips.is_changed.fill(true)
+  }
+
   runs = layout.runs(changed)
   if runs.is_empty() { return flips }
   (caught, doubts) = test_runs(index, layout, runs, changed)

@@ -1,0 +1,54 @@
+// Keeps records that share one very common point, such as an hour of the day, as a mask.
+//
+// That's smaller than listing them in tiles, and a shape catches all of them or none.
+
+import masks
+import ./edge { Edge, finite }
+import ./scale { Row, View }
+import ./shape { Point }
+
+// `values` are those of the columns, and `words` is a shard of a mask.
+pub data Crowd { values: Point, words: List<u64> }
+
+// A mask takes a bit for every record, and tiles take 40 for each of their own.
+const max_crowds = 40
+
+// Returns an empty crowd for each point that's common in a sample of a shard of `word_count` words.
+pub fn common_in(sample: [Point], sample_size: Size, word_count: Size) -> List<Crowd> {
+  var crowds = List<Crowd>()
+  for same in sample.sorted_by(point => (point.x, point.y)).chunks_by(point => point) {
+    if same.size >= 4 and same.size * max_crowds >= sample_size {
+      crowds.push(Crowd { values: same[0], words: List.filled(word_count, 0) })
+    }
+  }
+
+  crowds
+}
+
+// Takes those of a word's records that are at the crowd's point, and returns the rest.
+pub inline fn Crowd.take_from(edit self, index: Int, records: u64, xs: Row, ys: Row) -> u64 {
+  Point { x, y } = @values
+  taken = records & masks.bitmask_x64(k => (xs[k] == x) & (ys[k] == y))
+  @words[index] = taken
+  records & ~taken
+}
+
+// Whether an odd number of the edges catch the crowd.
+pub fn Crowd.is_caught(self, edges: [Edge], view: View) -> Bool {
+  x = finite(view.x.position(@values.x) else panic("a crowd is shown"))
+  y = finite(view.y.position(@values.y) else panic("a crowd is shown"))
+  edges.count(each_edge => each_edge.catches(x, y)) % 2 == 1
+}
+
+// Flips the crowd's bits in its shard of a mask, and returns how many more bits that now has.
+pub simd fn Crowd.flip(self, edit words: [u64]) -> Int {
+  require words.size == @words.size
+
+  var gain = 0
+  for index, edit word in words {
+    gain += (word ^ @words[index]).count_ones() - word.count_ones()
+    word ^= @words[index]
+  }
+
+  gain
+}
