@@ -56,8 +56,9 @@ pub data Run { band: Int, from: Int, to: Int, catches: Catch }
 type End { y: F64, tiles: Int }
 
 // Returns runs, band by band, of which an odd number catch a record if an odd number of edges do.
-pub fn Layout.runs(self, edges: [Edge]) -> List<Run> {
-  var searches = @searches(edges)
+// They cover the bands from `first_band` up to `end_band`.
+pub fn Layout.runs(self, edges: [Edge], first_band: Int, end_band: Int) -> List<Run> {
+  var searches = searches_in(@bands[..end_band], first_band, edges)
   find_cuts(edit searches, edges, @tiles)
 
   var runs = List<Run>(), unpaired = List<End>(), through = List<Int>()
@@ -115,16 +116,16 @@ type Search {
   size: Size = 0,
 }
 
-// Returns a search for each band that each edge reaches, in order of band and then of edge.
-fn Layout.searches(self, edges: [Edge]) -> List<Search> {
-  var starts = List.filled(@bands.size + 1, 0), first = 0
+// Returns a search for each edge that reaches each band from `first_band` on, band by band.
+fn searches_in(bands: [Band], first_band: Int, edges: [Edge]) -> List<Search> {
+  var starts = List.filled(bands.size + 1, 0), first = first_band
   reached = edges.map(edge => {
     // Edges usually follow on from each other, so this doesn't go far.
-    while first > 0 and @bands[first - 1].reach.high >= edge.min_y { first -= 1 }
-    while first < @bands.size and @bands[first].reach.high < edge.min_y { first += 1 }
+    while first > first_band and bands[first - 1].reach.high >= edge.min_y { first -= 1 }
+    while first < bands.size and bands[first].reach.high < edge.min_y { first += 1 }
     var end = first
-    while end < @bands.size and @bands[end].reach.low < edge.max_y {
-      starts[end + 1] += Int(reaches(edge, @bands[end].y))
+    while end < bands.size and bands[end].reach.low < edge.max_y {
+      starts[end + 1] += Int(reaches(edge, bands[end].y))
       end += 1
     }
 
@@ -132,10 +133,10 @@ fn Layout.searches(self, edges: [Edge]) -> List<Search> {
   })
 
   for band in 1..starts.size { starts[band] += starts[band - 1] }
-  var searches = List.filled(starts[@bands.size], Search {})
+  var searches = List.filled(starts[bands.size], Search {})
   for number, edge in edges {
     for band in reached[number].0..reached[number].1 {
-      Band { strip, y, .. } = @bands[band]
+      Band { strip, y, .. } = bands[band]
       if not reaches(edge, y) { continue }
       a = edge.along(if y.low > edge.min_y { y.low } else { edge.min_y })
       b = edge.along(if y.high < edge.max_y { y.high } else { edge.max_y })

@@ -139,6 +139,7 @@ pub fn Recent.positions(self, chart: Chart, records: [Record]) -> Positions? {
       match first + at {
         0 => lists.xs = placed(parts, true, chart.view.x, lists.xs.take())
         1 => lists.ys = placed(parts, false, chart.view.y, lists.ys.take())
+        2 if chart.shows_all() => lists.records.extend(kept)
         2 => lists.records = shown_records(parts, kept, lists.records.take())
         else => job.is_match = records == kept
       }

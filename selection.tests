@@ -113,3 +113,18 @@ test "a range takes and drops whole crowds, including one on its border" {
     expect selection.caught.list() == expected and selection.caught.count == expected.size
   }
 }
+
+test "a scribble that's too long to sweep at once still catches the plain records" {
+  var rng = random.new(1)
+  axis = plain.Axis { kind: :linear, domain: (0.0, 1.0), pixels: (0.0, 100.0) }
+  xs = List.filled_by(800, _ => rng.float())
+  model = plain.Chart { xs, ys: List.filled_by(800, _ => rng.float()), x: axis, y: axis }
+  chart = real_chart(model)
+  expect chart.indexes[0].strips.size > 1
+
+  // Going around an odd number of times catches what going around once does.
+  once = List.filled_by(70, _ => at(100.0 * rng.float(), 100.0 * rng.float()))
+  is_caught = model.select(:lasso(once))
+  expect Selection.new("chart", chart, :lasso(once.repeat(1001)), 800).caught.list()
+    == plain.records_where(800, record => is_caught[record])
+}

@@ -70,14 +70,15 @@ pub inline fn Index.record(self, tile: Int, lane: Int) -> Record {
   Record(@first_record + 64 * Int(members.words[lane]) + members.bits[lane])
 }
 
-// There are about as many buckets as a bucket has tiles, each with this many of the sample.
+// Each bucket gets this many of the sample. A strip costs a drag more than a tile does, so there
+// are about a third as many buckets as a bucket has tiles, which is 147 for the largest shard.
 const per_bucket = 32
 const max_buckets = 256
 
 // Returns the values of those of some records that can be shown, and how many were looked at.
 fn sample_of(first: Int, end: Int, x: Source, y: Source) -> (List<Point>, Size) {
   var sample = List<Point>()
-  size = per_bucket * min(((end - first) / tile_size).isqrt(), max_buckets - 1)
+  size = per_bucket * ((end - first) / tile_size / 3).isqrt()
   for n in 0..size {
     // Steps of the golden ratio spread evenly, and don't fall in with data that repeats.
     record = Record(first + Int((u64(n) *% 0x9e37_79b9_7f4a_7c15).mul_high(u64(end - first))))

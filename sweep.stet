@@ -26,6 +26,10 @@ inline fn Flips.flip(edit self, edit words: [u64], index: u16, bit: u8) -> Int {
   Int((word >> (bit % 64)) & 1)
 }
 
+// A long scribble is swept a few bands at a time, so that its edges cross at most this many. That
+// bounds the memory that the stages pass on.
+const max_crossings = 1 << 17
+
 // Flips the bit of each record that an odd number of the edges catch.
 pub fn flip_caught(
   edit words: [u64],
@@ -36,19 +40,23 @@ pub fn flip_caught(
   y: Source,
 ) -> Flips {
   var flips = Flips {}
+  if changed.is_empty() { return flips }
   for crowd in index.crowds {
     if not crowd.is_caught(changed, layout.view) { continue }
     flips.gain += crowd.flip(edit words)
     flips.is_changed.fill(true)
   }
 
-  runs = layout.runs(changed)
-  if runs.is_empty() { return flips }
-  (caught, doubts) = test_runs(index, layout, runs, changed)
-  flip_lanes(edit words, edit flips, index, caught)
-  for record in settled(index, layout.view, doubts, x, y) {
-    offset = record - index.first_record
-    flips.gain += 1 - 2 * flips.flip(edit words, u16(offset / 64), u8(offset % 64))
+  batch = max(max_crossings / changed.size, 1)
+  for first in 0..layout.bands.size by batch {
+    runs = layout.runs(changed, first, min(first + batch, layout.bands.size))
+    if runs.is_empty() { continue }
+    (caught, doubts) = test_runs(index, layout, runs, changed)
+    flip_lanes(edit words, edit flips, index, caught)
+    for record in settled(index, layout.view, doubts, x, y) {
+      offset = record - index.first_record
+      flips.gain += 1 - 2 * flips.flip(edit words, u16(offset / 64), u8(offset % 64))
+    }
   }
 
   flips
