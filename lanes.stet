@@ -85,6 +85,7 @@ inline fn Crossing.lanes_from(self, step: Int, spots: Spots) -> u64 {
 // Tests a tile that the edge's line cuts through.
 pub inline fn Crossing.test_cut(self, spots: Spots, x: Ruler) -> Verdict {
   height = @test_height(spots)
+  if height.possible == 0 { return height }
 
   // `along(y) - across(x)` is positive to the left of the line. It's `base` in the middle of the
   // first steps, changes evenly with each step, and is within `margin` of that for any record.

@@ -9,7 +9,7 @@ import ./recent { Recent }
 import ./scale { View }
 import ./selection as selections { Selection }
 import ./shape as shapes
-import ./table as tables { Column, Loose }
+import ./table { Columns }
 
 pub type Record = mask.Record
 pub type Mask = mask.Mask
@@ -61,9 +61,7 @@ pub type Dashboard {
   pub readonly combine: Combine,
   pub readonly highlighted: Mask,
   column_ids: Map<Text, Int> = Map(),
-  columns: List<Column> = [],
-  // These come after `columns`, and join them with the next chart.
-  loose_columns: List<Loose> = [],
+  columns: Columns = Columns.new(),
   charts: Map<Text, Chart> = Map(),
   selections: Map<Text, Selection> = Map(),
   backdrop: Backdrop? = none,
@@ -86,8 +84,7 @@ pub fn Dashboard.add_column(edit self, name: Str, take values: List<F64>) fails 
 
   if @column_ids.has(name) { fail :name_taken(name) }
   if values.size != @record_count { fail :wrong_column_size(values.size) }
-  @column_ids[name] = @columns.size + @loose_columns.size
-  @loose_columns.push(Loose.new(values))
+  @column_ids[name] = @columns.add(values)
 }
 
 // Adds a chart and indexes its records, which is the one slow call. For a chart with a single
@@ -98,9 +95,8 @@ pub fn Dashboard.add_chart(edit self, name: Str, x: Axis, y: Axis) fails Problem
   if @charts.has(name) { fail :name_taken(name) }
   x_id = @column_ids.get(x.column) else fail :no_column(x.column)
   y_id = @column_ids.get(y.column) else fail :no_column(y.column)
-  @columns.append(tables.pack(@loose_columns.take(), @record_count, @columns.size))
-  view = View { x: x.scale, y: y.scale }
-  @charts[name] = Chart.new(@columns[x_id], @columns[y_id], view, @record_count, @highlighted)
+  (xs, ys) = @columns.pair(x_id, y_id, @record_count)
+  @charts[name] = Chart.new(xs, ys, View { x: x.scale, y: y.scale }, @record_count, @highlighted)
 }
 
 // Removes a chart and the selections on it.

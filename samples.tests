@@ -6,7 +6,7 @@ import ./plain { Axis, Chart }
 import ./scale { Kind, Scale, View }
 import ./shape { Point, Shape }
 import ./source { Source }
-import ./table as tables { Loose }
+import ./table { Columns }
 
 const odd_values = [
   0.0,
@@ -63,8 +63,10 @@ pub fn zoom(edit rng: Rng, edit zoomed: Chart) {
 // Returns the package's columns for a plain chart.
 pub fn sources_of(plain_chart: Chart) -> (Source, Source) {
   Chart { xs, ys, x, y } = plain_chart
-  columns = tables.pack([Loose.new(xs), Loose.new(ys)], xs.size, 0)
-  (Source { column: columns[0], kind: x.kind }, Source { column: columns[1], kind: y.kind })
+  var columns = Columns.new()
+  (x_id, y_id) = (columns.add(xs), columns.add(ys))
+  (x_column, y_column) = columns.pair(x_id, y_id, xs.size)
+  (Source { column: x_column, kind: x.kind }, Source { column: y_column, kind: y.kind })
 }
 
 // Returns the mask of the numbers below `size` that pass a test.

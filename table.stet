@@ -24,51 +24,62 @@ pub type Column {
   dictionary: Frozen<List<F64>>,
 }
 
-// A column that isn't in a table yet.
-pub type Loose = plain(List<F64>) | coded(Coded)
+// A column waits as it is, or as codes, until a chart needs it or has room for it in its rows.
+type Stored = plain(List<F64>) | coded(Coded) | packed(Column)
 
-pub fn Loose.new(take values: List<F64>) -> Loose {
-  if dictionary.encode(values) is some(coded) { :coded(coded) } else { :plain(values) }
+// A dashboard's columns, by their ids.
+pub type Columns { stored: List<Stored> = [] }
+
+pub fn Columns.new() -> Columns { Columns {} }
+
+// Returns the new column's id.
+pub fn Columns.add(edit self, take values: List<F64>) -> Int {
+  @stored.push(
+    if dictionary.encode(values) is some(coded) { :coded(coded) } else { :plain(values) }
+  )
+  @stored.size - 1
 }
 
-// Returns a column for each loose one, with ids from `first_id` on. They have `size` values each.
-pub fn pack(loose: [Loose], size: Size, first_id: Int) -> List<Column> {
-  var columns = List<Column>()
-  while columns.size < loose.size {
-    (quarters, stride) = arrange(loose[columns.size..])
-    group = loose[columns.size..][..quarters.size]
-    table = Frozen.of(Table {
-      id: first_id + columns.size,
-      stride,
-      words: rows_of(group, quarters, stride, size),
-    })
-
-    for number, quarter in quarters {
-      values = if group[number] is :coded(coded) { coded.values } else { List<F64>() }
-      columns.push(Column {
-        id: first_id + columns.size,
-        table,
-        quarter,
-        dictionary: Frozen.of(values),
-      })
+// Returns a chart's columns, which have `size` values each. If either has to be put in a table, as
+// many of the waiting columns as fit go with it, since later charts will likely use those.
+pub fn Columns.pair(edit self, x: Int, y: Int, size: Size) -> (Column, Column) {
+  if @stored[x] is not :packed(_) or @stored[y] is not :packed(_) {
+    var ids = List<Int>()
+    for id in [x, y] + List.filled_by(@stored.size, id => id) {
+      if @stored[id] is not :packed(_) { ids.push_unique(id) }
     }
+
+    @pack(ids, size)
   }
 
-  columns
+  (:packed(xs), :packed(ys)) = (@stored[x], @stored[y]) else panic("a row has room for two")
+  (xs, ys)
+}
+
+// Puts as many of the columns as fit in a new table.
+fn Columns.pack(edit self, ids: [Int], size: Size) {
+  (quarters, stride) = arrange(ids.map(id => @stored[id] is :coded(_)))
+  words = rows_of(@stored, ids[..quarters.size], quarters, stride, size)
+  table = Frozen.of(Table { id: ids[0], stride, words })
+  for number, quarter in quarters {
+    id = ids[number]
+    values = if @stored[id] is :coded(coded) { copy coded.values } else { List<F64>() }
+    @stored[id] = :packed(Column { id, table, quarter, dictionary: Frozen.of(values) })
+  }
 }
 
 // Returns places for as many of the columns as fit in one row, and the width of that row.
-fn arrange(loose: [Loose]) -> (List<Quarter>, Stride) {
+fn arrange(are_coded: [Bool]) -> (List<Quarter>, Stride) {
   var quarters = List<Quarter>(), stride = 0, next_code = 0
-  for column in loose {
+  for is_coded in are_coded {
     var quarter = next_code
-    if column is :plain(_) or next_code % 4 == 0 {
+    if not is_coded or next_code % 4 == 0 {
       if stride == max_stride { break }
       quarter = 4 * stride
       stride += 1
     }
 
-    if column is :coded(_) { next_code = quarter + 1 }
+    if is_coded { next_code = quarter + 1 }
     quarters.push(quarter)
   }
 
@@ -78,12 +89,19 @@ fn arrange(loose: [Loose]) -> (List<Quarter>, Stride) {
 // This many rows stay in the cache while each column is written to them.
 const batch_size = 512
 
-fn rows_of(group: [Loose], quarters: [Quarter], stride: Stride, size: Size) -> List<u64> {
+fn rows_of(
+  stored: [Stored],
+  ids: [Int],
+  quarters: [Quarter],
+  stride: Stride,
+  size: Size,
+) -> List<u64> {
   var words = List.filled(size * stride, u64(0))
   words.parallel_chunks(batch_size * stride, (start, edit rows) => {
     first = start / stride
     for number, quarter in quarters {
-      match group[number] {
+      match stored[ids[number]] {
+        :packed(_) => panic("a column is only packed once")
         :plain(values) => for at, value in values[first..].first_items(batch_size) {
           rows[at * stride + quarter / 4] = value.bits()
         }
