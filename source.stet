@@ -22,22 +22,16 @@ pub fn cursors(sources: [Source], records: [Record]) -> List<Cursor> {
   var all = List<Cursor>()
   for at, source in sources {
     turn = sources[..at].count(other => other.column.is_beside(source.column))
-    all.push(
-      source.cursor(records, turn, sources.count(other => other.column.is_beside(source.column)))
-    )
+    turns = sources.count(other => other.column.is_beside(source.column))
+    all.push(Cursor.new(source.column.reader(), source.kind, records, turn, turns))
   }
 
   all
 }
 
-fn Source.cursor(self, records: [Record], turn: Int, turns: Int) -> Cursor {
-  Cursor {
-    values: @column.reader(),
-    kind: @kind,
-    records,
-    first_lane: row_size * turn / turns,
-    end_lane: row_size * (turn + 1) / turns,
-  }
+fn Cursor.new(values: Reader, kind: Kind, records: [Record], turn: Int, turns: Int) -> Cursor {
+  (first_lane, end_lane) = (row_size * turn / turns, row_size * (turn + 1) / turns)
+  Cursor { values, kind, records, first_lane, end_lane }
 }
 
 // Just the coordinates that the kind of scale can't show aren't finite. Any lanes that are past the
@@ -50,8 +44,9 @@ pub inline fn Cursor.read_row(self, number: Int, edit row: Row) {
 }
 
 inline fn Cursor.prefetch(self, number: Int) {
-  records = @records.first_items(number * row_size + @end_lane)
-  for at in number * row_size + @first_lane..records.size { @values.prefetch(records[at]) }
+  first = number * row_size
+  if first + @first_lane >= @records.size { return }
+  @values.prefetch(@records.first_items(first + @end_lane)[first + @first_lane..])
 }
 
 // Passes each row of some records' x and y coordinates to `visit`, with the position of its first.
@@ -63,13 +58,12 @@ pub inline fn each_row(
 ) {
   var xs: Row = [1.0; row_size], ys: Row = [1.0; row_size]
   is_same = x.id() == y.id()
-  x_cursor = x.cursor(records, 0, if is_same or not x.column.is_beside(y.column) { 1 } else { 2 })
-  y_cursor = if x.column.is_beside(y.column) {
-    y.cursor(records, 1, 2)
-  } else {
-    y.cursor(records, 0, 1)
-  }
-
+  (x_values, y_values) = (x.column.lone_reader(), y.column.lone_reader())
+  is_shared =
+    not is_same and x.column.is_beside(y.column) and x_values.reads_rows() and y_values.reads_rows()
+  turns = if is_shared { 2 } else { 1 }
+  x_cursor = Cursor.new(x_values, x.kind, records, 0, turns)
+  y_cursor = Cursor.new(y_values, y.kind, records, turns - 1, turns)
   for number in 0..records.size.ceil_div(row_size) {
     x_cursor.read_row(number, edit xs)
     if is_same { ys = copy xs } else { y_cursor.read_row(number, edit ys) }

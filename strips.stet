@@ -103,7 +103,7 @@ simd fn bucketed(
   var rest = List.filled(shown.size, u64(0)), buckets = List.filled(shown.size, [u8(0); 64])
   var starts = List.filled(max_buckets + 1, 0)
   var xs: Row = [0.0; 64], ys: Row = [0.0; 64], in_word = [Record(0); 64]
-  (x_values, y_values) = (x.column.reader(), y.column.reader())
+  (x_values, y_values) = (x.column.lone_reader(), y.column.lone_reader())
   for index, edit word in shown {
     size = min(64, end - first - 64 * index)
     base = Record(first + 64 * index)

@@ -2,6 +2,7 @@
 //
 // A drag changes records that are scattered all over the columns, and each chart then needs theirs.
 
+import parallel
 import ./dictionary { Coded }
 
 // A row this wide fills a line of the cache. More columns go in another table.
@@ -16,12 +17,13 @@ type Table { id: Int, stride: Stride, words: List<u64> }
 type Quarter = Int where 0 <= it < 4 * max_stride
 
 // No two of a dashboard's columns have the same `id`. `dictionary` has the value for each code, and
-// is empty if the table has the values themselves.
+// is empty if the table has the values themselves. `codes` is empty, or a copy of the table's.
 pub type Column {
   pub readonly id: Int,
   table: Frozen<Table>,
   quarter: Quarter,
   dictionary: Frozen<List<F64>>,
+  codes: Frozen<List<u16>>,
 }
 
 // A column waits as it is, or as codes, until a chart needs it or has room for it in its rows.
@@ -52,8 +54,26 @@ pub fn Columns.pair(edit self, x: Int, y: Int, size: Size) -> (Column, Column) {
     @pack(ids, size)
   }
 
-  (:packed(xs), :packed(ys)) = (@stored[x], @stored[y]) else panic("a row has room for two")
-  (xs, ys)
+  // Scanning whole rows for such a chart would read many times the bytes that it needs.
+  if @packed(x).is_coded() and @packed(y).is_coded() {
+    for id in [x, y] { @stored[id] = :packed(@packed(id).with_codes(size)) }
+  }
+
+  (@packed(x), @packed(y))
+}
+
+fn Columns.packed(self, id: Int) -> Column {
+  :packed(column) = @stored[id] else panic("a row has room for two")
+  column
+}
+
+fn Column.is_coded(self) -> Bool { not @dictionary.is_empty() }
+
+fn Column.with_codes(take self, size: Size) -> Column {
+  if not @codes.is_empty() { return self }
+  reader = @reader()
+  codes = Frozen.of(parallel.filled_by(size, record => reader.code(u32(record))))
+  Column { ..self, codes }
 }
 
 // Puts as many of the columns as fit in a new table.
@@ -64,7 +84,8 @@ fn Columns.pack(edit self, ids: [Int], size: Size) {
   for number, quarter in quarters {
     id = ids[number]
     values = if @stored[id] is :coded(coded) { copy coded.values } else { List<F64>() }
-    @stored[id] = :packed(Column { id, table, quarter, dictionary: Frozen.of(values) })
+    @stored[id] =
+      :packed(Column { id, table, quarter, dictionary: Frozen.of(values), codes: Frozen.of([]) })
   }
 }
 
@@ -118,14 +139,25 @@ fn rows_of(
 pub fn Column.is_beside(self, other: Column) -> Bool { @table.id == other.table.id }
 
 // Borrows what a loop needs to read a column.
-pub type Reader { words: [u64], stride: Stride, quarter: Quarter, dictionary: [F64] }
+pub type Reader { words: [u64], stride: Stride, quarter: Quarter, dictionary: [F64], codes: [u16] }
 
-pub inline fn Column.reader(self) -> Reader {
-  Reader { words: @table.words, stride: @table.stride, quarter: @quarter, dictionary: @dictionary }
+// This one reads the rows, which is best when the other columns are wanted too.
+pub inline fn Column.reader(self) -> Reader { Reader { ..@lone_reader(), codes: @codes[..0] } }
+
+pub inline fn Column.lone_reader(self) -> Reader {
+  Reader {
+    words: @table.words,
+    stride: @table.stride,
+    quarter: @quarter,
+    dictionary: @dictionary,
+    codes: @codes,
+  }
 }
 
+pub fn Reader.reads_rows(self) -> Bool { @codes.is_empty() }
+
 pub inline fn Reader.value(self, record: u32) -> F64 {
-  if @dictionary.is_empty() { @plain_value(record) } else { @coded_value(record) }
+  if @dictionary.is_empty() { @plain_value(record) } else { @dictionary[@code(record)] }
 }
 
 // Writes some records' values at the start of `out`.
@@ -133,17 +165,25 @@ pub inline fn Reader.read(self, records: [u32], edit out: [F64]) {
   edit values = out[..records.size]
   if @dictionary.is_empty() {
     for at, record in records { values[at] = @plain_value(record) }
+  } else if @codes.is_empty() {
+    for at, record in records { values[at] = @dictionary[@code(record)] }
   } else {
-    for at, record in records { values[at] = @coded_value(record) }
+    for at, record in records { values[at] = @dictionary[@codes[record]] }
   }
 }
 
 inline fn Reader.plain_value(self, record: u32) -> F64 { F64.from_bits(@words[@place(record)]) }
 
-inline fn Reader.coded_value(self, record: u32) -> F64 {
-  @dictionary[u16.wrap(@words[@place(record)] >> (16 * (@quarter % 4)))]
+inline fn Reader.code(self, record: u32) -> u16 {
+  u16.wrap(@words[@place(record)] >> (16 * (@quarter % 4)))
 }
 
-pub inline fn Reader.prefetch(self, record: u32) { @words.prefetch(@place(record)) }
+pub inline fn Reader.prefetch(self, records: [u32]) {
+  if @codes.is_empty() {
+    for record in records { @words.prefetch(@place(record)) }
+  } else {
+    for record in records { @codes.prefetch(record) }
+  }
+}
 
 inline fn Reader.place(self, record: u32) -> Int { Int(record) * @stride + @quarter / 4 }
