@@ -17,7 +17,7 @@ inline fn Combine.apply(self, a: u64, b: u64) -> u64 {
 }
 
 // Combines one more selection's words into a total.
-pub simd fn Combine.add_to(self, edit total: [u64], words: [u64]) {
+internal simd fn Combine.add_to(self, edit total: [u64], words: [u64]) {
   require total.size == words.size
 
   for index, edit word in total { word = @apply(word, words[index]) }

@@ -1,4 +1,4 @@
-import random { Rng }
+import random
 import ./plain { Chart }
 import ./samples
 import ./shape { Point, Shape }
@@ -37,32 +37,10 @@ test "a record that isn't in doubt has the exact answer" (seed: u32) {
   _ = doubts(chart, samples.new_shape(edit rng, chart))
 }
 
-// The values are a few floats apart, or as far apart as can be, and the pixels may be too.
-fn strained(edit rng: Rng) -> (List<F64>, plain.Axis) {
-  (middle, gap) =
-    [(1.0, 2e-16), (0.0, 5e-324), (1e15, 0.125), (0.0, 1e305), (7.0, 1e-3)][rng.below(5)]
-  values = List.filled_by(150, _ => middle + gap * F64(rng.between(-1500, 1500)))
-  loop {
-    domain =
-      [(0.0, 1.0), (middle, middle + 700.0 * gap), (-1e100, 3.0), (0.0, 1e-300)][rng.below(4)]
-    pixels =
-      [(0.0, 1.0), (800.0, 0.3), (1e9, 1e9 + 1.0), (-1e140, 1e-5), (1e-100, 0.0)][rng.below(5)]
-    _ = Scale.linear(domain, pixels) catch _ { continue }
-    return (values, plain.Axis { kind: :linear, domain, pixels })
-  }
-}
-
 test "that holds where rounding, overflow or underflow is larger than a step" (seed: u32) {
   var rng = random.new(seed)
-  ((xs, x), (ys, y)) = (strained(edit rng), strained(edit rng))
-  chart = Chart { xs, ys, x, y }
-  points = List.filled_by(4, _ => {
-    point = chart.position(rng.below(xs.size)) else panic("it's shown")
-    Point { x: point.x.clamp(-1e150, 1e150), y: point.y.clamp(-1e150, 1e150) }
-  })
-
-  _ = doubts(chart, :lasso(points))
-  _ = doubts(chart, :box(points[0], points[1]))
+  chart = samples.strained_chart(edit rng, 150)
+  _ = doubts(chart, samples.shape_through_records(edit rng, chart))
 }
 
 test "few ordinary records are in doubt" {

@@ -87,7 +87,7 @@ pub fn Dashboard.add_column(edit self, name: Str, take values: List<F64>) fails 
   @column_ids[name] = @columns.add(values)
 }
 
-// Adds a chart and indexes its records, which is the one slow call. For a chart with a single
+// Adds a chart and indexes its records, which is the slowest call. For a chart with a single
 // axis, such as a histogram, pass that axis twice.
 pub fn Dashboard.add_chart(edit self, name: Str, x: Axis, y: Axis) fails Problem {
   claim if fails { identical(self, old self) }
@@ -181,7 +181,7 @@ fn Dashboard.refresh(edit self, name: Str, is_stale: [Bool]) -> Change {
   }
 
   change = highlight.refresh(edit @highlighted, Goal { combine: @combine, first, second }, is_stale)
-  @record(change)
+  @follow(change)
   change
 }
 
@@ -192,7 +192,7 @@ fn Dashboard.refresh_all(edit self) -> Change {
   goal = Goal { combine: @combine, first: words, second: words }
   is_stale = @highlighted.every_block(true)
   change = highlight.refresh(edit @highlighted, goal, is_stale)
-  @record(change)
+  @follow(change)
   change
 }
 
@@ -212,7 +212,7 @@ fn Dashboard.combined(self, except: Str?) -> List<u64>? {
 }
 
 // Brings the charts' counts and the recent coordinates up to date after a change of the highlight.
-fn Dashboard.record(edit self, change: Change) {
+fn Dashboard.follow(edit self, change: Change) {
   if change.entered.is_empty() and change.left.is_empty() { return }
   is_kept = @recent.keep(change, @charts)
   for _, edit chart in @charts {

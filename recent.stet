@@ -11,7 +11,8 @@ import ./mask { Record }
 import ./scale { Row, Scale, row_size }
 import ./source { Source, SourceId }
 
-// This bounds the memory that's kept, at 8 bytes each. A larger change is worked out when asked.
+// A change with more coordinates than this is worked out when it's asked for. That bounds the
+// memory that's kept, at 8 bytes each, twice over, as each list keeps the room that it has had.
 const max_coordinates = 1 << 22
 
 // Each list of records is cut into up to this many pieces, so that cores can share the work.

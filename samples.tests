@@ -153,3 +153,39 @@ fn edited_loop(edit rng: Rng, take points: List<Point>, to: Point) -> List<Point
 
   edited
 }
+
+// A chart whose values are a few floats apart, or as far apart as can be, as its pixels may be too.
+pub fn strained_chart(edit rng: Rng, count: Size) -> Chart {
+  ((xs, x), (ys, y)) = (strained(edit rng, count), strained(edit rng, count))
+  Chart { xs, ys, x, y }
+}
+
+fn strained(edit rng: Rng, count: Size) -> (List<F64>, Axis) {
+  (middle, gap) =
+    one_of(edit rng, [(1.0, 2e-16), (0.0, 5e-324), (1e15, 0.125), (0.0, 1e305), (7.0, 1e-3)])
+  values = List.filled_by(count, _ => middle + gap * F64(rng.between(-1500, 1500)))
+  loop {
+    domain =
+      one_of(edit rng, [(0.0, 1.0), (middle, middle + 700.0 * gap), (-1e100, 3.0), (0.0, 1e-300)])
+    pixels = one_of(edit rng, [
+      (0.0, 1.0),
+      (800.0, 0.3),
+      (1e9, 1e9 + 1.0),
+      (-1e140, 1e-5),
+      (1e-100, 0.0),
+      (0.0, 1e-321),
+    ])
+    _ = Scale.linear(domain, pixels) catch _ { continue }
+    return (values, Axis { kind: :linear, domain, pixels })
+  }
+}
+
+// Returns a box or a lasso with its corners on records. The chart has to show all of its records.
+pub fn shape_through_records(edit rng: Rng, on: Chart) -> Shape {
+  points = List.filled_by(4, _ => {
+    at = on.position(rng.below(on.xs.size)) else panic("it's shown")
+    Point { x: at.x.clamp(-1e150, 1e150), y: at.y.clamp(-1e150, 1e150) }
+  })
+
+  if rng.chance(0.3) { :box(points[0], points[1]) } else { :lasso(points) }
+}

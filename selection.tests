@@ -97,6 +97,19 @@ test "a drag catches just the records that the plain version does" (seed: u32) {
   expect_plain_drags(seed, [0, 1, 64, 300, 1500][seed % 5])
 }
 
+test "that holds where rounding, overflow or underflow is large" (seed: u32) {
+  var rng = random.new(seed)
+  model = samples.strained_chart(edit rng, 800)
+  chart = real_chart(model)
+  var selection = Selection.new("chart", chart, :lasso([]), 800)
+  for _ in 0..3 {
+    drawn = samples.shape_through_records(edit rng, model)
+    _ = selection.redraw(chart, drawn)
+    is_caught = model.select(drawn)
+    expect selection.caught.list() == plain.records_where(800, record => is_caught[record])
+  }
+}
+
 test "that holds across several shards" { expect_plain_drags(each(0..12), 17_000) }
 
 test "a range takes and drops whole crowds, including one on its border" {
