@@ -199,7 +199,7 @@ inline fn add_lanes<T: Plain>(edit list: List<T>, edit row: [T; row_size], lanes
 
   // The items before the first gap are in place already.
   var count = masks.first_set_bit(~lanes)
-  mask.each_bit(lanes & (lanes +% 1), lane => {
+  mask.each_bit(lanes & (lanes + 1), lane => {
     row[count] = row[lane]
     count += 1
   })

@@ -26,7 +26,9 @@ pub const steps = 256
 pub data Spots { xs: [u8; tile_size], ys: [u8; tile_size] }
 
 // Where each of a tile's records is in its shard of a mask.
-pub data Members { words: [u16; tile_size], bits: [u8; tile_size] }
+pub data Members { words: [u16; tile_size], bits: [Bit; tile_size] }
+
+pub type Bit = u8 where it < 64
 
 // Only a strip's last tile can be partly filled, and `last_lanes` has a bit for each record in it.
 pub data Strip { y: Span, first_tile: Int, tile_count: Int, last_lanes: u64 }

@@ -3,13 +3,13 @@
 // The work is done in stages, so that each can prefetch what it reads.
 
 import masks
-import ./source { Source }
 import ./edge as edges { Edge, finite }
 import ./lanes { Crossing, Ruler, Verdict }
 import ./layout as layouts { Band, Layout, Run }
 import ./mask { Record, block_words }
 import ./scale { View, place }
-import ./strips { Index, Strip, max_strip_tiles, tile_size }
+import ./source { Source }
+import ./strips { Bit, Index, Strip, max_strip_tiles, tile_size }
 
 // What a sweep did to a shard of a mask: how many more bits it has, and which blocks it changed.
 pub type Flips {
@@ -19,11 +19,11 @@ pub type Flips {
 }
 
 // Flips a record's bit, and returns what it was.
-inline fn Flips.flip(edit self, edit words: [u64], index: u16, bit: u8) -> Int {
+inline fn Flips.flip(edit self, edit words: [u64], index: u16, bit: Bit) -> Int {
   word = words[index]
-  words[index] = word ^ (u64(1) << (bit % 64))
+  words[index] = word ^ (u64(1) << bit)
   @is_changed[index / block_words] = true
-  Int((word >> (bit % 64)) & 1)
+  Int((word >> bit) & 1)
 }
 
 // A long scribble is swept a few bands at a time, so that its edges cross at most this many. That
