@@ -51,7 +51,7 @@ A record is its row number. Columns, charts and selections go by the names that 
 | `draw(name, chart, shape)`, `clear(name)` | Starts, changes or removes a selection. Returns the records that `entered` and `left` the highlight, in ascending order. |
 | `highlighted`, `selection(name)` | The highlight's mask, or one selection's, with `count`, `has(record)`, `list()` and `words`. |
 | `highlights(chart)` | The highlighted records that the chart can show, with their pixels. |
-| `positions(chart)`, `positions_of(chart, records)` | The same for all records, or for some, such as those that just entered. |
+| `positions(chart)`, `positions_of(chart, records)` | The same for all records, or for some. It's quickest for the last change's `entered` or `left`, passed whole. |
 | `counts(chart)` | How many records the chart can and can't show, and how many of each are highlighted. |
 | `outline(name)` | A selection's shape in its chart's current pixels, to draw or drag after a zoom. |
 
@@ -64,24 +64,40 @@ scale, or is over 18,000 years from 1970 on a time scale. A record that's only o
 has a position, so clip what you draw.
 
 ## Speed
-Each chart sorts its records into tiles of 64, under a tree of bounds (tiles.stet). A drag cancels
-what the old and new shapes share, and SIMD loops test only the tiles that the rest cuts through
-(region.stet). So its cost follows what changed.
+A drag's cost follows what it changed:
+1. The old and new shapes become edges, and those that they share cancel (edge.stet).
+2. The records are split into shards, which cores work on side by side. A chart sorts each shard
+   into strips of tiles (strips.stet), and keeps very common points as masks (crowd.stet). Only the
+   tiles that an edge cuts, and those between two edges, are visited (layout.stet, sweep.stet).
+3. SIMD loops test a cut tile from a byte for each coordinate (lanes.stet). The few records that are
+   too near the edge for that are tested at their exact pixels.
+4. The highlight is compared with the selections, in the blocks that changed (highlight.stet).
+5. The changed records' coordinates are read once for all of the charts, and kept for `positions_of`
+   (recent.stet). Columns are stored side by side, so that takes one read a record (table.stet).
 
-These times are for ten million records and three charts, on four cores of a Xeon server. Drags use
-one core. To time your machine, run `stet build bench/main.stet -o tmp/bench && tmp/bench`.
+These times are for ten million records, on four cores of a shared Xeon server, where they vary by a
+fifth or more. To time your machine, run `stet build bench/main.stet -o tmp/bench && tmp/bench`.
 
-| Job | Records changed or returned | Time |
+| Job, with three charts | Records changed or returned | Time |
 |-|-:|-:|
-| Add a chart | | 400 ms |
-| Grow a box by a pixel | 18,000 | 1 ms |
-| Add a point to a lasso of up to 500 | 10,000 | 1 ms |
-| Move that whole lasso by a pixel | 48,000 | 5 ms |
-| Slide a range by a pixel | 59,000 | 4 ms |
-| Start a selection with that whole lasso | 4,000,000 | 45 ms |
-| Get all of a chart's highlights | 4,000,000 | 30 ms |
+| Add a chart | | 170 ms |
+| Grow a box by a pixel | 18,000 | 0.5 ms |
+| Add a point to a lasso of up to 500 | 10,000 | 0.3 ms |
+| Move that whole lasso by a pixel | 48,000 | 1.3 ms |
+| Slide a range by a pixel | 59,000 | 1 ms |
+| Start a selection with that whole lasso | 4,000,000 | 16 ms |
+| Get all of a chart's highlights | 4,000,000 | 25 ms |
 
-For each record, a column takes 8 bytes, a chart about 21, and a selection one bit.
+A selection's first move after a zoom or a resize costs as much as starting it.
+
+bench/session.stet plays a whole session on six charts, with 11,000 moves, and reads back all that a
+caller would draw. It takes 11 to 13 s, and its memory peaks at 900 MB, of which 200 MB is one
+chart's `positions`.
+
+For each record, a column takes 8 bytes, or 2 if it has under 65,536 different values (4 once it's
+on a chart of only such columns). Rows of columns are rounded up to 8 bytes, and the `add_chart`
+that packs them briefly holds both copies. A chart takes about 5.5 bytes, or less if most records
+share a few points, and a selection 3 bits. What's kept of the last change takes up to about 80 MB.
 
 ## What's proved, and what's tested
 Proved, for calls that return:
@@ -96,7 +112,10 @@ Only tested:
 - Selections, highlights, positions, counts, and what entered and left are exactly those of a plain
   full recalculation (plain.tests), through random drags and zooms over data with ties and extremes.
   That includes that no shape catches a record that its chart can't show.
+- A tile's bytes never give a wrong answer, even on scales that round, overflow or underflow badly.
 - The optimized build's highlight agrees with a plain recalculation on ten million records.
+- The session's answers are those that the package gave before it was tuned: all of them on a
+  million records, and a sample on ten million.
 - Outlines follow a zoom. They're rounded, so drawing one again may change a record that's on its
   very border.
 
