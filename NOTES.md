@@ -30,3 +30,5 @@
   empties an intersection until it's cleared.
 - Clearing a selection that doesn't exist does nothing.
 - A scale with no width, as a hidden chart might have, is refused. Keep the chart's last scales.
+- A record that's more than 1e154 pixels from its chart, where no shape reaches, may be given an
+  infinite position.

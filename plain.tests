@@ -14,7 +14,10 @@ pub fn Axis.position(self, value: F64) -> F64? {
   (at, first, second) = (@spaced(value), @spaced(@domain.0), @spaced(@domain.1))
   (low, high) = (min(first, second), max(first, second))
   (start, end) = if first < second { @pixels } else { (@pixels.1, @pixels.0) }
-  pixel = start + (at - low) * (end - start) / (high - low)
+
+  // This rounds as the package does, to the bit. exact.tests is what says that it's right.
+  unit = if high - low > 2.0.powi(512) { 2.0.powi(512) } else { 1.0 }
+  pixel = start + (at / unit - low / unit) * (end - start) / ((high - low) / unit)
 
   // A value stays on its own side of the chart's end, however that was rounded.
   if at == high {

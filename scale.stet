@@ -100,7 +100,7 @@ fn checked_scale(kind: Kind, domain: (F64, F64), pixels: (F64, F64)) -> Scale fa
   if not (start.is_finite() and end.is_finite()) { fail :pixels_not_finite }
   if start == end { fail :empty_pixels }
 
-  // `place` computes this product, and would put values in the wrong place if it didn't fit.
+  // `place` computes products of about this size, and would misplace values if they didn't fit.
   product = ((second - first) * (end - start)).abs()
   if not F64.smallest_normal() <= product <= F64.max_value() { fail :out_of_range }
 
@@ -116,11 +116,16 @@ pub fn Scale.position(self, value: F64) -> F64? {
   if @kind.can_show(value) { place(self, @kind.transform(value)) } else { none }
 }
 
+// This is 2^512. A wider domain is shrunk by that much, which rounds nothing that matters. Then
+// `place` only overflows for a pixel that's this far from the chart, where no shape reaches.
+const wide_domain = 1.3407807929942597e154
+
 // Returns a coordinate's pixel. Even with rounding, this never reverses direction as the coordinate
 // grows, so a group of records always lies between the pixels of its extremes.
 pub inline fn place(scale: Scale, coordinate: F64) -> F64 {
   Scale { low, high, start, end, .. } = scale
-  pixel = start + (coordinate - low) * (end - start) / (high - low)
+  shrink = if high - low > wide_domain { 1.0 / wide_domain } else { 1.0 }
+  pixel = start + (shrink * coordinate - shrink * low) * (end - start) / (shrink * (high - low))
 
   // Rounding mustn't push the largest value off the chart, where a full-width brush would miss it.
   is_past_end = if start < end { pixel > end } else { pixel < end }

@@ -1,3 +1,6 @@
+import random { Rng }
+import ./exact
+
 const nan = F64.nan()
 const infinity = F64.infinity()
 
@@ -64,4 +67,59 @@ test "a coordinate is finite just when its value can be shown" (value: F64, kind
   is_shown = kind.can_show(row[0])
   transform_row(kind, edit row)
   expect row.all(coordinate => coordinate.is_finite() == is_shown)
+}
+
+// Any float that's finite, of any size, but most often of an ordinary or an extreme one.
+fn any_float(edit rng: Rng) -> F64 {
+  exponent = match rng.below(6) {
+    0 => rng.between(0, 2046)
+    1 => rng.between(0, 40)
+    2 => rng.between(2030, 2046)
+    else => rng.between(1013, 1043)
+  }
+
+  size = F64.from_bits(u64((exponent << 52) + rng.below(1 << 52)))
+  if rng.chance(0.1) { 0.0 } else if rng.chance(0.5) { size } else { -size }
+}
+
+fn expect_true_pixel(kind: Kind, domain: (F64, F64), pixels: (F64, F64), value: F64) {
+  scale = checked_scale(kind, domain, pixels) catch _ { return }
+  placed = scale.position(value) else return
+  spaced = [value, domain.0, domain.1].map(v => if kind == :log { v.log10() } else { v })
+  truth = exact.pixel(spaced[0], (spaced[1], spaced[2]), pixels)
+
+  // No shape reaches this far from a chart, so only the side matters.
+  if not placed.is_finite() {
+    expect if placed > 0.0 {
+      truth >= min(min(pixels.0, pixels.1) + 1e154, 1e308)
+    } else {
+      truth <= max(max(pixels.0, pixels.1) - 1e154, -1e308)
+    }
+
+    return
+  }
+
+  allowed = [placed, pixels.0, pixels.1].sum(pixel => 1e-15 * pixel.abs()) + 2e-323
+  expect (placed - truth).abs() <= allowed
+}
+
+test "a value is drawn where exact arithmetic puts it, to within rounding" (seed: u32, kind: Kind) {
+  var rng = random.new(seed)
+  for _ in 0..20 {
+    (first, start) = (any_float(edit rng), any_float(edit rng))
+    domain = (first, any_float(edit rng) + if rng.chance(0.5) { first } else { 0.0 })
+    pixels = (start, any_float(edit rng) + if rng.chance(0.5) { start } else { 0.0 })
+    for share in [rng.float(), 20.0 * rng.float() - 10.0] {
+      expect_true_pixel(kind, domain, pixels, first + share * (domain.1 - first))
+    }
+
+    expect_true_pixel(kind, domain, pixels, any_float(edit rng))
+  }
+}
+
+test "a value that's just beyond a huge domain is drawn just beyond the chart" {
+  huge = 2.0.powi(1013)
+  expect Scale.linear((0.0, huge), (0.0, 800.0)).position(3.0 * huge) == 2400.0
+  expect Scale.linear((-1024.0 * huge, -1023.0 * huge), (0.0, 1.0)).position(1024.0 * huge)
+    == 2048.0
 }
