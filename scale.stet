@@ -12,6 +12,9 @@ pub inline fn Kind.can_show(self, value: F64) -> Bool {
   claim if result { value.is_finite() }
   claim if self == :linear { result == value.is_finite() }
   claim if self == :log { result == (value.is_finite() and value > 0.0) }
+  claim if self == :time {
+    result == (-576_460_752_303_423.488 <= value <= 576_460_752_303_423.488)
+  }
 
   match self {
     :linear => value.abs() <= F64.max_value()
@@ -26,6 +29,14 @@ pub type Row = [F64; row_size]
 
 // Turns values into coordinates. Just those that this kind can't show then aren't finite.
 pub inline fn transform_row(kind: Kind, edit row: Row) {
+  claim every lane in 0..row_size {
+    if kind.can_show((old row)[lane]) { identical(row[lane], kind.transform((old row)[lane])) }
+  }
+
+  claim every lane in 0..row_size {
+    kind == :log or row[lane].is_finite() == kind.can_show((old row)[lane])
+  }
+
   match kind {
     :linear => {}
     :log => for lane in 0..row_size { row[lane] = row[lane].log10() }
@@ -69,6 +80,8 @@ ScaleError is Shown {
 
 // The coordinate `low` is placed at the pixel `start`, and `high` at `end`.
 pub type Scale { pub readonly kind: Kind, low: F64, high: F64, start: F64, end: F64 }
+  claim @low < @high and (@high - @low).is_finite()
+  claim @start != @end and (@end - @start).is_finite()
 
 Scale is Equal
 
@@ -100,19 +113,22 @@ fn checked_scale(kind: Kind, domain: (F64, F64), pixels: (F64, F64)) -> Scale fa
   if not (start.is_finite() and end.is_finite()) { fail :pixels_not_finite }
   if start == end { fail :empty_pixels }
 
-  // `place` computes products of about this size, and would misplace values if they didn't fit.
-  product = ((second - first) * (end - start)).abs()
-  if not F64.smallest_normal() <= product <= F64.max_value() { fail :out_of_range }
-
-  if first < second {
-    Scale { kind, low: first, high: second, start, end }
+  (low, high, from, to) = if first < second {
+    (first, second, start, end)
   } else {
-    Scale { kind, low: second, high: first, start: end, end: start }
+    (second, first, end, start)
   }
+
+  // `place` computes products of about this size, and would misplace values if they didn't fit.
+  product = ((high - low) * (to - from)).abs()
+  if not F64.smallest_normal() <= product <= F64.max_value() { fail :out_of_range }
+  Scale { kind, low, high, start: from, end: to }
 }
 
 // Returns the pixel where a value is drawn, or none if the scale can't show it.
 pub fn Scale.position(self, value: F64) -> F64? {
+  claim (result is not none) == @kind.can_show(value)
+
   if @kind.can_show(value) { place(self, @kind.transform(value)) } else { none }
 }
 
@@ -123,6 +139,10 @@ const wide_domain = 1.3407807929942597e154
 // Returns a coordinate's pixel. Even with rounding, this never reverses direction as the coordinate
 // grows, so a group of records always lies between the pixels of its extremes.
 pub inline fn place(scale: Scale, coordinate: F64) -> F64 {
+  claim if coordinate.is_finite() { not result.is_nan() }
+  claim if coordinate == scale.low { result == scale.start }
+  claim if coordinate == scale.high { result == scale.end }
+
   Scale { low, high, start, end, .. } = scale
   shrink = if high - low > wide_domain { 1.0 / wide_domain } else { 1.0 }
   pixel = start + (shrink * coordinate - shrink * low) * (end - start) / (shrink * (high - low))
@@ -130,6 +150,17 @@ pub inline fn place(scale: Scale, coordinate: F64) -> F64 {
   // Rounding mustn't push the largest value off the chart, where a full-width brush would miss it.
   is_past_end = if start < end { pixel > end } else { pixel < end }
   if (coordinate == high) | (is_past_end != (coordinate > high)) { end } else { pixel }
+}
+
+// Rounding, overflow and underflow never put two coordinates in the wrong order.
+pub proof fn place_keeps_order(scale: Scale, a: F64, b: F64) {
+  require a.is_finite(), b.is_finite(), a <= b
+
+  claim if is_reversed(scale) {
+    place(scale, a) >= place(scale, b)
+  } else {
+    place(scale, a) <= place(scale, b)
+  }
 }
 
 // Whether larger coordinates are at smaller pixels.
