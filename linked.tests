@@ -348,3 +348,24 @@ test "records that only begin and end like the last change get their own positio
   expect board.positions_of("prices", [0, 4, 3]).xs == [10.0, 50.0, 40.0]
   expect board.positions_of("prices", [0, 5, 3]) fails :no_record(5)
 }
+
+test "that holds for a change that's long enough for cores to share" {
+  size = each(2047, 2048, 9000)
+  axis = plain.Axis { kind: :linear, domain: (0.0, 1.0), pixels: (0.0, 1.0) }
+  values = List.filled_by(2 * size, record => F64(record))
+  model = plain.Chart { xs: values, ys: values, x: axis, y: axis }
+  var board = Dashboard.new(2 * size)
+  board.add_plain("chart", model)
+  board.draw("brush", "chart", :x_range(0.0, F64(size - 1)))
+  change = board.draw("brush", "chart", :x_range(F64(size), F64(2 * size)))
+
+  var records = copy each(change.entered, change.left)
+  expect records.size == size
+  expect board.positions_of("chart", records) == plain_positions(model, records)
+
+  at = each(1, size / 2, size - 1)
+  records[at] = records[0]
+  expect board.positions_of("chart", records) == plain_positions(model, records)
+  records[at] = Record(2 * size)
+  expect board.positions_of("chart", records) fails :no_record(_)
+}

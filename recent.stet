@@ -122,6 +122,8 @@ type Job {
 
 // Returns the records' positions on a chart, if they're the ones that entered or those that left.
 pub fn Recent.positions(self, chart: Chart, records: [Record]) -> Positions? {
+  claim if result is not none { records == @change.entered or records == @change.left }
+
   is_entered = records.first() == @change.entered.first()
   kept = if is_entered { @change.entered[..] } else { @change.left[..] }
   if records.is_empty() or records.size != kept.size or records[0] != kept[0] { return none }
