@@ -31,7 +31,14 @@ pub data Members { words: [u16; tile_size], bits: [Bit; tile_size] }
 pub type Bit = u8 where it < 64
 
 // Only a strip's last tile can be partly filled, and `last_lanes` has a bit for each record in it.
-pub data Strip { y: Span, first_tile: Int, tile_count: Int, last_lanes: u64 }
+pub type Strip {
+  pub readonly y: Span,
+  pub readonly first_tile: Int,
+  pub readonly tile_count: Int,
+  pub readonly last_lanes: u64,
+}
+  // The sweep's buffer has room for this many tiles.
+  claim 0 < @tile_count <= max_strip_tiles
 
 // Each record is in a crowd or in a tile. `spans`, `spots` and `members` have an item for each
 // tile. Along a strip, neither end of the tiles' x spans ever goes down.
@@ -209,6 +216,7 @@ fn resize<T: Copy>(edit items: List<T>, size: Size, filler: T) {
 
 simd fn Index.add_strip(edit self, records: [Record], scratch: Scratch) {
   require not records.is_empty()
+  proved require records.size <= max_strip_size
 
   tile_count = records.size.ceil_div(tile_size)
   strip = Strip {
