@@ -1,5 +1,7 @@
 // Sets of records, with a bit for each record.
 
+part proofs/mask
+
 import masks
 import parallel
 
@@ -8,6 +10,36 @@ pub type Record = u32
 
 // Bit k of word w stands for the number 64 * w + k.
 pub type Mask { pub readonly words: List<u64>, pub readonly count: Int }
+
+pub spec fn has_record(words: [u64], record: Int) -> Bool {
+  0 <= record < 64 * words.size and has_bit(words[record / 64], record % 64)
+}
+
+pub spec fn count_in(words: [u64]) -> Int { words.sum(word => word.count_ones()) }
+
+// The words of the records that are in both `a` and `b`.
+pub spec fn shared(a: [u64], b: [u64]) -> [u64] {
+  opaque
+
+  claim result.size == a.size
+  claim every at in 0..a.size { result[at] == a[at] & word_at(b, at) }
+
+  range_list(0, a.size).map(at => a[at] & word_at(b, at))
+}
+
+pub spec fn word_at(words: [u64], at: Int) -> u64 {
+  if 0 <= at < words.size { words[at] } else { 0 }
+}
+
+// The records are those of the words, each once and in ascending order.
+pub spec fn is_list_of(records: [Record], words: [u64]) -> Bool {
+  (every record: Record { records.has(record) == has_record(words, record) })
+    and (every at in 1..records.size { records[at - 1] < records[at] })
+}
+
+pub spec fn those_in(words: [u64], records: [Record]) -> [Record] {
+  records.filter(record => has_record(words, record))
+}
 
 // Vector loops take a mask's words a block at a time.
 pub const block_words = 64
@@ -56,6 +88,8 @@ internal fn Mask.new(size: Size) -> Mask {
 }
 
 pub inline fn Mask.has(self, record: Record) -> Bool {
+  claim result == has_record(@words, record)
+
   @words.get(record / 64) is some(word) and word & bit_of(record) != 0
 }
 
@@ -66,14 +100,25 @@ internal fn Mask.overlap(self, other: Mask) -> Int { overlap_of(@words, other.wo
 
 pub simd fn overlap_of(a: [u64], b: [u64]) -> Int {
   require a.size == b.size
+  claim result == count_in(shared(a, b))
 
   var count = 0
-  for index, word in a { count += (word & b[index]).count_ones() }
+  for index, word in a {
+    invariant count == count_in(shared(a, b)[..index])
+
+    count += (word & b[index]).count_ones()
+  }
+
   count
 }
 
 // Returns the records in ascending order.
-pub fn Mask.list(self) -> List<Record> { @list_shared(self) }
+pub fn Mask.list(self) -> List<Record> {
+  claim is_list_of(result, @words) and result.size == count_in(@words)
+
+  prove shared(@words, @words) == @words
+  @list_shared(self)
+}
 
 // One core takes this many words or records at a time.
 const part_size = 64 * block_words
@@ -81,54 +126,113 @@ const part_size = 64 * block_words
 // Returns the records that are in both masks, in ascending order.
 internal fn Mask.list_shared(self, other: Mask) -> List<Record> {
   require @words.size == other.words.size
+  spec both = shared(@words, other.words)
+  claim is_list_of(result, both) and result.size == count_in(both)
 
-  bounds = starts_of(parallel.filled_by(@words.size.ceil_div(part_size), part => {
+  sizes = parallel.filled_by(@words.size.ceil_div(part_size), part => {
     overlap_of(@words.chunk_up_to(part, part_size), other.words.chunk_up_to(part, part_size))
-  }))
+  })
+
+  prove every part in 0..sizes.size {
+    sizes[part]
+      == count_in(before_block(both, 64 * part + 64)) - count_in(before_block(both, 64 * part))
+  } by {
+    shared_part(@words, other.words, part)
+  }
+
+  bounds = starts_of(sizes)
+  prove every part in 0..bounds.size { bounds[part] == count_in(before_block(both, 64 * part)) }
 
   var records = List.filled(bounds[bounds.size - 1], Record(0))
   parallel.parts(edit records, bounds, (part, edit out) => {
+    invariant records[..bounds[part]] == listed(before_block(both, 64 * part), 0)
+
     list_part(@words, other.words, part * part_size / block_words, edit out)
   })
 
+  proof listed_is_list(records, both)
   records
 }
 
 // Fills `out` with the records that two masks' words share, from a block on.
 simd fn list_part(a: [u64], b: [u64], first_block: Int, edit out: [Record]) {
+  spec both = shared(a, b)
+  spec earlier = listed(before_block(both, first_block), 0)
+  spec goal = listed(before_block(both, first_block + 64), 0)
+  claim if first_block >= 0 and a.size == b.size and earlier.size + out.size == goal.size {
+    earlier + out == goal
+  }
+
   var buffer = block_buffer(), number = first_block, filled = 0
   while filled < out.size {
+    invariant 0 <= filled <= out.size and number >= first_block
+    invariant if first_block >= 0 {
+      earlier + out[..filled] == listed(before_block(both, number), 0)
+    }
+
     var block = block_at(a, number)
     other = block_at(b, number)
     for k in 0..block_words { block[k] &= other[k] }
+    proof if number >= 0 { one_more_block(block, both, 0, number) }
     count = list_block(block, number, max_burst, edit buffer)
     out[filled..filled + count].copy_from(buffer[..count])
     filled += count
     number += 1
   }
+
+  proof listed_grows(both, number, first_block + 64)
+  proof listed_grows(both, first_block + 64, number)
 }
 
 // Returns those of the records that are in the mask, in the same order.
 internal fn Mask.filter(self, records: [Record]) -> List<Record> {
+  claim result == those_in(@words, records)
+
   bounds = starts_of(parallel.filled_by(records.size.ceil_div(part_size), part => {
-    records.chunk_up_to(part, part_size).sum(record => Int(@has(record)))
+    @count_of(records.chunk_up_to(part, part_size))
   }))
+
+  prove every part in 0..bounds.size {
+    bounds[part] == those_in(@words, records[..min(part * part_size, records.size)]).size
+  }
 
   var kept = List.filled(bounds[bounds.size - 1], Record(0))
   parallel.parts(edit kept, bounds, (part, edit out) => {
-    var filled = 0
-    for record in records.chunk_up_to(part, part_size) {
-      if filled == out.size { break }
-      out[filled] = record
-      filled += Int(@has(record))
-    }
+    invariant kept[..bounds[part]]
+      == those_in(@words, records[..min(part * part_size, records.size)])
+
+    @filter_part(records.chunk_up_to(part, part_size), edit out)
   })
 
   kept
 }
 
+inline fn Mask.count_of(self, records: [Record]) -> Int {
+  claim result == those_in(@words, records).size
+
+  records.sum(record => Int(@has(record)))
+}
+
+inline fn Mask.filter_part(self, records: [Record], edit out: [Record]) {
+  claim if out.size == those_in(@words, records).size { out == those_in(@words, records) }
+
+  var filled = 0
+  for at, record in records {
+    invariant 0 <= filled <= out.size and out[..filled] == those_in(@words, records[..at])
+
+    prove those_in(@words, records)
+      == those_in(@words, records[..at]) + those_in(@words, records[at..])
+    if filled == out.size { break }
+    out[filled] = record
+    filled += Int(@has(record))
+  }
+}
+
 // Returns where each part would start if they were joined, and then where the last would end.
 fn starts_of(sizes: [Int]) -> List<Int> {
+  claim result.size == sizes.size + 1 and result[0] == 0
+  claim every part in 0..sizes.size { result[part + 1] == result[part] + sizes[part] }
+
   var starts = List.filled(sizes.size + 1, 0)
   for part, size in sizes { starts[part + 1] = starts[part] + size }
   starts
@@ -136,6 +240,8 @@ fn starts_of(sizes: [Int]) -> List<Int> {
 
 // Returns the first of the records that isn't below `count`.
 pub simd fn first_beyond(records: [Record], count: Size) -> Record? {
+  claim (result is none) == records.all(record => record < count)
+
   var greatest: Record = 0
   for record in records { greatest = max(greatest, record) }
   if greatest < count { none } else { records.first_where(record => record >= count) }
@@ -145,6 +251,8 @@ pub type Block = [u64; block_words]
 
 // Returns one block of some words, padded with zeros if it's the last.
 pub inline fn block_at(words: [u64], number: Int) -> Block {
+  claim is_block_of(result, words, number)
+
   var block: Block = [0; block_words]
   part = words.chunk_up_to(number, block_words)
   if part.size == block_words {
@@ -157,6 +265,10 @@ pub inline fn block_at(words: [u64], number: Int) -> Block {
 }
 
 pub inline fn store_block(block: Block, edit words: [u64], number: Int) {
+  claim every at in 0..words.size {
+    words[at] == if at / block_words == number { block[at % block_words] } else { (old words)[at] }
+  }
+
   edit part = words.chunk_up_to(number, block_words)
   if part.size == block_words {
     for k in 0..block_words { part[k] = block[k] }
@@ -176,30 +288,62 @@ pub inline fn block_buffer() -> BlockBuffer { [0; block_size + max_burst] }
 // can't be predicted.
 pub inline fn list_block(block: Block, number: Int, burst: Int, edit buffer: BlockBuffer) -> Int {
   require 0 < burst <= max_burst
+  claim 0 <= result <= buffer.size and buffer[..result] == listed(block, block_words * number)
 
   var count = 0
+  spec var done = 0
   each_bit(masks.bitmask_x64(k => block[k] != 0), k => {
-    first = Record(block_size * number + 64 * k)
-    var rest = block[k], at = count
-    count += rest.count_ones()
-    while rest != 0 {
-      edit slots = buffer[at..at + burst]
-      for slot in 0..burst {
-        slots[slot] = first | u32(masks.first_set_bit(rest))
-        rest = masks.clear_first_set_bit(rest)
-      }
+    invariant 0 <= done <= k and every skipped in done..k { block[skipped] == 0 }
+    invariant 0 <= count <= buffer.size
+    invariant buffer[..count] == listed(block[..done], block_words * number)
 
-      at += burst
-    }
+    proof zeros_add_nothing(block[..k], block_words * number, done)
+    prove block[..k][..done] == block[..done] and block[..k + 1][..k] == block[..k]
+    list_word(block[k], Record(block_size * number + 64 * k), burst, edit buffer, count)
+    count += block[k].count_ones()
+    spec done = k + 1
   })
 
+  proof zeros_add_nothing(block, block_words * number, done)
   count
+}
+
+// Writes a word's records from `start` on, and perhaps some more that mean nothing.
+inline fn list_word(word: u64, first: Record, burst: Int, edit buffer: BlockBuffer, start: Int) {
+  proved require burst > 0 and first % 64 == 0 and 0 <= start <= buffer.size
+  spec end = start + word.count_ones()
+  spec goal = (old buffer)[..start] + bits_of(word, first)
+  claim end <= buffer.size and buffer[..end] == goal
+
+  var rest = word, at = start
+  while rest != 0 {
+    invariant 0 <= at <= buffer.size and rest.count_ones() == max(end - at, 0)
+    invariant buffer[..min(at, end)] + bits_of(rest, first) == goal
+
+    edit slots = buffer[at..at + burst]
+    for slot in 0..burst {
+      invariant rest.count_ones() == max(end - at - slot, 0)
+      invariant buffer[..min(at + slot, end)] + bits_of(rest, first) == goal
+
+      spec written = buffer[..min(at + slot, end)]
+      slots[slot] = first | u32(masks.first_set_bit(rest))
+      prove if rest != 0 { slots[slot] == first + masks.first_set_bit(rest) }
+      prove if rest != 0 { buffer[..at + slot + 1] == written + [slots[slot]] }
+      prove if rest == 0 { buffer[..end] == written }
+      rest = masks.clear_first_set_bit(rest)
+    }
+
+    at += burst
+  }
 }
 
 pub inline fn each_bit(word: u64, visit: fn(Int)) {
   var rest = word
   while rest != 0 {
     decreases rest
+    invariant every k in 0..64 {
+      has_bit(rest, k) == (has_bit(word, k) and k >= masks.first_set_bit(rest))
+    }
 
     visit(masks.first_set_bit(rest))
     rest = masks.clear_first_set_bit(rest)
