@@ -27,6 +27,16 @@ pub spec fn shared(a: [u64], b: [u64]) -> [u64] {
   range_list(0, a.size).map(at => a[at] & word_at(b, at))
 }
 
+// The words of the records that are in `a` and not in `b`.
+pub spec fn only_in(a: [u64], b: [u64]) -> [u64] {
+  opaque
+
+  claim result.size == a.size
+  claim every at in 0..a.size { result[at] == a[at] & ~word_at(b, at) }
+
+  range_list(0, a.size).map(at => a[at] & ~word_at(b, at))
+}
+
 pub spec fn word_at(words: [u64], at: Int) -> u64 {
   if 0 <= at < words.size { words[at] } else { 0 }
 }
@@ -54,9 +64,21 @@ internal fn Mask.every_block(self, flag: Bool) -> List<Bool> {
 // A u16 can number its words.
 pub const max_shard_words = 1 << 16
 
+pub spec fn are_shard_bounds(bounds: [Int], size: Int) -> Bool {
+  bounds.size > 0
+    and bounds[0] == 0
+    and bounds[bounds.size - 1] == size
+    and (every shard in 0..bounds.size { 0 <= bounds[shard] <= size })
+    and every shard in 0..bounds.size - 1 {
+      bounds[shard] % block_words == 0 and 0 < bounds[shard + 1] - bounds[shard] <= max_shard_words
+    }
+}
+
 // Returns the word at which each shard starts, and then the number of words. Shards come in fours,
 // which keeps two or four cores evenly busy.
 internal fn Mask.shard_bounds(self) -> List<Int> {
+  claim are_shard_bounds(result, @words.size)
+
   count = max(@words.size.ceil_div(max_shard_words), 1).round_up(4)
   size = max(@words.size.ceil_div(count), 1).round_up(block_words)
   List.filled_by(@words.size.ceil_div(size) + 1, shard => min(shard * size, @words.size))

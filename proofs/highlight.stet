@@ -1,0 +1,53 @@
+// The terms and lemmas for proving what a refresh changes and reports.
+
+part of highlight
+
+// What some words should become. They start at `first_word` in the highlight.
+spec fn refreshed(words: [u64], first_word: Int, goal: Goal, is_stale: [Bool]) -> [u64] {
+  opaque
+
+  claim result.size == words.size
+  claim every at in 0..words.size {
+    result[at]
+      == if is_marked(is_stale, (first_word + at) / block_words) {
+        goal.word(first_word + at)
+      } else {
+        words[at]
+      }
+  }
+
+  range_list(0, words.size).map(at => {
+    if is_marked(is_stale, (first_word + at) / block_words) {
+      goal.word(first_word + at)
+    } else {
+      words[at]
+    }
+  })
+}
+
+pub proof fn nothing_changed(words: [u64]) { claim Change {}.leads(words, words) }
+
+proof fn empty_block(words: [u64], first_word: Int, number: Int) {
+  require number >= 0
+
+  spec from = before_block(words, number).size
+  spec to = before_block(words, number + 1).size
+  claim if every at in from..to { words[at] == 0 } {
+    listed(words[..to], first_word) == listed(words[..from], first_word)
+  }
+
+  if every at in from..to { words[at] == 0 } {
+    mask.zeros_add_nothing(words[..to], first_word, from)
+    prove words[..to][..from] == words[..from]
+  }
+}
+
+proof fn one_more_shard(a: [u64], b: [u64], from: Int, to: Int) {
+  require a.size == b.size, 0 <= from <= to <= a.size
+  claim listed(only_in(a, b)[..to], 0)
+    == listed(only_in(a, b)[..from], 0) + listed(only_in(a[from..to], b[from..to]), from)
+
+  mask.listed_in_two(only_in(a, b)[..to], 0, from)
+  prove only_in(a, b)[..to][from..] == only_in(a[from..to], b[from..to])
+  prove only_in(a, b)[..to][..from] == only_in(a, b)[..from]
+}
