@@ -32,11 +32,13 @@ pub fn Chart.new(
 ) -> Chart {
   (x, y) = (Source { column: xs, kind: view.x.kind }, Source { column: ys, kind: view.y.kind })
   var shown = Mask.new(size)
-  indexes = shown.edit_shards((_, first_word, edit words) => {
-    first = 64 * first_word
-    index = Index.new(first, min(first + 64 * words.size, size), x, y, edit words)
-    (words.sum(word => word.count_ones()), index)
-  })
+  indexes = shown.edit_shards(
+    index => index.count,
+    (_, first_word, edit words) => {
+      first = 64 * first_word
+      Index.new(first, min(first + 64 * words.size, size), x, y, edit words)
+    },
+  )
 
   Chart { x, y, view, shown, indexes, size, highlighted_shown: shown.overlap(highlighted) }
 }

@@ -4,6 +4,7 @@
 
 import masks
 import ./edge { Edge, finite }
+import ./mask { count_in }
 import ./scale { Row, View }
 import ./shape { Point }
 
@@ -43,9 +44,13 @@ pub fn Crowd.is_caught(self, edges: [Edge], view: View) -> Bool {
 // Flips the crowd's bits in its shard of a mask, and returns how many more bits that now has.
 pub simd fn Crowd.flip(self, edit words: [u64]) -> Int {
   require words.size == @words.size
+  claim every at in 0..words.size { words[at] == (old words)[at] ^ @words[at] }
+  claim result == count_in(words) - count_in(old words)
 
   var gain = 0
   for index, edit word in words {
+    invariant gain == count_in(words) - count_in(old words)
+
     gain += (word ^ @words[index]).count_ones() - word.count_ones()
     word ^= @words[index]
   }

@@ -3,8 +3,8 @@
 part proofs/highlight
 
 import ./mask {
-  Block, Mask, Record, before_block, block_at, block_words, count_in, is_list_of, listed, only_in,
-  word_at,
+  Block, Mask, Record, before_block, block_at, block_words, count_in, is_list_of, is_marked, listed,
+  only_in, word_at,
 }
 
 // Whether a record is highlighted when all of the selections hold it, or when any does. With no
@@ -13,6 +13,8 @@ pub type Combine = intersection | union
 
 // The records that a call added to the highlight and removed from it, each in ascending order.
 pub data Change { entered: List<Record> = [], left: List<Record> = [] }
+
+internal inline fn Change.gain(self) -> Int { @entered.size - @left.size }
 
 // The change lists just the records that one mask's words gained and lost to become another's.
 pub spec fn Change.leads(self, from: [u64], to: [u64]) -> Bool {
@@ -41,10 +43,6 @@ pub spec fn Goal.word(self, at: Int) -> u64 {
   @combine.apply(word_at(@first, at), word_at(@second, at))
 }
 
-pub spec fn is_marked(flags: [Bool], block: Int) -> Bool {
-  0 <= block < flags.size and flags[block]
-}
-
 // Makes the highlight match the goal. It already does in each block that isn't marked as stale.
 pub fn refresh(edit highlighted: Mask, goal: Goal, is_stale: [Bool]) -> Change {
   require goal.first.size == highlighted.words.size and goal.second.size == highlighted.words.size
@@ -56,6 +54,7 @@ pub fn refresh(edit highlighted: Mask, goal: Goal, is_stale: [Bool]) -> Change {
   }
 
   claim result.leads(before, highlighted.words)
+  claim highlighted.count - old highlighted.count == count_in(highlighted.words) - count_in(before)
 
   if not is_stale.has(true) {
     proof nothing_changed(before)
@@ -64,25 +63,33 @@ pub fn refresh(edit highlighted: Mask, goal: Goal, is_stale: [Bool]) -> Change {
 
   spec bounds = highlighted.shard_bounds()
   spec var seen: List<Change> = []
-  changes = highlighted.edit_shards((shard, first_word, edit words) => {
-    invariant highlighted.words.size == before.size
-    invariant every at, word in highlighted.words {
-      word == if at < bounds[shard] { after[at] } else { before[at] }
-    }
+  changes = highlighted.edit_shards(
+    change => change.gain(),
+    (shard, first_word, edit words) => {
+      invariant highlighted.words.size == before.size
+      invariant count_in(highlighted.words) == count_in(before) + seen.sum(change => change.gain())
+      invariant every at, word in highlighted.words {
+        word == if at < bounds[shard] { after[at] } else { before[at] }
+      }
 
-    invariant seen.flat_map(change => change.entered)
-      == listed(only_in(after, before)[..bounds[shard]], 0)
-    invariant seen.flat_map(change => change.left)
-      == listed(only_in(before, after)[..bounds[shard]], 0)
+      invariant seen.flat_map(change => change.entered)
+        == listed(only_in(after, before)[..bounds[shard]], 0)
+      invariant seen.flat_map(change => change.left)
+        == listed(only_in(before, after)[..bounds[shard]], 0)
 
-    prove words == before[first_word..bounds[shard + 1]]
-    change = refresh_shard(edit words, first_word / block_words, goal, is_stale)
-    prove words == after[first_word..bounds[shard + 1]]
-    proof one_more_shard(after, before, first_word, bounds[shard + 1])
-    proof one_more_shard(before, after, first_word, bounds[shard + 1])
-    spec seen = seen + [change]
-    (change.entered.size - change.left.size, change)
-  })
+      prove words == before[first_word..bounds[shard + 1]]
+      spec earlier = highlighted.words
+      change = refresh_shard(edit words, first_word / block_words, goal, is_stale)
+      prove words == after[first_word..bounds[shard + 1]]
+      proof one_more_shard(after, before, first_word, bounds[shard + 1])
+      proof one_more_shard(before, after, first_word, bounds[shard + 1])
+      proof net_gain(before[first_word..bounds[shard + 1]], words)
+      prove change.gain() == count_in(words) - count_in(earlier[first_word..bounds[shard + 1]])
+      proof mask.count_with_part(earlier, first_word, words)
+      spec seen = seen + [change]
+      change
+    },
+  )
 
   prove highlighted.words == after and changes == seen
   var total = Change {}

@@ -17,6 +17,9 @@ pub spec fn has_record(words: [u64], record: Int) -> Bool {
 
 pub spec fn count_in(words: [u64]) -> Int { words.sum(word => word.count_ones()) }
 
+// This is up to each caller of `edit_shards`, so it's claimed by the types that hold a mask.
+pub spec fn Mask.is_counted(self) -> Bool { @count == count_in(@words) }
+
 // The words of the records that are in both `a` and `b`.
 pub spec fn shared(a: [u64], b: [u64]) -> [u64] {
   opaque
@@ -55,6 +58,17 @@ pub spec fn those_in(words: [u64], records: [Record]) -> [Record] {
 pub const block_words = 64
 pub const block_size = 64 * block_words
 
+pub spec fn is_marked(flags: [Bool], block: Int) -> Bool {
+  0 <= block < flags.size and flags[block]
+}
+
+// Each block in which the words differ is marked.
+pub spec fn marks_changes(flags: [Bool], before: [u64], after: [u64]) -> Bool {
+  after.size == before.size and every at in 0..after.size {
+    after[at] == before[at] or is_marked(flags, at / block_words)
+  }
+}
+
 // Returns a flag for each block.
 internal fn Mask.every_block(self, flag: Bool) -> List<Bool> {
   List.filled(@words.size.ceil_div(block_words), flag)
@@ -85,27 +99,26 @@ internal fn Mask.shard_bounds(self) -> List<Int> {
 }
 
 // Edits the shards in parallel. `change` gets a shard's number, the index of its first word and its
-// words, and returns how many more bits they now have, with a result of its own.
+// words. Given what that returns, `gain_of` says how many more bits they now have.
 internal inline fn Mask.edit_shards<R: Owned>(
   edit self,
-  change: pure fn(Int, Int, edit [u64]) -> (Int, R),
+  gain_of: fn(R) -> Int,
+  change: pure fn(Int, Int, edit [u64]) -> R,
 ) -> List<R> {
   bounds = @shard_bounds()
-  outcomes = parallel.map_parts(edit @words, bounds, (shard, edit words) => {
+  results = parallel.map_parts(edit @words, bounds, (shard, edit words) => {
     change(shard, bounds[shard], edit words)
   })
 
-  var results = List<R>()
-  for (gain, outcome) in take outcomes {
-    @count += gain
-    results.push(outcome)
-  }
-
+  @count += results.sum(gain_of)
   results
 }
 
 // Returns an empty mask with room for the numbers below `size`.
 internal fn Mask.new(size: Size) -> Mask {
+  claim result.words.size == (size + 63) / 64 and result.is_counted()
+  claim every word in result.words { word == 0 }
+
   Mask { words: List.filled(size.ceil_div(64), 0), count: 0 }
 }
 
@@ -332,7 +345,7 @@ pub inline fn list_block(block: Block, number: Int, burst: Int, edit buffer: Blo
 
 // Writes a word's records from `start` on, and perhaps some more that mean nothing.
 inline fn list_word(word: u64, first: Record, burst: Int, edit buffer: BlockBuffer, start: Int) {
-  proved require burst > 0 and first % 64 == 0 and 0 <= start <= buffer.size
+  require burst > 0 and first % 64 == 0 and 0 <= start <= buffer.size
   spec end = start + word.count_ones()
   spec goal = (old buffer)[..start] + bits_of(word, first)
   claim end <= buffer.size and buffer[..end] == goal
@@ -359,14 +372,21 @@ inline fn list_word(word: u64, first: Record, burst: Int, edit buffer: BlockBuff
   }
 }
 
+// A word without its bits below `first`.
+pub spec fn bits_from(word: u64, first: Int) -> u64 {
+  if 0 <= first < 64 { word & (u64.max_value() <<% first) } else { 0 }
+}
+
 pub inline fn each_bit(word: u64, visit: fn(Int)) {
   var rest = word
   while rest != 0 {
     decreases rest
+    invariant rest == bits_from(word, masks.first_set_bit(rest))
     invariant every k in 0..64 {
       has_bit(rest, k) == (has_bit(word, k) and k >= masks.first_set_bit(rest))
     }
 
+    proof one_bit_fewer(word, rest)
     visit(masks.first_set_bit(rest))
     rest = masks.clear_first_set_bit(rest)
   }

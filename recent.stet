@@ -107,7 +107,7 @@ fn Recent.parts(self, chart: Chart, is_entered: Bool) -> List<Part>? {
 
 // Returns how many more of the highlighted records a chart shows, after the change that was kept.
 pub fn Recent.gain(self, chart: Chart) -> Int {
-  if chart.shows_all() { return @change.entered.size - @change.left.size }
+  if chart.shows_all() { return @change.gain() }
   entered = @parts(chart, is_entered: true) else panic("every chart's sources were gathered")
   left = @parts(chart, is_entered: false) else panic("every chart's sources were gathered")
   entered.sum(part => mask.overlap_of(part.x.shown, part.y.shown))

@@ -76,10 +76,13 @@ pub fn mask_where(size: Size, passes: fn(Int) -> Bool) -> Mask {
     if passes(n) { words[n / 64] |= u64(1) << (n % 64) }
   }
 
-  _ = built.edit_shards((_, first, edit part) => {
-    part.copy_from(words[first..first + part.size])
-    (part.sum(word => word.count_ones()), 0)
-  })
+  _ = built.edit_shards(
+    gain => gain,
+    (_, first, edit part) => {
+      part.copy_from(words[first..first + part.size])
+      part.sum(word => word.count_ones())
+    },
+  )
 
   built
 }

@@ -4,7 +4,7 @@ import parallel
 import ./chart as charts { Chart }
 import ./edge { Edge }
 import ./layout { Layout }
-import ./mask { Mask, block_words }
+import ./mask { Mask, block_words, count_in, marks_changes }
 import ./scale { View }
 import ./shape as shapes { Shape }
 import ./sweep
@@ -20,6 +20,8 @@ pub type Selection {
 }
 
 pub fn Selection.new(chart_name: Str, chart: Chart, take shape: Shape, size: Size) -> Selection {
+  claim result.caught.is_counted() and result.caught.words.size == (size + 63) / 64
+
   edges = edge.difference(none, shape)
   var selection = Selection {
     chart: chart_name,
@@ -36,18 +38,44 @@ pub fn Selection.new(chart_name: Str, chart: Chart, take shape: Shape, size: Siz
 // Changes the shape, on the chart and in the view that the selection was made in. Returns whether
 // each block of the mask may have changed.
 pub fn Selection.redraw(edit self, chart: Chart, take shape: Shape) -> List<Bool> {
+  claim marks_changes(result, old @caught.words, @caught.words)
+  claim if (old @caught).is_counted() { @caught.is_counted() }
+
   edges = edge.difference(@shape, shape)
   @shape = shape
   @flip_caught(chart, edges)
 }
 
 fn Selection.flip_caught(edit self, chart: Chart, edges: [Edge]) -> List<Bool> {
-  layouts = @layouts[..]
-  is_changed = @caught.edit_shards((shard, _, edit words) => {
-    flips =
-      sweep.flip_caught(edit words, chart.indexes[shard], layouts[shard], edges, chart.x, chart.y)
-    (flips.gain, flips.is_changed[..words.size.ceil_div(block_words)].list())
-  })
+  spec before = old @caught.words
+  claim marks_changes(result, before, @caught.words)
+  claim if (old @caught).is_counted() { @caught.is_counted() }
 
-  is_changed.flatten()
+  layouts = @layouts[..]
+  spec bounds = @caught.shard_bounds()
+  spec var seen: List<(Int, List<Bool>)> = []
+  outcomes = @caught.edit_shards(
+    ((gain, _)) => gain,
+    (shard, first_word, edit words) => {
+      spec marks = seen.flat_map(outcome => outcome.1)
+
+      invariant marks.size == (bounds[shard] + block_words - 1) / block_words
+      invariant marks_changes(marks, before, @caught.words)
+      invariant every at in bounds[shard]..before.size { @caught.words[at] == before[at] }
+      invariant count_in(@caught.words) == count_in(before) + seen.sum(outcome => outcome.0)
+
+      prove words == before[first_word..bounds[shard + 1]]
+      spec earlier = @caught.words
+      flips =
+        sweep.flip_caught(edit words, chart.indexes[shard], layouts[shard], edges, chart.x, chart.y)
+      is_changed = flips.is_changed[..words.size.ceil_div(block_words)].list()
+      prove marks_changes(is_changed, before[first_word..bounds[shard + 1]], words)
+      proof mask.marks_in_two(marks, is_changed, before, earlier, words)
+      spec seen = seen + [(flips.gain, is_changed)]
+      (flips.gain, is_changed)
+    },
+  )
+
+  prove outcomes == seen
+  outcomes.flat_map(outcome => outcome.1)
 }

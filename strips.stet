@@ -44,6 +44,7 @@ pub type Strip {
 // tile. Along a strip, neither end of the tiles' x spans ever goes down.
 pub type Index {
   pub readonly first_record: Int,
+  pub readonly count: Int,
   pub readonly crowds: List<Crowd>,
   pub readonly strips: List<Strip> = [],
   pub readonly spans: List<Span> = [],
@@ -58,7 +59,8 @@ pub fn Index.new(first: Int, end: Int, x: Source, y: Source, edit shown: [u64]) 
   var crowds = crowd.common_in(sample, sample_size, shown.size)
   (records, starts) = bucketed(first, end, x, y, bucket_limits(sample), edit shown, edit crowds)
 
-  var index = Index { first_record: first, crowds }, scratch = Scratch {}
+  count = shown.sum(word => word.count_ones())
+  var index = Index { first_record: first, count, crowds }, scratch = Scratch {}
   most_tiles = records.size / tile_size + min(records.size, max_buckets)
   index.spans.reserve_exact(most_tiles)
   index.spots.reserve_exact(most_tiles)

@@ -6,10 +6,10 @@ import masks
 import ./edge as edges { Edge, finite }
 import ./lanes { Crossing, Ruler, Verdict }
 import ./layout as layouts { Band, Layout, Run }
-import ./mask { Record, block_words }
+import ./mask { Record, bits_from, block_words, count_in, marks_changes }
 import ./scale { View, place }
 import ./source { Source }
-import ./strips { Bit, Index, Strip, max_strip_tiles, tile_size }
+import ./strips { Bit, Index, Members, Strip, max_strip_tiles, tile_size }
 
 // What a sweep did to a shard of a mask: how many more bits it has, and which blocks it changed.
 pub type Flips {
@@ -18,9 +18,20 @@ pub type Flips {
     [false; mask.max_shard_words / block_words],
 }
 
+spec fn Flips.describes(self, before: [u64], after: [u64]) -> Bool {
+  marks_changes(@is_changed, before, after) and @gain == count_in(after) - count_in(before)
+}
+
 // Flips a record's bit, and returns what it was.
 inline fn Flips.flip(edit self, edit words: [u64], index: u16, bit: Bit) -> Int {
+  claim count_in(words) == count_in(old words) + 1 - 2 * result
+  claim index < words.size
+    and words == (old words).with_item_at(index, (old words)[index] ^ (u64(1) << bit))
+  claim @is_changed == (old @is_changed).with_item_at(index / block_words, true)
+    and @gain == old @gain
+
   word = words[index]
+  prove (word ^ (u64(1) << bit)).count_ones() == word.count_ones() + 1 - 2 * Int((word >> bit) & 1)
   words[index] = word ^ (u64(1) << bit)
   @is_changed[index / block_words] = true
   Int((word >> bit) & 1)
@@ -39,9 +50,15 @@ pub fn flip_caught(
   x: Source,
   y: Source,
 ) -> Flips {
+  proved require words.size <= mask.max_shard_words
+  claim marks_changes(result.is_changed, old words, words)
+  claim result.gain == count_in(words) - count_in(old words)
+
   var flips = Flips {}
   if changed.is_empty() { return flips }
   for crowd in index.crowds {
+    invariant flips.describes(old words, words)
+
     if not crowd.is_caught(changed, layout.view) { continue }
     flips.gain += crowd.flip(edit words)
     flips.is_changed.fill(true)
@@ -49,11 +66,15 @@ pub fn flip_caught(
 
   batch = max(max_crossings / changed.size, 1)
   for first in 0..layout.bands.size by batch {
+    invariant flips.describes(old words, words)
+
     runs = layout.runs(changed, first, min(first + batch, layout.bands.size))
     if runs.is_empty() { continue }
     (caught, doubts) = test_runs(index, layout, runs, changed)
     flip_lanes(edit words, edit flips, index, caught)
     for record in settled(index, layout.view, doubts, x, y) {
+      invariant flips.describes(old words, words)
+
       offset = record - index.first_record
       flips.gain += 1 - 2 * flips.flip(edit words, u16(offset / 64), u8(offset % 64))
     }
@@ -131,29 +152,54 @@ inline fn lanes_of(strip: Strip, tile: Int, bits: u64) -> Lanes {
   Lanes { tile, bits: if is_last { bits & strip.last_lanes } else { bits } }
 }
 
+spec fn keeps_marks(before: Flips, after: Flips) -> Bool {
+  every block, is_changed in before.is_changed {
+    if is_changed { after.is_changed[block] }
+  }
+}
+
 simd fn flip_lanes(edit words: [u64], edit flips: Flips, index: Index, caught: [Lanes]) {
+  claim marks_changes(flips.is_changed, old words, words) and keeps_marks(old flips, flips)
+  claim flips.gain - old flips.gain == count_in(words) - count_in(old words)
+
   // If most lines of the mask will be needed, it's quicker to fetch them in order.
   if caught.size * tile_size > words.size / 4 {
     for at in 0..words.size by 8 { words.prefetch(at) }
   }
 
   for at, Lanes { tile, bits } in caught {
-    if caught.get(at + 8) is some(later) { index.members.prefetch(later.tile) }
-    members = index.members[tile]
-    var cleared = 0
-    if bits == u64.max_value() {
-      for lane in 0..tile_size {
-        cleared += flips.flip(edit words, members.words[lane], members.bits[lane])
-      }
-    } else {
-      mask.each_bit(
-        bits,
-        lane => cleared += flips.flip(edit words, members.words[lane], members.bits[lane]),
-      )
-    }
+    invariant marks_changes(flips.is_changed, old words, words) and keeps_marks(old flips, flips)
+    invariant flips.gain - old flips.gain == count_in(words) - count_in(old words)
 
-    flips.gain += bits.count_ones() - 2 * cleared
+    if caught.get(at + 8) is some(later) { index.members.prefetch(later.tile) }
+    flips.flip_tile(edit words, index.members[tile], bits)
   }
+}
+
+inline fn Flips.flip_tile(edit self, edit words: [u64], members: Members, bits: u64) {
+  claim marks_changes(@is_changed, old words, words) and keeps_marks(old self, self)
+  claim @gain - old @gain == count_in(words) - count_in(old words)
+
+  var cleared = 0
+  if bits == u64.max_value() {
+    for lane in 0..tile_size {
+      invariant marks_changes(@is_changed, old words, words) and keeps_marks(old self, self)
+      invariant count_in(words) == count_in(old words) + lane - 2 * cleared
+
+      cleared += @flip(edit words, members.words[lane], members.bits[lane])
+    }
+  } else {
+    prove bits_from(bits, masks.first_set_bit(bits)) == bits
+    mask.each_bit(bits, lane => {
+      invariant marks_changes(@is_changed, old words, words) and keeps_marks(old self, self)
+      invariant count_in(words) + bits_from(bits, lane).count_ones()
+        == count_in(old words) + bits.count_ones() - 2 * cleared
+
+      cleared += @flip(edit words, members.words[lane], members.bits[lane])
+    })
+  }
+
+  @gain += bits.count_ones() - 2 * cleared
 }
 
 // Returns the doubtful records that their edges do catch, going by their exact positions.

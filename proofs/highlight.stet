@@ -51,3 +51,22 @@ proof fn one_more_shard(a: [u64], b: [u64], from: Int, to: Int) {
   prove only_in(a, b)[..to][from..] == only_in(a[from..to], b[from..to])
   prove only_in(a, b)[..to][..from] == only_in(a, b)[..from]
 }
+
+proof fn net_gain(before: [u64], after: [u64]) {
+  require before.size == after.size
+  claim count_in(only_in(after, before)) - count_in(only_in(before, after))
+    == count_in(after) - count_in(before)
+
+  if after.size > 0 {
+    last = after.size - 1
+    net_gain(before[..last], after[..last])
+    prove only_in(after, before)[..last] == only_in(after[..last], before[..last])
+    prove only_in(before, after)[..last] == only_in(before[..last], after[..last])
+    word_gain(before[last], after[last])
+  }
+}
+
+proof fn word_gain(before: u64, after: u64) {
+  claim (after & ~before).count_ones() - (before & ~after).count_ones()
+    == after.count_ones() - before.count_ones()
+}

@@ -115,3 +115,31 @@ proof fn shared_part(a: [u64], b: [u64], part: Int) {
 
   prove shared(a, b)[..to] == shared(a, b)[..from] + shared(a[from..to], b[from..to])
 }
+
+// One more shard's words become `part`, and its blocks get the marks `more`.
+pub proof fn marks_in_two(marks: [Bool], more: [Bool], before: [u64], earlier: [u64], part: [u64]) {
+  spec from = block_words * marks.size
+  spec to = from + part.size
+
+  require to <= before.size and marks_changes(marks, before, earlier)
+  require marks_changes(more, before[from..to], part)
+
+  claim marks_changes(marks + more, before, earlier[..from] + part + earlier[to..])
+}
+
+pub proof fn count_with_part(words: [u64], from: Int, part: [u64]) {
+  spec to = from + part.size
+
+  require 0 <= from, to <= words.size
+
+  claim count_in(words[..from] + part + words[to..])
+    == count_in(words) + count_in(part) - count_in(words[from..to])
+}
+
+proof fn one_bit_fewer(word: u64, rest: u64) {
+  require rest != 0, rest == bits_from(word, masks.first_set_bit(rest))
+
+  spec next = masks.clear_first_set_bit(rest)
+  claim next == bits_from(word, masks.first_set_bit(next))
+  claim next.count_ones() == rest.count_ones() - 1
+}
