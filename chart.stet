@@ -43,6 +43,16 @@ pub fn Chart.new(
   Chart { x, y, view, shown, indexes, size, highlighted_shown: shown.overlap(highlighted) }
 }
 
+// The charts differ at most in how many highlighted records they show.
+pub spec fn Chart.looks_like(self, other: Chart) -> Bool {
+  identical(@x, other.x)
+    and identical(@y, other.y)
+    and identical(@view, other.view)
+    and identical(@shown, other.shown)
+    and identical(@indexes, other.indexes)
+    and @size == other.size
+}
+
 // The index and `shown` were worked out for the kinds of scale, so those have to stay.
 pub fn Chart.can_use(self, view: View) -> Bool {
   view.x.kind == @view.x.kind and view.y.kind == @view.y.kind

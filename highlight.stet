@@ -3,8 +3,8 @@
 part proofs/highlight
 
 import ./mask {
-  Block, Mask, Record, before_block, block_at, block_words, count_in, is_list_of, is_marked, listed,
-  only_in, word_at,
+  Block, Mask, Record, before_block, block_at, block_words, count_in, has_record, is_list_of,
+  is_marked, listed, only_in, word_at,
 }
 
 // Whether a record is highlighted when all of the selections hold it, or when any does. With no
@@ -21,7 +21,13 @@ pub spec fn Change.leads(self, from: [u64], to: [u64]) -> Bool {
   is_list_of(@entered, only_in(to, from)) and is_list_of(@left, only_in(from, to))
 }
 
+pub spec fn Combine.holds(self, a: Bool, b: Bool) -> Bool {
+  if self == :union { a or b } else { a and b }
+}
+
 internal inline fn Combine.apply(self, a: u64, b: u64) -> u64 {
+  claim every k in 0..64 { has_bit(result, k) == @holds(has_bit(a, k), has_bit(b, k)) }
+
   match self {
     :intersection => a & b
     :union => a | b
@@ -32,6 +38,9 @@ internal inline fn Combine.apply(self, a: u64, b: u64) -> u64 {
 internal simd fn Combine.add_to(self, edit total: [u64], words: [u64]) {
   require total.size == words.size
   claim every at in 0..total.size { total[at] == @apply((old total)[at], words[at]) }
+  claim every record in 0..64 * total.size {
+    has_record(total, record) == @holds(has_record(old total, record), has_record(words, record))
+  }
 
   for index, edit word in total { word = @apply(word, words[index]) }
 }

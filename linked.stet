@@ -2,8 +2,9 @@
 
 pub module
 
+import ./backdrop as backdrops { Backdrop, are_lit }
 import ./chart as charts { Chart }
-import ./highlight { Goal }
+import ./highlight
 import ./mask
 import ./recent { Recent }
 import ./scale { View }
@@ -67,10 +68,26 @@ pub type Dashboard {
   backdrop: Backdrop? = none,
   recent: Recent = Recent.new(),
 }
+  // The highlight holds just the records that the selections, combined, light up.
+  claim are_lit(@highlighted.words, @combine, @selections, except: none)
+  claim @highlighted.is_counted() and @highlighted.words.size == (@record_count + 63) / 64
+  claim if @backdrop is some(backdrop) { backdrop.is_current(@combine, @selections) }
 
-// The other selections, combined, while one is dragged. A move then reads two masks, however many
-// selections there are. `words` is none if there are no others.
-type Backdrop { dragged: Text, words: List<u64>? }
+  // Any other call has no change to report, so it mustn't make one.
+  claim every pub method except [draw, clear, remove_chart] {
+    identical(@selections, old @selections) and identical(@highlighted, old @highlighted)
+  }
+
+// The same charts are there, and each shows the same records in the same places.
+spec fn look_alike(before: Map<Text, Chart>, after: Map<Text, Chart>) -> Bool {
+  every name: Text {
+    if before.get(name) is some(chart) {
+      after.get(name) is some(now) and now.looks_like(chart)
+    } else {
+      not after.has(name)
+    }
+  }
+}
 
 pub fn Dashboard.new(record_count: Int, combine: Combine = :intersection) -> Dashboard
     fails Problem {
@@ -101,12 +118,27 @@ pub fn Dashboard.add_chart(edit self, name: Str, x: Axis, y: Axis) fails Problem
 
 // Removes a chart and the selections on it.
 pub fn Dashboard.remove_chart(edit self, chart: Str) -> ignorable Change fails Problem {
+  claim succeeds == (old @charts).has(chart)
+  claim if succeeds {
+    every name: Text {
+      if (old @selections).get(name)?.chart == chart {
+        not @selections.has(name)
+      } else {
+        identical(@selections.get(name), (old @selections).get(name))
+      }
+    }
+  }
+
+  claim if succeeds { result.leads(old @highlighted.words, @highlighted.words) }
   claim if fails { identical(self, old self) }
 
   if not @charts.has(chart) { fail :no_chart(chart) }
   _ = @charts.swap_remove(chart)
   @selections.retain((_, each_selection) => each_selection.chart != chart)
-  @refresh_all()
+  @backdrop = none
+  change = backdrops.refresh_all(edit @highlighted, @combine, @selections)
+  @follow(change)
+  change
 }
 
 // Zooms, pans or resizes a chart, in constant time.
@@ -119,6 +151,14 @@ pub fn Dashboard.rescale(edit self, chart: Str, x: Scale, y: Scale) fails Proble
   }
 
   claim identical(@selections, old @selections) and identical(@highlighted, old @highlighted)
+
+  // Nor do the chart's counts, the records that it shows, or any other chart.
+  claim if succeeds { @counts(chart) == (old self).counts(chart) }
+  claim if succeeds { identical(@charts[chart].shown, (old @charts)[chart].shown) }
+  claim every other: Text {
+    other == chart or identical(@charts.get(other), (old @charts).get(other))
+  }
+
   claim if fails { identical(self, old self) }
 
   edit target = @charts.get(chart) else fail :no_chart(chart)
@@ -131,30 +171,67 @@ pub fn Dashboard.rescale(edit self, chart: Str, x: Scale, y: Scale) fails Proble
 // shape in the chart's current pixels. A selection that was on another chart moves to this one.
 pub fn Dashboard.draw(edit self, name: Str, chart: Str, take shape: Shape) -> ignorable Change
     fails Problem {
-  // Drawing one selection never disturbs another.
+  // Any shape that's in range is taken, and is kept with the view that it was drawn in.
+  claim succeeds == ((old @charts).has(chart) and (old shape).is_in_range())
+  claim if succeeds {
+    @selections.get(name) is some(drawn)
+      and drawn.chart == chart
+      and identical(drawn.shape, old shape)
+      and drawn.view == @charts[chart].view
+  }
+
+  // Drawing one selection never disturbs another, or moves anything on a chart.
+  claim look_alike(old @charts, @charts)
   claim every other: Text {
     other == name or identical(@selections.get(other), (old @selections).get(other))
   }
 
+  claim if succeeds { result.leads(old @highlighted.words, @highlighted.words) }
   claim if fails { identical(self, old self) }
 
   target = @charts.get(chart) else fail :no_chart(chart)
   if not shape.is_in_range() { fail :shape_out_of_range }
 
-  if edit @selections.get(name) is some(existing)
+  is_stale = if edit @selections.get(name) is some(existing)
       and existing.chart == chart
       and existing.view == target.view {
-    is_stale = existing.redraw(target, shape)
-    return @refresh(name, is_stale)
+    marks = existing.redraw(target, shape)
+    proof backdrops.unmarked_stay_lit(name, marks, @combine, old @selections, @selections)
+    marks
+  } else {
+    @selections[name] = Selection.new(chart, target, shape, @record_count)
+    @highlighted.every_block(true)
   }
 
-  @selections[name] = Selection.new(chart, target, shape, @record_count)
-  @refresh(name, @highlighted.every_block(true))
+  prove target.view == target.view  // No scale holds a NaN.
+  prove backdrops.have_size(@selections, @highlighted.words.size)
+  proof if @backdrop is some(kept) and kept.dragged == name {
+    backdrops.stays_current(kept, @combine, old @selections, @selections, @highlighted.words.size)
+  }
+
+  if @backdrop?.dragged != name { @backdrop = Backdrop.new(name, @combine, @selections) }
+  backdrop = @backdrop else panic("it was just made")
+  change = backdrop.refresh(edit @highlighted, @combine, @selections, is_stale)
+  @follow(change)
+  change
 }
 
 // Removes a selection, if there is one.
 pub fn Dashboard.clear(edit self, name: Str) -> ignorable Change {
-  if @selections.swap_remove(name) is none { Change {} } else { @refresh_all() }
+  claim not @selections.has(name) and look_alike(old @charts, @charts)
+  claim every other: Text {
+    other == name or identical(@selections.get(other), (old @selections).get(other))
+  }
+
+  claim result.leads(old @highlighted.words, @highlighted.words)
+
+  proof highlight.nothing_changed(@highlighted.words)
+  if not @selections.has(name) { return Change {} }
+  _ = @selections.swap_remove(name)
+  @backdrop = none
+  change = backdrops.refresh_all(edit @highlighted, @combine, @selections)
+  @follow(change)
+  change
 }
 
 // Returns the records that one selection holds, whatever the others do.
@@ -167,52 +244,10 @@ pub fn Dashboard.outline(self, name: Str) -> Shape? {
   shapes.converted(shape, view, target.view)
 }
 
-// Brings the highlight up to date after one selection has changed in some blocks.
-fn Dashboard.refresh(edit self, name: Str, is_stale: [Bool]) -> Change {
-  if @backdrop?.dragged != name {
-    @backdrop = Backdrop { dragged: name, words: @combined(except: name) }
-  }
-
-  first = (@selections.get(name) else panic("it was just drawn")).caught.words[..]
-  second = if @backdrop is some(backdrop) and backdrop.words is some(words) {
-    words[..]
-  } else {
-    first
-  }
-
-  change = highlight.refresh(edit @highlighted, Goal { combine: @combine, first, second }, is_stale)
-  @follow(change)
-  change
-}
-
-// Removing a selection can affect any record.
-fn Dashboard.refresh_all(edit self) -> Change {
-  @backdrop = none
-  words = @combined(except: none) else List.filled(@highlighted.words.size, u64(0))
-  goal = Goal { combine: @combine, first: words, second: words }
-  is_stale = @highlighted.every_block(true)
-  change = highlight.refresh(edit @highlighted, goal, is_stale)
-  @follow(change)
-  change
-}
-
-// Returns the words of the selections combined, or none if there are no selections to combine.
-fn Dashboard.combined(self, except: Str?) -> List<u64>? {
-  var total: List<u64>? = none
-  for name, each_selection in @selections {
-    if except == name { continue }
-    if edit total is some(words) {
-      @combine.add_to(edit words, each_selection.caught.words)
-    } else {
-      total = each_selection.caught.words
-    }
-  }
-
-  total
-}
-
 // Brings the charts' counts and the recent coordinates up to date after a change of the highlight.
 fn Dashboard.follow(edit self, change: Change) {
+  claim look_alike(old @charts, @charts)
+
   if change.entered.is_empty() and change.left.is_empty() { return }
   is_kept = @recent.keep(change, @charts)
   for _, edit chart in @charts {

@@ -18,9 +18,13 @@ pub type Selection {
   pub readonly caught: Mask,
   layouts: List<Layout>,
 }
+  claim @caught.is_counted()
 
 pub fn Selection.new(chart_name: Str, chart: Chart, take shape: Shape, size: Size) -> Selection {
-  claim result.caught.is_counted() and result.caught.words.size == (size + 63) / 64
+  claim result.caught.words.size == (size + 63) / 64
+  claim result.chart == chart_name
+    and identical(result.shape, shape)
+    and identical(result.view, chart.view)
 
   edges = edge.difference(none, shape)
   var selection = Selection {
@@ -39,7 +43,7 @@ pub fn Selection.new(chart_name: Str, chart: Chart, take shape: Shape, size: Siz
 // each block of the mask may have changed.
 pub fn Selection.redraw(edit self, chart: Chart, take shape: Shape) -> List<Bool> {
   claim marks_changes(result, old @caught.words, @caught.words)
-  claim if (old @caught).is_counted() { @caught.is_counted() }
+  claim identical(@shape, shape)
 
   edges = edge.difference(@shape, shape)
   @shape = shape
@@ -49,7 +53,6 @@ pub fn Selection.redraw(edit self, chart: Chart, take shape: Shape) -> List<Bool
 fn Selection.flip_caught(edit self, chart: Chart, edges: [Edge]) -> List<Bool> {
   spec before = old @caught.words
   claim marks_changes(result, before, @caught.words)
-  claim if (old @caught).is_counted() { @caught.is_counted() }
 
   layouts = @layouts[..]
   spec bounds = @caught.shard_bounds()

@@ -1,0 +1,195 @@
+// Combines the selections into the highlight.
+
+import ./highlight { Change, Combine, Goal }
+import ./mask { Mask, block_words, has_record, is_marked }
+import ./selection { Selection }
+
+pub type Selections = Map<Text, Selection>
+
+// Whether the selections light a record up, leaving out the one with the name `except`.
+pub spec fn is_lit(combine: Combine, selections: Selections, except: Text?, record: Int) -> Bool {
+  match combine {
+    :union => any name, one in selections {
+      except != name and has_record(one.caught.words, record)
+    }
+    :intersection => has_others(selections, except)
+      and every name, one in selections { except == name or has_record(one.caught.words, record) }
+  }
+}
+
+spec fn has_others(selections: Selections, except: Text?) -> Bool {
+  any name, _ in selections { except != name }
+}
+
+pub spec fn have_size(selections: Selections, size: Int) -> Bool {
+  every _, one in selections { one.caught.words.size == size }
+}
+
+// The words hold just the records that the selections light up.
+pub spec fn are_lit(words: [u64], combine: Combine, selections: Selections, except: Text?) -> Bool {
+  have_size(selections, words.size) and every record in 0..64 * words.size {
+    has_record(words, record) == is_lit(combine, selections, except, record)
+  }
+}
+
+// The other selections, combined, while one is dragged. A move then reads two masks, however many
+// selections there are. `words` is none if there are no others.
+pub data Backdrop { dragged: Text, words: List<u64>? }
+
+pub spec fn Backdrop.is_current(self, combine: Combine, selections: Selections) -> Bool {
+  if @words is some(words) {
+    has_others(selections, @dragged) and are_lit(words, combine, selections, @dragged)
+  } else {
+    not has_others(selections, @dragged)
+  }
+}
+
+// Changing the dragged selection doesn't affect what the others light up.
+pub proof fn stays_current(
+  backdrop: Backdrop,
+  combine: Combine,
+  before: Selections,
+  after: Selections,
+  size: Int,
+) {
+  require backdrop.is_current(combine, before)
+    and have_size(before, size)
+    and have_size(after, size)
+  require every name: Text {
+    name == backdrop.dragged or identical(after.get(name), before.get(name))
+  }
+
+  claim backdrop.is_current(combine, after)
+
+  prove every name, one in after { name == backdrop.dragged or identical(before.get(name), one) }
+  prove every name, one in before { name == backdrop.dragged or identical(after.get(name), one) }
+  prove has_others(before, backdrop.dragged) == has_others(after, backdrop.dragged)
+  prove every record in 0..64 * size {
+    is_lit(combine, before, backdrop.dragged, record)
+      == is_lit(combine, after, backdrop.dragged, record)
+  }
+}
+
+// Nor does it affect a record whose word it leaves alone.
+pub proof fn unmarked_stay_lit(
+  name: Text,
+  marks: [Bool],
+  combine: Combine,
+  before: Selections,
+  after: Selections,
+) {
+  require before.has(name) and after.has(name)
+  require mask.marks_changes(marks, before[name].caught.words, after[name].caught.words)
+  require every other: Text {
+    other == name or identical(after.get(other), before.get(other))
+  }
+
+  claim every record in 0..64 * after[name].caught.words.size {
+    is_marked(marks, record / 64 / block_words)
+      or is_lit(combine, after, none, record) == is_lit(combine, before, none, record)
+  }
+
+  prove every other, one in after { other == name or identical(before.get(other), one) }
+  prove every other, one in before { other == name or identical(after.get(other), one) }
+}
+
+pub fn Backdrop.new(dragged: Str, combine: Combine, selections: Selections) -> Backdrop {
+  proved require every _, one in selections { have_size(selections, one.caught.words.size) }
+  claim result.dragged == dragged and result.is_current(combine, selections)
+
+  Backdrop { dragged, words: combined(combine, selections, except: dragged) }
+}
+
+// Brings the highlight up to date after the dragged selection has changed in some blocks.
+pub fn Backdrop.refresh(
+  self,
+  edit highlighted: Mask,
+  combine: Combine,
+  selections: Selections,
+  is_stale: [Bool],
+) -> Change {
+  proved require @is_current(combine, selections) and have_size(selections, highlighted.words.size)
+  proved require every record in 0..64 * highlighted.words.size {
+    is_marked(is_stale, record / 64 / block_words)
+      or has_record(highlighted.words, record) == is_lit(combine, selections, none, record)
+  }
+
+  claim are_lit(highlighted.words, combine, selections, none)
+  claim highlighted.words.size == (old highlighted).words.size
+  claim result.leads((old highlighted).words, highlighted.words)
+  claim if (old highlighted).is_counted() { highlighted.is_counted() }
+
+  first = (selections.get(@dragged) else panic("it was just drawn")).caught.words[..]
+  second = if @words is some(words) { words[..] } else { first }
+  prove every record in 0..64 * first.size {
+    is_lit(combine, selections, none, record)
+      == combine.holds(has_record(first, record), has_record(second, record))
+  }
+
+  highlight.refresh(edit highlighted, Goal { combine, first, second }, is_stale)
+}
+
+// Works out the whole highlight again, since removing a selection can affect any record.
+pub fn refresh_all(edit highlighted: Mask, combine: Combine, selections: Selections) -> Change {
+  proved require have_size(selections, highlighted.words.size)
+  claim are_lit(highlighted.words, combine, selections, none)
+  claim highlighted.words.size == (old highlighted).words.size
+  claim result.leads((old highlighted).words, highlighted.words)
+  claim if (old highlighted).is_counted() { highlighted.is_counted() }
+
+  words =
+    combined(combine, selections, except: none) else List.filled(highlighted.words.size, u64(0))
+  is_stale = highlighted.every_block(true)
+  change =
+    highlight.refresh(edit highlighted, Goal { combine, first: words, second: words }, is_stale)
+  prove highlighted.words == words
+  change
+}
+
+// Returns the words of the selections combined, or none if there are no selections to combine.
+fn combined(combine: Combine, selections: Selections, except: Str?) -> List<u64>? {
+  claim (result is not none) == has_others(selections, except)
+  claim if result is some(words) {
+    any _, one in selections { one.caught.words.size == words.size }
+  }
+
+  claim if result is some(words) {
+    every record in 0..64 * words.size {
+      has_record(words, record) == is_lit(combine, selections, except, record)
+    }
+  }
+
+  var total: List<u64>? = none
+  for name, each_selection in selections {
+    invariant (total is not none)
+      == any other, _ in selections { except != other and not _rest.has(other) }
+    invariant if total is some(words) {
+      any _, one in selections { one.caught.words.size == words.size }
+    }
+
+    invariant if total is some(words) and combine == :union {
+      every record in 0..64 * words.size {
+        has_record(words, record) == any other, one in selections {
+          except != other and not _rest.has(other) and has_record(one.caught.words, record)
+        }
+      }
+    }
+
+    invariant if total is some(words) and combine == :intersection {
+      every record in 0..64 * words.size {
+        has_record(words, record) == every other, one in selections {
+          except == other or _rest.has(other) or has_record(one.caught.words, record)
+        }
+      }
+    }
+
+    if except == name { continue }
+    if edit total is some(words) {
+      combine.add_to(edit words, each_selection.caught.words)
+    } else {
+      total = each_selection.caught.words
+    }
+  }
+
+  total
+}
