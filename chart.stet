@@ -1,7 +1,7 @@
 // One chart: which records it can show, and where it draws them.
 
 import parallel
-import ./mask { Mask, Record }
+import ./mask { Mask, Record, count_in, has_record, is_shard_of }
 import ./scale { View }
 import ./source { Source }
 import ./strips { Index }
@@ -19,9 +19,20 @@ pub type Chart {
   pub readonly view: View,
   pub readonly shown: Mask,
   pub readonly indexes: List<Index>,  // There's one for each shard.
-  size: Size,
+  pub readonly size: Size,
   highlighted_shown: Int,
 }
+  // `shown` has just the records whose values both scales can show.
+  claim @x.kind == @view.x.kind and @y.kind == @view.y.kind
+  claim every record: Int {
+    has_record(@shown.words, record)
+      == (0 <= record < @size and @x.shows(record) and @y.shows(record))
+  }
+
+  claim @shown.is_counted() and @shown.words.size == (@size + 63) / 64
+  claim every shard, index in @indexes { is_shard_of(index.shown, @shown.words, shard) }
+
+pub spec fn Chart.shows(self, record: Int) -> Bool { @x.shows(record) and @y.shows(record) }
 
 pub fn Chart.new(
   take xs: Column,
@@ -32,14 +43,30 @@ pub fn Chart.new(
 ) -> Chart {
   (x, y) = (Source { column: xs, kind: view.x.kind }, Source { column: ys, kind: view.y.kind })
   var shown = Mask.new(size)
+  spec bounds = shown.shard_bounds()
+  spec var seen: List<Index> = []
   indexes = shown.edit_shards(
     index => index.count,
-    (_, first_word, edit words) => {
+    (shard, first_word, edit words) => {
+      invariant seen.size == shard and shown.words.size == (size + 63) / 64
+      invariant strips.are_shown(shown.words[..bounds[shard]], 0, size, x, y)
+      invariant seen.sum(index => index.count) == count_in(shown.words[..bounds[shard]])
+      invariant every done, index in seen {
+        index.shown == shown.words[bounds[done]..bounds[done + 1]]
+      }
+
+      spec earlier = shown.words[..first_word]
       first = 64 * first_word
-      Index.new(first, min(first + 64 * words.size, size), x, y, edit words)
+      index = Index.new(first, min(first + 64 * words.size, size), x, y, edit words)
+      proof strips.end_of_shard(words, first, size, x, y)
+      prove count_in(earlier + words) == count_in(earlier) + index.count
+      spec seen = seen + [index]
+      index
     },
   )
 
+  prove identical(indexes, seen)
+  proof strips.shown_records(shown.words, size, x, y)
   Chart { x, y, view, shown, indexes, size, highlighted_shown: shown.overlap(highlighted) }
 }
 

@@ -26,8 +26,30 @@ pub fn common_in(sample: [Point], sample_size: Size, word_count: Size) -> List<C
   crowds
 }
 
-// Takes those of a word's records that are at the crowd's point, and returns the rest.
-pub inline fn Crowd.take_from(edit self, index: Int, records: u64, xs: Row, ys: Row) -> u64 {
+// Gives each crowd those of a word's records that are at its point, and returns the rest.
+pub inline fn share_out(edit crowds: [Crowd], index: Int, records: u64, xs: Row, ys: Row) -> u64 {
+  claim result & ~records == 0
+  claim every at, crowd in crowds { crowd.has_taken((old crowds)[at], index, records) }
+
+  var left = records
+  for number, edit crowd in crowds {
+    invariant left & ~records == 0
+    invariant every at in 0..number { crowds[at].has_taken((old crowds)[at], index, records) }
+
+    left = crowd.take_from(index, left, xs, ys)
+  }
+
+  left
+}
+
+// Only the word at `index` is new, and it has none but these records.
+pub spec fn Crowd.has_taken(self, before: Crowd, index: Int, records: u64) -> Bool {
+  @words.size == before.words.size and every at, word in @words {
+    if at == index { word & ~records == 0 } else { word == before.words[at] }
+  }
+}
+
+inline fn Crowd.take_from(edit self, index: Int, records: u64, xs: Row, ys: Row) -> u64 {
   Point { x, y } = @values
   taken = records & masks.bitmask_x64(k => (xs[k] == x) & (ys[k] == y))
   @words[index] = taken

@@ -73,10 +73,21 @@ pub type Dashboard {
   claim @highlighted.is_counted() and @highlighted.words.size == (@record_count + 63) / 64
   claim if @backdrop is some(backdrop) { backdrop.is_current(@combine, @selections) }
 
+  // No selection holds a record that its chart can't show.
+  claim every _, one in @selections { @charts.get(one.chart) is some(chart) and one.fits(chart) }
+  claim every _, chart in @charts { chart.size == @record_count }
+
   // Any other call has no change to report, so it mustn't make one.
   claim every pub method except [draw, clear, remove_chart] {
     identical(@selections, old @selections) and identical(@highlighted, old @highlighted)
   }
+
+// Spells out what the claims above mean for one record.
+proof fn caught_records_can_be_shown(board: Dashboard, name: Text, record: Record) {
+  claim if board.selections.get(name) is some(one) and one.caught.has(record) {
+    record < board.record_count and board.charts[one.chart].shows(record)
+  }
+}
 
 // The same charts are there, and each shows the same records in the same places.
 spec fn look_alike(before: Map<Text, Chart>, after: Map<Text, Chart>) -> Bool {

@@ -40,6 +40,11 @@ pub spec fn only_in(a: [u64], b: [u64]) -> [u64] {
   range_list(0, a.size).map(at => a[at] & ~word_at(b, at))
 }
 
+// Where both have a word, `words` has no bit that `whole` doesn't.
+pub spec fn is_within(words: [u64], whole: [u64]) -> Bool {
+  every at in 0..min(words.size, whole.size) { words[at] & ~whole[at] == 0 }
+}
+
 pub spec fn word_at(words: [u64], at: Int) -> u64 {
   if 0 <= at < words.size { words[at] } else { 0 }
 }
@@ -88,14 +93,32 @@ pub spec fn are_shard_bounds(bounds: [Int], size: Int) -> Bool {
     }
 }
 
-// Returns the word at which each shard starts, and then the number of words. Shards come in fours,
-// which keeps two or four cores evenly busy.
+// Returns the word at which each shard starts, and then the number of words.
 internal fn Mask.shard_bounds(self) -> List<Int> {
   claim are_shard_bounds(result, @words.size)
+  claim every shard, bound in result { bound == shard_start(@words.size, shard) }
 
-  count = max(@words.size.ceil_div(max_shard_words), 1).round_up(4)
-  size = max(@words.size.ceil_div(count), 1).round_up(block_words)
+  size = shard_size(@words.size)
   List.filled_by(@words.size.ceil_div(size) + 1, shard => min(shard * size, @words.size))
+}
+
+// Shards come in fours, which keeps two or four cores evenly busy.
+fn shard_size(word_count: Size) -> Int {
+  claim 0 < result <= max_shard_words and result % block_words == 0
+
+  count = max(word_count.ceil_div(max_shard_words), 1).round_up(4)
+  max(word_count.ceil_div(count), 1).round_up(block_words)
+}
+
+pub spec fn shard_start(word_count: Size, shard: Int) -> Int {
+  opaque
+
+  min(shard * shard_size(word_count), word_count)
+}
+
+pub spec fn is_shard_of(part: [u64], words: [u64], shard: Int) -> Bool {
+  (from, to) = (shard_start(words.size, shard), shard_start(words.size, shard + 1))
+  0 <= from <= to <= words.size and part == words[from..to]
 }
 
 // Edits the shards in parallel. `change` gets a shard's number, the index of its first word and its

@@ -4,7 +4,7 @@ import parallel
 import ./chart as charts { Chart }
 import ./edge { Edge }
 import ./layout { Layout }
-import ./mask { Mask, block_words, count_in, marks_changes }
+import ./mask { Mask, block_words, count_in, is_within, marks_changes }
 import ./scale { View }
 import ./shape as shapes { Shape }
 import ./sweep
@@ -20,8 +20,14 @@ pub type Selection {
 }
   claim @caught.is_counted()
 
+// It holds no record that the chart can't show.
+pub spec fn Selection.fits(self, chart: Chart) -> Bool {
+  @caught.words.size == chart.shown.words.size and is_within(@caught.words, chart.shown.words)
+}
+
 pub fn Selection.new(chart_name: Str, chart: Chart, take shape: Shape, size: Size) -> Selection {
   claim result.caught.words.size == (size + 63) / 64
+  claim if size == chart.size { result.fits(chart) }
   claim result.chart == chart_name
     and identical(result.shape, shape)
     and identical(result.view, chart.view)
@@ -44,6 +50,7 @@ pub fn Selection.new(chart_name: Str, chart: Chart, take shape: Shape, size: Siz
 pub fn Selection.redraw(edit self, chart: Chart, take shape: Shape) -> List<Bool> {
   claim marks_changes(result, old @caught.words, @caught.words)
   claim identical(@shape, shape)
+  claim if (old self).fits(chart) { @fits(chart) }
 
   edges = edge.difference(@shape, shape)
   @shape = shape
@@ -53,6 +60,7 @@ pub fn Selection.redraw(edit self, chart: Chart, take shape: Shape) -> List<Bool
 fn Selection.flip_caught(edit self, chart: Chart, edges: [Edge]) -> List<Bool> {
   spec before = old @caught.words
   claim marks_changes(result, before, @caught.words)
+  claim if (old self).fits(chart) { @fits(chart) }
 
   layouts = @layouts[..]
   spec bounds = @caught.shard_bounds()
@@ -64,6 +72,7 @@ fn Selection.flip_caught(edit self, chart: Chart, edges: [Edge]) -> List<Bool> {
 
       invariant marks.size == (bounds[shard] + block_words - 1) / block_words
       invariant marks_changes(marks, before, @caught.words)
+      invariant if (old self).fits(chart) { is_within(@caught.words, chart.shown.words) }
       invariant every at in bounds[shard]..before.size { @caught.words[at] == before[at] }
       invariant count_in(@caught.words) == count_in(before) + seen.sum(outcome => outcome.0)
 
@@ -73,6 +82,10 @@ fn Selection.flip_caught(edit self, chart: Chart, edges: [Edge]) -> List<Bool> {
         sweep.flip_caught(edit words, chart.indexes[shard], layouts[shard], edges, chart.x, chart.y)
       is_changed = flips.is_changed[..words.size.ceil_div(block_words)].list()
       prove marks_changes(is_changed, before[first_word..bounds[shard + 1]], words)
+      prove if (old self).fits(chart) {
+        is_within(words, chart.shown.words[first_word..bounds[shard + 1]])
+      }
+
       proof mask.marks_in_two(marks, is_changed, before, earlier, words)
       spec seen = seen + [(flips.gain, is_changed)]
       (flips.gain, is_changed)

@@ -7,6 +7,8 @@ import ./table { Column, Reader }
 // A column, and the kind of scale that it's drawn with.
 pub data Source { column: Column, kind: Kind }
 
+pub spec fn Source.shows(self, record: Int) -> Bool { @kind.can_show(@column.value(record)) }
+
 // Two sources of a dashboard have the same coordinates if they have the same id.
 pub data SourceId { column: Int, kind: Kind }
 

@@ -5,10 +5,12 @@
 // speed, since each span is measured from its contents. Everything here is in coordinates and not
 // pixels, so a zoom or a resize doesn't touch it.
 
+part proofs/strips
+
 import masks
 import sorted/numbers
 import ./crowd { Crowd }
-import ./mask { Record }
+import ./mask { Record, has_record, is_within }
 import ./scale { Kind, Row }
 import ./shape { Point }
 import ./source { Source }
@@ -27,6 +29,10 @@ pub data Spots { xs: [u8; tile_size], ys: [u8; tile_size] }
 
 // Where each of a tile's records is in its shard of a mask.
 pub data Members { words: [u16; tile_size], bits: [Bit; tile_size] }
+
+pub spec fn Members.are_in(self, shard: [u64]) -> Bool {
+  every lane in 0..tile_size { has_record(shard, 64 * Int(@words[lane]) + @bits[lane]) }
+}
 
 pub type Bit = u8 where it < 64
 
@@ -50,17 +56,39 @@ pub type Index {
   pub readonly spans: List<Span> = [],
   pub readonly spots: List<Spots> = [],
   pub readonly members: List<Members> = [],
+  pub readonly shown: ProofOnly<List<u64>>,
+}
+  // It has no record that the chart can't show, even in a lane that's only padding.
+  claim every each_crowd in @crowds { is_within(each_crowd.words, @shown) }
+  claim every tile in @members { tile.are_in(@shown) }
+
+// The words are a shard of the mask of the records below `end` that both sources can show.
+pub spec fn are_shown(words: [u64], first: Int, end: Int, x: Source, y: Source) -> Bool {
+  every at, word in words { is_shown_word(word, first + 64 * at, end, x, y) }
+}
+
+pub spec fn is_shown_word(word: u64, first: Int, end: Int, x: Source, y: Source) -> Bool {
+  opaque
+
+  every k in 0..64 {
+    has_bit(word, k) == (first + k < end and x.shows(first + k) and y.shows(first + k))
+  }
 }
 
 // Indexes the records from `first` up to `end` that both sources can show, and marks those in
 // `shown`, which is their shard of a mask.
 pub fn Index.new(first: Int, end: Int, x: Source, y: Source, edit shown: [u64]) -> Index {
+  require first % 64 == 0
+  claim are_shown(shown, first, end, x, y)
+  claim result.shown == shown and result.count == mask.count_in(shown)
+
   (sample, sample_size) = sample_of(first, end, x, y)
   var crowds = crowd.common_in(sample, sample_size, shown.size)
   (records, starts) = bucketed(first, end, x, y, bucket_limits(sample), edit shown, edit crowds)
 
   count = shown.sum(word => word.count_ones())
-  var index = Index { first_record: first, count, crowds }, scratch = Scratch {}
+  var index = Index { first_record: first, count, crowds, shown: proof_only(shown) }
+  var scratch = Scratch {}
   most_tiles = records.size / tile_size + min(records.size, max_buckets)
   index.spans.reserve_exact(most_tiles)
   index.spots.reserve_exact(most_tiles)
@@ -77,6 +105,8 @@ pub fn Index.new(first: Int, end: Int, x: Source, y: Source, edit shown: [u64]) 
 }
 
 pub inline fn Index.record(self, tile: Int, lane: Int) -> Record {
+  claim has_record(@shown, result - @first_record)
+
   members = @members[tile]
   Record(@first_record + 64 * Int(members.words[lane]) + members.bits[lane])
 }
@@ -111,20 +141,31 @@ simd fn bucketed(
   edit shown: [u64],
   edit crowds: [Crowd],
 ) -> (List<Record>, List<Int>) {
+  require first % 64 == 0
+  claim are_shown(shown, first, end, x, y)
+  claim every each_crowd in crowds { is_within(each_crowd.words, shown) }
+  claim every record in result.0 { has_record(shown, record - first) }
+
   var rest = List.filled(shown.size, u64(0)), buckets = List.filled(shown.size, [u8(0); 64])
   var starts = List.filled(max_buckets + 1, 0)
   var xs: Row = [0.0; 64], ys: Row = [0.0; 64], in_word = [Record(0); 64]
   (x_values, y_values) = (x.column.lone_reader(), y.column.lone_reader())
   for index, edit word in shown {
+    invariant are_shown(shown[..index], first, end, x, y) and is_within(rest, shown[..index])
+    invariant every each_crowd in crowds { is_within(each_crowd.words, shown[..index]) }
+
     size = min(64, end - first - 64 * index)
     base = Record(first + 64 * index)
     for bit in 0..64 { in_word[bit] = base | u32(bit) }
+    prove every bit in 0..64 { in_word[bit] == base + bit }
     x_values.read(in_word[..size], edit xs)
     y_values.read(in_word[..size], edit ys)
-    word = showable(x.kind, xs) & showable(y.kind, ys) & (u64.max_value() >> (64 - size))
+    word = showable(x.kind, xs) & showable(y.kind, ys) & first_lanes(size)
+    prove is_shown_word(word, first + 64 * index, end, x, y) by {
+      unfold is_shown_word(word, first + 64 * index, end, x, y)
+    }
 
-    var left = word
-    for edit each_crowd in crowds { left = each_crowd.take_from(index, left, xs, ys) }
+    left = crowd.share_out(edit crowds, index, word, xs, ys)
     rest[index] = left
     mask.each_bit(left, bit => {
       bucket = limits.bucket_of(ys[bit])
@@ -134,19 +175,41 @@ simd fn bucketed(
   }
 
   for bucket in 1..starts.size { starts[bucket] += starts[bucket - 1] }
-  var next = copy starts, records = List.filled(starts[max_buckets], Record(0))
-  for index, word in rest {
+  (grouped(first, rest, buckets, starts), starts)
+}
+
+// Returns a shard's records, with those of each bucket from where that starts.
+inline fn grouped(first: Int, words: [u64], buckets: [[u8; 64]], starts: [Int]) -> List<Record> {
+  claim every record in result { has_record(words, record - first) }
+
+  // Every slot is written below. Starting them as one of the records means that the claim, and so
+  // the rule that no shape catches an unshown record, doesn't rest on the counts.
+  some_word = words.find_where(word => word != 0) else return []
+  filler = Record(first + 64 * some_word + masks.first_set_bit(words[some_word]))
+  var next = starts.list(), records = List.filled(starts[max_buckets], filler)
+  for index, word in words {
     mask.each_bit(word, bit => {
+      invariant every record in records { has_record(words, record - first) }
+
       edit at = next[buckets[index][bit]]
       records[at] = Record(first + 64 * index + bit)
       at += 1
     })
   }
 
-  (records, starts)
+  records
+}
+
+// Returns a bit for each of the first `count` lanes.
+inline fn first_lanes(count: Int) -> u64 {
+  claim every lane in 0..64 { has_bit(result, lane) == (lane < count) }
+
+  u64.max_value() >> (64 - count)
 }
 
 inline fn showable(kind: Kind, values: [F64; 64]) -> u64 {
+  claim every lane in 0..64 { has_bit(result, lane) == kind.can_show(values[lane]) }
+
   // Each kind gets its own loop, which then has no branch.
   match kind {
     :linear => masks.bitmask_x64(k => Kind.linear.can_show(values[k]))
@@ -219,6 +282,7 @@ fn resize<T: Copy>(edit items: List<T>, size: Size, filler: T) {
 simd fn Index.add_strip(edit self, records: [Record], scratch: Scratch) {
   require not records.is_empty()
   proved require records.size <= max_strip_size
+  proved require every record in records { has_record(@shown, record - @first_record) }
 
   tile_count = records.size.ceil_div(tile_size)
   strip = Strip {
@@ -232,8 +296,12 @@ simd fn Index.add_strip(edit self, records: [Record], scratch: Scratch) {
 
   var xs = [0.0; tile_size], ys = [0.0; tile_size], offsets = [u32(0); tile_size]
   for tile, span in @spans[strip.first_tile..] {
+    invariant every each_tile in @members { each_tile.are_in(@shown) }
+
     keys = scratch.keys.chunk_up_to(tile, tile_size)
     for lane in 0..tile_size {
+      invariant every done in 0..lane { has_record(@shown, offsets[done]) }
+
       at = position_in(keys[min(lane, keys.size - 1)])
       (xs[lane], ys[lane]) = (scratch.xs[at], scratch.ys[at])
       offsets[lane] = records[at] - u32(@first_record)

@@ -2,14 +2,16 @@
 //
 // The work is done in stages, so that each can prefetch what it reads.
 
+part proofs/sweep
+
 import masks
 import ./edge as edges { Edge, finite }
 import ./lanes { Crossing, Ruler, Verdict }
 import ./layout as layouts { Band, Layout, Run }
-import ./mask { Record, bits_from, block_words, count_in, marks_changes }
+import ./mask { Record, bits_from, block_words, count_in, has_record, is_within, marks_changes }
 import ./scale { View, place }
 import ./source { Source }
-import ./strips { Bit, Index, Members, Strip, max_strip_tiles, tile_size }
+import ./strips { Bit, Index, Strip, max_strip_tiles, tile_size }
 
 // What a sweep did to a shard of a mask: how many more bits it has, and which blocks it changed.
 pub type Flips {
@@ -20,6 +22,12 @@ pub type Flips {
 
 spec fn Flips.describes(self, before: [u64], after: [u64]) -> Bool {
   marks_changes(@is_changed, before, after) and @gain == count_in(after) - count_in(before)
+}
+
+// Each record that the words gained is one of those that are shown.
+pub spec fn adds_only(shown: [u64], before: [u64], after: [u64]) -> Bool {
+  after.size == before.size
+    and every at in 0..min(after.size, shown.size) { after[at] & ~before[at] & ~shown[at] == 0 }
 }
 
 // Flips a record's bit, and returns what it was.
@@ -53,11 +61,12 @@ pub fn flip_caught(
   proved require words.size <= mask.max_shard_words
   claim marks_changes(result.is_changed, old words, words)
   claim result.gain == count_in(words) - count_in(old words)
+  claim adds_only(index.shown, old words, words)
 
   var flips = Flips {}
   if changed.is_empty() { return flips }
   for crowd in index.crowds {
-    invariant flips.describes(old words, words)
+    invariant flips.describes(old words, words) and adds_only(index.shown, old words, words)
 
     if not crowd.is_caught(changed, layout.view) { continue }
     flips.gain += crowd.flip(edit words)
@@ -66,16 +75,17 @@ pub fn flip_caught(
 
   batch = max(max_crossings / changed.size, 1)
   for first in 0..layout.bands.size by batch {
-    invariant flips.describes(old words, words)
+    invariant flips.describes(old words, words) and adds_only(index.shown, old words, words)
 
     runs = layout.runs(changed, first, min(first + batch, layout.bands.size))
     if runs.is_empty() { continue }
     (caught, doubts) = test_runs(index, layout, runs, changed)
     flip_lanes(edit words, edit flips, index, caught)
     for record in settled(index, layout.view, doubts, x, y) {
-      invariant flips.describes(old words, words)
+      invariant flips.describes(old words, words) and adds_only(index.shown, old words, words)
 
       offset = record - index.first_record
+      proof flip_adds_only(index.shown, old words, words, offset / 64, offset % 64)
       flips.gain += 1 - 2 * flips.flip(edit words, u16(offset / 64), u8(offset % 64))
     }
   }
@@ -159,6 +169,7 @@ spec fn keeps_marks(before: Flips, after: Flips) -> Bool {
 }
 
 simd fn flip_lanes(edit words: [u64], edit flips: Flips, index: Index, caught: [Lanes]) {
+  claim adds_only(index.shown, old words, words)
   claim marks_changes(flips.is_changed, old words, words) and keeps_marks(old flips, flips)
   claim flips.gain - old flips.gain == count_in(words) - count_in(old words)
 
@@ -168,33 +179,40 @@ simd fn flip_lanes(edit words: [u64], edit flips: Flips, index: Index, caught: [
   }
 
   for at, Lanes { tile, bits } in caught {
+    invariant adds_only(index.shown, old words, words)
     invariant marks_changes(flips.is_changed, old words, words) and keeps_marks(old flips, flips)
     invariant flips.gain - old flips.gain == count_in(words) - count_in(old words)
 
     if caught.get(at + 8) is some(later) { index.members.prefetch(later.tile) }
-    flips.flip_tile(edit words, index.members[tile], bits)
+    flips.flip_tile(edit words, index, tile, bits)
   }
 }
 
-inline fn Flips.flip_tile(edit self, edit words: [u64], members: Members, bits: u64) {
+inline fn Flips.flip_tile(edit self, edit words: [u64], index: Index, tile: Int, bits: u64) {
+  claim adds_only(index.shown, old words, words)
   claim marks_changes(@is_changed, old words, words) and keeps_marks(old self, self)
   claim @gain - old @gain == count_in(words) - count_in(old words)
 
+  members = index.members[tile]
   var cleared = 0
   if bits == u64.max_value() {
     for lane in 0..tile_size {
       invariant marks_changes(@is_changed, old words, words) and keeps_marks(old self, self)
+      invariant adds_only(index.shown, old words, words)
       invariant count_in(words) == count_in(old words) + lane - 2 * cleared
 
+      proof flip_adds_only(index.shown, old words, words, members.words[lane], members.bits[lane])
       cleared += @flip(edit words, members.words[lane], members.bits[lane])
     }
   } else {
     prove bits_from(bits, masks.first_set_bit(bits)) == bits
     mask.each_bit(bits, lane => {
       invariant marks_changes(@is_changed, old words, words) and keeps_marks(old self, self)
+      invariant adds_only(index.shown, old words, words)
       invariant count_in(words) + bits_from(bits, lane).count_ones()
         == count_in(old words) + bits.count_ones() - 2 * cleared
 
+      proof flip_adds_only(index.shown, old words, words, members.words[lane], members.bits[lane])
       cleared += @flip(edit words, members.words[lane], members.bits[lane])
     })
   }
@@ -204,9 +222,13 @@ inline fn Flips.flip_tile(edit self, edit words: [u64], members: Members, bits: 
 
 // Returns the doubtful records that their edges do catch, going by their exact positions.
 simd fn settled(index: Index, view: View, doubts: [Doubt], x: Source, y: Source) -> List<Record> {
+  claim every record in result { has_record(index.shown, record - index.first_record) }
+
   var records = List<Record>(), doubt_numbers = List<Int>()
   for number, Doubt { lanes, .. } in doubts {
     mask.each_bit(lanes.bits, lane => {
+      invariant every record in records { has_record(index.shown, record - index.first_record) }
+
       records.push(index.record(lanes.tile, lane))
       doubt_numbers.push(number)
     })
@@ -214,6 +236,8 @@ simd fn settled(index: Index, view: View, doubts: [Doubt], x: Source, y: Source)
 
   var caught = List<Record>()
   source.each_row(x, y, records, (first, edit xs, edit ys) => {
+    invariant every record in caught { has_record(index.shown, record - index.first_record) }
+
     for edit value in xs { value = finite(place(view.x, value)) }
     for edit value in ys { value = finite(place(view.y, value)) }
     for lane, record in records[first..].first_items(xs.size) {

@@ -4,6 +4,7 @@
 
 import parallel
 import ./dictionary { Coded }
+import ./mask
 
 // A row this wide fills a line of the cache. More columns go in another table.
 const max_stride = 8
@@ -24,6 +25,37 @@ pub type Column {
   quarter: Quarter,
   dictionary: Frozen<List<F64>>,
   codes: Frozen<List<u16>>,
+}
+  claim are_copies(@codes, @table.words, @table.stride, @quarter)
+
+// A record's value, as it's stored.
+pub spec fn Column.value(self, record: Int) -> F64 {
+  value_in(@table.words, @table.stride, @quarter, @dictionary, record)
+}
+
+spec fn value_in(
+  words: [u64],
+  stride: Stride,
+  quarter: Quarter,
+  dictionary: [F64],
+  record: Int,
+) -> F64 {
+  opaque
+
+  if dictionary.size == 0 {
+    return F64.from_bits(mask.word_at(words, record * stride + quarter / 4))
+  }
+
+  code = code_in(words, stride, quarter, record)
+  if code < dictionary.size { dictionary[code] } else { 0.0 }
+}
+
+spec fn code_in(words: [u64], stride: Stride, quarter: Quarter, record: Int) -> u16 {
+  u16.wrap(mask.word_at(words, record * stride + quarter / 4) >> (16 * (quarter % 4)))
+}
+
+spec fn are_copies(codes: [u16], words: [u64], stride: Stride, quarter: Quarter) -> Bool {
+  every record, code in codes { code == code_in(words, stride, quarter, record) }
 }
 
 // A column waits as it is, or as codes, until a chart needs it or has room for it in its rows.
@@ -140,6 +172,11 @@ pub fn Column.is_beside(self, other: Column) -> Bool { @table.id == other.table.
 
 // Borrows what a loop needs to read a column.
 pub type Reader { words: [u64], stride: Stride, quarter: Quarter, dictionary: [F64], codes: [u16] }
+  claim are_copies(@codes, @words, @stride, @quarter)
+
+pub spec fn Reader.stored(self, record: Int) -> F64 {
+  value_in(@words, @stride, @quarter, @dictionary, record)
+}
 
 // This one reads the rows, which is best when the other columns are wanted too.
 pub inline fn Column.reader(self) -> Reader { Reader { ..@lone_reader(), codes: @codes[..0] } }
@@ -162,6 +199,9 @@ pub inline fn Reader.value(self, record: u32) -> F64 {
 
 // Writes some records' values at the start of `out`.
 pub inline fn Reader.read(self, records: [u32], edit out: [F64]) {
+  claim records.size <= out.size
+  claim every at, record in records { identical(out[at], @stored(record)) }
+
   edit values = out[..records.size]
   if @dictionary.is_empty() {
     for at, record in records { values[at] = @plain_value(record) }
@@ -175,6 +215,8 @@ pub inline fn Reader.read(self, records: [u32], edit out: [F64]) {
 inline fn Reader.plain_value(self, record: u32) -> F64 { F64.from_bits(@words[@place(record)]) }
 
 inline fn Reader.code(self, record: u32) -> u16 {
+  claim result == code_in(@words, @stride, @quarter, record)
+
   u16.wrap(@words[@place(record)] >> (16 * (@quarter % 4)))
 }
 
