@@ -2,7 +2,7 @@
 
 import parallel
 import ./mask { Mask, Record, count_in, has_record, is_shard_of }
-import ./scale { View }
+import ./scale { Scale, View, row_size }
 import ./source { Source }
 import ./strips { Index }
 import ./table { Column }
@@ -29,10 +29,31 @@ pub type Chart {
       == (0 <= record < @size and @x.shows(record) and @y.shows(record))
   }
 
+  claim if @x.column.id == @y.column.id { @x.column.is_like(@y.column) }
   claim @shown.is_counted() and @shown.words.size == (@size + 63) / 64
   claim every shard, index in @indexes { is_shard_of(index.shown, @shown.words, shard) }
 
 pub spec fn Chart.shows(self, record: Int) -> Bool { @x.shows(record) and @y.shows(record) }
+
+// Each record is at the pixel where the chart's scales put its values, if they can show those.
+pub spec fn Chart.draws(self, records: [Record], xs: [F64], ys: [F64]) -> Bool {
+  xs.size == records.size and ys.size == records.size and every at, record in records {
+    is_pixel(xs[at], @view.x, @x, record) and is_pixel(ys[at], @view.y, @y, record)
+  }
+}
+
+pub spec fn is_pixel(pixel: F64, along: Scale, from: Source, record: Int) -> Bool {
+  opaque
+
+  if along.position(from.column.value(record)) is some(position) { identical(pixel, position) }
+}
+
+pub proof fn placed_coordinate(along: Scale, from: Source, record: Int, coordinate: F64) {
+  require along.kind == from.kind and from.has_coordinate(record, coordinate)
+  claim is_pixel(scale.place(along, coordinate), along, from, record)
+
+  unfold is_pixel(scale.place(along, coordinate), along, from, record)
+}
 
 pub fn Chart.new(
   take xs: Column,
@@ -41,6 +62,10 @@ pub fn Chart.new(
   size: Size,
   highlighted: Mask,
 ) -> Chart {
+  proved require if xs.id == ys.id { xs.is_like(ys) }
+  claim result.x.column.is_like(xs) and result.y.column.is_like(ys)
+  claim identical(result.view, view) and result.size == size
+
   (x, y) = (Source { column: xs, kind: view.x.kind }, Source { column: ys, kind: view.y.kind })
   var shown = Mask.new(size)
   spec bounds = shown.shard_bounds()
@@ -113,8 +138,14 @@ const batch_size = 4096
 
 // The chart must be able to show all of the records.
 pub fn Chart.positions(self, take records: List<Record>) -> Positions {
+  claim result.records == old records and @draws(result.records, result.xs, result.ys)
+
   var xs = List.filled(records.size, 0.0), ys = List.filled(records.size, 0.0)
   parallel.each_index(records.size.ceil_div(batch_size), number => {
+    spec done = min(number * batch_size, records.size)
+
+    invariant @draws(records[..done], xs[..done], ys[..done])
+
     @place_batch(
       records.chunk_up_to(number, batch_size),
       edit xs.chunk_up_to(number, batch_size),
@@ -126,10 +157,30 @@ pub fn Chart.positions(self, take records: List<Record>) -> Positions {
 }
 
 simd fn Chart.place_batch(self, records: [Record], edit xs: [F64], edit ys: [F64]) {
+  proved require xs.size == records.size and ys.size == records.size
+  claim @draws(records, xs, ys)
+
   View { x, y } = @view
   source.each_row(@x, @y, records, (first, edit x_row, edit y_row) => {
-    for edit value in x_row { value = scale.place(x, value) }
-    for edit value in y_row { value = scale.place(y, value) }
+    spec done = min(first, records.size)
+
+    invariant @draws(records[..done], xs[..done], ys[..done])
+
+    spec count = min(row_size, records.size - first)
+    prove every lane in 0..count {
+      is_pixel(scale.place(x, x_row[lane]), x, @x, records[first + lane])
+    } by {
+      placed_coordinate(x, @x, records[first + lane], x_row[lane])
+    }
+
+    prove every lane in 0..count {
+      is_pixel(scale.place(y, y_row[lane]), y, @y, records[first + lane])
+    } by {
+      placed_coordinate(y, @y, records[first + lane], y_row[lane])
+    }
+
+    scale.place_row(x, edit x_row)
+    scale.place_row(y, edit y_row)
     scale.store_row(x_row, edit xs[first..])
     scale.store_row(y_row, edit ys[first..])
   })

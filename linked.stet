@@ -75,19 +75,14 @@ pub type Dashboard {
 
   // No selection holds a record that its chart can't show.
   claim every _, one in @selections { @charts.get(one.chart) is some(chart) and one.fits(chart) }
-  claim every _, chart in @charts { chart.size == @record_count }
+  claim every _, chart in @charts {
+    chart.size == @record_count and @columns.has(chart.x.column) and @columns.has(chart.y.column)
+  }
 
   // Any other call has no change to report, so it mustn't make one.
   claim every pub method except [draw, clear, remove_chart] {
     identical(@selections, old @selections) and identical(@highlighted, old @highlighted)
   }
-
-// Spells out what the claims above mean for one record.
-proof fn caught_records_can_be_shown(board: Dashboard, name: Text, record: Record) {
-  claim if board.selections.get(name) is some(one) and one.caught.has(record) {
-    record < board.record_count and board.charts[one.chart].shows(record)
-  }
-}
 
 // The same charts are there, and each shows the same records in the same places.
 spec fn look_alike(before: Map<Text, Chart>, after: Map<Text, Chart>) -> Bool {
@@ -246,7 +241,18 @@ pub fn Dashboard.clear(edit self, name: Str) -> ignorable Change {
 }
 
 // Returns the records that one selection holds, whatever the others do.
-pub fn Dashboard.selection(self, name: Str) -> read Mask? { (try @selections.get(name)).caught }
+pub fn Dashboard.selection(self, name: Str) -> read Mask? {
+  // No shape catches a record that its chart can't show.
+  claim if result is some(caught) {
+    every record: Record {
+      if caught.has(record) {
+        record < @record_count and @charts[@selections[name].chart].shows(record)
+      }
+    }
+  }
+
+  (try @selections.get(name)).caught
+}
 
 // Returns a selection's shape in its chart's current pixels, to draw or drag it after a zoom.
 pub fn Dashboard.outline(self, name: Str) -> Shape? {
@@ -267,18 +273,53 @@ fn Dashboard.follow(edit self, change: Change) {
 }
 
 pub fn Dashboard.counts(self, chart: Str) -> Counts fails Problem {
+  // `positions` claims the same number for the records that it lists.
+  claim succeeds == @charts.has(chart)
+  claim if succeeds {
+    result.shown == @charts[chart].shown.count and result.shown + result.unshown == @record_count
+  }
+
+  claim if succeeds {
+    result.highlighted_shown + result.highlighted_unshown == @highlighted.count
+  }
+
   @chart_named(chart).counts(@highlighted)
 }
 
 // Returns the highlighted records that a chart can show, in ascending order, with their positions.
 pub fn Dashboard.highlights(self, chart: Str) -> Positions fails Problem {
+  claim succeeds == @charts.has(chart)
+  claim if succeeds {
+    every record: Record {
+      result.records.has(record)
+        == (record < @record_count and @highlighted.has(record) and @charts[chart].shows(record))
+    }
+  }
+
+  claim if succeeds {
+    mask.is_ascending(result.records) and @charts[chart].draws(result.records, result.xs, result.ys)
+  }
+
   target = @chart_named(chart)
+  proof mask.shared_records(target.shown.words, @highlighted.words)
   target.positions(target.shown.list_shared(@highlighted))
 }
 
 // Returns every record that a chart can show, in ascending order, with its position. That includes
 // those that are zoomed out of view.
 pub fn Dashboard.positions(self, chart: Str) -> Positions fails Problem {
+  claim succeeds == @charts.has(chart)
+  claim if succeeds {
+    every record: Record {
+      result.records.has(record) == (record < @record_count and @charts[chart].shows(record))
+    }
+  }
+
+  claim if succeeds { result.records.size == @charts[chart].shown.count }
+  claim if succeeds {
+    mask.is_ascending(result.records) and @charts[chart].draws(result.records, result.xs, result.ys)
+  }
+
   target = @chart_named(chart)
   target.positions(target.shown.list())
 }

@@ -52,7 +52,11 @@ pub spec fn word_at(words: [u64], at: Int) -> u64 {
 // The records are those of the words, each once and in ascending order.
 pub spec fn is_list_of(records: [Record], words: [u64]) -> Bool {
   (every record: Record { records.has(record) == has_record(words, record) })
-    and (every at in 1..records.size { records[at - 1] < records[at] })
+    and is_ascending(records)
+}
+
+pub spec fn is_ascending(numbers: [Int]) -> Bool {
+  every at in 1..numbers.size { numbers[at - 1] < numbers[at] }
 }
 
 pub spec fn those_in(words: [u64], records: [Record]) -> [Record] {

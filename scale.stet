@@ -48,6 +48,10 @@ pub inline fn transform_row(kind: Kind, edit row: Row) {
 
 // Copies a row to the start of a list, or as much of it as there's room for.
 pub inline fn store_row(row: Row, edit to: [F64]) {
+  claim every at, value in to {
+    identical(value, if at < row_size { row[at] } else { (old to)[at] })
+  }
+
   if to.size >= row_size {
     for lane in 0..row_size { to[lane] = row[lane] }
   } else {
@@ -55,7 +59,7 @@ pub inline fn store_row(row: Row, edit to: [F64]) {
   }
 }
 
-inline fn Kind.transform(self, value: F64) -> F64 {
+pub inline fn Kind.transform(self, value: F64) -> F64 {
   if self is :log { value.log10() } else { value }
 }
 
@@ -150,6 +154,12 @@ pub inline fn place(scale: Scale, coordinate: F64) -> F64 {
   // Rounding mustn't push the largest value off the chart, where a full-width brush would miss it.
   is_past_end = if start < end { pixel > end } else { pixel < end }
   if (coordinate == high) | (is_past_end != (coordinate > high)) { end } else { pixel }
+}
+
+pub inline fn place_row(scale: Scale, edit row: Row) {
+  claim every lane, pixel in row { identical(pixel, place(scale, (old row)[lane])) }
+
+  for edit value in row { value = place(scale, value) }
 }
 
 // Rounding, overflow and underflow never put two coordinates in the wrong order.

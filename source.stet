@@ -7,6 +7,13 @@ import ./table { Column, Reader }
 // A column, and the kind of scale that it's drawn with.
 pub data Source { column: Column, kind: Kind }
 
+// The coordinate is the record's, unless the source can't show it.
+pub spec fn Source.has_coordinate(self, record: Int, coordinate: F64) -> Bool {
+  if @shows(record) {
+    identical(coordinate, @kind.transform(@column.value(record)))
+  }
+}
+
 pub spec fn Source.shows(self, record: Int) -> Bool { @kind.can_show(@column.value(record)) }
 
 // Two sources of a dashboard have the same coordinates if they have the same id.
@@ -39,6 +46,13 @@ fn Cursor.new(values: Reader, kind: Kind, records: [Record], turn: Int, turns: I
 // Just the coordinates that the kind of scale can't show aren't finite. Any lanes that are past the
 // end of the records hold nothing of use.
 pub inline fn Cursor.read_row(self, number: Int, edit row: Row) {
+  spec first = number * row_size
+  claim number >= 0 and every lane in 0..min(row_size, @records.size - first) {
+    if @kind.can_show(@values.stored(@records[first + lane])) {
+      identical(row[lane], @kind.transform(@values.stored(@records[first + lane])))
+    }
+  }
+
   if number == 0 { @prefetch(0) }
   @prefetch(number + 1)
   @values.read(@records.chunk_up_to(number, row_size), edit row)

@@ -33,6 +33,14 @@ pub spec fn Column.value(self, record: Int) -> F64 {
   value_in(@table.words, @table.stride, @quarter, @dictionary, record)
 }
 
+// The two are the same column, though only one may have a copy of its codes.
+pub spec fn Column.is_like(self, other: Column) -> Bool {
+  @id == other.id
+    and identical(@table, other.table)
+    and @quarter == other.quarter
+    and identical(@dictionary, other.dictionary)
+}
+
 spec fn value_in(
   words: [u64],
   stride: Stride,
@@ -63,6 +71,22 @@ type Stored = plain(List<F64>) | coded(Coded) | packed(Column)
 
 // A dashboard's columns, by their ids.
 pub type Columns { stored: List<Stored> = [] }
+  claim every id, each_column in @stored {
+    if each_column is :packed(column) { column.id == id }
+  }
+
+  // A column never changes once a chart has it.
+  claim every pub method { @keep_all_of(old self) }
+
+pub spec fn Columns.has(self, column: Column) -> Bool {
+  0 <= column.id < @stored.size and @stored[column.id] is :packed(own) and own.is_like(column)
+}
+
+pub spec fn Columns.keep_all_of(self, before: Columns) -> Bool {
+  every each_column in before.stored {
+    if each_column is :packed(column) { @has(column) }
+  }
+}
 
 pub fn Columns.new() -> Columns { Columns {} }
 
@@ -77,9 +101,15 @@ pub fn Columns.add(edit self, take values: List<F64>) -> Int {
 // Returns a chart's columns, which have `size` values each. If either has to be put in a table, as
 // many of the waiting columns as fit go with it, since later charts will likely use those.
 pub fn Columns.pair(edit self, x: Int, y: Int, size: Size) -> (Column, Column) {
+  claim @has(result.0) and @has(result.1) and result.0.id == x and result.1.id == y
+
   if @stored[x] is not :packed(_) or @stored[y] is not :packed(_) {
     var ids = List<Int>()
     for id in [x, y] + List.filled_by(@stored.size, id => id) {
+      invariant every each_id in ids {
+        0 <= each_id < @stored.size and @stored[each_id] is not :packed(_)
+      }
+
       if @stored[id] is not :packed(_) { ids.push_unique(id) }
     }
 
@@ -110,10 +140,22 @@ fn Column.with_codes(take self, size: Size) -> Column {
 
 // Puts as many of the columns as fit in a new table.
 fn Columns.pack(edit self, ids: [Int], size: Size) {
+  proved require every id in ids { 0 <= id < @stored.size and @stored[id] is not :packed(_) }
+  claim @keep_all_of(old self)
+
   (quarters, stride) = arrange(ids.map(id => @stored[id] is :coded(_)))
   words = rows_of(@stored, ids[..quarters.size], quarters, stride, size)
   table = Frozen.of(Table { id: ids[0], stride, words })
   for number, quarter in quarters {
+    invariant @stored.size == (old @stored).size
+    invariant every id, each_column in @stored {
+      if each_column is :packed(column) { column.id == id }
+    }
+
+    invariant every id, each_column in old @stored {
+      if each_column is :packed(_) { identical(@stored[id], each_column) }
+    }
+
     id = ids[number]
     values = if @stored[id] is :coded(coded) { copy coded.values } else { List<F64>() }
     @stored[id] =

@@ -69,10 +69,6 @@ proof fn bits_are_right(word: u64, first: Int) {
   if word != 0 { bits_are_right(masks.clear_first_set_bit(word), first) }
 }
 
-spec fn is_ascending(numbers: [Int]) -> Bool {
-  every at in 1..numbers.size { numbers[at - 1] < numbers[at] }
-}
-
 proof fn listed_is_right(words: [u64]) {
   claim every n in listed(words, 0) { has_record(words, n) }
   claim every n in 0..64 * words.size {
@@ -142,4 +138,10 @@ proof fn one_bit_fewer(word: u64, rest: u64) {
   spec next = masks.clear_first_set_bit(rest)
   claim next == bits_from(word, masks.first_set_bit(next))
   claim next.count_ones() == rest.count_ones() - 1
+}
+
+pub proof fn shared_records(a: [u64], b: [u64]) {
+  claim every record: Int {
+    has_record(shared(a, b), record) == (has_record(a, record) and has_record(b, record))
+  }
 }
