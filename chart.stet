@@ -35,6 +35,18 @@ pub type Chart {
 
 pub spec fn Chart.shows(self, record: Int) -> Bool { @x.shows(record) and @y.shows(record) }
 
+pub spec fn Chart.shown_of(self, records: [Record]) -> [Record] {
+  records.filter(record => @shows(record))
+}
+
+pub proof fn all_are_shown(chart: Chart, records: [Record]) {
+  require every record in records { record < chart.size }
+  claim chart.shown_of(records) == mask.those_in(chart.shown.words, records)
+  claim if chart.shown.count == chart.size { chart.shown_of(records) == records }
+
+  if chart.shown.count == chart.size { mask.full_mask(chart.shown.words, chart.size) }
+}
+
 // Each record is at the pixel where the chart's scales put its values, if they can show those.
 pub spec fn Chart.draws(self, records: [Record], xs: [F64], ys: [F64]) -> Bool {
   xs.size == records.size and ys.size == records.size and every at, record in records {

@@ -16,6 +16,10 @@ pub data Change { entered: List<Record> = [], left: List<Record> = [] }
 
 internal inline fn Change.gain(self) -> Int { @entered.size - @left.size }
 
+pub spec fn Change.is_below(self, count: Int) -> Bool {
+  (every record in @entered { record < count }) and every record in @left { record < count }
+}
+
 // The change lists just the records that one mask's words gained and lost to become another's.
 pub spec fn Change.leads(self, from: [u64], to: [u64]) -> Bool {
   is_list_of(@entered, only_in(to, from)) and is_list_of(@left, only_in(from, to))

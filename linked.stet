@@ -2,6 +2,8 @@
 
 pub module
 
+part proofs/linked
+
 import ./backdrop as backdrops { Backdrop, are_lit }
 import ./chart as charts { Chart }
 import ./highlight
@@ -70,6 +72,7 @@ pub type Dashboard {
 }
   // The highlight holds just the records that the selections, combined, light up.
   claim are_lit(@highlighted.words, @combine, @selections, except: none)
+  claim mask.is_below(@highlighted.words, @record_count)
   claim @highlighted.is_counted() and @highlighted.words.size == (@record_count + 63) / 64
   claim if @backdrop is some(backdrop) { backdrop.is_current(@combine, @selections) }
 
@@ -78,6 +81,10 @@ pub type Dashboard {
   claim every _, chart in @charts {
     chart.size == @record_count and @columns.has(chart.x.column) and @columns.has(chart.y.column)
   }
+
+  // What's kept of the last change is about this dashboard's records and columns.
+  claim @recent.change.is_below(@record_count)
+  claim every kept in @recent.sources { @columns.has(kept.column) }
 
   // Any other call has no change to report, so it mustn't make one.
   claim every pub method except [draw, clear, remove_chart] {
@@ -143,6 +150,8 @@ pub fn Dashboard.remove_chart(edit self, chart: Str) -> ignorable Change fails P
   @selections.retain((_, each_selection) => each_selection.chart != chart)
   @backdrop = none
   change = backdrops.refresh_all(edit @highlighted, @combine, @selections)
+  proof highlight_is_below(@highlighted.words, @combine, @selections, @charts, @record_count)
+  proof highlight.stays_below(change, old @highlighted.words, @highlighted.words, @record_count)
   @follow(change)
   change
 }
@@ -218,6 +227,8 @@ pub fn Dashboard.draw(edit self, name: Str, chart: Str, take shape: Shape) -> ig
   if @backdrop?.dragged != name { @backdrop = Backdrop.new(name, @combine, @selections) }
   backdrop = @backdrop else panic("it was just made")
   change = backdrop.refresh(edit @highlighted, @combine, @selections, is_stale)
+  proof highlight_is_below(@highlighted.words, @combine, @selections, @charts, @record_count)
+  proof highlight.stays_below(change, old @highlighted.words, @highlighted.words, @record_count)
   @follow(change)
   change
 }
@@ -236,6 +247,8 @@ pub fn Dashboard.clear(edit self, name: Str) -> ignorable Change {
   _ = @selections.swap_remove(name)
   @backdrop = none
   change = backdrops.refresh_all(edit @highlighted, @combine, @selections)
+  proof highlight_is_below(@highlighted.words, @combine, @selections, @charts, @record_count)
+  proof highlight.stays_below(change, old @highlighted.words, @highlighted.words, @record_count)
   @follow(change)
   change
 }
@@ -263,6 +276,7 @@ pub fn Dashboard.outline(self, name: Str) -> Shape? {
 
 // Brings the charts' counts and the recent coordinates up to date after a change of the highlight.
 fn Dashboard.follow(edit self, change: Change) {
+  proved require change.is_below(@record_count)
   claim look_alike(old @charts, @charts)
 
   if change.entered.is_empty() and change.left.is_empty() { return }
@@ -326,9 +340,16 @@ pub fn Dashboard.positions(self, chart: Str) -> Positions fails Problem {
 
 // Returns those of the records that a chart can show, in the same order, with their positions.
 pub fn Dashboard.positions_of(self, chart: Str, records: [Record]) -> Positions fails Problem {
+  claim succeeds == (@charts.has(chart) and records.all(record => record < @record_count))
+  claim if succeeds {
+    result.records == @charts[chart].shown_of(records)
+      and @charts[chart].draws(result.records, result.xs, result.ys)
+  }
+
   target = @chart_named(chart)
   if @recent.positions(target, records) is some(found) { return found }
   if mask.first_beyond(records, @record_count) is some(bad) { fail :no_record(bad) }
+  proof charts.all_are_shown(target, records)
   target.positions(if target.shows_all() { records.list() } else { target.shown.filter(records) })
 }
 

@@ -45,6 +45,12 @@ pub spec fn is_within(words: [u64], whole: [u64]) -> Bool {
   every at in 0..min(words.size, whole.size) { words[at] & ~whole[at] == 0 }
 }
 
+pub spec fn is_below(words: [u64], count: Int) -> Bool {
+  every record in 0..64 * words.size {
+    if has_record(words, record) { record < count }
+  }
+}
+
 pub spec fn word_at(words: [u64], at: Int) -> u64 {
   if 0 <= at < words.size { words[at] } else { 0 }
 }

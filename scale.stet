@@ -3,6 +3,8 @@
 // That takes two steps. A kind of scale *transforms* a value into a coordinate, and a scale
 // *places* the coordinate on the screen. Only the second step depends on the zoom and the size.
 
+import masks
+
 pub type Kind = linear | log | time
 
 // The range of a Moment, in milliseconds on each side of 1970.
@@ -43,6 +45,25 @@ pub inline fn transform_row(kind: Kind, edit row: Row) {
     :time => for lane in 0..row_size {
       row[lane] = if Kind.time.can_show(row[lane]) { row[lane] } else { F64.nan() }
     }
+  }
+}
+
+// Returns a bit for each of the first `count` lanes.
+pub inline fn first_lanes(count: Int) -> u64 {
+  claim every lane in 0..64 { has_bit(result, lane) == (lane < count) }
+
+  u64.max_value() >> (64 - count)
+}
+
+// Returns a bit for each value that a kind of scale can show.
+pub inline fn showable(kind: Kind, values: Row) -> u64 {
+  claim every lane in 0..64 { has_bit(result, lane) == kind.can_show(values[lane]) }
+
+  // Each kind gets its own loop, which then has no branch.
+  match kind {
+    :linear => masks.bitmask_x64(k => Kind.linear.can_show(values[k]))
+    :log => masks.bitmask_x64(k => Kind.log.can_show(values[k]))
+    :time => masks.bitmask_x64(k => Kind.time.can_show(values[k]))
   }
 }
 

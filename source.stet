@@ -21,6 +21,11 @@ pub data SourceId { column: Int, kind: Kind }
 
 pub fn Source.id(self) -> SourceId { SourceId { column: @column.id, kind: @kind } }
 
+// If the two have the same id, they do have the same coordinates.
+pub spec fn Source.agrees_with(self, other: Source) -> Bool {
+  if @column.id == other.column.id { @column.is_like(other.column) }
+}
+
 // Reads one source's coordinates for a list of records, a row at a time. It also prefetches the
 // lanes from `first_lane` up to `end_lane` of the next row.
 pub type Cursor { values: Reader, kind: Kind, records: [Record], first_lane: Int, end_lane: Int }
@@ -28,6 +33,9 @@ pub type Cursor { values: Reader, kind: Kind, records: [Record], first_lane: Int
 // Returns a cursor for each source, to be read in turn. Those in one table share its prefetching,
 // so that memory is kept busy while each of them computes.
 pub fn cursors(sources: [Source], records: [Record]) -> List<Cursor> {
+  claim result.size == sources.size
+  claim every at, cursor in result { cursor.reads(sources[at], records) }
+
   var all = List<Cursor>()
   for at, source in sources {
     turn = sources[..at].count(other => other.column.is_beside(source.column))
@@ -43,20 +51,27 @@ fn Cursor.new(values: Reader, kind: Kind, records: [Record], turn: Int, turns: I
   Cursor { values, kind, records, first_lane, end_lane }
 }
 
-// Just the coordinates that the kind of scale can't show aren't finite. Any lanes that are past the
+// Returns a bit for each coordinate that the kind of scale can show. Any lanes that are past the
 // end of the records hold nothing of use.
-pub inline fn Cursor.read_row(self, number: Int, edit row: Row) {
+pub inline fn Cursor.read_row(self, number: Int, edit row: Row) -> ignorable u64 {
   spec first = number * row_size
   claim number >= 0 and every lane in 0..min(row_size, @records.size - first) {
-    if @kind.can_show(@values.stored(@records[first + lane])) {
-      identical(row[lane], @kind.transform(@values.stored(@records[first + lane])))
-    }
+    has_bit(result, lane) == @kind.can_show(@values.stored(@records[first + lane]))
+      and if has_bit(result, lane) {
+        identical(row[lane], @kind.transform(@values.stored(@records[first + lane])))
+      }
   }
 
   if number == 0 { @prefetch(0) }
   @prefetch(number + 1)
   @values.read(@records.chunk_up_to(number, row_size), edit row)
+  lanes = scale.showable(@kind, row)
   scale.transform_row(@kind, edit row)
+  lanes
+}
+
+pub spec fn Cursor.reads(self, source: Source, records: [Record]) -> Bool {
+  @kind == source.kind and @records == records and identical(@values, source.column.reader())
 }
 
 inline fn Cursor.prefetch(self, number: Int) {

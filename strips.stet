@@ -11,7 +11,7 @@ import masks
 import sorted/numbers
 import ./crowd { Crowd }
 import ./mask { Record, has_record, is_within }
-import ./scale { Kind, Row }
+import ./scale { Row, first_lanes, showable }
 import ./shape { Point }
 import ./source { Source }
 
@@ -198,24 +198,6 @@ inline fn grouped(first: Int, words: [u64], buckets: [[u8; 64]], starts: [Int]) 
   }
 
   records
-}
-
-// Returns a bit for each of the first `count` lanes.
-inline fn first_lanes(count: Int) -> u64 {
-  claim every lane in 0..64 { has_bit(result, lane) == (lane < count) }
-
-  u64.max_value() >> (64 - count)
-}
-
-inline fn showable(kind: Kind, values: [F64; 64]) -> u64 {
-  claim every lane in 0..64 { has_bit(result, lane) == kind.can_show(values[lane]) }
-
-  // Each kind gets its own loop, which then has no branch.
-  match kind {
-    :linear => masks.bitmask_x64(k => Kind.linear.can_show(values[k]))
-    :log => masks.bitmask_x64(k => Kind.log.can_show(values[k]))
-    :time => masks.bitmask_x64(k => Kind.time.can_show(values[k]))
-  }
 }
 
 // `starts` has the y value at which each bucket starts, and `coarse` has every sixteenth of those.

@@ -70,3 +70,12 @@ proof fn word_gain(before: u64, after: u64) {
   claim (after & ~before).count_ones() - (before & ~after).count_ones()
     == after.count_ones() - before.count_ones()
 }
+
+pub proof fn stays_below(change: Change, before: [u64], after: [u64], count: Int) {
+  require change.leads(before, after)
+  require mask.is_below(before, count), mask.is_below(after, count)
+  claim change.is_below(count)
+
+  prove every record in change.entered { has_record(only_in(after, before), record) }
+  prove every record in change.left { has_record(only_in(before, after), record) }
+}

@@ -145,3 +145,15 @@ pub proof fn shared_records(a: [u64], b: [u64]) {
     has_record(shared(a, b), record) == (has_record(a, record) and has_record(b, record))
   }
 }
+
+// A mask with as many records as it could have has every one of them.
+pub proof fn full_mask(words: [u64], size: Int) {
+  require count_in(words) == size, is_below(words, size)
+  claim every record in 0..size { has_record(words, record) }
+
+  listed_is_right(words)
+  spec all = listed(words, 0)
+  prove every at in 0..size { all[at] >= at }
+  prove every back in 0..size { all[size - 1 - back] <= size - 1 - back }
+  prove every at in 0..size { all[at] == at } by { prove all[size - 1 - (size - 1 - at)] <= at }
+}
