@@ -35,6 +35,13 @@ pub type Chart {
 
 pub spec fn Chart.shows(self, record: Int) -> Bool { @x.shows(record) and @y.shows(record) }
 
+// How many of a mask's records the chart shows.
+pub spec fn Chart.overlap(self, words: [u64]) -> Int { count_in(mask.shared(@shown.words, words)) }
+
+pub spec fn Chart.has_counted(self, highlighted: [u64]) -> Bool {
+  @highlighted_shown == @overlap(highlighted)
+}
+
 pub spec fn Chart.shown_of(self, records: [Record]) -> [Record] {
   records.filter(record => @shows(record))
 }
@@ -77,6 +84,7 @@ pub fn Chart.new(
   proved require if xs.id == ys.id { xs.is_like(ys) }
   claim result.x.column.is_like(xs) and result.y.column.is_like(ys)
   claim identical(result.view, view) and result.size == size
+  claim result.has_counted(highlighted.words)
 
   (x, y) = (Source { column: xs, kind: view.x.kind }, Source { column: ys, kind: view.y.kind })
   var shown = Mask.new(size)
@@ -117,6 +125,17 @@ pub spec fn Chart.looks_like(self, other: Chart) -> Bool {
     and @size == other.size
 }
 
+// The same charts are there, and each shows the same records in the same places.
+pub spec fn look_alike(before: Map<Text, Chart>, after: Map<Text, Chart>) -> Bool {
+  every name: Text {
+    if before.get(name) is some(chart) {
+      after.get(name) is some(now) and now.looks_like(chart)
+    } else {
+      not after.has(name)
+    }
+  }
+}
+
 // The index and `shown` were worked out for the kinds of scale, so those have to stay.
 pub fn Chart.can_use(self, view: View) -> Bool {
   view.x.kind == @view.x.kind and view.y.kind == @view.y.kind
@@ -133,6 +152,15 @@ pub fn Chart.shows_all(self) -> Bool { @shown.count == @size }
 pub fn Chart.add_to_count(edit self, gain: Int) { @highlighted_shown += gain }
 
 pub fn Chart.recount(edit self, highlighted: Mask) {
+  proved require highlighted.is_counted()
+    and mask.is_below(highlighted.words, @size)
+    and highlighted.words.size == @shown.words.size
+  claim @has_counted(highlighted.words) and @looks_like(old self)
+
+  proof if @shows_all() {
+    mask.shared_with_full(@shown.words, highlighted.words, @size)
+  }
+
   @highlighted_shown = if @shows_all() { highlighted.count } else { @shown.overlap(highlighted) }
 }
 

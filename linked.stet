@@ -5,7 +5,7 @@ pub module
 part proofs/linked
 
 import ./backdrop as backdrops { Backdrop, are_lit }
-import ./chart as charts { Chart }
+import ./chart as charts { Chart, look_alike }
 import ./highlight
 import ./mask
 import ./recent { Recent }
@@ -72,7 +72,7 @@ pub type Dashboard {
 }
   // The highlight holds just the records that the selections, combined, light up.
   claim are_lit(@highlighted.words, @combine, @selections, except: none)
-  claim mask.is_below(@highlighted.words, @record_count)
+  claim @record_count <= max_records and mask.is_below(@highlighted.words, @record_count)
   claim @highlighted.is_counted() and @highlighted.words.size == (@record_count + 63) / 64
   claim if @backdrop is some(backdrop) { backdrop.is_current(@combine, @selections) }
 
@@ -82,6 +82,9 @@ pub type Dashboard {
     chart.size == @record_count and @columns.has(chart.x.column) and @columns.has(chart.y.column)
   }
 
+  // Each chart's running count of the highlighted records that it shows is right.
+  claim every _, chart in @charts { chart.has_counted(@highlighted.words) }
+
   // What's kept of the last change is about this dashboard's records and columns.
   claim @recent.change.is_below(@record_count)
   claim every kept in @recent.sources { @columns.has(kept.column) }
@@ -90,17 +93,6 @@ pub type Dashboard {
   claim every pub method except [draw, clear, remove_chart] {
     identical(@selections, old @selections) and identical(@highlighted, old @highlighted)
   }
-
-// The same charts are there, and each shows the same records in the same places.
-spec fn look_alike(before: Map<Text, Chart>, after: Map<Text, Chart>) -> Bool {
-  every name: Text {
-    if before.get(name) is some(chart) {
-      after.get(name) is some(now) and now.looks_like(chart)
-    } else {
-      not after.has(name)
-    }
-  }
-}
 
 pub fn Dashboard.new(record_count: Int, combine: Combine = :intersection) -> Dashboard
     fails Problem {
@@ -152,7 +144,7 @@ pub fn Dashboard.remove_chart(edit self, chart: Str) -> ignorable Change fails P
   change = backdrops.refresh_all(edit @highlighted, @combine, @selections)
   proof highlight_is_below(@highlighted.words, @combine, @selections, @charts, @record_count)
   proof highlight.stays_below(change, old @highlighted.words, @highlighted.words, @record_count)
-  @follow(change)
+  @recent.follow(change, proof_only(old @highlighted.words), @highlighted, edit @charts)
   change
 }
 
@@ -229,7 +221,7 @@ pub fn Dashboard.draw(edit self, name: Str, chart: Str, take shape: Shape) -> ig
   change = backdrop.refresh(edit @highlighted, @combine, @selections, is_stale)
   proof highlight_is_below(@highlighted.words, @combine, @selections, @charts, @record_count)
   proof highlight.stays_below(change, old @highlighted.words, @highlighted.words, @record_count)
-  @follow(change)
+  @recent.follow(change, proof_only(old @highlighted.words), @highlighted, edit @charts)
   change
 }
 
@@ -249,7 +241,7 @@ pub fn Dashboard.clear(edit self, name: Str) -> ignorable Change {
   change = backdrops.refresh_all(edit @highlighted, @combine, @selections)
   proof highlight_is_below(@highlighted.words, @combine, @selections, @charts, @record_count)
   proof highlight.stays_below(change, old @highlighted.words, @highlighted.words, @record_count)
-  @follow(change)
+  @recent.follow(change, proof_only(old @highlighted.words), @highlighted, edit @charts)
   change
 }
 
@@ -274,23 +266,15 @@ pub fn Dashboard.outline(self, name: Str) -> Shape? {
   shapes.converted(shape, view, target.view)
 }
 
-// Brings the charts' counts and the recent coordinates up to date after a change of the highlight.
-fn Dashboard.follow(edit self, change: Change) {
-  proved require change.is_below(@record_count)
-  claim look_alike(old @charts, @charts)
-
-  if change.entered.is_empty() and change.left.is_empty() { return }
-  is_kept = @recent.keep(change, @charts)
-  for _, edit chart in @charts {
-    if is_kept { chart.add_to_count(@recent.gain(chart)) } else { chart.recount(@highlighted) }
-  }
-}
-
 pub fn Dashboard.counts(self, chart: Str) -> Counts fails Problem {
-  // `positions` claims the same number for the records that it lists.
+  // `positions` and `highlights` claim the same numbers for the records that they list.
   claim succeeds == @charts.has(chart)
   claim if succeeds {
     result.shown == @charts[chart].shown.count and result.shown + result.unshown == @record_count
+  }
+
+  claim if succeeds {
+    result.highlighted_shown == @charts[chart].overlap(@highlighted.words)
   }
 
   claim if succeeds {
@@ -312,6 +296,10 @@ pub fn Dashboard.highlights(self, chart: Str) -> Positions fails Problem {
 
   claim if succeeds {
     mask.is_ascending(result.records) and @charts[chart].draws(result.records, result.xs, result.ys)
+  }
+
+  claim if succeeds {
+    result.records.size == @charts[chart].overlap(@highlighted.words)
   }
 
   target = @chart_named(chart)

@@ -79,3 +79,22 @@ pub proof fn stays_below(change: Change, before: [u64], after: [u64], count: Int
   prove every record in change.entered { has_record(only_in(after, before), record) }
   prove every record in change.left { has_record(only_in(before, after), record) }
 }
+
+// What entered and left, among the records of `shown`, is how much its overlap changed by.
+pub proof fn overlap_follows(change: Change, before: [u64], after: [u64], shown: [u64]) {
+  require change.leads(before, after),
+    before.size == shown.size,
+    after.size == shown.size,
+    shown.size <= 1 << 26
+
+  spec was = mask.shared(shown, before)
+  spec now = mask.shared(shown, after)
+  claim count_in(now) - count_in(was)
+    == mask.those_in(shown, change.entered).size - mask.those_in(shown, change.left).size
+
+  mask.filtered_size(change.entered, only_in(after, before), shown)
+  mask.filtered_size(change.left, only_in(before, after), shown)
+  prove mask.shared(shown, only_in(after, before)) == only_in(now, was)
+  prove mask.shared(shown, only_in(before, after)) == only_in(was, now)
+  net_gain(was, now)
+}

@@ -157,3 +157,77 @@ pub proof fn full_mask(words: [u64], size: Int) {
   prove every back in 0..size { all[size - 1 - back] <= size - 1 - back }
   prove every at in 0..size { all[at] == at } by { prove all[size - 1 - (size - 1 - at)] <= at }
 }
+
+pub proof fn shared_with_full(full: [u64], words: [u64], size: Int) {
+  require count_in(full) == size,
+    is_below(full, size),
+    is_below(words, size),
+    words.size == full.size
+  claim shared(full, words) == words
+
+  full_mask(full, size)
+  prove every at in 0..words.size { full[at] & words[at] == words[at] } by {
+    prove every k in 0..64 {
+      if has_bit(words[at], k) { has_bit(full[at], k) }
+    } by {
+      prove has_record(words, 64 * at + k) == has_bit(words[at], k)
+    }
+
+    has_all_bits(full[at], words[at])
+  }
+}
+
+proof fn has_all_bits(whole: u64, word: u64) {
+  require every k in 0..64 {
+    if has_bit(word, k) { has_bit(whole, k) }
+  }
+
+  claim whole & word == word
+}
+
+// Filtering a mask's list leaves as many records as the two masks share.
+pub proof fn filtered_size(records: [Record], words: [u64], filter: [u64]) {
+  require is_list_of(records, words), words.size == filter.size, words.size <= 1 << 26
+  claim those_in(filter, records).size == count_in(shared(filter, words))
+
+  spec kept = those_in(filter, records)
+  spec both = listed(shared(filter, words), 0)
+  listed_is_right(shared(filter, words))
+  shared_records(filter, words)
+  filter_keeps_order(records, filter)
+  prove every n in both { 0 <= n < 1 << 32 and records.has(Record(n)) }
+  prove every n in both { kept.has(Record(n)) }
+  prove every n in kept { both.has(n) }
+  same_lists(kept, both)
+}
+
+proof fn filter_keeps_order(records: [Record], words: [u64]) {
+  require is_ascending(records)
+  claim is_ascending(those_in(words, records))
+
+  if records.size > 0 {
+    filter_keeps_order(records[..records.size - 1], words)
+    all_ascend(records)
+  }
+}
+
+proof fn all_ascend(numbers: [Int]) {
+  require is_ascending(numbers)
+  claim every later in 0..numbers.size {
+    every earlier in 0..later { numbers[earlier] < numbers[later] }
+  }
+}
+
+proof fn same_lists(a: [Int], b: [Int]) {
+  require is_ascending(a), is_ascending(b)
+  require every n in a { b.has(n) }
+  require every n in b { a.has(n) }
+  claim a.size == b.size
+
+  all_ascend(a)
+  all_ascend(b)
+  if a.size > 0 and b.size > 0 {
+    prove a[a.size - 1] == b[b.size - 1]
+    same_lists(a[..a.size - 1], b[..b.size - 1])
+  }
+}
