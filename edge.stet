@@ -3,7 +3,9 @@
 // A shape catches a pixel if an odd number of its edges do. So the pixels that *changed* are those
 // that the old and new edges together catch, and any edge that's in both cancels out.
 
-import ./shape { Point, Shape }
+part proofs/edge
+
+import ./shape { Point, Shape, crossings }
 
 const infinity = F64.infinity()
 
@@ -41,37 +43,115 @@ pub inline fn finite(pixel: F64) -> F64 {
   if pixel.abs() == infinity { F64.max_value().copysign(pixel) } else { pixel }
 }
 
+// Whether an odd number of the edges catch a pixel.
+pub spec fn catch_together(edges: [Edge], pixel: Point) -> Bool {
+  catches_of(edges, pixel) % 2 == 1
+}
+
 // Returns edges that together catch what just one of two shapes does. At each y, an even number of
 // them begin or end.
 pub fn difference(before: Shape?, after: Shape) -> List<Edge> {
+  claim if after.is_in_range() and (before?.is_in_range() else true) {
+    every pixel: Point {
+      if is_finite(pixel) {
+        catch_together(result, pixel)
+          == (after.contains(pixel) != (before is some(shape) and shape.contains(pixel)))
+      }
+    }
+  }
+
   var edges = sides(after), ends = corners(after)
   if before is some(shape) {
     ends.append(corners(shape))
-
-    // A drag adds, moves or removes points in one place, so the shared edges are at the two ends.
-    others = sides(shape)
-    head = edges.common_prefix(others).size
-    tail = edges[head..].common_suffix(others[head..]).size
-    edges.truncate(edges.size - tail)
-    edges.remove_range(0, head)
-    edges.extend(others[head..others.size - tail])
+    cancel(edit edges, sides(shape))
   }
 
-  // Joining the corners in order leaves out what two sides on the same line share.
-  ends.sort_with((a, b) => a.x < b.x or (a.x == b.x and a.y < b.y))
-  for pair in ends.chunks(2) {
-    if pair[0].y != pair[1].y { edges.push(Edge.upright(pair[0].x, pair[0].y, pair[1].y)) }
-  }
-
+  add_uprights(edit edges, ends)
   edges
+}
+
+// Adds the others to the edges, and leaves out some that are in both.
+fn cancel(edit edges: List<Edge>, others: [Edge]) {
+  claim every pixel: Point {
+    catches_of(edges, pixel) % 2 == (catches_of(old edges, pixel) + catches_of(others, pixel)) % 2
+  }
+
+  // A drag adds, moves or removes points in one place, so the shared edges are at the two ends.
+  head = edges.common_prefix(others).size
+  tail = edges[head..].common_suffix(others[head..]).size
+  prove every pixel: Point {
+    (catches_of(edges[head..edges.size - tail] + others[head..others.size - tail], pixel)) % 2
+      == (catches_of(edges, pixel) + catches_of(others, pixel)) % 2
+  } by {
+    shared_ends_cancel(edges, others, head, tail, pixel)
+  }
+
+  edges.truncate(edges.size - tail)
+  edges.remove_range(0, head)
+  edges.extend(others[head..others.size - tail])
+  prove identical(
+    edges,
+    (old edges)[head..(old edges).size - tail] + others[head..others.size - tail],
+  )
+}
+
+// Joining the corners in order leaves out what two sides on the same line share.
+fn add_uprights(edit edges: List<Edge>, take corners_of_boxes: List<Point>) {
+  claim if are_paired(old corners_of_boxes) {
+    every pixel: Point {
+      if is_finite(pixel) {
+        catches_of(edges, pixel) % 2
+          == (catches_of(old edges, pixel) + corners_past(old corners_of_boxes, pixel)) % 2
+      }
+    }
+  }
+
+  var ends = corners_of_boxes
+  ends.sort_by(end => (end.x, end.y))
+  for pair in 0..ends.size / 2 {
+    invariant if are_paired(old corners_of_boxes) {
+      every pixel: Point {
+        if is_finite(pixel) {
+          catches_of(edges, pixel) % 2
+            == (catches_of(old edges, pixel) + corners_past(ends[..2 * pair], pixel)) % 2
+        }
+      }
+    }
+
+    (a, b) = (ends[2 * pair], ends[2 * pair + 1])
+    proof if are_paired(old corners_of_boxes) {
+      sorted_into_pairs(old corners_of_boxes, ends, pair)
+    }
+
+    prove every pixel: Point {
+      if is_finite(pixel) and a.x == b.x and a.y <= b.y {
+        Edge.upright(a.x, a.y, b.y).catches(pixel.x, pixel.y)
+          == (is_past(a, pixel) != is_past(b, pixel))
+      }
+    } by {
+      upright_catches(a.x, a.y, b.y, pixel)
+    }
+
+    if a.y != b.y { edges.push(Edge.upright(a.x, a.y, b.y)) }
+  }
 }
 
 // Returns a lasso's edges, in the order that they were drawn.
 fn sides(shape: Shape) -> List<Edge> {
+  claim if shape is :lasso(points) {
+    every pixel: Point {
+      catches_of(result, pixel) == crossings(points, pixel, points.size)
+    }
+  } else {
+    result.is_empty()
+  }
+
   :lasso(points) = shape else return []
   var edges = List<Edge>()
   edges.reserve(points.size)
   for at, point in points {
+    invariant every pixel: Point { catches_of(edges, pixel) == crossings(points, pixel, at) }
+
     next = points[if at + 1 == points.size { 0 } else { at + 1 }]
     if next.y != point.y { edges.push(Edge.between(point, next)) }
   }
@@ -81,6 +161,17 @@ fn sides(shape: Shape) -> List<Edge> {
 
 // Returns the ends of the two upright edges of a box. A range is a box that's endless one way.
 fn corners(shape: Shape) -> List<Point> {
+  claim if shape.is_in_range() { are_paired(result) }
+  claim if shape is :lasso(_) {
+    result.is_empty()
+  } else {
+    every pixel: Point {
+      if shape.is_in_range() and is_finite(pixel) {
+        (corners_past(result, pixel) % 2 == 1) == shape.contains(pixel)
+      }
+    }
+  }
+
   endless = [-infinity, infinity]
   (xs, ys) = match shape {
     :box(a, b) => (borders(a.x, b.x), borders(a.y, b.y))
@@ -93,4 +184,12 @@ fn corners(shape: Shape) -> List<Point> {
 }
 
 // Returns the first pixel that's in a range, and the first that's past it.
-fn borders(a: F64, b: F64) -> [F64; 2] { [min(a, b), max(a, b).nextafter(infinity)] }
+fn borders(a: F64, b: F64) -> [F64; 2] {
+  claim if a.is_finite() and b.is_finite() {
+    result[0] < result[1] and every pixel: F64 {
+      (result[0] <= pixel < result[1]) == (a <= pixel <= b or b <= pixel <= a)
+    }
+  }
+
+  [min(a, b), max(a, b).nextafter(infinity)]
+}

@@ -34,3 +34,30 @@ test "the sides of a box that didn't move leave nothing to test" {
   edges = difference(:box(at(1.0, 1.0), at(7.0, 7.0)), :box(at(1.0, 1.0), at(8.0, 8.0)))
   expect edges.all(edge => edge.x > 7.0 or edge.min_y > 7.0)
 }
+
+type Spot = (i8, i8)
+
+// Whether a loop goes around a spot an odd number of times, or none if the spot is on it. This uses
+// whole numbers and a ray that goes up, so it has no formula in common with the package.
+fn is_circled(path: [Spot], spot: Spot) -> Bool? {
+  var is_inside = false
+  for number, from in path {
+    to = path[(number + 1) % path.size]
+    (ax, ay) = (Int(from.0) - spot.0, Int(from.1) - spot.1)
+    (bx, by) = (Int(to.0) - spot.0, Int(to.1) - spot.1)
+    turn = ax * by - ay * bx
+    if turn == 0 and ax * bx + ay * by <= 0 { return none }
+    if (ax > 0) != (bx > 0) and (turn > 0) == (ax > 0) { is_inside = not is_inside }
+  }
+
+  is_inside
+}
+
+test "a lasso of any size catches what it goes around" (path: List<Spot>, spots: List<Spot>) {
+  unit = 2.0.powi(each(-480, 0, 480))
+  edges = difference(none, :lasso(path.map(((x, y)) => at(unit * F64(x), unit * F64(y)))))
+  for (x, y) in spots {
+    is_inside = is_circled(path, (x, y)) else continue
+    expect (edges.count(edge => edge.catches(unit * F64(x), unit * F64(y))) % 2 == 1) == is_inside
+  }
+}

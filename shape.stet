@@ -8,6 +8,30 @@ pub data Point { x: F64, y: F64 }
 // their borders. A lasso is closed by a straight line, and follows the even-odd rule.
 pub type Shape = box(Point, Point) | x_range(F64, F64) | y_range(F64, F64) | lasso(List<Point>)
 
+// What it means for a shape to catch a pixel.
+pub spec fn Shape.contains(self, pixel: Point) -> Bool {
+  match self {
+    :box(a, b) => is_between(pixel.x, a.x, b.x) and is_between(pixel.y, a.y, b.y)
+    :x_range(a, b) => is_between(pixel.x, a, b)
+    :y_range(a, b) => is_between(pixel.y, a, b)
+    :lasso(points) => crossings(points, pixel, points.size) % 2 == 1
+  }
+}
+
+spec fn is_between(value: F64, a: F64, b: F64) -> Bool { a <= value <= b or b <= value <= a }
+
+// How many of a loop's first sides a ray crosses as it goes right from a pixel.
+pub spec fn crossings(points: [Point], pixel: Point, sides: Int) -> Int {
+  if not 0 < sides <= points.size { return 0 }
+  (a, b) = (points[sides - 1], points[if sides == points.size { 0 } else { sides }])
+  crossings(points, pixel, sides - 1) + Int(crosses(a, b, pixel) or crosses(b, a, pixel))
+}
+
+pub spec fn crosses(from: Point, to: Point, pixel: Point) -> Bool {
+  from.y <= pixel.y < to.y
+    and (pixel.x - from.x) * (to.y - from.y) < (pixel.y - from.y) * (to.x - from.x)
+}
+
 // A lasso's test multiplies two distances, and beyond this limit that could overflow.
 pub const max_pixel = 1e150
 
