@@ -4,13 +4,16 @@ import ./samples
 import ./shape { Point, Shape }
 import ./strips { Index }
 
+fn index_of(chart: Chart) -> Index {
+  (x, y) = samples.sources_of(chart)
+  var shown = List.filled(chart.xs.size.ceil_div(64), u64(0))
+  Index.new(0, chart.xs.size, x, y, edit shown)
+}
+
 // Checks every verdict on every tile, and returns how many records were left in doubt.
 fn doubts(chart: Chart, drawn: Shape) -> Int {
   view = samples.view_of(chart)
-  (x, y) = samples.sources_of(chart)
-  var shown = List.filled(chart.xs.size.ceil_div(64), u64(0))
-  index = Index.new(0, chart.xs.size, x, y, edit shown)
-
+  index = index_of(chart)
   var count = 0
   for edge in edges.difference(none, drawn) {
     for strip in index.strips {
@@ -41,6 +44,39 @@ test "that holds where rounding, overflow or underflow is larger than a step" (s
   var rng = random.new(seed)
   chart = samples.strained_chart(edit rng, 150)
   _ = doubts(chart, samples.shape_through_records(edit rng, chart))
+}
+
+test "that holds where every operation rounds by about a step" (seed: u32) {
+  var rng = random.new(seed)
+  chart = samples.huddled_chart(edit rng, 150)
+  for _ in 0..3 {
+    _ = doubts(chart, samples.shape_through_records(edit rng, chart))
+    _ = doubts(chart, samples.long_side_through_record(edit rng, chart))
+  }
+}
+
+// The worst rounding is too rare to meet by chance, so this asks for room to spare.
+fn expect_near_step(pixel: F64, ruler: Ruler, spot: u8) {
+  if not ruler.slack.is_finite() { return }
+  past = pixel - ruler.low - F64(spot ^ ruler.mirror()) * ruler.step
+  expect -ruler.slack / 64.0 <= past <= ruler.step + ruler.slack / 64.0
+}
+
+test "a record's pixel is in its step, give or take a small part of the slack" (seed: u32) {
+  var rng = random.new(seed)
+  chart = each(samples.huddled_chart(edit rng, 150), samples.strained_chart(edit rng, 150))
+  (view, index) = (samples.view_of(chart), index_of(chart))
+  for strip in index.strips {
+    y = Ruler.new(pixels_of(strip.y, view.y), view.y)
+    for tile in strip.first_tile..strip.first_tile + strip.tile_count {
+      x = Ruler.new(pixels_of(index.spans[tile], view.x), view.x)
+      for lane in 0..tile_size {
+        point = chart.position(index.record(tile, lane)) else panic("it's shown")
+        expect_near_step(point.x, x, index.spots[tile].xs[lane])
+        expect_near_step(point.y, y, index.spots[tile].ys[lane])
+      }
+    }
+  }
 }
 
 test "few ordinary records are in doubt" {

@@ -192,3 +192,37 @@ pub fn shape_through_records(edit rng: Rng, on: Chart) -> Shape {
 
   if rng.chance(0.3) { :box(points[0], points[1]) } else { :lasso(points) }
 }
+
+// A chart whose records are within a few hundred floats of each other, and far out of view. Nothing
+// in it is a round number, so that each step of placing a record rounds, by about a step of a tile.
+pub fn huddled_chart(edit rng: Rng, count: Size) -> Chart {
+  ((xs, x), (ys, y)) = (huddled(edit rng, count), huddled(edit rng, count))
+  Chart { xs, ys, x, y }
+}
+
+fn huddled(edit rng: Rng, count: Size) -> (List<F64>, Axis) {
+  middle = one_of(edit rng, [-1e4, 1e4, 1e-4]) * (1.0 + rng.float())
+  spread = one_of(edit rng, [20, 300, 5000])
+  values = List.filled_by(count, _ => middle * (1.0 + F64.epsilon() * F64(rng.below(spread))))
+  domain = (rng.float() - 1.0, rng.float())
+  width = one_of(edit rng, [-1.0, 1.0]) * (1.0 + 1000.0 * rng.float())
+
+  // With the last of these, the records' pixels are near zero, and far smaller than their errors
+  // would suggest.
+  offset = (middle - domain.0) * width / (domain.1 - domain.0)
+  start = one_of(edit rng, [0.0, 1e6 * rng.float(), -offset])
+  (values, Axis { kind: :linear, domain, pixels: (start, start + width) })
+}
+
+// Returns a triangle with a long side that passes through a record. That side's test rounds by far
+// more than the record's own pixel does.
+pub fn long_side_through_record(edit rng: Rng, on: Chart) -> Shape {
+  Point { x, y } = on.position(rng.below(on.xs.size)) else panic("it's shown")
+  length = 10.0.powi(rng.below(12))
+  (dx, dy) = (length * (rng.float() - 0.5), length * (rng.float() - 0.5))
+  :lasso([
+    Point { x: x - dx, y: y - dy },
+    Point { x: x + dx, y: y + dy },
+    Point { x: x + dy, y: y - dx },
+  ])
+}
