@@ -32,6 +32,15 @@ pub inline fn Edge.level(min_y: F64) -> Edge { Edge.upright(infinity, min_y, inf
 pub inline fn Edge.across(self, x: F64) -> F64 { (x - @x) * @rise }
 pub inline fn Edge.along(self, y: F64) -> F64 { (y - @y) * @run }
 
+pub proof fn sides_keep_order(edge: Edge, a: F64, b: F64) {
+  require a.is_finite(), b.is_finite(), a <= b
+  require not edge.x.is_nan(), edge.y.is_finite(), edge.run.is_finite(), 0.0 < edge.rise < infinity
+
+  claim edge.across(a) <= edge.across(b)
+  claim if edge.run > 0.0 { edge.along(a) <= edge.along(b) }
+  claim if edge.run < 0.0 { edge.along(a) >= edge.along(b) }
+}
+
 // The pixel has to be finite.
 pub inline fn Edge.catches(self, x: F64, y: F64) -> Bool {
   (y >= @min_y) & (y < @max_y) & (@across(x) < @along(y))
@@ -40,6 +49,8 @@ pub inline fn Edge.catches(self, x: F64, y: F64) -> Bool {
 // A record that's far out of view can be placed at infinity. The largest float is on the same side
 // of every shape's border, and an edge can test it.
 pub inline fn finite(pixel: F64) -> F64 {
+  claim if not pixel.is_nan() { result == pixel.clamp(-F64.max_value(), F64.max_value()) }
+
   if pixel.abs() == infinity { F64.max_value().copysign(pixel) } else { pixel }
 }
 

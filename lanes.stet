@@ -26,6 +26,17 @@ pub inline fn pixels_of(span: Span, along: Scale) -> Span {
   if scale.is_reversed(along) { Span { low: b, high: a } } else { Span { low: a, high: b } }
 }
 
+// This is what lets a drag decide for a whole tile or strip from its ends.
+pub proof fn pixels_cover_span(span: Span, along: Scale, coordinate: F64) {
+  require span.low.is_finite(), span.high.is_finite(), span.low <= coordinate <= span.high
+
+  claim pixels_of(span, along).low <= finite(scale.place(along, coordinate))
+  claim finite(scale.place(along, coordinate)) <= pixels_of(span, along).high
+
+  scale.place_keeps_order(along, span.low, coordinate)
+  scale.place_keeps_order(along, coordinate, span.high)
+}
+
 pub inline fn Ruler.new(pixels: Span, along: Scale) -> Ruler {
   // Doubling makes the sum overflow for a pixel that stands in for infinity.
   size = 2.0 * (pixels.low.abs() + pixels.high.abs() + scale.reach(along))
