@@ -5,15 +5,45 @@ import parallel
 // The value of record n is `values[codes[n]]`, to the bit.
 pub data Coded { values: List<F64>, codes: List<u16> }
 
+pub spec fn Coded.value(self, record: Int) -> F64 {
+  if 0 <= record < @codes.size and @codes[record] < @values.size {
+    @values[@codes[record]]
+  } else {
+    0.0
+  }
+}
+
+// Each code is the position of its value's bits among the entries.
+spec fn are_codes(codes: [u16], values: [F64], entries: [u64]) -> Bool {
+  codes.size == values.size
+    and every at, code in codes { is_code(code, values[at].bits(), entries) }
+}
+
+spec fn is_code(code: Int, bits: u64, entries: [u64]) -> Bool {
+  0 <= code < entries.size and entries[code] == bits
+}
+
 const max_parts = 8
 
 // Returns none if there are too many different values for codes to save memory.
 pub fn encode(values: [F64]) -> Coded? {
+  claim if result is some(coded) {
+    coded.codes.size == values.size and every at, value in values {
+      coded.codes[at] < coded.values.size and identical(coded.value(at), value)
+    }
+  }
+
   capacity = min(values.size / 4, Int(u16.max_value()))
   part_size = max(values.size.ceil_div(max_parts), 1)
   part_count = values.size.ceil_div(part_size)
   var codes = List.filled(values.size, u16(0)), parts = List<Dictionary?>.filled(part_count, none)
   parallel.each_index(part_count, part => {
+    invariant every done in 0..part {
+      if parts[done] is some(own) {
+        are_codes(part_of(codes, done, part_size), part_of(values, done, part_size), own.entries)
+      }
+    }
+
     parts[part] = encode_part(
       values.chunk_up_to(part, part_size),
       capacity,
@@ -23,25 +53,71 @@ pub fn encode(values: [F64]) -> Coded? {
 
   // Each part numbered the values in the order that it met them.
   var whole = Dictionary.new(capacity), renumbered = List<List<u16>>()
-  for part in parts {
-    var numbers = List<u16>()
-    for bits in (try part).entries { numbers.push(try whole.code_of(bits)) }
-    renumbered.push(numbers)
+  for number, part in parts {
+    invariant renumbered.size == number
+    invariant every done, numbers in renumbered {
+      parts[done] is some(own) and renumbers(numbers, own.entries, whole.entries)
+    }
+
+    renumbered.push(try whole.codes_of((try part).entries))
   }
 
+  spec own_codes = codes
   parallel.each_index(part_count, part => {
-    numbers = renumbered[part]
-    for edit code in codes.chunk_up_to(part, part_size) { code = numbers[code] }
+    spec done = min(part * part_size, values.size)
+
+    invariant are_codes(codes[..done], values[..done], whole.entries)
+    invariant every at in done..codes.size { codes[at] == own_codes[at] }
+
+    prove parts[part] is some(own)
+      and renumbers(renumbered[part], own.entries, whole.entries)
+      and are_codes(part_of(codes, part, part_size), part_of(values, part, part_size), own.entries)
+    renumber(edit codes.chunk_up_to(part, part_size), renumbered[part])
   })
 
   Coded { values: whole.entries.map(bits => F64.from_bits(bits)), codes }
 }
 
+spec fn part_of<T: Exact>(items: [T], number: Int, size: Int) -> [T] {
+  start = min(max(number * size, 0), items.size)
+  items[start..min(start + max(size, 0), items.size)]
+}
+
+spec fn renumbers(numbers: [u16], own: [u64], entries: [u64]) -> Bool {
+  numbers.size == own.size and every at, number in numbers { is_code(number, own[at], entries) }
+}
+
+inline fn renumber(edit codes: [u16], numbers: [u16]) {
+  claim every at, code in old codes { code < numbers.size and codes[at] == numbers[code] }
+
+  for edit code in codes { code = numbers[code] }
+}
+
+fn Dictionary.codes_of(edit self, all_bits: [u64]) -> List<u16>? {
+  claim (old @entries).is_prefix_of(@entries)
+  claim if result is some(numbers) { renumbers(numbers, all_bits, @entries) }
+
+  var numbers = List<u16>()
+  for at, bits in all_bits {
+    invariant (old @entries).is_prefix_of(@entries) and renumbers(numbers, all_bits[..at], @entries)
+
+    numbers.push(try @code_of(bits))
+  }
+
+  numbers
+}
+
 fn encode_part(values: [F64], capacity: Size, edit codes: [u16]) -> Dictionary? {
   require codes.size == values.size
+  claim if result is some(dictionary) { are_codes(codes, values, dictionary.entries) }
 
   var dictionary = Dictionary.new(capacity)
-  for at, value in values { codes[at] = try dictionary.code_of(value.bits()) }
+  for at, value in values {
+    invariant are_codes(codes[..at], values[..at], dictionary.entries)
+
+    codes[at] = try dictionary.code_of(value.bits())
+  }
+
   dictionary
 }
 
@@ -57,9 +133,14 @@ const max_probes = 64
 
 // Returns a value's code, giving it the next one if it's new, or none if there's no room.
 inline fn Dictionary.code_of(edit self, bits: u64) -> u16? {
+  claim (old @entries).is_prefix_of(@entries)
+  claim if result is some(code) { is_code(code, bits, @entries) }
+
   hash = (bits ^ (bits >> 32)) *% 0x9e37_79b9_7f4a_7c15
   home = Int(hash.mul_high(u64(@slots.size - max_probes)))
   for edit slot in @slots[home..home + max_probes] {
+    invariant @entries == old @entries
+
     if slot == 0 {
       if @entries.size == @capacity { return none }
       @entries.push(bits)
