@@ -117,9 +117,12 @@ pub fn Chart.new(
 
 // The charts differ at most in how many highlighted records they show.
 pub spec fn Chart.looks_like(self, other: Chart) -> Bool {
+  @has_records_of(other) and identical(@view, other.view)
+}
+
+pub spec fn Chart.has_records_of(self, other: Chart) -> Bool {
   identical(@x, other.x)
     and identical(@y, other.y)
-    and identical(@view, other.view)
     and identical(@shown, other.shown)
     and identical(@indexes, other.indexes)
     and @size == other.size

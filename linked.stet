@@ -12,6 +12,7 @@ import ./recent { Recent }
 import ./scale { View }
 import ./selection as selections { Selection }
 import ./shape as shapes
+import ./source { Source }
 import ./table { Columns }
 
 pub type Record = mask.Record
@@ -82,6 +83,13 @@ pub type Dashboard {
     chart.size == @record_count and @columns.has(chart.x.column) and @columns.has(chart.y.column)
   }
 
+  // A column keeps the values that it was given.
+  claim @columns.have_size(@record_count) and every _, id in @column_ids { @columns.has_id(id) }
+  claim every pub method {
+    @columns.keep_values(old @columns, @record_count)
+      and every name, id in old @column_ids { @column_ids.get(name) == id }
+  }
+
   // Each chart's running count of the highlighted records that it shows is right.
   claim every _, chart in @charts { chart.has_counted(@highlighted.words) }
 
@@ -94,6 +102,13 @@ pub type Dashboard {
     identical(@selections, old @selections) and identical(@highlighted, old @highlighted)
   }
 
+// The source is the named column.
+spec fn Dashboard.feeds(self, column: Text, source: Source) -> Bool {
+  @column_ids.get(column) is some(id) and every record in 0..@record_count {
+    identical(source.column.value(record), @columns.value(id, record))
+  }
+}
+
 pub fn Dashboard.new(record_count: Int, combine: Combine = :intersection) -> Dashboard
     fails Problem {
   if not 0 <= record_count <= max_records { fail :bad_record_count(record_count) }
@@ -102,6 +117,13 @@ pub fn Dashboard.new(record_count: Int, combine: Combine = :intersection) -> Das
 
 // Adds a value for each record. Use NaN for one that's missing.
 pub fn Dashboard.add_column(edit self, name: Str, take values: List<F64>) fails Problem {
+  claim succeeds == (not (old @column_ids).has(name) and (old values).size == @record_count)
+  claim if succeeds {
+    @column_ids.get(name) is some(id)
+      and every record, value in old values { identical(@columns.value(id, record), value) }
+  }
+
+  claim identical(@charts, old @charts)
   claim if fails { identical(self, old self) }
 
   if @column_ids.has(name) { fail :name_taken(name) }
@@ -112,6 +134,19 @@ pub fn Dashboard.add_column(edit self, name: Str, take values: List<F64>) fails 
 // Adds a chart and indexes its records, which is the slowest call. For a chart with a single
 // axis, such as a histogram, pass that axis twice.
 pub fn Dashboard.add_chart(edit self, name: Str, x: Axis, y: Axis) fails Problem {
+  claim succeeds
+    == (not (old @charts).has(name) and @column_ids.has(x.column) and @column_ids.has(y.column))
+  claim if succeeds {
+    @charts.get(name) is some(added)
+      and identical(added.view, View { x: x.scale, y: y.scale })
+      and @feeds(x.column, added.x)
+      and @feeds(y.column, added.y)
+  }
+
+  claim every other: Text {
+    other == name or identical(@charts.get(other), (old @charts).get(other))
+  }
+
   claim if fails { identical(self, old self) }
 
   if @charts.has(name) { fail :name_taken(name) }
@@ -123,7 +158,11 @@ pub fn Dashboard.add_chart(edit self, name: Str, x: Axis, y: Axis) fails Problem
 
 // Removes a chart and the selections on it.
 pub fn Dashboard.remove_chart(edit self, chart: Str) -> ignorable Change fails Problem {
-  claim succeeds == (old @charts).has(chart)
+  claim succeeds == (old @charts).has(chart) and not @charts.has(chart)
+  claim every name, was in old @charts {
+    name == chart or (@charts.get(name) is some(now) and now.looks_like(was))
+  }
+
   claim if succeeds {
     every name: Text {
       if (old @selections).get(name)?.chart == chart {
@@ -161,7 +200,7 @@ pub fn Dashboard.rescale(edit self, chart: Str, x: Scale, y: Scale) fails Proble
 
   // Nor do the chart's counts, the records that it shows, or any other chart.
   claim if succeeds { @counts(chart) == (old self).counts(chart) }
-  claim if succeeds { identical(@charts[chart].shown, (old @charts)[chart].shown) }
+  claim if succeeds { @charts[chart].has_records_of((old @charts)[chart]) }
   claim every other: Text {
     other == chart or identical(@charts.get(other), (old @charts).get(other))
   }

@@ -80,7 +80,7 @@ pub inline fn store_row(row: Row, edit to: [F64]) {
   }
 }
 
-pub inline fn Kind.transform(self, value: F64) -> F64 {
+internal inline fn Kind.transform(self, value: F64) -> F64 {
   if self is :log { value.log10() } else { value }
 }
 

@@ -2,6 +2,8 @@
 //
 // A drag changes records that are scattered all over the columns, and each chart then needs theirs.
 
+part proofs/table
+
 import parallel
 import ./dictionary { Coded }
 import ./mask
@@ -88,10 +90,41 @@ pub spec fn Columns.keep_all_of(self, before: Columns) -> Bool {
   }
 }
 
+// A record's value in a column, however that's stored now.
+pub spec fn Columns.value(self, id: Int, record: Int) -> F64 {
+  if 0 <= id < @stored.size { @stored[id].value(record) } else { 0.0 }
+}
+
+pub spec fn Columns.has_id(self, id: Int) -> Bool { 0 <= id < @stored.size }
+
+spec fn Stored.value(self, record: Int) -> F64 {
+  match self {
+    :plain(values) => if 0 <= record < values.size { values[record] } else { 0.0 }
+    :coded(coded) => coded.value(record)
+    :packed(column) => column.value(record)
+  }
+}
+
+// Each column has this many values.
+pub spec fn Columns.have_size(self, size: Int) -> Bool {
+  every each_column in @stored { each_column.has_size(size) }
+}
+
+// The columns that were there before have the same values.
+pub spec fn Columns.keep_values(self, before: Columns, size: Int) -> Bool {
+  @stored.size >= before.stored.size
+    and every id, each_column in before.stored { @stored[id].has_values_of(each_column, size) }
+}
+
 pub fn Columns.new() -> Columns { Columns {} }
 
 // Returns the new column's id.
 pub fn Columns.add(edit self, take values: List<F64>) -> Int {
+  spec size = (old values).size
+  claim every record, value in old values { identical(@value(result, record), value) }
+  claim if (old self).have_size(size) { @have_size(size) }
+  claim @has_id(result) and @keep_values(old self, size)
+
   @stored.push(
     if dictionary.encode(values) is some(coded) { :coded(coded) } else { :plain(values) }
   )
@@ -102,6 +135,7 @@ pub fn Columns.add(edit self, take values: List<F64>) -> Int {
 // many of the waiting columns as fit go with it, since later charts will likely use those.
 pub fn Columns.pair(edit self, x: Int, y: Int, size: Size) -> (Column, Column) {
   claim @has(result.0) and @has(result.1) and result.0.id == x and result.1.id == y
+  claim if (old self).have_size(size) { @have_size(size) and @keep_values(old self, size) }
 
   if @stored[x] is not :packed(_) or @stored[y] is not :packed(_) {
     var ids = List<Int>()
@@ -109,6 +143,8 @@ pub fn Columns.pair(edit self, x: Int, y: Int, size: Size) -> (Column, Column) {
       invariant every each_id in ids {
         0 <= each_id < @stored.size and @stored[each_id] is not :packed(_)
       }
+
+      invariant are_distinct(ids)
 
       if @stored[id] is not :packed(_) { ids.push_unique(id) }
     }
@@ -140,10 +176,13 @@ fn Column.with_codes(take self, size: Size) -> Column {
 
 // Puts as many of the columns as fit in a new table.
 fn Columns.pack(edit self, ids: [Int], size: Size) {
+  proved require are_distinct(ids)
   proved require every id in ids { 0 <= id < @stored.size and @stored[id] is not :packed(_) }
   claim @keep_all_of(old self)
+  claim if (old self).have_size(size) { @have_size(size) and @keep_values(old self, size) }
 
-  (quarters, stride) = arrange(ids.map(id => @stored[id] is :coded(_)))
+  are_coded = ids.map(id => @stored[id] is :coded(_))
+  (quarters, stride) = arrange(are_coded)
   words = rows_of(@stored, ids[..quarters.size], quarters, stride, size)
   table = Frozen.of(Table { id: ids[0], stride, words })
   for number, quarter in quarters {
@@ -156,17 +195,39 @@ fn Columns.pack(edit self, ids: [Int], size: Size) {
       if each_column is :packed(_) { identical(@stored[id], each_column) }
     }
 
+    invariant every later in number..ids.size {
+      identical(@stored[ids[later]], (old @stored)[ids[later]])
+    }
+
+    invariant if (old self).have_size(size) {
+      every id, each_column in @stored {
+        each_column.has_size(size) and each_column.has_values_of((old @stored)[id], size)
+      }
+    }
+
     id = ids[number]
     values = if @stored[id] is :coded(coded) { copy coded.values } else { List<F64>() }
     @stored[id] =
       :packed(Column { id, table, quarter, dictionary: Frozen.of(values), codes: Frozen.of([]) })
+    proof if (old self).have_size(size) and @stored[id] is :packed(column) {
+      reads_back(old @stored, ids[..quarters.size], quarters, number, column, size)
+    }
   }
 }
 
 // Returns places for as many of the columns as fit in one row, and the width of that row.
 fn arrange(are_coded: [Bool]) -> (List<Quarter>, Stride) {
+  claim result.0.size <= are_coded.size
+    and are_apart(result.0, are_coded[..result.0.size], result.1)
+
   var quarters = List<Quarter>(), stride = 0, next_code = 0
-  for is_coded in are_coded {
+  for number, is_coded in are_coded {
+    invariant quarters.size == number and are_apart(quarters, are_coded[..number], stride)
+    invariant 0 <= next_code <= 4 * stride and stride <= max_stride
+    invariant every at, taken in quarters {
+      if next_code % 4 != 0 and taken / 4 == next_code / 4 { are_coded[at] and taken < next_code }
+    }
+
     var quarter = next_code
     if not is_coded or next_code % 4 == 0 {
       if stride == max_stride { break }
@@ -191,23 +252,83 @@ fn rows_of(
   stride: Stride,
   size: Size,
 ) -> List<u64> {
+  claim result.size == size * stride
+  claim if is_plan(stored, ids, quarters, stride, size) {
+    every at, word in result {
+      word == packed_word(stored, ids, quarters, at / stride, at % stride, ids.size)
+    }
+  }
+
   var words = List.filled(size * stride, u64(0))
   words.parallel_chunks(batch_size * stride, (start, edit rows) => {
+    invariant start >= words.size or start % stride == 0
+    invariant every at in min(start, words.size)..words.size { words[at] == 0 }
+    invariant if is_plan(stored, ids, quarters, stride, size) {
+      every at in 0..min(start, words.size) {
+        words[at] == packed_word(stored, ids, quarters, at / stride, at % stride, ids.size)
+      }
+    }
+
     first = start / stride
+    prove start == first * stride and rows.size == min(batch_size, size - first) * stride by {
+      cases stride
+    }
+
+    prove every at in 0..rows.size {
+      (start + at) / stride == first + at / stride and (start + at) % stride == at % stride
+    } by {
+      cases stride
+    }
+
     for number, quarter in quarters {
-      match stored[ids[number]] {
-        :packed(_) => panic("a column is only packed once")
-        :plain(values) => for at, value in values[first..].first_items(batch_size) {
-          rows[at * stride + quarter / 4] = value.bits()
-        }
-        :coded(coded) => for at, code in coded.codes[first..].first_items(batch_size) {
-          rows[at * stride + quarter / 4] |= u64(code) << (16 * (quarter % 4))
+      invariant if is_plan(stored, ids, quarters, stride, size) {
+        every at, word in rows {
+          word == packed_word(stored, ids, quarters, first + at / stride, at % stride, number)
         }
       }
+
+      write_column(edit rows, stored[ids[number]], first, quarter, stride, size)
     }
   })
 
   words
+}
+
+// Writes a column into a batch of rows, which start with that of the record `first`.
+inline fn write_column(
+  edit rows: [u64],
+  column: Stored,
+  first: Int,
+  quarter: Quarter,
+  stride: Stride,
+  _size: Size,
+) {
+  spec fits = column.has_size(_size)
+    and quarter / 4 < stride
+    and (old rows).size == min(batch_size, _size - first) * stride
+  claim if fits {
+    is_written(rows, old rows, column, first, quarter, stride, batch_size)
+  }
+
+  match column {
+    :packed(_) => panic("a column is only packed once")
+    :plain(values) => for at, value in values[first..].first_items(batch_size) {
+      invariant if fits {
+        is_written(rows, old rows, column, first, quarter, stride, at)
+      }
+
+      proof one_place(at, quarter / 4, stride)
+      rows[at * stride + quarter / 4] = value.bits()
+    }
+    :coded(coded) => for at, code in coded.codes[first..].first_items(batch_size) {
+      invariant if fits {
+        is_written(rows, old rows, column, first, quarter, stride, at)
+      }
+
+      proof one_place(at, quarter / 4, stride)
+      rows[at * stride + quarter / 4] |= u64(code) << (16 * (quarter % 4))
+    }
+  }
 }
 
 pub fn Column.is_beside(self, other: Column) -> Bool { @table.id == other.table.id }
