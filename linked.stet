@@ -295,7 +295,9 @@ pub fn Dashboard.selection(self, name: Str) -> read Mask? {
     }
   }
 
-  (try @selections.get(name)).caught
+  one = try @selections.get(name)
+  proof caught_is_shown(one, @charts[one.chart])
+  one.caught
 }
 
 // Returns a selection's shape in its chart's current pixels, to draw or drag it after a zoom.

@@ -17,13 +17,15 @@ proof fn highlight_is_below(
   claim mask.is_below(words, count)
 
   prove every _, one in all { mask.is_below(one.caught.words, count) } by {
-    selection_is_below(one, all_charts[one.chart])
+    caught_is_shown(one, all_charts[one.chart])
   }
 }
 
-proof fn selection_is_below(one: Selection, chart: Chart) {
+proof fn caught_is_shown(one: Selection, chart: Chart) {
   require one.fits(chart)
-  claim mask.is_below(one.caught.words, chart.size)
+  claim every record: Int {
+    if mask.has_record(one.caught.words, record) { record < chart.size and chart.shows(record) }
+  }
 
   prove every record in 0..64 * one.caught.words.size {
     if mask.has_record(one.caught.words, record) { mask.has_record(chart.shown.words, record) }
