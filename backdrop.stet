@@ -61,9 +61,6 @@ pub proof fn stays_current(
 
   claim backdrop.is_current(combine, after)
 
-  prove every name, one in after { name == backdrop.dragged or identical(before.get(name), one) }
-  prove every name, one in before { name == backdrop.dragged or identical(after.get(name), one) }
-  prove has_others(before, backdrop.dragged) == has_others(after, backdrop.dragged)
   prove every record in 0..64 * size {
     is_lit(combine, before, backdrop.dragged, record)
       == is_lit(combine, after, backdrop.dragged, record)
@@ -90,7 +87,6 @@ pub proof fn unmarked_stay_lit(
   }
 
   prove every other, one in after { other == name or identical(before.get(other), one) }
-  prove every other, one in before { other == name or identical(after.get(other), one) }
 }
 
 pub fn Backdrop.new(dragged: Str, combine: Combine, selections: Selections) -> Backdrop {
@@ -121,6 +117,8 @@ pub fn Backdrop.refresh(
 
   first = (selections.get(@dragged) else panic("it was just drawn")).caught.words[..]
   second = if @words is some(words) { words[..] } else { first }
+
+  // Combining these two is the same as combining all of the selections.
   prove every record in 0..64 * first.size {
     is_lit(combine, selections, none, record)
       == combine.holds(has_record(first, record), has_record(second, record))
@@ -142,7 +140,6 @@ pub fn refresh_all(edit highlighted: Mask, combine: Combine, selections: Selecti
   is_stale = highlighted.every_block(true)
   change =
     highlight.refresh(edit highlighted, Goal { combine, first: words, second: words }, is_stale)
-  prove highlighted.words == words
   change
 }
 
@@ -163,9 +160,6 @@ fn combined(combine: Combine, selections: Selections, except: Str?) -> List<u64>
   for name, each_selection in selections {
     invariant (total is not none)
       == any other, _ in selections { except != other and not _rest.has(other) }
-    invariant if total is some(words) {
-      any _, one in selections { one.caught.words.size == words.size }
-    }
 
     invariant if total is some(words) and combine == :union {
       every record in 0..64 * words.size {

@@ -70,8 +70,6 @@ pub spec fn is_pixel(pixel: F64, along: Scale, from: Source, record: Int) -> Boo
 pub proof fn placed_coordinate(along: Scale, from: Source, record: Int, coordinate: F64) {
   require along.kind == from.kind and from.has_coordinate(record, coordinate)
   claim is_pixel(scale.place(along, coordinate), along, from, record)
-
-  unfold is_pixel(scale.place(along, coordinate), along, from, record)
 }
 
 pub fn Chart.new(
@@ -205,10 +203,6 @@ simd fn Chart.place_batch(self, records: [Record], edit xs: [F64], edit ys: [F64
 
   View { x, y } = @view
   source.each_row(@x, @y, records, (first, edit x_row, edit y_row) => {
-    spec done = min(first, records.size)
-
-    invariant @draws(records[..done], xs[..done], ys[..done])
-
     spec count = min(row_size, records.size - first)
     prove every lane in 0..count {
       is_pixel(scale.place(x, x_row[lane]), x, @x, records[first + lane])

@@ -32,12 +32,7 @@ pub inline fn share_out(edit crowds: [Crowd], index: Int, records: u64, xs: Row,
   claim every at, crowd in crowds { crowd.has_taken((old crowds)[at], index, records) }
 
   var left = records
-  for number, edit crowd in crowds {
-    invariant left & ~records == 0
-    invariant every at in 0..number { crowds[at].has_taken((old crowds)[at], index, records) }
-
-    left = crowd.take_from(index, left, xs, ys)
-  }
+  for edit crowd in crowds { left = crowd.take_from(index, left, xs, ys) }
 
   left
 }
@@ -71,8 +66,6 @@ pub simd fn Crowd.flip(self, edit words: [u64]) -> Int {
 
   var gain = 0
   for index, edit word in words {
-    invariant gain == count_in(words) - count_in(old words)
-
     gain += (word ^ @words[index]).count_ones() - word.count_ones()
     word ^= @words[index]
   }

@@ -69,9 +69,6 @@ pub fn encode(values: [F64]) -> Coded? {
     invariant are_codes(codes[..done], values[..done], whole.entries)
     invariant every at in done..codes.size { codes[at] == own_codes[at] }
 
-    prove parts[part] is some(own)
-      and renumbers(renumbered[part], own.entries, whole.entries)
-      and are_codes(part_of(codes, part, part_size), part_of(values, part, part_size), own.entries)
     renumber(edit codes.chunk_up_to(part, part_size), renumbered[part])
   })
 
@@ -98,11 +95,7 @@ fn Dictionary.codes_of(edit self, all_bits: [u64]) -> List<u16>? {
   claim if result is some(numbers) { renumbers(numbers, all_bits, @entries) }
 
   var numbers = List<u16>()
-  for at, bits in all_bits {
-    invariant (old @entries).is_prefix_of(@entries) and renumbers(numbers, all_bits[..at], @entries)
-
-    numbers.push(try @code_of(bits))
-  }
+  for bits in all_bits { numbers.push(try @code_of(bits)) }
 
   numbers
 }
@@ -112,11 +105,7 @@ fn encode_part(values: [F64], capacity: Size, edit codes: [u16]) -> Dictionary? 
   claim if result is some(dictionary) { are_codes(codes, values, dictionary.entries) }
 
   var dictionary = Dictionary.new(capacity)
-  for at, value in values {
-    invariant are_codes(codes[..at], values[..at], dictionary.entries)
-
-    codes[at] = try dictionary.code_of(value.bits())
-  }
+  for at, value in values { codes[at] = try dictionary.code_of(value.bits()) }
 
   dictionary
 }
@@ -139,8 +128,6 @@ inline fn Dictionary.code_of(edit self, bits: u64) -> u16? {
   hash = (bits ^ (bits >> 32)) *% 0x9e37_79b9_7f4a_7c15
   home = Int(hash.mul_high(u64(@slots.size - max_probes)))
   for edit slot in @slots[home..home + max_probes] {
-    invariant @entries == old @entries
-
     if slot == 0 {
       if @entries.size == @capacity { return none }
       @entries.push(bits)

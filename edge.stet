@@ -100,10 +100,6 @@ fn cancel(edit edges: List<Edge>, others: [Edge]) {
   edges.truncate(edges.size - tail)
   edges.remove_range(0, head)
   edges.extend(others[head..others.size - tail])
-  prove identical(
-    edges,
-    (old edges)[head..(old edges).size - tail] + others[head..others.size - tail],
-  )
 }
 
 // Joining the corners in order leaves out what two sides on the same line share.

@@ -69,17 +69,13 @@ pub fn refresh(edit highlighted: Mask, goal: Goal, is_stale: [Bool]) -> Change {
   claim result.leads(before, highlighted.words)
   claim highlighted.count - old highlighted.count == count_in(highlighted.words) - count_in(before)
 
-  if not is_stale.has(true) {
-    proof nothing_changed(before)
-    return Change {}
-  }
+  if not is_stale.has(true) { return Change {} }
 
   spec bounds = highlighted.shard_bounds()
   spec var seen: List<Change> = []
   changes = highlighted.edit_shards(
     change => change.gain(),
     (shard, first_word, edit words) => {
-      invariant highlighted.words.size == before.size
       invariant count_in(highlighted.words) == count_in(before) + seen.sum(change => change.gain())
       invariant every at, word in highlighted.words {
         word == if at < bounds[shard] { after[at] } else { before[at] }
@@ -97,7 +93,6 @@ pub fn refresh(edit highlighted: Mask, goal: Goal, is_stale: [Bool]) -> Change {
       proof one_more_shard(after, before, first_word, bounds[shard + 1])
       proof one_more_shard(before, after, first_word, bounds[shard + 1])
       proof net_gain(before[first_word..bounds[shard + 1]], words)
-      prove change.gain() == count_in(words) - count_in(earlier[first_word..bounds[shard + 1]])
       proof mask.count_with_part(earlier, first_word, words)
       spec seen = seen + [change]
       change
@@ -116,8 +111,12 @@ pub fn refresh(edit highlighted: Mask, goal: Goal, is_stale: [Bool]) -> Change {
     total.left.extend(change.left)
   }
 
-  proof mask.listed_is_list(total.entered, only_in(after, before))
-  proof mask.listed_is_list(total.left, only_in(before, after))
+  // Both lists are those of a difference of masks, so they're in order and have no repeats.
+  proof {
+    mask.listed_is_list(total.entered, only_in(after, before))
+    mask.listed_is_list(total.left, only_in(before, after))
+  }
+
   total
 }
 
@@ -151,7 +150,6 @@ simd fn refresh_shard(edit words: [u64], first_block: Int, goal: Goal, is_stale:
     second = block_at(goal.second, number)
     is_changed = goal.combine.refresh_block(edit block, first, second, edit entered, edit left)
     prove mask.is_block_of(block, target, at)
-    prove mask.is_block_of(entered, gained, at) and mask.is_block_of(left, lost, at)
     if not is_changed { continue }
     proof mask.one_more_block(entered, gained, first_word, at)
     proof mask.one_more_block(left, lost, first_word, at)
@@ -180,8 +178,6 @@ inline fn Combine.refresh_block(
 
   var changed: u64 = 0
   for k in 0..block_words {
-    invariant changed != 0 or every done in 0..k { block[done] == (old block)[done] }
-
     (before, after) = (block[k], @apply(first[k], second[k]))
     (block[k], entered[k], left[k]) = (after, after & ~before, before & ~after)
     prove (changed | (before ^ after) == 0) == (changed == 0 and before == after)

@@ -250,7 +250,6 @@ pub fn Dashboard.draw(edit self, name: Str, chart: Str, take shape: Shape) -> ig
   }
 
   prove target.view == target.view  // No scale holds a NaN.
-  prove backdrops.have_size(@selections, @highlighted.words.size)
   proof if @backdrop is some(kept) and kept.dragged == name {
     backdrops.stays_current(kept, @combine, old @selections, @selections, @highlighted.words.size)
   }

@@ -209,7 +209,6 @@ internal fn Mask.list_shared(self, other: Mask) -> List<Record> {
   }
 
   bounds = starts_of(sizes)
-  prove every part in 0..bounds.size { bounds[part] == count_in(before_block(both, 64 * part)) }
 
   var records = List.filled(bounds[bounds.size - 1], Record(0))
   parallel.parts(edit records, bounds, (part, edit out) => {
@@ -233,7 +232,6 @@ simd fn list_part(a: [u64], b: [u64], first_block: Int, edit out: [Record]) {
 
   var buffer = block_buffer(), number = first_block, filled = 0
   while filled < out.size {
-    invariant 0 <= filled <= out.size and number >= first_block
     invariant if first_block >= 0 {
       earlier + out[..filled] == listed(before_block(both, number), 0)
     }
@@ -260,10 +258,6 @@ internal fn Mask.filter(self, records: [Record]) -> List<Record> {
     @count_of(records.chunk_up_to(part, part_size))
   }))
 
-  prove every part in 0..bounds.size {
-    bounds[part] == those_in(@words, records[..min(part * part_size, records.size)]).size
-  }
-
   var kept = List.filled(bounds[bounds.size - 1], Record(0))
   parallel.parts(edit kept, bounds, (part, edit out) => {
     invariant kept[..bounds[part]]
@@ -288,8 +282,6 @@ inline fn Mask.filter_part(self, records: [Record], edit out: [Record]) {
   for at, record in records {
     invariant 0 <= filled <= out.size and out[..filled] == those_in(@words, records[..at])
 
-    prove those_in(@words, records)
-      == those_in(@words, records[..at]) + those_in(@words, records[at..])
     if filled == out.size { break }
     out[filled] = record
     filled += Int(@has(record))
@@ -362,17 +354,14 @@ pub inline fn list_block(block: Block, number: Int, burst: Int, edit buffer: Blo
   spec var done = 0
   each_bit(masks.bitmask_x64(k => block[k] != 0), k => {
     invariant 0 <= done <= k and every skipped in done..k { block[skipped] == 0 }
-    invariant 0 <= count <= buffer.size
     invariant buffer[..count] == listed(block[..done], block_words * number)
 
     proof zeros_add_nothing(block[..k], block_words * number, done)
-    prove block[..k][..done] == block[..done] and block[..k + 1][..k] == block[..k]
     list_word(block[k], Record(block_size * number + 64 * k), burst, edit buffer, count)
     count += block[k].count_ones()
     spec done = k + 1
   })
 
-  proof zeros_add_nothing(block, block_words * number, done)
   count
 }
 
@@ -385,19 +374,14 @@ inline fn list_word(word: u64, first: Record, burst: Int, edit buffer: BlockBuff
 
   var rest = word, at = start
   while rest != 0 {
-    invariant 0 <= at <= buffer.size and rest.count_ones() == max(end - at, 0)
     invariant buffer[..min(at, end)] + bits_of(rest, first) == goal
 
     edit slots = buffer[at..at + burst]
     for slot in 0..burst {
-      invariant rest.count_ones() == max(end - at - slot, 0)
       invariant buffer[..min(at + slot, end)] + bits_of(rest, first) == goal
 
-      spec written = buffer[..min(at + slot, end)]
       slots[slot] = first | u32(masks.first_set_bit(rest))
       prove if rest != 0 { slots[slot] == first + masks.first_set_bit(rest) }
-      prove if rest != 0 { buffer[..at + slot + 1] == written + [slots[slot]] }
-      prove if rest == 0 { buffer[..end] == written }
       rest = masks.clear_first_set_bit(rest)
     }
 

@@ -112,8 +112,6 @@ fn Recent.keep(edit self, change: Change, all_charts: Map<Text, Chart>) -> Bool 
 
   var sources = List<Source>()
   for _, chart in all_charts {
-    invariant are_charted(sources, all_charts)
-
     if not sources.any(other => other.id() == chart.x.id()) { sources.push(chart.x) }
     if not sources.any(other => other.id() == chart.y.id()) { sources.push(chart.y) }
   }
@@ -140,8 +138,6 @@ fn Recent.keep(edit self, change: Change, all_charts: Map<Text, Chart>) -> Bool 
 fn share_of(records: [Record], number: Int, count: Int) -> [Record] {
   claim if 0 <= number < count { result == share(records, number, count) }
 
-  proof unfold share_start(records.size, number, count)
-  proof unfold share_start(records.size, number + 1, count)
   rows = records.size.ceil_div(row_size)
   records.first_items(rows * (number + 1) / count * row_size)[rows * number / count * row_size..]
 }
@@ -151,9 +147,7 @@ simd fn gather(sources: [Source], records: [Record], edit all: List<Gathered>) {
 
   row_count = records.size.ceil_div(row_size)
   all.grow_to(sources.size, Gathered {})
-  for at, edit gathered in all {
-    invariant every done in 0..at { all[done].rows.is_empty() and all[done].shown.is_empty() }
-
+  for edit gathered in all {
     gathered.rows.clear()
     gathered.rows.reserve(row_count)
     gathered.shown.clear()
@@ -162,20 +156,12 @@ simd fn gather(sources: [Source], records: [Record], edit all: List<Gathered>) {
   var row: Row = [1.0; row_size]
   cursors = source.cursors(sources, records)
   for number in 0..row_count {
-    invariant all.size >= sources.size
     invariant every k, from in sources { all[k].has_rows(from, records, number) }
 
     in_use = scale.first_lanes(min(records.size - number * row_size, row_size))
     for at, cursor in cursors {
-      invariant all.size >= sources.size
-      invariant every k, from in sources {
-        all[k].has_rows(from, records, if k < at { number + 1 } else { number })
-      }
-
       lanes = in_use & cursor.read_row(number, edit row)
-      prove is_row_of(row, lanes, sources[at], records, row_size * number) by {
-        unfold is_row_of(row, lanes, sources[at], records, row_size * number)
-      }
+      prove is_row_of(row, lanes, sources[at], records, row_size * number)
 
       all[at].rows.push(row)
       all[at].shown.push(lanes)
@@ -202,8 +188,13 @@ fn Recent.parts(self, chart: Chart, is_entered: Bool) -> List<Part>? {
     }
 
     all = if is_entered { piece.entered[..] } else { piece.left[..] }
-    proof same_rows(all[x], @sources[x], chart.x, share(records, number, @piece_count))
-    proof same_rows(all[y], @sources[y], chart.y, share(records, number, @piece_count))
+
+    // What was gathered for a source with the same id serves for each of the chart's.
+    proof {
+      same_rows(all[x], @sources[x], chart.x, share(records, number, @piece_count))
+      same_rows(all[y], @sources[y], chart.y, share(records, number, @piece_count))
+    }
+
     parts.push(Part { x: all[x], y: all[y] })
   }
 
@@ -342,16 +333,8 @@ inline fn place_ahead(along: Scale, coordinates: Row, later: Row, edit row: Row)
   claim every lane, pixel in row { identical(pixel, scale.place(along, coordinates[lane])) }
 
   for line in 0..row_size / 8 {
-    invariant every lane in 0..8 * line {
-      identical(row[lane], scale.place(along, coordinates[lane]))
-    }
-
     later.prefetch(8 * line)
     for k in 0..8 {
-      invariant every lane in 0..8 * line + k {
-        identical(row[lane], scale.place(along, coordinates[lane]))
-      }
-
       row[8 * line + k] = scale.place(along, coordinates[8 * line + k])
     }
   }
@@ -386,9 +369,6 @@ simd fn shown_records(
 
       some_records = records[first..].first_items(row_size)
       row[..some_records.size].copy_from(some_records)
-      prove every lane in 0..min(row_size, own.size - row_size * number) {
-        row[lane] == own[row_size * number + lane]
-      }
 
       proof picked_records(row, parts[at], _chart, own, number, row_size)
       add_lanes(edit shown, edit row, lanes & y.shown[number])

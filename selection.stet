@@ -77,7 +77,6 @@ fn Selection.flip_caught(edit self, chart: Chart, edges: [Edge]) -> List<Bool> {
       invariant count_in(@caught.words) == count_in(before) + seen.sum(outcome => outcome.0)
 
       prove words == before[first_word..bounds[shard + 1]]
-      spec earlier = @caught.words
       flips =
         sweep.flip_caught(edit words, chart.indexes[shard], layouts[shard], edges, chart.x, chart.y)
       is_changed = flips.is_changed[..words.size.ceil_div(block_words)].list()
@@ -86,7 +85,6 @@ fn Selection.flip_caught(edit self, chart: Chart, edges: [Edge]) -> List<Bool> {
         is_within(words, chart.shown.words[first_word..bounds[shard + 1]])
       }
 
-      proof mask.marks_in_two(marks, is_changed, before, earlier, words)
       spec seen = seen + [(flips.gain, is_changed)]
       (flips.gain, is_changed)
     },

@@ -161,9 +161,7 @@ simd fn bucketed(
     x_values.read(in_word[..size], edit xs)
     y_values.read(in_word[..size], edit ys)
     word = showable(x.kind, xs) & showable(y.kind, ys) & first_lanes(size)
-    prove is_shown_word(word, first + 64 * index, end, x, y) by {
-      unfold is_shown_word(word, first + 64 * index, end, x, y)
-    }
+    prove is_shown_word(word, first + 64 * index, end, x, y)
 
     left = crowd.share_out(edit crowds, index, word, xs, ys)
     rest[index] = left
@@ -189,8 +187,6 @@ inline fn grouped(first: Int, words: [u64], buckets: [[u8; 64]], starts: [Int]) 
   var next = starts.list(), records = List.filled(starts[max_buckets], filler)
   for index, word in words {
     mask.each_bit(word, bit => {
-      invariant every record in records { has_record(words, record - first) }
-
       edit at = next[buckets[index][bit]]
       records[at] = Record(first + 64 * index + bit)
       at += 1
@@ -278,8 +274,6 @@ simd fn Index.add_strip(edit self, records: [Record], scratch: Scratch) {
 
   var xs = [0.0; tile_size], ys = [0.0; tile_size], offsets = [u32(0); tile_size]
   for tile, span in @spans[strip.first_tile..] {
-    invariant every each_tile in @members { each_tile.are_in(@shown) }
-
     keys = scratch.keys.chunk_up_to(tile, tile_size)
     for lane in 0..tile_size {
       invariant every done in 0..lane { has_record(@shown, offsets[done]) }

@@ -39,7 +39,6 @@ inline fn Flips.flip(edit self, edit words: [u64], index: u16, bit: Bit) -> Int 
     and @gain == old @gain
 
   word = words[index]
-  prove (word ^ (u64(1) << bit)).count_ones() == word.count_ones() + 1 - 2 * Int((word >> bit) & 1)
   words[index] = word ^ (u64(1) << bit)
   @is_changed[index / block_words] = true
   Int((word >> bit) & 1)
@@ -82,8 +81,6 @@ pub fn flip_caught(
     (caught, doubts) = test_runs(index, layout, runs, changed)
     flip_lanes(edit words, edit flips, index, caught)
     for record in settled(index, layout.view, doubts, x, y) {
-      invariant flips.describes(old words, words) and adds_only(index.shown, old words, words)
-
       offset = record - index.first_record
       proof flip_adds_only(index.shown, old words, words, offset / 64, offset % 64)
       flips.gain += 1 - 2 * flips.flip(edit words, u16(offset / 64), u8(offset % 64))
@@ -179,10 +176,6 @@ simd fn flip_lanes(edit words: [u64], edit flips: Flips, index: Index, caught: [
   }
 
   for at, Lanes { tile, bits } in caught {
-    invariant adds_only(index.shown, old words, words)
-    invariant marks_changes(flips.is_changed, old words, words) and keeps_marks(old flips, flips)
-    invariant flips.gain - old flips.gain == count_in(words) - count_in(old words)
-
     if caught.get(at + 8) is some(later) { index.members.prefetch(later.tile) }
     flips.flip_tile(edit words, index, tile, bits)
   }

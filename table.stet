@@ -140,12 +140,6 @@ pub fn Columns.pair(edit self, x: Int, y: Int, size: Size) -> (Column, Column) {
   if @stored[x] is not :packed(_) or @stored[y] is not :packed(_) {
     var ids = List<Int>()
     for id in [x, y] + List.filled_by(@stored.size, id => id) {
-      invariant every each_id in ids {
-        0 <= each_id < @stored.size and @stored[each_id] is not :packed(_)
-      }
-
-      invariant are_distinct(ids)
-
       if @stored[id] is not :packed(_) { ids.push_unique(id) }
     }
 
@@ -186,23 +180,8 @@ fn Columns.pack(edit self, ids: [Int], size: Size) {
   words = rows_of(@stored, ids[..quarters.size], quarters, stride, size)
   table = Frozen.of(Table { id: ids[0], stride, words })
   for number, quarter in quarters {
-    invariant @stored.size == (old @stored).size
-    invariant every id, each_column in @stored {
-      if each_column is :packed(column) { column.id == id }
-    }
-
-    invariant every id, each_column in old @stored {
-      if each_column is :packed(_) { identical(@stored[id], each_column) }
-    }
-
     invariant every later in number..ids.size {
       identical(@stored[ids[later]], (old @stored)[ids[later]])
-    }
-
-    invariant if (old self).have_size(size) {
-      every id, each_column in @stored {
-        each_column.has_size(size) and each_column.has_values_of((old @stored)[id], size)
-      }
     }
 
     id = ids[number]
@@ -262,7 +241,6 @@ fn rows_of(
   var words = List.filled(size * stride, u64(0))
   words.parallel_chunks(batch_size * stride, (start, edit rows) => {
     invariant start >= words.size or start % stride == 0
-    invariant every at in min(start, words.size)..words.size { words[at] == 0 }
     invariant if is_plan(stored, ids, quarters, stride, size) {
       every at in 0..min(start, words.size) {
         words[at] == packed_word(stored, ids, quarters, at / stride, at % stride, ids.size)
@@ -270,15 +248,6 @@ fn rows_of(
     }
 
     first = start / stride
-    prove start == first * stride and rows.size == min(batch_size, size - first) * stride by {
-      cases stride
-    }
-
-    prove every at in 0..rows.size {
-      (start + at) / stride == first + at / stride and (start + at) % stride == at % stride
-    } by {
-      cases stride
-    }
 
     for number, quarter in quarters {
       invariant if is_plan(stored, ids, quarters, stride, size) {
@@ -313,11 +282,11 @@ inline fn write_column(
   match column {
     :packed(_) => panic("a column is only packed once")
     :plain(values) => for at, value in values[first..].first_items(batch_size) {
+      // Each pass writes one word of one row.
       invariant if fits {
         is_written(rows, old rows, column, first, quarter, stride, at)
       }
 
-      proof one_place(at, quarter / 4, stride)
       rows[at * stride + quarter / 4] = value.bits()
     }
     :coded(coded) => for at, code in coded.codes[first..].first_items(batch_size) {
@@ -325,7 +294,6 @@ inline fn write_column(
         is_written(rows, old rows, column, first, quarter, stride, at)
       }
 
-      proof one_place(at, quarter / 4, stride)
       rows[at * stride + quarter / 4] |= u64(code) << (16 * (quarter % 4))
     }
   }

@@ -70,7 +70,6 @@ proof fn sorted_into_pairs(given: [Point], ends: [Point], pair: Int) {
   spec first = ends[2 * pair]
   claim first.x == ends[2 * pair + 1].x and first.y <= ends[2 * pair + 1].y
 
-  prove ends.count(end => end.x <= first.x) == given.count(end => end.x <= first.x)
   if first.x < ends[2 * pair + 1].x {
     prove ends[..2 * pair + 1].count(end => end.x <= first.x) == 2 * pair + 1
     prove ends[2 * pair + 1..].count(end => end.x <= first.x) == 0

@@ -38,7 +38,6 @@ proof fn empty_block(words: [u64], first_word: Int, number: Int) {
 
   if every at in from..to { words[at] == 0 } {
     mask.zeros_add_nothing(words[..to], first_word, from)
-    prove words[..to][..from] == words[..from]
   }
 }
 
@@ -49,7 +48,6 @@ proof fn one_more_shard(a: [u64], b: [u64], from: Int, to: Int) {
 
   mask.listed_in_two(only_in(a, b)[..to], 0, from)
   prove only_in(a, b)[..to][from..] == only_in(a[from..to], b[from..to])
-  prove only_in(a, b)[..to][..from] == only_in(a, b)[..from]
 }
 
 proof fn net_gain(before: [u64], after: [u64]) {
@@ -76,7 +74,6 @@ pub proof fn stays_below(change: Change, before: [u64], after: [u64], count: Int
   require mask.is_below(before, count), mask.is_below(after, count)
   claim change.is_below(count)
 
-  prove every record in change.entered { has_record(only_in(after, before), record) }
   prove every record in change.left { has_record(only_in(before, after), record) }
 }
 
@@ -93,7 +90,7 @@ pub proof fn overlap_follows(change: Change, before: [u64], after: [u64], shown:
     == mask.those_in(shown, change.entered).size - mask.those_in(shown, change.left).size
 
   mask.filtered_size(change.entered, only_in(after, before), shown)
-  mask.filtered_size(change.left, only_in(before, after), shown)
+  mask.filtered_size(change.left, only_in(before, after), shown)  // The same goes for what left.
   prove mask.shared(shown, only_in(after, before)) == only_in(now, was)
   prove mask.shared(shown, only_in(before, after)) == only_in(was, now)
   net_gain(was, now)

@@ -26,8 +26,4 @@ proof fn caught_is_shown(one: Selection, chart: Chart) {
   claim every record: Int {
     if mask.has_record(one.caught.words, record) { record < chart.size and chart.shows(record) }
   }
-
-  prove every record in 0..64 * one.caught.words.size {
-    if mask.has_record(one.caught.words, record) { mask.has_record(chart.shown.words, record) }
-  }
 }

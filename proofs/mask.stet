@@ -97,7 +97,6 @@ proof fn listed_grows(words: [u64], from: Int, to: Int) {
 
   if from <= to {
     listed_in_two(before_block(words, to), 0, before_block(words, from).size)
-    prove before_block(words, to)[..before_block(words, from).size] == before_block(words, from)
   }
 }
 
@@ -110,17 +109,6 @@ proof fn shared_part(a: [u64], b: [u64], part: Int) {
     == count_in(shared(a, b)[..from]) + count_in(shared(a[from..to], b[from..to]))
 
   prove shared(a, b)[..to] == shared(a, b)[..from] + shared(a[from..to], b[from..to])
-}
-
-// One more shard's words become `part`, and its blocks get the marks `more`.
-pub proof fn marks_in_two(marks: [Bool], more: [Bool], before: [u64], earlier: [u64], part: [u64]) {
-  spec from = block_words * marks.size
-  spec to = from + part.size
-
-  require to <= before.size and marks_changes(marks, before, earlier)
-  require marks_changes(more, before[from..to], part)
-
-  claim marks_changes(marks + more, before, earlier[..from] + part + earlier[to..])
 }
 
 pub proof fn count_with_part(words: [u64], from: Int, part: [u64]) {
@@ -155,7 +143,6 @@ pub proof fn full_mask(words: [u64], size: Int) {
   spec all = listed(words, 0)
   prove every at in 0..size { all[at] >= at }
   prove every back in 0..size { all[size - 1 - back] <= size - 1 - back }
-  prove every at in 0..size { all[at] == at } by { prove all[size - 1 - (size - 1 - at)] <= at }
 }
 
 pub proof fn shared_with_full(full: [u64], words: [u64], size: Int) {
@@ -166,23 +153,7 @@ pub proof fn shared_with_full(full: [u64], words: [u64], size: Int) {
   claim shared(full, words) == words
 
   full_mask(full, size)
-  prove every at in 0..words.size { full[at] & words[at] == words[at] } by {
-    prove every k in 0..64 {
-      if has_bit(words[at], k) { has_bit(full[at], k) }
-    } by {
-      prove has_record(words, 64 * at + k) == has_bit(words[at], k)
-    }
-
-    has_all_bits(full[at], words[at])
-  }
-}
-
-proof fn has_all_bits(whole: u64, word: u64) {
-  require every k in 0..64 {
-    if has_bit(word, k) { has_bit(whole, k) }
-  }
-
-  claim whole & word == word
+  prove every at in 0..words.size { full[at] & words[at] == words[at] }
 }
 
 // Filtering a mask's list leaves as many records as the two masks share.
@@ -196,8 +167,6 @@ pub proof fn filtered_size(records: [Record], words: [u64], filter: [u64]) {
   shared_records(filter, words)
   filter_keeps_order(records, filter)
   prove every n in both { 0 <= n < 1 << 32 and records.has(Record(n)) }
-  prove every n in both { kept.has(Record(n)) }
-  prove every n in kept { both.has(n) }
   same_lists(kept, both)
 }
 
@@ -225,9 +194,5 @@ proof fn same_lists(a: [Int], b: [Int]) {
   claim a.size == b.size
 
   all_ascend(a)
-  all_ascend(b)
-  if a.size > 0 and b.size > 0 {
-    prove a[a.size - 1] == b[b.size - 1]
-    same_lists(a[..a.size - 1], b[..b.size - 1])
-  }
+  if a.size > 0 and b.size > 0 { same_lists(a[..a.size - 1], b[..b.size - 1]) }
 }

@@ -71,9 +71,6 @@ proof fn one_more_share(chart: Chart, records: [Record], number: Int, count: Int
   claim start <= end and records[..end] == records[..start] + share(records, number, count)
   claim chart.shown_of(records[..end])
     == chart.shown_of(records[..start]) + chart.shown_of(share(records, number, count))
-
-  unfold share_start(records.size, number, count)
-  unfold share_start(records.size, number + 1, count)
 }
 
 proof fn same_rows(gathered: Gathered, from: Source, other: Source, records: [Record]) {
@@ -145,20 +142,6 @@ proof fn one_more_lane(each_part: Part, chart: Chart, records: [Record], number:
     after == before
   }
 
-  unfold is_row_of(
-    each_part.x.rows[number],
-    each_part.x.shown[number],
-    chart.x,
-    records,
-    row_size * number,
-  )
-  unfold is_row_of(
-    each_part.y.rows[number],
-    each_part.y.shown[number],
-    chart.y,
-    records,
-    row_size * number,
-  )
   prove has_bit(each_part.lanes(number), lane) == (at < records.size and chart.shows(records[at]))
 }
 
@@ -282,7 +265,6 @@ proof fn picked_pixels(
         records[first + lane],
         each_part.y.rows[number][lane],
       )
-      prove is_on_axis(row[lane], chart, is_x, records[first + lane])
     }
   }
 }

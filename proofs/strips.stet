@@ -6,22 +6,11 @@ part of strips
 pub proof fn end_of_shard(words: [u64], first: Int, end: Int, x: Source, y: Source) {
   require are_shown(words, first, min(first + 64 * words.size, end), x, y)
   claim are_shown(words, first, end, x, y)
-
-  prove every at, word in words { is_shown_word(word, first + 64 * at, end, x, y) } by {
-    unfold is_shown_word(word, first + 64 * at, end, x, y)
-    unfold is_shown_word(word, first + 64 * at, min(first + 64 * words.size, end), x, y)
-  }
 }
 
 pub proof fn shown_records(words: [u64], size: Int, x: Source, y: Source) {
   require are_shown(words, 0, size, x, y) and size <= 64 * words.size
   claim every record: Int {
     has_record(words, record) == (0 <= record < size and x.shows(record) and y.shows(record))
-  }
-
-  prove every record in 0..64 * words.size {
-    has_record(words, record) == (record < size and x.shows(record) and y.shows(record))
-  } by {
-    unfold is_shown_word(words[record / 64], 64 * (record / 64), size, x, y)
   }
 }

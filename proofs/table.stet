@@ -74,14 +74,6 @@ spec fn is_written(
   }
 }
 
-proof fn one_place(row: Int, word: Int, stride: Stride) {
-  claim if row >= 0 and 0 <= word < stride {
-    (row * stride + word) / stride == row and (row * stride + word) % stride == word
-  } by {
-    cases stride
-  }
-}
-
 // One word of a record's row, after the first `count` columns are written.
 spec fn packed_word(
   stored: [Stored],
@@ -165,9 +157,6 @@ proof fn reads_back(
   claim every record in 0..size {
     identical(column.value(record), stored[ids[number]].value(record))
   } by {
-    one_place(record, column.quarter / 4, stride)
-    prove record * stride + column.quarter / 4 < words.size by { cases stride }
     place_is_kept(stored, ids, quarters, stride, number, record, ids.size)
-    unfold value_in(words, stride, column.quarter, column.dictionary, record)
   }
 }
