@@ -32,3 +32,5 @@
 - A scale with no width, as a hidden chart might have, is refused. Keep the chart's last scales.
 - A record that's more than 1e154 pixels from its chart, where no shape reaches, may be given an
   infinite position.
+- A lasso that's smaller than about 1e-150 pixels may miss what it goes around, as its test
+  underflows.

@@ -71,7 +71,8 @@ A drag's cost follows what it changed:
    tiles that an edge cuts, and those between two edges, are visited (layout.stet, sweep.stet).
 3. SIMD loops test a cut tile from a byte for each coordinate (lanes.stet). The few records that are
    too near the edge for that are tested at their exact pixels.
-4. The highlight is compared with the selections, in the blocks that changed (highlight.stet).
+4. The highlight is compared with the selections, in the blocks that changed (backdrop.stet,
+   highlight.stet).
 5. The changed records' coordinates are read once for all of the charts, and kept for `positions_of`
    (recent.stet). Columns are stored side by side, so that takes one read a record (table.stet).
 
@@ -100,23 +101,48 @@ that packs them briefly holds both copies. A chart takes about 5.5 bytes, or les
 share a few points, and a selection 3 bits. What's kept of the last change takes up to about 80 MB.
 
 ## What's proved, and what's tested
-Proved, for calls that return:
-- `rescale` accepts any scales of the chart's kinds, and leaves every selection and the highlight as
-  they were.
-- Drawing one selection leaves the others as they were.
-- A refused `add_column`, `add_chart`, `remove_chart`, `rescale` or `draw` changes nothing.
-- The test of whether a scale can show a value never passes a NaN or an infinity. It passes every
-  other value on a linear scale, and just the positive ones on a logarithmic scale.
+The proofs cover every call that returns. They don't rule out a panic, since indexes, sums and a few
+sizes that the compiler couldn't prove safe are checked at run time.
+
+Proved:
+- **The highlight.** After any calls, it's exactly the intersection or the union of the selections,
+  and each mask's `count` and `list()` match its records.
+- **What entered and left.** `draw`, `clear` and `remove_chart` report just the records that entered
+  and left the highlight, each once and in ascending order. No other call changes it.
+- **Records that can't be shown.** No selection holds a record that its chart can't show, and
+  `counts` is exact. A linear scale shows just the finite values, a logarithmic one just the finite
+  positive ones, and a time scale just those within 2^59 microseconds of 1970.
+- **Positions.** `highlights`, `positions` and `positions_of` return just the records that they
+  should, in order, each at the pixel that the scales' `position` gives for the values that were
+  passed to `add_column`. That includes answers from what's kept of the last change.
+- **Zooming.** `rescale` accepts any scales of the chart's kinds. It leaves every selection, the
+  highlight, the chart's counts and the other charts as they were.
+- **Other calls.** Drawing or clearing one selection leaves the others as they were, and moves
+  nothing on any chart. A refused `add_column`, `add_chart`, `remove_chart`, `rescale` or `draw`
+  changes nothing.
+
+That a selection holds exactly the records inside its shape is **only tested**. These parts of it
+are proved:
+- The edges of a change (step 1 above) catch just the finite pixels that one of its two shapes does
+  and the other doesn't. For a lasso, that's by the even-odd rule as floats work it out.
+- Rounding never reverses the order of two values' pixels, or on a logarithmic scale of two
+  logarithms' pixels. So whatever is between a tile's ends is drawn between them.
+- A sweep reports each block that it changed, and no strip has more tiles than its buffer holds.
+
+The proof stops at steps 2 and 3: that each shown record is in the index once and in the right tile,
+that the right tiles are visited, and that the margins in lanes.stet cover every rounding.
 
 Only tested:
-- Selections, highlights, positions, counts, and what entered and left are exactly those of a plain
-  full recalculation (plain.tests), through random drags and zooms over data with ties and extremes.
-  That includes that no shape catches a record that its chart can't show.
-- A tile's bytes never give a wrong answer, even on scales that round, overflow or underflow badly.
-- The optimized build's highlight agrees with a plain recalculation on ten million records.
+- Selections are exactly those of a plain full recalculation (plain.tests), through random drags and
+  zooms over data with ties and extremes.
+- So is every answer of the optimized build, but for outlines, through 15 calls on about 16.8 million
+  records, in four shards and in eight (check/main.stet). The limit of 2^32 records hasn't been run.
+- A tile's bytes never give a wrong answer, even on scales that round, overflow or underflow badly,
+  and placing a record uses under a 64th of the slack that's allowed for it.
+- A scale's `position` is within rounding of what exact arithmetic gives (exact.tests), taking
+  `log10` on trust. A lasso agrees with a count in whole numbers, except on its border.
+- Bad scales, and shapes that are out of range, are refused.
 - The session's answers are those that the package gave before it was tuned: all of them on a
   million records, and a sample on ten million.
 - Outlines follow a zoom. They're rounded, so drawing one again may change a record that's on its
   very border.
-
-Indexes and sums that the compiler couldn't prove safe are checked at run time.
