@@ -89,7 +89,7 @@ pub proof fn unmarked_stay_lit(
   prove every other, one in after { other == name or identical(before.get(other), one) }
 }
 
-pub fn Backdrop.new(dragged: Str, combine: Combine, selections: Selections) -> Backdrop {
+internal fn Backdrop.new(dragged: Str, combine: Combine, selections: Selections) -> Backdrop {
   proved require every _, one in selections { have_size(selections, one.caught.words.size) }
   claim result.dragged == dragged and result.is_current(combine, selections)
 
@@ -97,7 +97,7 @@ pub fn Backdrop.new(dragged: Str, combine: Combine, selections: Selections) -> B
 }
 
 // Brings the highlight up to date after the dragged selection has changed in some blocks.
-pub fn Backdrop.refresh(
+internal fn Backdrop.refresh(
   self,
   edit highlighted: Mask,
   combine: Combine,
@@ -128,7 +128,11 @@ pub fn Backdrop.refresh(
 }
 
 // Works out the whole highlight again, since removing a selection can affect any record.
-pub fn refresh_all(edit highlighted: Mask, combine: Combine, selections: Selections) -> Change {
+internal fn refresh_all(
+  edit highlighted: Mask,
+  combine: Combine,
+  selections: Selections,
+) -> Change {
   proved require have_size(selections, highlighted.words.size)
   claim are_lit(highlighted.words, combine, selections, none)
   claim highlighted.words.size == (old highlighted).words.size

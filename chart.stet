@@ -72,7 +72,7 @@ pub proof fn placed_coordinate(along: Scale, from: Source, record: Int, coordina
   claim is_pixel(scale.place(along, coordinate), along, from, record)
 }
 
-pub fn Chart.new(
+internal fn Chart.new(
   take xs: Column,
   take ys: Column,
   view: View,
@@ -152,7 +152,7 @@ pub fn Chart.shows_all(self) -> Bool { @shown.count == @size }
 
 pub fn Chart.add_to_count(edit self, gain: Int) { @highlighted_shown += gain }
 
-pub fn Chart.recount(edit self, highlighted: Mask) {
+internal fn Chart.recount(edit self, highlighted: Mask) {
   proved require highlighted.is_counted()
     and mask.is_below(highlighted.words, @size)
     and highlighted.words.size == @shown.words.size

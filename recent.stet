@@ -53,7 +53,7 @@ pub spec fn Recent.agrees_with(self, chart: Chart) -> Bool {
 pub fn Recent.new(limit: Size = max_coordinates) -> Recent { Recent { limit } }
 
 // Brings the charts' counts and the kept coordinates up to date after a change of the highlight.
-pub fn Recent.follow(
+internal fn Recent.follow(
   edit self,
   change: Change,
   before: ProofOnly<List<u64>>,
@@ -238,7 +238,7 @@ type Job {
 }
 
 // Returns the records' positions on a chart, if they're the ones that entered or those that left.
-pub fn Recent.positions(self, chart: Chart, records: [Record]) -> Positions? {
+internal fn Recent.positions(self, chart: Chart, records: [Record]) -> Positions? {
   proved require @agrees_with(chart) and @change.is_below(chart.size)
   claim if result is not none { records == @change.entered or records == @change.left }
   claim if result is some(found) {

@@ -49,7 +49,7 @@ inline fn Flips.flip(edit self, edit words: [u64], index: u16, bit: Bit) -> Int 
 const max_crossings = 1 << 17
 
 // Flips the bit of each record that an odd number of the edges catch.
-pub fn flip_caught(
+internal fn flip_caught(
   edit words: [u64],
   index: Index,
   layout: Layout,
