@@ -132,6 +132,25 @@ test "every kind of outline follows a resize, and comes back exactly" {
   expect board.outline("brush") == drawn
 }
 
+// One column on both axes of a chart called "strip".
+fn strip_of(take values: List<F64>, along: Scale) -> Dashboard {
+  var board = Dashboard.new(values.size)
+  board.add_column("value", values)
+  axis = Axis { column: "value", scale: along }
+  board.add_chart("strip", axis, axis)
+  board
+}
+
+fn Dashboard.rescale_strip(edit self, along: Scale) { @rescale("strip", along, along) }
+
+test "an outline that reaches beyond a huge domain follows a resize" {
+  huge = 2.0.powi(1013)
+  var board = strip_of([huge], Scale.linear((0.0, huge), (0.0, 800.0)))
+  board.draw("brush", "strip", :lasso([Point { x: 2400.0, y: -2400.0 }]))
+  board.rescale_strip(Scale.linear((0.0, huge), (0.0, 400.0)))
+  expect board.outline("brush") == :lasso([Point { x: 1200.0, y: -1200.0 }])
+}
+
 test "a bad shape is refused, and the selection stays" {
   var board = shop()
   board.draw("brush", "sizes", :x_range(10.0, 20.0))
