@@ -123,3 +123,35 @@ test "a value that's just beyond a huge domain is drawn just beyond the chart" {
   expect Scale.linear((-1024.0 * huge, -1023.0 * huge), (0.0, 1.0)).position(1024.0 * huge)
     == 2048.0
 }
+
+// Two floats that are often close together.
+fn any_pair(edit rng: Rng) -> (F64, F64) {
+  first = any_float(edit rng)
+  (first, any_float(edit rng) + if rng.chance(0.5) { first } else { 0.0 })
+}
+
+fn any_scale(edit rng: Rng) -> Scale {
+  loop {
+    return Scale.linear(any_pair(edit rng), any_pair(edit rng)) catch _ { continue }
+  }
+}
+
+// A pixel that a shape may have, on a chart, near it or anywhere.
+fn any_pixel(edit rng: Rng, on: Scale) -> F64 {
+  share = if rng.chance(0.5) { rng.float() } else { 20.0 * rng.float() - 10.0 }
+  pixel = if rng.chance(0.7) { on.start + share * (on.end - on.start) } else { any_float(edit rng) }
+  pixel.clamp(-1e150, 1e150)
+}
+
+test "a pixel is converted by way of its true coordinate, to within rounding" (seed: u32) {
+  var rng = random.new(seed)
+  for _ in 0..20 {
+    (from, to) = (any_scale(edit rng), any_scale(edit rng))
+    pixel = any_pixel(edit rng, from)
+    truth = exact.pixel(pixel, (from.start, from.end), (from.low, from.high))
+    allowed = [truth, from.low, from.high].sum(value => 1e-15 * value.abs()) + 2e-323
+    ends =
+      [-allowed, allowed].map(by => place(to, if truth.is_finite() { truth + by } else { truth }))
+    expect min(ends[0], ends[1]) <= convert(pixel, from, to) <= max(ends[0], ends[1])
+  }
+}
