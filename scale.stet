@@ -202,9 +202,18 @@ pub inline fn reach(scale: Scale) -> F64 { scale.start.abs() + scale.end.abs() }
 
 // Returns where `to` draws what `from` draws at a pixel. The scales are of the same kind.
 pub fn convert(pixel: F64, from: Scale, to: Scale) -> F64 {
-  if from == to { return pixel }
-  Scale { low, high, start, end, .. } = from
-  place(to, if pixel == end { high } else { low + (pixel - start) * (high - low) / (end - start) })
+  if from == to { pixel } else { place(to, coordinate_at(from, pixel)) }
+}
+
+// Undoes `place`, to within rounding.
+fn coordinate_at(scale: Scale, pixel: F64) -> F64 {
+  Scale { low, high, start, end, .. } = scale
+  if pixel == end { return high }
+  coordinate = low + (pixel - start) * (high - low) / (end - start)
+  if coordinate.is_finite() { return coordinate }
+
+  // This order is worse for round numbers, but only overflows if the answer does.
+  2.0 * (low / 2.0 + (pixel - start) / (end - start) * ((high - low) / 2.0))
 }
 
 // A chart's two scales, at one zoom and size.
