@@ -151,6 +151,14 @@ test "an outline that reaches beyond a huge domain follows a resize" {
   expect board.outline("brush") == :lasso([Point { x: 1200.0, y: -1200.0 }])
 }
 
+test "a range that's as wide as can be is still draggable after a zoom" {
+  var board = strip_of([1.0, 2.0, 3.0], linear())
+  board.draw("brush", "strip", :x_range(15.0, 1e150))
+  board.rescale_strip(Scale.linear((0.0, 5.0), (0.0, 100.0)))
+  outline = board.outline("brush") else panic("it was drawn")
+  expect board.draw("brush", "strip", outline) == Change {} and outline == :x_range(30.0, 1e150)
+}
+
 test "a bad shape is refused, and the selection stays" {
   var board = shop()
   board.draw("brush", "sizes", :x_range(10.0, 20.0))
