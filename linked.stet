@@ -77,6 +77,9 @@ pub type Dashboard {
   claim @highlighted.is_counted() and @highlighted.words.size == (@record_count + 63) / 64
   claim if @backdrop is some(backdrop) { backdrop.is_current(@combine, @selections) }
 
+  // Each shape is one that `draw` takes.
+  claim every _, one in @selections { one.shape.is_in_range() }
+
   // No selection holds a record that its chart can't show.
   claim every _, one in @selections { @charts.get(one.chart) is some(chart) and one.fits(chart) }
   claim every _, chart in @charts {
@@ -301,6 +304,10 @@ pub fn Dashboard.selection(self, name: Str) -> read Mask? {
 
 // Returns a selection's shape in its chart's current pixels, to draw or drag it after a zoom.
 pub fn Dashboard.outline(self, name: Str) -> Shape? {
+  // Each selection has one, and `draw` takes that of a box or a range.
+  claim (result is not none) == @selections.has(name)
+  claim if result is some(outline) { @selections[name].shape is :lasso(_) or outline.is_in_range() }
+
   Selection { chart, shape, view, .. } = try @selections.get(name)
   target = @charts.get(chart) else panic("a chart's selections are removed with it")
   shapes.converted(shape, view, target.view)
