@@ -306,7 +306,9 @@ pub fn Dashboard.selection(self, name: Str) -> read Mask? {
 pub fn Dashboard.outline(self, name: Str) -> Shape? {
   // Each selection has one, and `draw` takes that of a box or a range.
   claim (result is not none) == @selections.has(name)
-  claim if result is some(outline) { @selections[name].shape is :lasso(_) or outline.is_in_range() }
+  claim if result is some(outline) {
+    @selections[name].shape is :lasso(_) or outline.is_in_range()
+  }
 
   Selection { chart, shape, view, .. } = try @selections.get(name)
   target = @charts.get(chart) else panic("a chart's selections are removed with it")

@@ -164,7 +164,7 @@ const wide_domain = 1.3407807929942597e154
 // Returns a coordinate's pixel. Even with rounding, this never reverses direction as the coordinate
 // grows, so a group of records always lies between the pixels of its extremes.
 pub inline fn place(scale: Scale, coordinate: F64) -> F64 {
-  claim if coordinate.is_finite() { not result.is_nan() }
+  claim if not coordinate.is_nan() { not result.is_nan() }
   claim if coordinate == scale.low { result == scale.start }
   claim if coordinate == scale.high { result == scale.end }
 
@@ -202,18 +202,22 @@ pub inline fn reach(scale: Scale) -> F64 { scale.start.abs() + scale.end.abs() }
 
 // Returns where `to` draws what `from` draws at a pixel. The scales are of the same kind.
 pub fn convert(pixel: F64, from: Scale, to: Scale) -> F64 {
+  claim if pixel.is_finite() { not result.is_nan() }
+
   if from == to { pixel } else { place(to, coordinate_at(from, pixel)) }
 }
 
 // Undoes `place`, to within rounding.
 fn coordinate_at(scale: Scale, pixel: F64) -> F64 {
+  claim if pixel.is_finite() { not result.is_nan() }
+
   Scale { low, high, start, end, .. } = scale
   if pixel == end { return high }
   coordinate = low + (pixel - start) * (high - low) / (end - start)
   if coordinate.is_finite() { return coordinate }
 
   // This order is worse for round numbers, but only overflows if the answer does.
-  2.0 * (low / 2.0 + (pixel - start) / (end - start) * ((high - low) / 2.0))
+  2.0 * (low / 2.0 + (pixel - start) / (end - start) / 2.0 * (high - low))
 }
 
 // A chart's two scales, at one zoom and size.

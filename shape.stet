@@ -1,6 +1,6 @@
 // What a user draws on a chart, in pixels.
 
-import ./scale { View, convert }
+import ./scale { Scale, View, convert }
 
 pub data Point { x: F64, y: F64 }
 
@@ -49,11 +49,33 @@ fn Point.is_in_range(self) -> Bool { @x.abs() <= max_pixel and @y.abs() <= max_p
 // pixels, even on a logarithmic scale, so straight sides stay straight.
 pub fn converted(shape: Shape, from: View, to: View) -> Shape {
   match shape {
-    :box(a, b) => :box(a.converted(from, to), b.converted(from, to))
-    :x_range(a, b) => :x_range(convert(a, from.x, to.x), convert(b, from.x, to.x))
-    :y_range(a, b) => :y_range(convert(a, from.y, to.y), convert(b, from.y, to.y))
+    :box(a, b) => {
+      (xs, ys) = (converted_range(a.x, b.x, from.x, to.x), converted_range(a.y, b.y, from.y, to.y))
+      :box(Point { x: xs.0, y: ys.0 }, Point { x: xs.1, y: ys.1 })
+    }
+    :x_range(a, b) => {
+      xs = converted_range(a, b, from.x, to.x)
+      :x_range(xs.0, xs.1)
+    }
+    :y_range(a, b) => {
+      ys = converted_range(a, b, from.y, to.y)
+      :y_range(ys.0, ys.1)
+    }
     :lasso(points) => :lasso(points.map(point => point.converted(from, to)))
   }
+}
+
+// A border stops at the farthest pixel that a shape may have. A lasso's points can't, since that
+// would turn its sides.
+fn converted_range(a: F64, b: F64, from: Scale, to: Scale) -> (F64, F64) {
+  claim if a.abs() <= max_pixel and b.abs() <= max_pixel {
+    result.0.abs() <= max_pixel and result.1.abs() <= max_pixel
+  }
+
+  (
+    convert(a, from, to).clamp(-max_pixel, max_pixel),
+    convert(b, from, to).clamp(-max_pixel, max_pixel),
+  )
 }
 
 fn Point.converted(self, from: View, to: View) -> Point {
