@@ -159,6 +159,23 @@ test "a range that's as wide as can be is still draggable after a zoom" {
   expect board.draw("brush", "strip", outline) == Change {} and outline == :x_range(30.0, 1e150)
 }
 
+test "after a resize, dragging one end of a range keeps the records on the other" {
+  (wide, narrow) = (Scale.linear((0.0, 7.0), (0.0, 900.0)), Scale.linear((0.0, 7.0), (0.0, 719.0)))
+  var board = strip_of([1.0, 2.0, 3.0, 4.0], wide)
+  board.draw("brush", "strip", :x_range(wide.position(2.0) else panic("it's shown"), 400.0))
+  board.rescale_strip(narrow)
+  some(:x_range(left, _)) = board.outline("brush") else panic("it was drawn")
+  expect board.draw("brush", "strip", :x_range(left, 500.0)) == Change { entered: [3] }
+}
+
+test "nor does it pick up a record that was just outside" {
+  var board = strip_of([2.3, 3.0], Scale.linear((0.0, 10.0), (0.0, 700.0)))
+  expect board.draw("brush", "strip", :x_range(161.0, 400.0)).entered == [1]
+  board.rescale_strip(Scale.linear((0.0, 10.0), (0.0, 800.0)))
+  some(:x_range(left, _)) = board.outline("brush") else panic("it was drawn")
+  expect board.draw("brush", "strip", :x_range(left, 500.0)) == Change {}
+}
+
 test "a bad shape is refused, and the selection stays" {
   var board = shop()
   board.draw("brush", "sizes", :x_range(10.0, 20.0))
