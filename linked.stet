@@ -310,6 +310,11 @@ pub fn Dashboard.outline(self, name: Str) -> Shape? {
     @selections[name].shape is :lasso(_) or outline.is_in_range()
   }
 
+  // A zoom doesn't change what it goes around.
+  claim if result is some(outline) and @selections.get(name) is some(one) {
+    shapes.is_outline_of(outline, one.shape, one.view, @charts[one.chart].view)
+  }
+
   Selection { chart, shape, view, .. } = try @selections.get(name)
   target = @charts.get(chart) else panic("a chart's selections are removed with it")
   shapes.converted(shape, view, target.view)

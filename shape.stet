@@ -45,6 +45,32 @@ internal fn Shape.is_in_range(self) -> Bool {
 
 fn Point.is_in_range(self) -> Bool { @x.abs() <= max_pixel and @y.abs() <= max_pixel }
 
+// A shape in one view, and its outline in another. A lasso's points are only tested.
+pub spec fn is_outline_of(outline: Shape, shape: Shape, from: View, to: View) -> Bool {
+  match (shape, outline) {
+    (:box(a, b), :box(c, d)) => covers_same((a.x, b.x), (c.x, d.x), from.x, to.x)
+      and covers_same((a.y, b.y), (c.y, d.y), from.y, to.y)
+    (:x_range(a, b), :x_range(c, d)) => covers_same((a, b), (c, d), from.x, to.x)
+    (:y_range(a, b), :y_range(c, d)) => covers_same((a, b), (c, d), from.y, to.y)
+    (:lasso(_), :lasso(_)) => true
+    else => false
+  }
+}
+
+// The range loses nothing that a shape can reach, and anything that it gains is right on a border.
+spec fn covers_same(before: (F64, F64), after: (F64, F64), from: Scale, to: Scale) -> Bool {
+  every coordinate: F64 {
+    (was, now) = (scale.place(from, coordinate), scale.place(to, coordinate))
+    if coordinate.is_finite() and now.abs() <= max_pixel {
+      if is_between(was, before.0, before.1) {
+        is_between(now, after.0, after.1)
+      } else {
+        not is_between(now, after.0, after.1) or now == after.0 or now == after.1
+      }
+    }
+  }
+}
+
 // Returns the shape that covers the same values in another view. A zoom only stretches and shifts
 // pixels, even on a logarithmic scale, so straight sides stay straight.
 pub fn converted(shape: Shape, from: View, to: View) -> Shape {
