@@ -185,7 +185,7 @@ pub inline fn place_row(scale: Scale, edit row: Row) {
 
 // Rounding, overflow and underflow never put two coordinates in the wrong order.
 pub proof fn place_keeps_order(scale: Scale, a: F64, b: F64) {
-  require a.is_finite(), b.is_finite(), a <= b
+  require a <= b
 
   claim if is_reversed(scale) {
     place(scale, a) >= place(scale, b)

@@ -1,5 +1,6 @@
 // What a user draws on a chart, in pixels.
 
+import ./border { Border }
 import ./scale { Scale, View, convert }
 
 pub data Point { x: F64, y: F64 }
@@ -98,10 +99,12 @@ fn converted_range(a: F64, b: F64, from: Scale, to: Scale) -> (F64, F64) {
     result.0.abs() <= max_pixel and result.1.abs() <= max_pixel
   }
 
-  (
-    convert(a, from, to).clamp(-max_pixel, max_pixel),
-    convert(b, from, to).clamp(-max_pixel, max_pixel),
-  )
+  claim if a.is_finite() and b.is_finite() { covers_same((a, b), result, from, to) }
+
+  is_low_first = (a <= b) != scale.is_reversed(from)
+  first = Border { pixel: a, is_low_end: is_low_first }.converted(from, to)
+  second = Border { pixel: b, is_low_end: not is_low_first }.converted(from, to)
+  (first.clamp(-max_pixel, max_pixel), second.clamp(-max_pixel, max_pixel))
 }
 
 fn Point.converted(self, from: View, to: View) -> Point {
