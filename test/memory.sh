@@ -1,0 +1,8 @@
+#!/bin/sh
+# Checks that a drag's memory stays small, in the optimized build.
+set -e
+
+folder=$(mktemp -d)
+trap 'rm -r "$folder"' EXIT
+stet build check/memory.stet -o "$folder/memory"
+"$folder/memory" outliers
