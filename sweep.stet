@@ -48,6 +48,10 @@ inline fn Flips.flip(edit self, edit words: [u64], index: u16, bit: Bit) -> Int 
 // bounds the memory that the stages pass on.
 const max_crossings = 1 << 17
 
+// Any record of a tile that's tested may be in doubt, which takes memory. A crossing can cut a
+// whole strip, so the tiles have a limit of their own.
+const max_tested_tiles = 1 << 13
+
 // Flips the bit of each record that an odd number of the edges catch.
 internal fn flip_caught(
   edit words: [u64],
@@ -215,6 +219,7 @@ inline fn Flips.flip_tile(edit self, edit words: [u64], index: Index, tile: Int,
 
 // Returns the doubtful records that their edges do catch, going by their exact positions.
 simd fn settled(index: Index, view: View, doubts: [Doubt], x: Source, y: Source) -> List<Record> {
+  require doubts.size <= max_tested_tiles
   claim every record in result { has_record(index.shown, record - index.first_record) }
 
   var records = List<Record>(), doubt_numbers = List<Int>()

@@ -17,8 +17,7 @@ const count = 1 << 22
 
 fn main() {
   [name] = Env.args() else fail Usage {}
-  if name != "outliers" { fail Usage {} }
-  scribble()
+  scribble(Spread.all.first_where(spread => name == spread.name) else fail Usage {})
 }
 
 fn peak_megabytes() -> Int {
@@ -32,27 +31,36 @@ fn expect_growth_within(allowed: Int, before: Int) {
   Console.print("the peak grew by {megabytes} MB")
 }
 
-// A few stray values share a strip with the records that are in view.
-fn scribble() {
-  var rng = random.new(1), board = Dashboard.new(count)
-  board.add_column("x", List.filled_by(count, _ => rng.float()))
-  board.add_column("y", List.filled_by(count, n => if n % 100_000 == 0 {
-    999_999.0
-  } else {
-    rng.float()
-  }))
+// Columns whose bytes in the index settle most of the records near a line, or few of them.
+type Spread = even | outliers | huddled | whole
 
+// `share` is how far the value is through the column's range.
+fn Spread.value(self, record: Int, share: F64) -> F64 {
+  match self {
+    :even => share
+    :outliers => if record % 100_000 == 0 { 999_999.0 } else { share }
+    :huddled => 1e12 + share
+    :whole => (1000.0 * share).floor() / 1000.0
+  }
+}
+
+// Scribbles across the top of the data, in sides that are each about as wide as the chart.
+fn scribble(spread: Spread) {
+  var rng = random.new(1), board = Dashboard.new(count)
+  for name in ["x", "y"] {
+    board.add_column(name, List.filled_by(count, record => spread.value(record, rng.float())))
+  }
+
+  (low, high, top) = (spread.value(1, 0.0), spread.value(1, 0.992), spread.value(1, 1.0))
   board.add_chart(
     "chart",
-    Axis { column: "x", scale: Scale.linear((0.0, 1.0), (0.0, 800.0)) },
-    Axis { column: "y", scale: Scale.linear((0.992, 1.0), (600.0, 0.0)) },
+    Axis { column: "x", scale: Scale.linear((low, top), (0.0, 800.0)) },
+    Axis { column: "y", scale: Scale.linear((high, top), (600.0, 0.0)) },
   )
 
-  path = List.filled_by(5000, n => {
-    Point { x: 400.0 + 390.0 * (F64(n) / 4.0).sin(), y: 300.0 + 290.0 * (F64(n) / 3.7).cos() }
-  })
-
+  path = List.filled_by(2000, n => Point { x: 800.0 * F64(n % 2), y: 600.0 * rng.float() })
   before = peak_megabytes()
   board.draw("loop", "chart", :lasso(path))
+  board.draw("loop", "chart", :lasso(path.map(point => Point { ..point, y: point.y + 1.0 })))
   expect_growth_within(100, before)
 }

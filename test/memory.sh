@@ -5,4 +5,4 @@ set -e
 folder=$(mktemp -d)
 trap 'rm -r "$folder"' EXIT
 stet build check/memory.stet -o "$folder/memory"
-"$folder/memory" outliers
+for name in even outliers huddled whole; do "$folder/memory" $name; done
