@@ -81,17 +81,35 @@ internal fn flip_caught(
     invariant flips.describes(old words, words) and adds_only(index.shown, old words, words)
 
     runs = layout.runs(changed, first, min(first + batch, layout.bands.size))
-    if runs.is_empty() { continue }
-    (caught, doubts) = test_runs(index, layout, runs, changed)
-    flip_lanes(edit words, edit flips, index, caught)
-    for record in settled(index, layout.view, doubts, x, y) {
-      offset = record - index.first_record
-      proof flip_adds_only(index.shown, old words, words, offset / 64, offset % 64)
-      flips.gain += 1 - 2 * flips.flip(edit words, u16(offset / 64), u8(offset % 64))
+    var done = 0
+    while done < runs.size {
+      invariant flips.describes(old words, words) and adds_only(index.shown, old words, words)
+
+      some_runs = first_runs(runs[done..])
+      done += some_runs.size
+      (caught, doubts) = test_runs(index, layout, some_runs, changed)
+      flip_lanes(edit words, edit flips, index, caught)
+      for record in settled(index, layout.view, doubts, x, y) {
+        offset = record - index.first_record
+        proof flip_adds_only(index.shown, old words, words, offset / 64, offset % 64)
+        flips.gain += 1 - 2 * flips.flip(edit words, u16(offset / 64), u8(offset % 64))
+      }
     }
   }
 
   flips
+}
+
+// Returns as many runs as can be tested at once. That's at least one, as a run is within a strip.
+// Flips cancel in any order, so this may stop partway through a band.
+fn first_runs(runs: [Run]) -> [Run] {
+  var tiles = 0
+  for at, run in runs {
+    if run.catches is not :all { tiles += run.to - run.from }
+    if tiles > max_tested_tiles { return runs[..at] }
+  }
+
+  runs
 }
 
 // Some of a tile's records.
