@@ -17,6 +17,7 @@ const count = 1 << 22
 
 fn main() {
   [name] = Env.args() else fail Usage {}
+  if name == "charts" { return remove_charts() }
   scribble(Spread.all.first_where(spread => name == spread.name) else fail Usage {})
 }
 
@@ -63,4 +64,31 @@ fn scribble(spread: Spread) {
   board.draw("loop", "chart", :lasso(path))
   board.draw("loop", "chart", :lasso(path.map(point => Point { ..point, y: point.y + 1.0 })))
   expect_growth_within(100, before)
+}
+
+// With each chart fewer, a larger change fits in what's kept. Each change here just does. Beyond
+// the README's 80 MB, this allows for the changes that are returned.
+fn remove_charts() {
+  var board = Dashboard.new(count)
+  along = Scale.linear((0.0, 1.0), (0.0, 1.0))
+  charts = 16
+  for chart in 0..charts {
+    board.add_column("{chart}", List.filled_by(count, record => if chart == 0 {
+      F64(record / 4096)
+    } else {
+      0.0
+    }))
+
+    axis = Axis { column: "{chart}", scale: along }
+    board.add_chart("{chart}", axis, axis)
+  }
+
+  before = peak_megabytes()
+  for left in reverse 1..=charts {
+    board.draw("range", "0", :x_range(0.0, F64(count / 4096 / left - 1)))
+    board.clear("range")
+    board.remove_chart("{left - 1}")
+  }
+
+  expect_growth_within(160, before)
 }
