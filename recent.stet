@@ -45,6 +45,9 @@ pub type Recent {
     @pieces[number].is_of(@sources, @change, number, @piece_count)
   }
 
+  // It's within its limit, even with no sources.
+  claim (@change.entered.size + @change.left.size) * max(@sources.size, 1) <= @limit
+
 // It won't take another column for one of the chart's.
 pub spec fn Recent.agrees_with(self, chart: Chart) -> Bool {
   every kept in @sources { kept.agrees_with(chart.x) and kept.agrees_with(chart.y) }

@@ -17,7 +17,7 @@ const count = 1 << 22
 
 fn main() {
   [name] = Env.args() else fail Usage {}
-  if name == "charts" { return remove_charts() }
+  if name == "adding" or name == "removing" { return change_charts(is_adding: name == "adding") }
   scribble(Spread.all.first_where(spread => name == spread.name) else fail Usage {})
 }
 
@@ -66,29 +66,35 @@ fn scribble(spread: Spread) {
   expect_growth_within(100, before)
 }
 
-// With each chart fewer, a larger change fits in what's kept. Each change here just does. Beyond
-// the README's 80 MB, this allows for the changes that are returned.
-fn remove_charts() {
-  var board = Dashboard.new(count)
-  along = Scale.linear((0.0, 1.0), (0.0, 1.0))
-  charts = 16
-  for chart in 0..charts {
-    board.add_column("{chart}", List.filled_by(count, record => if chart == 0 {
-      F64(record / 4096)
-    } else {
-      0.0
-    }))
+const most_charts = 16
 
-    axis = Axis { column: "{chart}", scale: along }
-    board.add_chart("{chart}", axis, axis)
+// Each change is just small enough to be kept, which depends on the number of charts. Beyond the
+// README's 80 MB, this allows for the changes that are returned.
+fn change_charts(is_adding: Bool) {
+  var board = Dashboard.new(count)
+  for number in 0..most_charts {
+    values = List.filled_by(count, record => if number == 0 { F64(record / 4096) } else { 0.0 })
+    board.add_column("{number}", values)
+    add_strip(edit board, number)
+  }
+
+  if is_adding {
+    for number in 0..most_charts { board.remove_chart("{number}") }
   }
 
   before = peak_megabytes()
-  for left in reverse 1..=charts {
-    board.draw("range", "0", :x_range(0.0, F64(count / 4096 / left - 1)))
+  for step in 0..most_charts {
+    charts = if is_adding { step + 1 } else { most_charts - step }
+    if is_adding { add_strip(edit board, charts - 1) }
+    board.draw("range", "0", :x_range(0.0, F64(count / 4096 / charts - 1)))
     board.clear("range")
-    board.remove_chart("{left - 1}")
+    if not is_adding { board.remove_chart("{charts - 1}") }
   }
 
   expect_growth_within(160, before)
+}
+
+fn add_strip(edit board: Dashboard, number: Int) {
+  axis = Axis { column: "{number}", scale: Scale.linear((0.0, 1.0), (0.0, 1.0)) }
+  board.add_chart("{number}", axis, axis)
 }
