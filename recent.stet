@@ -120,8 +120,10 @@ fn Recent.keep(edit self, change: Change, all_charts: Map<Text, Chart>) -> Bool 
   }
 
   count = change.entered.size + change.left.size
-  if count * sources.size > @limit { return false }
+  if count * max(sources.size, 1) > @limit { return false }
 
+  // The lists' room suits one number of sources. Under several, it would add up beyond the limit.
+  if sources.size != @sources.size { @pieces.clear() }
   @change = change
   piece_count = min(count.ceil_div(4 * row_size), max_pieces)
   @piece_count = piece_count
