@@ -176,6 +176,13 @@ test "nor does it pick up a record that was just outside" {
   expect board.draw("brush", "strip", :x_range(left, 500.0)) == Change {}
 }
 
+test "a tiny lasso catches what it goes around" {
+  var board = strip_of([0.0, 1.0], linear())
+  path =
+    [(-1.0, -1.0), (1.0, -1.0), (0.0, 1.0)].map(((x, y)) => Point { x: 1e-170 * x, y: 1e-170 * y })
+  expect board.draw("loop", "strip", :lasso(path)) == Change { entered: [0] }
+}
+
 test "a bad shape is refused, and the selection stays" {
   var board = shop()
   board.draw("brush", "sizes", :x_range(10.0, 20.0))
