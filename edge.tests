@@ -54,10 +54,12 @@ fn is_circled(path: [Spot], spot: Spot) -> Bool? {
 }
 
 test "a lasso of any size catches what it goes around" (path: List<Spot>, spots: List<Spot>) {
-  unit = 2.0.powi(each(-480, 0, 480))
-  edges = difference(none, :lasso(path.map(((x, y)) => at(unit * F64(x), unit * F64(y)))))
+  // Each axis has its own unit, from the smallest float up to the largest that's in range.
+  powers = [-1074, -800, -540, -480, -3, 0, 480, 491]
+  (wide, high) = (1.0.ldexp(each(powers)), 1.0.ldexp(each(powers)))
+  edges = difference(none, :lasso(path.map(((x, y)) => at(wide * F64(x), high * F64(y)))))
   for (x, y) in spots {
     is_inside = is_circled(path, (x, y)) else continue
-    expect (edges.count(edge => edge.catches(unit * F64(x), unit * F64(y))) % 2 == 1) == is_inside
+    expect (edges.count(edge => edge.catches(wide * F64(x), high * F64(y))) % 2 == 1) == is_inside
   }
 }
