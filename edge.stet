@@ -5,7 +5,7 @@
 
 part proofs/edge
 
-import ./shape { Point, Shape, crossings }
+import ./shape { Point, Shape, crossings, doublings }
 
 const infinity = F64.infinity()
 
@@ -16,7 +16,9 @@ pub data Edge { x: F64, y: F64, run: F64, rise: F64, min_y: F64, max_y: F64 }
 fn Edge.between(a: Point, b: Point) -> Edge {
   (first, last) = if a.y < b.y { (a, b) } else { (b, a) }
   Point { x, y } = first
-  Edge { x, y, run: last.x - x, rise: last.y - y, min_y: y, max_y: last.y }
+  (run, rise) = (last.x - x, last.y - y)
+  power = doublings(run, rise)
+  Edge { x, y, run: run.ldexp(power), rise: rise.ldexp(power), min_y: y, max_y: last.y }
 }
 
 // Any of the three may be infinite.

@@ -60,10 +60,18 @@ fn crossings(points: [Point], from: Point) -> Int {
     b = points[if at == 0 { points.size - 1 } else { at - 1 }]
     if (a.y <= from.y) == (b.y <= from.y) { continue }
     (p, q) = if a.y <= from.y { (a, b) } else { (b, a) }
-    if (from.x - p.x) * (q.y - p.y) < (from.y - p.y) * (q.x - p.x) { count += 1 }
+    if is_left_of(from.x - p.x, from.y - p.y, q.x - p.x, q.y - p.y) { count += 1 }
   }
 
   count
+}
+
+fn is_left_of(x: F64, y: F64, run: F64, rise: F64) -> Bool {
+  if (x * rise).abs() + (y * run).abs() > 1e-290 { return x * rise < y * run }
+
+  // Both products may have underflowed, and won't for a longer side in the same direction.
+  (_, exponent) = max(run.abs(), rise).frexp()
+  x * rise.ldexp(500 - exponent) < y * run.ldexp(500 - exponent)
 }
 
 fn is_between(value: F64, a: F64, b: F64) -> Bool { a <= value <= b or b <= value <= a }

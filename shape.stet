@@ -29,9 +29,15 @@ pub spec fn crossings(points: [Point], pixel: Point, sides: Int) -> Int {
 }
 
 pub spec fn crosses(from: Point, to: Point, pixel: Point) -> Bool {
+  (run, rise) = (to.x - from.x, to.y - from.y)
+  power = doublings(run, rise)
   from.y <= pixel.y < to.y
-    and (pixel.x - from.x) * (to.y - from.y) < (pixel.y - from.y) * (to.x - from.x)
+    and (pixel.x - from.x) * rise.ldexp(power) < (pixel.y - from.y) * run.ldexp(power)
 }
+
+// Returns how often to double a side to make it about as long as the longest can be. That rounds
+// nothing, and keeps the products in its test from underflowing.
+pub inline fn doublings(run: F64, rise: F64) -> Int { 500 - max(run.abs(), rise.abs()).frexp().1 }
 
 // A lasso's test multiplies two distances, and beyond this limit that could overflow.
 pub const max_pixel = 1e150
