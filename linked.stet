@@ -100,6 +100,11 @@ pub type Dashboard {
   claim @recent.change.is_below(@record_count)
   claim every kept in @recent.sources { @columns.has(kept.column) }
 
+  // Its records, and how its selections combine, are those that it was made with.
+  claim every pub method {
+    @record_count == old @record_count and @combine == old @combine
+  }
+
   // Any other call has no change to report, so it mustn't make one.
   claim every pub method except [draw, clear, remove_chart] {
     identical(@selections, old @selections) and identical(@highlighted, old @highlighted)
@@ -114,6 +119,13 @@ spec fn Dashboard.feeds(self, column: Text, source: Source) -> Bool {
 
 pub fn Dashboard.new(record_count: Int, combine: Combine = :intersection) -> Dashboard
     fails Problem {
+  claim succeeds == (0 <= record_count <= 1 << 32)
+  claim if succeeds {
+    result.record_count == record_count and result.combine == combine
+  }
+
+  claim if succeeds { result.charts.is_empty() and result.selections.is_empty() }
+
   if not 0 <= record_count <= max_records { fail :bad_record_count(record_count) }
   Dashboard { record_count, combine, highlighted: Mask.new(record_count) }
 }
@@ -288,6 +300,10 @@ pub fn Dashboard.clear(edit self, name: Str) -> ignorable Change {
 
 // Returns the records that one selection holds, whatever the others do.
 pub fn Dashboard.selection(self, name: Str) -> read Mask? {
+  // This is the very mask that goes into the highlight.
+  claim (result is not none) == @selections.has(name)
+  claim if result is some(caught) { identical(caught, @selections[name].caught) }
+
   // No shape catches a record that its chart can't show.
   claim if result is some(caught) {
     every record: Record {

@@ -110,18 +110,28 @@ pub type Scale { pub readonly kind: Kind, low: F64, high: F64, start: F64, end: 
 
 Scale is Equal
 
+pub spec fn Scale.spans(self, domain: (F64, F64), pixels: (F64, F64)) -> Bool {
+  @position(domain.0) == pixels.0 and @position(domain.1) == pixels.1
+}
+
 // The domain's first value is drawn at the first pixel, and its second at the second. Either pair
 // may run backward.
 pub fn Scale.linear(domain: (F64, F64), pixels: (F64, F64)) -> Scale fails ScaleError {
+  claim if succeeds { result.kind == :linear and result.spans(domain, pixels) }
+
   checked_scale(:linear, domain, pixels)
 }
 
 pub fn Scale.log(domain: (F64, F64), pixels: (F64, F64)) -> Scale fails ScaleError {
+  claim if succeeds { result.kind == :log and result.spans(domain, pixels) }
+
   checked_scale(:log, domain, pixels)
 }
 
 // A time scale's column holds milliseconds since the start of 1970.
 pub fn Scale.time(domain: (Moment, Moment), pixels: (F64, F64)) -> Scale fails ScaleError {
+  claim if succeeds { result.kind == :time }
+
   checked_scale(:time, (float_ms(domain.0), float_ms(domain.1)), pixels)
 }
 
@@ -130,6 +140,8 @@ fn float_ms(moment: Moment) -> F64 {
 }
 
 fn checked_scale(kind: Kind, domain: (F64, F64), pixels: (F64, F64)) -> Scale fails ScaleError {
+  claim if succeeds { result.kind == kind and result.spans(domain, pixels) }
+
   if not (kind.can_show(domain.0) and kind.can_show(domain.1)) { fail :domain_not_showable }
   (first, second) = (kind.transform(domain.0), kind.transform(domain.1))
   if first == second { fail :empty_domain }
