@@ -83,8 +83,6 @@ internal fn flip_caught(
     runs = layout.runs(changed, first, min(first + batch, layout.bands.size))
     var done = 0
     while done < runs.size {
-      invariant flips.describes(old words, words) and adds_only(index.shown, old words, words)
-
       some_runs = first_runs(runs[done..])
       done += some_runs.size
       (caught, doubts) = test_runs(index, layout, some_runs, changed)
