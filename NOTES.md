@@ -13,6 +13,16 @@
   then hold records that its chart can't show. Add another chart.
 - **May the data change?** The spec only has shapes and scales change, so a dashboard's records are
   fixed. Columns can be added, but not edited.
+- **Must drawing an outline again give exactly the same records?** Here a drawn shape always catches
+  what's inside it now, so it may not. A lasso can gain or lose a record that's on a side, and
+  reversing an axis swaps the borders that it includes. A box or a range can gain a record that the
+  zoom has put on its border. The alternative is for `draw` to keep the old records when it's given
+  the outline unchanged, which bends rule 1 and doesn't help once the shape is dragged.
+- **Do pixels far beyond any screen have to be exact?** Here they're as floats give them. A record
+  within about 1e-16 of a lasso side's length from that side may fall either way, which is a pixel
+  for a side of 1e16. A record that's more than 1e154 pixels from its chart may be given an infinite
+  position. The alternatives are exact arithmetic, which is slower, or refusing such shapes and
+  scales.
 
 ## Rules that must always hold
 1. After any series of drags, the selected records are exactly those that a plain full
@@ -30,7 +40,6 @@
   empties an intersection until it's cleared.
 - Clearing a selection that doesn't exist does nothing.
 - A scale with no width, as a hidden chart might have, is refused. Keep the chart's last scales.
-- A record that's more than 1e154 pixels from its chart, where no shape reaches, may be given an
-  infinite position.
-- A lasso that's smaller than about 1e-150 pixels may miss what it goes around, as its test
-  underflows.
+- So is a scale whose domain's width times its pixels' is beyond about 1e308, or under 1e-308.
+- The outline of a box or a range stops at 1e150 pixels. A lasso's doesn't, so after a zoom that
+  takes it past that, `draw` refuses it and the selection stays.

@@ -59,6 +59,9 @@ A shape is `:box(corner, corner)`, `:x_range(a, b)`, `:y_range(a, b)` or `:lasso
 ranges include their borders. A lasso follows the even-odd rule, and includes only its borders on
 the sides of smaller x and y. A shape's pixels have to be within 1e150 of zero.
 
+A zoom never changes a selection, but drawing its outline makes a new one. A box's or a range's
+outline keeps its records. A lasso's is rounded, so it may gain or lose a record that's on a side.
+
 A chart can't show a record if either value is NaN or infinite, is zero or less on a logarithmic
 scale, or is over 18,000 years from 1970 on a time scale. A record that's only out of view still
 has a position, so clip what you draw.
@@ -89,7 +92,8 @@ fifth or more. To time your machine, run `stet build bench/main.stet -o tmp/benc
 | Start a selection with that whole lasso | 4,000,000 | 16 ms |
 | Get all of a chart's highlights | 4,000,000 | 25 ms |
 
-A selection's first move after a zoom or a resize costs as much as starting it.
+A selection's first move after a zoom or a resize costs as much as starting it. A few stray values,
+such as 999999, make the bytes of their strip useless, so a shape is slower where it crosses that.
 
 bench/session.stet plays a whole session on six charts, with 11,000 moves, and reads back all that a
 caller would draw. It takes 11 to 13 s, and its memory peaks at 900 MB, of which 200 MB is one
@@ -117,6 +121,10 @@ Proved:
   passed to `add_column`. That includes answers from what's kept of the last change.
 - **Zooming.** `rescale` accepts any scales of the chart's kinds. It leaves every selection, the
   highlight, the chart's counts and the other charts as they were.
+- **Outlines of boxes and ranges.** After any zoom, `draw` accepts one. It goes around every value
+  that the shape did, unless that's now beyond 1e150 pixels, and any other is right on its border.
+- **Scales.** Each has the kind that was asked for. A linear or logarithmic one draws each end of
+  its domain at the pixel that it was given.
 - **Other calls.** Drawing or clearing one selection leaves the others as they were, and moves
   nothing on any chart. A refused `add_column`, `add_chart`, `remove_chart`, `rescale` or `draw`
   changes nothing.
@@ -124,7 +132,8 @@ Proved:
 That a selection holds exactly the records inside its shape is **only tested**. These parts of it
 are proved:
 - The edges of a change (step 1 above) catch just the finite pixels that one of its two shapes does
-  and the other doesn't. For a lasso, that's by the even-odd rule as floats work it out.
+  and the other doesn't. For a lasso, that's by the even-odd rule as floats work it out, with each
+  side lengthened to avoid underflow. That the lengthening does no harm is only tested.
 - Rounding never reverses the order of two values' pixels, or on a logarithmic scale of two
   logarithms' pixels. So whatever is between a tile's ends is drawn between them.
 - A sweep reports each block that it changed, and no strip has more tiles than its buffer holds.
@@ -136,13 +145,17 @@ Only tested:
 - Selections are exactly those of a plain full recalculation (plain.tests), through random drags and
   zooms over data with ties and extremes.
 - So is every answer of the optimized build, but for outlines, through 15 calls on about 16.8 million
-  records, in four shards and in eight (check/main.stet). The limit of 2^32 records hasn't been run.
+  records, in four shards and in eight (check/main.stet). No chart has been run at the limit of 2^32
+  records, whose column alone takes 32 GB.
 - A tile's bytes never give a wrong answer, even on scales that round, overflow or underflow badly,
   and placing a record uses under a 64th of the slack that's allowed for it.
 - A scale's `position` is within rounding of what exact arithmetic gives (exact.tests), taking
-  `log10` on trust. A lasso agrees with a count in whole numbers, except on its border.
+  `log10` on trust. A lasso of any size agrees with a count in whole numbers, except on its
+  border.
 - Bad scales, and shapes that are out of range, are refused.
 - The session's answers are those that the package gave before it was tuned: all of them on a
   million records, and a sample on ten million.
-- Outlines follow a zoom. They're rounded, so drawing one again may change a record that's on its
-  very border.
+- A lasso's outline follows a zoom, to within rounding. If a box's or a range's border was on a
+  value, its outline only gains one that's now drawn on the same pixel as a value that it held.
+- A long scribble takes little memory, even beside stray values, and what's kept of the last change
+  stays small as charts come and go (check/memory.stet).
