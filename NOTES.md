@@ -1,28 +1,7 @@
 # Notes
 
 ## Open questions
-- **Is a record that's zoomed out of view one that "a scale can't show"?** Here it isn't, since
-  zooming would then change a selection. It keeps its position, outside the chart's pixels, and a
-  shape that reaches there catches it. A scale can't show a NaN or an infinity, zero or less on a
-  logarithmic scale, or a number that isn't a date on a time scale.
-- **How do several selections combine?** The spec doesn't say. By default a record lights up when
-  every selection holds it, as in cross-filtering. A dashboard can be made to use their union.
-- **What's inside a lasso that crosses itself?** Here it's the even-odd rule, as in most charting
-  tools, so an area that's circled twice is outside.
-- **May a chart switch between linear and logarithmic?** Not in place, because a selection could
-  then hold records that its chart can't show. Add another chart.
-- **May the data change?** The spec only has shapes and scales change, so a dashboard's records are
-  fixed. Columns can be added, but not edited.
-- **Must drawing an outline again give exactly the same records?** Here a drawn shape always catches
-  what's inside it now, so it may not. A lasso can gain or lose a record that's on a side, and
-  reversing an axis swaps the borders that it includes. A box or a range can gain a record that the
-  zoom has put on its border. The alternative is for `draw` to keep the old records when it's given
-  the outline unchanged, which bends rule 1 and doesn't help once the shape is dragged.
-- **Do pixels far beyond any screen have to be exact?** Here they're as floats give them. A record
-  within about 1e-16 of a lasso side's length from that side may fall either way, which is a pixel
-  for a side of 1e16. A record that's more than 1e154 pixels from its chart may be given an infinite
-  position. The alternatives are exact arithmetic, which is slower, or refusing such shapes and
-  scales.
+None.
 
 ## Rules that must always hold
 1. After any series of drags, the selected records are exactly those that a plain full
@@ -33,13 +12,36 @@
 5. If I apply what entered and left to what I had, I get what's highlighted now. Nothing is
    reported that didn't change.
 6. A call that's refused changes nothing.
+7. After any calls, each of a histogram's counts is what a plain recount finds, with every record in
+   exactly one of a bin, outside and unshown.
+8. If I repaint just the listed bins whenever selections change, every bar is right, and none was
+   repainted needlessly.
+9. Picking bins selects exactly the records that their totals count.
 
 ## Other rules
-- Drawing a selection on another chart moves it there, and its old shape is forgotten.
-- A shape that catches nothing, such as a lasso of under three points, is still a selection. It
-  empties an intersection until it's cleared.
-- Clearing a selection that doesn't exist does nothing.
+- A record that's zoomed out of view isn't one that "a scale can't show". It keeps its position,
+  outside the chart's pixels, and a shape that reaches there catches it. A scale can't show a NaN or
+  an infinity, zero or less on a logarithmic scale, or a number that isn't a date on a time scale.
+- By default a record lights up when every selection holds it. A dashboard can use their union.
+- A lasso follows the even-odd rule, so an area that's circled twice is outside.
+- A chart can't switch between kinds of scale, such as linear and logarithmic. Add another chart.
+- A dashboard's records are fixed. Columns can be added, but not edited.
+- A drawn shape always catches what's inside it now, even if it's an outline that's drawn again. A
+  lasso can then gain or lose a record that's on a side, and reversing an axis swaps the borders
+  that it includes. A box or a range can gain a record that the zoom has put on its border.
+- Pixels far beyond any screen are as floats give them. A record within about 1e-16 of a lasso
+  side's length from that side may fall either way, which is a pixel for a side of 1e16. A record
+  that's more than 1e154 pixels from its chart may be given an infinite position.
+- Drawing a selection on another chart moves it there, and its old shape is forgotten. So does
+  picking it from another chart's histogram.
+- A shape that catches nothing, such as a lasso of under three points, is still a selection, and so
+  is a pick of empty bins. It empties an intersection until it's cleared.
+- Clearing a selection that doesn't exist only empties the lists of changed bins.
 - A scale with no width, as a hidden chart might have, is refused. Keep the chart's last scales.
 - So is a scale whose domain's width times its pixels' is beyond about 1e308, or under 1e-308.
-- The outline of a box or a range stops at 1e150 pixels. A lasso's doesn't, so after a zoom that
-  takes it past that, `draw` refuses it and the selection stays.
+- The outline of a box, a range or picked bins stops at 1e150 pixels. A lasso's doesn't, so after a
+  zoom that takes it past that, `draw` refuses it and the selection stays.
+- The outline of picked bins gives the pixels of their lowest edges first, whichever way the scales
+  run and whichever bin was named first.
+- A histogram's new edges replace all of the old ones, so bars can become a heat map, or the
+  reverse. An empty list of edges is refused as too few, and doesn't stand for an axis without any.
