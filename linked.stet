@@ -1,4 +1,4 @@
-// Keeps box, range and lasso selections consistent among charts of the same records.
+// Keeps selections and histograms consistent among charts of the same records.
 
 pub module
 
@@ -6,7 +6,9 @@ part proofs/linked
 
 import ./backdrop as backdrops { Backdrop, are_lit }
 import ./chart as charts { Chart, look_alike }
+import ./grid as grids { Grid }
 import ./highlight
+import ./histogram as histograms { Histogram }
 import ./mask
 import ./recent { Recent }
 import ./scale { View }
@@ -14,6 +16,7 @@ import ./selection as selections { Selection }
 import ./shape as shapes
 import ./source { Source }
 import ./table { Columns }
+import ./tally
 
 pub type Record = mask.Record
 pub type Mask = mask.Mask
@@ -26,6 +29,10 @@ pub type Combine = highlight.Combine
 pub type Change = highlight.Change
 pub type Counts = charts.Counts
 pub type Positions = charts.Positions
+pub type Edges = grids.Edges
+pub type EdgeError = grids.EdgeError
+pub type Tally = tally.Tally
+pub type Tallies = tally.Tallies
 
 // A column's name, and the scale that draws it.
 pub data Axis { column: Text, scale: Scale }
@@ -40,6 +47,8 @@ pub type Problem =
   | no_record(Record)
   | scale_kind_changed
   | shape_out_of_range
+  | no_histogram(Text)
+  | bad_edges(EdgeError)
 
 Problem is Shown {
   fn text(self) -> Text {
@@ -52,6 +61,8 @@ Problem is Shown {
       :no_record(record) => "there's no record {record}"
       :scale_kind_changed => "a chart's scales can't change their kind"
       :shape_out_of_range => "a shape's pixels have to be numbers within {shapes.max_pixel} of zero"
+      :no_histogram(name) => "there's no histogram named {name}"
+      :bad_edges(reason) => "{reason}"
     }
   }
 }
@@ -59,7 +70,7 @@ Problem is Shown {
 // A Record has 32 bits.
 const max_records = 1 << 32
 
-// Columns, charts and selections each have their own set of names.
+// Columns, charts, selections and histograms each have their own set of names.
 pub type Dashboard {
   pub readonly record_count: Size,
   pub readonly combine: Combine,
@@ -68,6 +79,7 @@ pub type Dashboard {
   columns: Columns = Columns.new(),
   charts: Map<Text, Chart> = Map(),
   selections: Map<Text, Selection> = Map(),
+  histograms: Map<Text, Histogram> = Map(),
   backdrop: Backdrop? = none,
   recent: Recent = Recent.new(),
 }
@@ -171,7 +183,7 @@ pub fn Dashboard.add_chart(edit self, name: Str, x: Axis, y: Axis) fails Problem
   @charts[name] = Chart.new(xs, ys, View { x: x.scale, y: y.scale }, @record_count, @highlighted)
 }
 
-// Removes a chart and the selections on it.
+// Removes a chart, and the selections and histograms on it.
 pub fn Dashboard.remove_chart(edit self, chart: Str) -> ignorable Change fails Problem {
   claim succeeds == (old @charts).has(chart) and not @charts.has(chart)
   claim every name, was in old @charts {
@@ -194,6 +206,7 @@ pub fn Dashboard.remove_chart(edit self, chart: Str) -> ignorable Change fails P
   if not @charts.has(chart) { fail :no_chart(chart) }
   _ = @charts.swap_remove(chart)
   @selections.retain((_, each_selection) => each_selection.chart != chart)
+  @histograms.retain((_, histogram) => histogram.chart != chart)
   @backdrop = none
   change = backdrops.refresh_all(edit @highlighted, @combine, @selections)
   proof highlight_is_below(@highlighted.words, @combine, @selections, @charts, @record_count)
@@ -226,6 +239,28 @@ pub fn Dashboard.rescale(edit self, chart: Str, x: Scale, y: Scale) fails Proble
   view = View { x, y }
   if not target.can_use(view) { fail :scale_kind_changed }
   target.set_view(view)
+}
+
+// Adds a histogram or a heat map to a chart, and counts its records.
+pub fn Dashboard.add_histogram(edit self, name: Str, chart: Str, take edges: Edges) fails Problem {
+  if @histograms.has(name) { fail :name_taken(name) }
+  @histograms[name] = @new_histogram(chart, edges)
+}
+
+// Replaces all of a histogram's edges, and counts its records again.
+pub fn Dashboard.set_edges(edit self, histogram: Str, take edges: Edges) fails Problem {
+  @histograms[histogram] = @new_histogram(@histogram_named(histogram).chart, edges)
+}
+
+fn Dashboard.new_histogram(self, chart: Str, take edges: Edges) -> Histogram fails Problem {
+  target = @chart_named(chart)
+  grid = Grid.new(edges, target.view) catch reason { fail :bad_edges(reason) }
+  Histogram.new(chart, target, grid)
+}
+
+pub fn Dashboard.remove_histogram(edit self, histogram: Str) fails Problem {
+  if not @histograms.has(histogram) { fail :no_histogram(histogram) }
+  @histograms.swap_remove(histogram)
 }
 
 // Starts a selection, or replaces its shape. Call it for each move of the pointer, with the whole
@@ -354,6 +389,11 @@ pub fn Dashboard.counts(self, chart: Str) -> Counts fails Problem {
   @chart_named(chart).counts(@highlighted)
 }
 
+// Lends a histogram's counts, in constant time.
+pub fn Dashboard.histogram(self, name: Str) -> read Tallies fails Problem {
+  @histogram_named(name).tallies
+}
+
 // Returns the highlighted records that a chart can show, in ascending order, with their positions.
 pub fn Dashboard.highlights(self, chart: Str) -> Positions fails Problem {
   claim succeeds == @charts.has(chart)
@@ -413,4 +453,8 @@ pub fn Dashboard.positions_of(self, chart: Str, records: [Record]) -> Positions 
 
 fn Dashboard.chart_named(self, name: Str) -> read Chart fails Problem {
   @charts.get(name) else fail :no_chart(name)
+}
+
+fn Dashboard.histogram_named(self, name: Str) -> read Histogram fails Problem {
+  @histograms.get(name) else fail :no_histogram(name)
 }

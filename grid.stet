@@ -1,0 +1,68 @@
+// A histogram's edges, and which of its bins some values are in.
+
+import ./scale { Kind, View }
+
+// Edges are in a column's own values. Giving them for both axes makes a heat map.
+pub data Edges { x: List<F64>? = none, y: List<F64>? = none }
+
+pub const max_bins = 1 << 20
+
+pub type EdgeError = no_axis | too_few | not_showable | not_rising | too_many_bins
+
+EdgeError is Shown {
+  fn text(self) -> Text {
+    match self {
+      :no_axis => "a histogram needs edges for at least one axis"
+      :too_few => "an axis with edges needs at least two"
+      :not_showable => "each edge has to be a value that its axis's scale can show"
+      :not_rising => "each edge has to be greater than the one before it"
+      :too_many_bins => "a histogram has at most {max_bins} bins"
+    }
+  }
+}
+
+// Edges that have been checked. Bins are numbered row by row, and an axis without edges is one bin
+// wide.
+pub type Grid { pub readonly edges: Edges, pub readonly bin_count: Int }
+
+pub fn Grid.new(take edges: Edges, view: View) -> Grid fails EdgeError {
+  if edges.x is none and edges.y is none { fail :no_axis }
+  if edges.x is some(xs) { check_axis(xs, view.x.kind) }
+  if edges.y is some(ys) { check_axis(ys, view.y.kind) }
+  (columns, rows) = (bins_along(edges.x), bins_along(edges.y))
+  if columns > max_bins / rows { fail :too_many_bins }
+  Grid { edges, bin_count: columns * rows }
+}
+
+fn check_axis(edges: [F64], kind: Kind) fails EdgeError {
+  if edges.size < 2 { fail :too_few }
+  if not edges.all(edge => kind.can_show(edge)) { fail :not_showable }
+  for at in 1..edges.size {
+    if edges[at - 1] >= edges[at] { fail :not_rising }
+  }
+}
+
+inline fn bins_along(axis: List<F64>?) -> Int {
+  if axis is some(edges) { edges.size - 1 } else { 1 }
+}
+
+// Returns the bin that holds a record's values, if any does.
+pub inline fn Grid.bin_of(self, x: F64, y: F64) -> Int? {
+  (column, row) = (try bin_along(@edges.x, x), try bin_along(@edges.y, y))
+  row * bins_along(@edges.x) + column
+}
+
+inline fn bin_along(axis: List<F64>?, value: F64) -> Int? {
+  edges = axis else return 0
+  if not edges[0] <= value <= edges[edges.size - 1] { return none }
+
+  // Records come in no order, so this search has no branch for a processor to guess.
+  var first = 0, size = edges.size - 1
+  while size > 1 {
+    half = size / 2
+    first += half * Int(edges[first + half] <= value)
+    size -= half
+  }
+
+  first
+}

@@ -1,0 +1,133 @@
+import ./grid { EdgeError, Edges }
+import ./linked { Axis, Dashboard }
+import ./scale { Scale }
+import ./tally { Tally }
+
+fn km() -> Axis {
+  Axis { column: "km", scale: Scale.linear((0.0, 8.0), (0.0, 800.0)) }
+}
+
+fn fare() -> Axis {
+  Axis { column: "fare", scale: Scale.log((1.0, 1000.0), (600.0, 0.0)) }
+}
+
+fn trips(combine: linked.Combine = :intersection) -> Dashboard {
+  var board = Dashboard.new(8, combine)
+  board.add_column("km", [0.0, 1.0, 2.0, 2.0, 4.0, 6.0, 7.0, F64.nan()])
+  board.add_column("fare", [10.0, 0.0, 10.0, 100.0, 100.0, 1000.0, 100.0, 100.0])
+  board.add_chart("strip", km(), km())
+  board.add_chart("fares", fare(), fare())
+  board.add_chart("scatter", km(), fare())
+  board.add_histogram("bars", "strip", Edges { x: [0.0, 2.0, 4.0, 6.0] })
+  board.add_histogram("grid", "scatter", Edges { x: [0.0, 4.0, 8.0], y: [1.0, 100.0, 1000.0] })
+  board
+}
+
+fn only_fares(take values: List<F64>, axis: Axis) -> Dashboard {
+  var board = Dashboard.new(values.size)
+  board.add_column(axis.column, values)
+  board.add_chart("fares", axis, axis)
+  board
+}
+
+// Writes one of a histogram's counts as "bins; outside; unshown".
+fn written(tallies: Tallies, count: fn(Tally) -> Int) -> Text {
+  bins = tallies.bins().map(bin => "{count(bin)}").join(" ")
+  "{bins}; {count(tallies.outside())}; {count(tallies.unshown())}"
+}
+
+fn totals(board: Dashboard, name: Str) -> Text { written(board.histogram(name), bin => bin.total) }
+
+// Edges at 1, 2, 3 and so on.
+fn whole_edges(bins: Size) -> List<F64> { List.filled_by(bins + 1, at => F64(at + 1)) }
+
+test "each record is in a bin, outside or unshown" {
+  board = trips(each(linked.Combine.all))
+  expect totals(board, "bars") == "2 2 2; 1; 1" and totals(board, "grid") == "2 0 1 3; 0; 2"
+}
+
+test "a record is unshown even if it's the axis without edges that can't show it" {
+  var board = trips()
+  board.add_histogram("scatter", "scatter", Edges { x: [0.0, 2.0, 4.0, 6.0] })
+  expect totals(board, "scatter") == "1 2 2; 1; 2"
+  board.set_edges("scatter", Edges { y: [10.0, 100.0, 101.0] })
+  expect totals(board, "scatter") == "2 3; 1; 2" and totals(board, "grid") == "2 0 1 3; 0; 2"
+}
+
+test "values beside an edge are compared exactly" {
+  var board = only_fares([100.0.nextafter(0.0), 100.0, 1000.0.nextafter(2000.0)], fare())
+  board.add_histogram("bars", "fares", Edges { y: [1.0, 100.0, 1000.0] })
+  expect totals(board, "bars") == "1 1; 1; 0"
+}
+
+test "the two zeros are one value, and edges may be as far apart as floats go" {
+  most = F64.max_value()
+  var board = only_fares([-most, -5e-324, -0.0, 0.0, most, F64.infinity()], km())
+  board.add_histogram("bars", "fares", Edges { x: [-most, each(0.0, -0.0), most] })
+  expect totals(board, "bars") == "2 3; 0; 1"
+}
+
+test "the last bin, outside and unshown stay apart however many bins there are" {
+  bins = each(65_534, 65_535, 65_536)
+  var board = only_fares([F64(bins + 1), 0.5, 0.5, 0.0, 0.0, 0.0], fare())
+  board.add_histogram("bars", "fares", Edges { x: whole_edges(bins) })
+  bars = board.histogram("bars")
+  expect (bars.bins()[bins - 1].total, bars.outside().total, bars.unshown().total) == (1, 2, 3)
+}
+
+test "a histogram goes with its chart, or by itself, and frees its name" {
+  var board = trips()
+  if each(true, false) { board.remove_chart("strip") } else { board.remove_histogram("bars") }
+  expect board.histogram("bars") fails :no_histogram("bars")
+  board.add_histogram("bars", "fares", Edges { x: [1.0, 10.0] })
+  expect totals(board, "bars") == "2; 5; 1" and totals(board, "grid") == "2 0 1 3; 0; 2"
+}
+
+test "bad names and edges are refused, and change nothing" {
+  var board = trips()
+  board.draw("near", "strip", :x_range(0.0, 150.0))
+  before = copy board
+
+  good = Edges { x: [0.0, 1.0] }
+  expect board.add_histogram("bars", "strip", good) fails :name_taken("bars")
+  expect board.add_histogram("new", "bars", good) fails :no_chart("bars")
+  expect board.set_edges("strip", good) fails :no_histogram("strip")
+  expect board.remove_histogram("near") fails :no_histogram("near")
+
+  cases: List<(Text, Edges, EdgeError)> = [
+    ("bars", Edges {}, :no_axis),
+    ("bars", Edges { x: [0.0, 2.0, 2.0] }, :not_rising),
+    ("bars", Edges { x: [-0.0, 0.0] }, :not_rising),
+    ("bars", Edges { y: [2.0, 1.0] }, :not_rising),
+    ("bars", Edges { x: [0.0] }, :too_few),
+    ("bars", Edges { ..good, y: List<F64>() }, :too_few),
+    ("bars", Edges { x: [0.0, F64.infinity()] }, :not_showable),
+    ("bars", Edges { x: [0.0, F64.nan(), 2.0] }, :not_showable),
+    ("grid", Edges { y: [0.0, 10.0] }, :not_showable),
+    ("grid", Edges { x: whole_edges(1025), y: whole_edges(1024) }, :too_many_bins),
+  ]
+
+  for (name, edges, reason) in cases {
+    expect board.set_edges(name, edges) fails :bad_edges(reason)
+    expect board.add_histogram("new", "scatter", edges) fails :bad_edges(reason)
+  }
+
+  expect board.histogram("new") fails :no_histogram("new")
+  expect board.selection("near")?.list() == [0, 1]
+  for name in ["bars", "grid"] { expect board.histogram(name) == before.histogram(name) }
+}
+
+test "a time scale refuses an edge that isn't a date" {
+  year = Scale.time((Moment.epoch(), Moment.epoch() + 24h * 365), (0.0, 800.0))
+  var board = only_fares([1.0], Axis { column: "start", scale: year })
+  expect board.add_histogram("bars", "fares", Edges { x: [0.0, 1e15] }) fails :bad_edges(
+    :not_showable
+  )
+}
+
+test "a heat map may have 1,024 by 1,024 bins" {
+  var board = trips()
+  board.set_edges("grid", Edges { x: whole_edges(1024), y: whole_edges(1024) })
+  bins = board.histogram("grid").bins()
+  expect bins.size == 1_048_576 and bins[999 * 1024 + 5].total == 1
+}
