@@ -34,3 +34,11 @@ pub inline fn Groups.of(self, record: Int) -> Int {
     :wide(numbers) => numbers[record]
   }
 }
+
+// A drag's records are scattered, so these reads are most of what it costs to count them.
+pub fn Groups.of_each(self, records: [Record]) -> List<u32> {
+  match self {
+    :narrow(numbers) => parallel.map(records, record => u32(numbers[record]))
+    :wide(numbers) => parallel.map(records, record => numbers[record])
+  }
+}

@@ -38,12 +38,49 @@ fn written(tallies: Tallies, count: fn(Tally) -> Int) -> Text {
 
 fn totals(board: Dashboard, name: Str) -> Text { written(board.histogram(name), bin => bin.total) }
 
+fn lit(board: Dashboard, name: Str) -> Text {
+  written(board.histogram(name), bin => bin.highlighted)
+}
+
+fn changed(board: Dashboard, name: Str) -> List<Int> { board.histogram(name).changed }
+
 // Edges at 1, 2, 3 and so on.
 fn whole_edges(bins: Size) -> List<F64> { List.filled_by(bins + 1, at => F64(at + 1)) }
 
 test "each record is in a bin, outside or unshown" {
   board = trips(each(linked.Combine.all))
   expect totals(board, "bars") == "2 2 2; 1; 1" and totals(board, "grid") == "2 0 1 3; 0; 2"
+}
+
+test "with no selection, nothing is highlighted or has changed" {
+  board = trips(each(linked.Combine.all))
+  expect lit(board, "bars") == "0 0 0; 0; 0" and lit(board, "grid") == "0 0 0 0; 0; 0"
+  expect changed(board, each("bars", "grid")) == []
+}
+
+test "selections on two charts narrow each other's histograms" {
+  var board = trips()
+  board.draw("near", "strip", :x_range(0.0, 150.0))
+  expect lit(board, "bars") == "2 0 0; 0; 0" and changed(board, "bars") == [0]
+  expect lit(board, "grid") == "1 0 0 0; 0; 1"
+
+  board.draw("price", "fares", :y_range(150.0, 250.0))
+  expect lit(board, "bars") == "0 0 0; 0; 0" and lit(board, "grid") == "0 0 0 0; 0; 0"
+}
+
+test "a bin that swaps one record for another hasn't changed, and a selection can move" {
+  var board = trips()
+  board.draw("price", "fares", :y_range(150.0, 250.0))
+  expect lit(board, "bars") == "0 1 1; 1; 1"
+  board.draw("price", "fares", :y_range(350.0, 450.0))
+  expect lit(board, "bars") == "1 1 0; 0; 0" and changed(board, "bars") == [0, 2]
+
+  board.draw("price", "strip", :x_range(0.0, 150.0))
+  expect lit(board, "bars") == "2 0 0; 0; 0"
+
+  board.clear("nothing")
+  expect lit(board, "bars") == "2 0 0; 0; 0"
+  expect changed(board, "bars") == [] and changed(board, "grid") == []
 }
 
 test "a record is unshown even if it's the axis without edges that can't show it" {

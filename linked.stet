@@ -212,6 +212,7 @@ pub fn Dashboard.remove_chart(edit self, chart: Str) -> ignorable Change fails P
   proof highlight_is_below(@highlighted.words, @combine, @selections, @charts, @record_count)
   proof highlight.stays_below(change, old @highlighted.words, @highlighted.words, @record_count)
   @recent.follow(change, proof_only(old @highlighted.words), @highlighted, edit @charts)
+  histograms.follow(edit @histograms, change)
   change
 }
 
@@ -255,7 +256,7 @@ pub fn Dashboard.set_edges(edit self, histogram: Str, take edges: Edges) fails P
 fn Dashboard.new_histogram(self, chart: Str, take edges: Edges) -> Histogram fails Problem {
   target = @chart_named(chart)
   grid = Grid.new(edges, target.view) catch reason { fail :bad_edges(reason) }
-  Histogram.new(chart, target, grid)
+  Histogram.new(chart, target, grid, @highlighted)
 }
 
 pub fn Dashboard.remove_histogram(edit self, histogram: Str) fails Problem {
@@ -310,6 +311,7 @@ pub fn Dashboard.draw(edit self, name: Str, chart: Str, take shape: Shape) -> ig
   proof highlight_is_below(@highlighted.words, @combine, @selections, @charts, @record_count)
   proof highlight.stays_below(change, old @highlighted.words, @highlighted.words, @record_count)
   @recent.follow(change, proof_only(old @highlighted.words), @highlighted, edit @charts)
+  histograms.follow(edit @histograms, change)
   change
 }
 
@@ -323,13 +325,18 @@ pub fn Dashboard.clear(edit self, name: Str) -> ignorable Change {
   claim result.leads(old @highlighted.words, @highlighted.words)
 
   proof highlight.nothing_changed(@highlighted.words)
-  if not @selections.has(name) { return Change {} }
+  if not @selections.has(name) {
+    histograms.forget_changes(edit @histograms)
+    return Change {}
+  }
+
   _ = @selections.swap_remove(name)
   @backdrop = none
   change = backdrops.refresh_all(edit @highlighted, @combine, @selections)
   proof highlight_is_below(@highlighted.words, @combine, @selections, @charts, @record_count)
   proof highlight.stays_below(change, old @highlighted.words, @highlighted.words, @record_count)
   @recent.follow(change, proof_only(old @highlighted.words), @highlighted, edit @charts)
+  histograms.follow(edit @histograms, change)
   change
 }
 

@@ -225,11 +225,15 @@ test "positions are the plain ones, across several batches" {
 // The plain dashboard decides what a shape catches when it's drawn, and never looks at it again.
 type PlainSelection { chart: Text, shape: Shape, caught: List<Bool> }
 
+// `painted` is what a caller last drew, and `changed` is the bins that it then had to repaint.
+type PlainHistogram { bins: plain.Histogram, painted: List<Tally>, changed: List<Int> = [] }
+
 type PlainBoard {
   size: Size,
   combine: Combine,
   charts: Map<Text, plain.Chart> = Map(),
   selections: Map<Text, PlainSelection> = Map(),
+  histograms: Map<Text, PlainHistogram> = Map(),
 }
 
 fn PlainBoard.highlighted(self) -> List<Record> {
@@ -237,6 +241,47 @@ fn PlainBoard.highlighted(self) -> List<Record> {
     votes = @selections.count((_, selected) => selected.caught[record])
     votes > 0 and (@combine == :union or votes == @selections.size)
   })
+}
+
+// Returns a tally for each bin, and then those of outside and unshown.
+fn PlainBoard.recount(self, bins: plain.Histogram) -> List<Tally> {
+  lit = Set.of(@highlighted())
+  var all = List.filled(bins.bin_count() + 2, Tally {})
+  for record in 0..@size {
+    at = match bins.group(@charts[bins.chart], record) {
+      :bin(bin) => bin
+      :outside => all.size - 2
+      :unshown => all.size - 1
+    }
+
+    all[at].total += 1
+    all[at].highlighted += Int(lit.has(Record(record)))
+  }
+
+  all
+}
+
+// Follows each call that draws, picks or clears a selection, or removes a chart.
+fn PlainBoard.repaint(edit self) {
+  for name in @histograms.keys() {
+    now = @recount(@histograms[name].bins)
+    edit shown = @histograms[name]
+    shown.changed =
+      List.filled_by(now.size - 2, bin => bin).filter(bin => now[bin] != shown.painted[bin])
+    shown.painted = now
+  }
+}
+
+fn expect_same_histograms(board: Dashboard, model: PlainBoard) {
+  for name in Plot.all.map(plot => plot.name) {
+    if model.histograms.get(name) is some(expected) {
+      found = board.histogram(name)
+      expect found.bins() + [found.outside(), found.unshown()] == model.recount(expected.bins)
+      expect found.changed == expected.changed
+    } else {
+      expect board.histogram(name) fails :no_histogram(_)
+    }
+  }
 }
 
 fn expect_same(board: Dashboard, model: PlainBoard) {
@@ -271,7 +316,16 @@ fn without(records: [Record], others: [Record]) -> List<Record> {
 
 type Brush = red | green | blue
 type Panel = top | bottom
-type Step = draw(Brush, Panel) | drag(Brush) | clear(Brush) | zoom(Panel) | replace_chart(Panel)
+type Plot = first | second | third
+
+type Step =
+  | draw(Brush, Panel)
+  | drag(Brush)
+  | clear(Brush)
+  | zoom(Panel)
+  | replace_chart(Panel)
+  | set_edges(Plot, Panel)
+  | remove_histogram(Plot)
 
 // Takes a step in both dashboards, and returns the change that the real one reported.
 fn take_step(
@@ -293,6 +347,7 @@ fn take_step(
     }
     :clear(brush) => {
       _ = model.selections.swap_remove(brush.name)
+      model.repaint()
       board.clear(brush.name)
     }
     :zoom(panel) => {
@@ -304,11 +359,45 @@ fn take_step(
     :replace_chart(panel) => {
       change = board.remove_chart(panel.name)
       model.selections.retain((_, selected) => selected.chart != panel.name)
+      model.histograms.retain((_, shown) => shown.bins.chart != panel.name)
+      model.repaint()
       model.charts[panel.name] = samples.chart(edit rng, model.size)
       board.add_plain(panel.name, model.charts[panel.name])
       change
     }
+    :set_edges(plot, panel) => {
+      set_edges_in_both(edit board, edit model, plot.name, panel, edit rng)
+      Change {}
+    }
+    :remove_histogram(plot) => {
+      if model.histograms.swap_remove(plot.name) is not none { board.remove_histogram(plot.name) }
+      Change {}
+    }
   }
+}
+
+// Adds the histogram to the panel, unless it's on a chart already.
+fn set_edges_in_both(
+  edit board: Dashboard,
+  edit model: PlainBoard,
+  name: Str,
+  panel: Panel,
+  edit rng: random.Rng,
+) {
+  chart: Text = model.histograms.get(name)?.bins.chart else panel.name
+  bins = samples.histogram(edit rng, chart, model.charts[chart])
+  edges = Edges {
+    x: if bins.x_edges.is_empty() { none } else { bins.x_edges },
+    y: if bins.y_edges.is_empty() { none } else { bins.y_edges },
+  }
+
+  if model.histograms.has(name) {
+    board.set_edges(name, edges)
+  } else {
+    board.add_histogram(name, chart, edges)
+  }
+
+  model.histograms[name] = PlainHistogram { bins, painted: model.recount(bins) }
 }
 
 fn draw_in_both(
@@ -320,6 +409,7 @@ fn draw_in_both(
 ) -> Change {
   caught = model.charts[chart].select(shape)
   model.selections[brush.name] = PlainSelection { chart, shape, caught }
+  model.repaint()
   board.draw(brush.name, chart, shape)
 }
 
@@ -341,6 +431,7 @@ fn expect_plain_steps(steps: [Step], combine: Combine, size: Size, seed: Int) {
     after = model.highlighted()
     expect change == Change { entered: without(after, before), left: without(before, after) }
     expect_same(board, model)
+    expect_same_histograms(board, model)
 
     // A change's positions are kept, and have to be right after a later zoom or new chart too.
     if change != (Change {}) { last_change = change }
@@ -373,6 +464,34 @@ test "that holds across several shards and pieces" {
   ]
 
   expect_plain_steps(steps, each(Combine.all), 9000, each(0..3))
+}
+
+// Most of these steps change the selections, so that histograms live through many changes.
+fn busy_steps(count: Size, seed: Int) -> List<Step> {
+  var rng = random.new(seed)
+  var steps: List<Step> = [:set_edges(:first, :top), :set_edges(:second, :bottom)]
+  for _ in 0..count {
+    (brush, panel) = (Brush.all[rng.below(3)], Panel.all[rng.below(2)])
+    steps.push(match rng.below(16) {
+      0 => :zoom(panel)
+      1 => :replace_chart(panel)
+      2 | 3 => :set_edges(Plot.all[rng.below(3)], panel)
+      4 | 5 => :clear(brush)
+      6..=10 => :draw(brush, panel)
+      else => :drag(brush)
+    })
+  }
+
+  steps
+}
+
+test "histograms agree with a recount through a long session" (combine: Combine, seed: u32) {
+  expect_plain_steps(busy_steps(30, seed), combine, [0, 1, 20, 64, 130][seed % 5], seed)
+}
+
+test "they do across several shards too" {
+  seed = each(0..3)
+  expect_plain_steps(busy_steps(12, seed), each(Combine.all), 9000, seed)
 }
 
 test "charts that share columns each get their own positions of a change" {

@@ -79,3 +79,28 @@ fn is_between(value: F64, a: F64, b: F64) -> Bool { a <= value <= b or b <= valu
 pub fn records_where(count: Size, is_in: fn(Int) -> Bool) -> List<u32> {
   List.filled_by(count, record => u32(record)).filter(record => is_in(record))
 }
+
+// An axis without edges has an empty list.
+pub data Histogram { chart: Text, x_edges: List<F64>, y_edges: List<F64> }
+
+pub type Group = bin(Int) | outside | unshown
+
+pub fn Histogram.width(self) -> Int { max(@x_edges.size - 1, 1) }
+pub fn Histogram.bin_count(self) -> Int { @width() * max(@y_edges.size - 1, 1) }
+
+pub fn Histogram.group(self, chart: Chart, record: Int) -> Group {
+  if chart.position(record) is none { return :unshown }
+  column = interval(@x_edges, chart.xs[record]) else return :outside
+  row = interval(@y_edges, chart.ys[record]) else return :outside
+  :bin(column + @width() * row)
+}
+
+fn interval(edges: [F64], value: F64) -> Int? {
+  if edges.is_empty() { return 0 }
+  if value == edges.last() { return edges.size - 2 }
+  for at in 1..edges.size {
+    if edges[at - 1] <= value < edges[at] { return at - 1 }
+  }
+
+  none
+}

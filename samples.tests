@@ -226,3 +226,24 @@ pub fn long_side_through_record(edit rng: Rng, on: Chart) -> Shape {
     Point { x: x + dy, y: y - dx },
   ])
 }
+
+// Returns a histogram for one axis of a chart or both, whose edges are often on or beside records.
+pub fn histogram(edit rng: Rng, name: Str, on: Chart) -> plain.Histogram {
+  (has_x, has_y) = one_of(edit rng, [(true, false), (false, true), (true, true)])
+  plain.Histogram {
+    chart: name,
+    x_edges: if has_x { edges(edit rng, on.xs, on.x) } else { [] },
+    y_edges: if has_y { edges(edit rng, on.ys, on.y) } else { [] },
+  }
+}
+
+fn edges(edit rng: Rng, values: [F64], along: Axis) -> List<F64> {
+  var all: List<F64> = [F64(5 + 5 * rng.below(9)), F64(50 + 5 * rng.below(11))]
+  for _ in 0..min(rng.below(12), values.size) {
+    value = one_of(edit rng, values)
+    edge = value.nextafter(one_of(edit rng, [value, F64.infinity(), -F64.infinity()]))
+    if along.position(edge) is not none { all.push_unique(edge) }
+  }
+
+  all.sorted()
+}
