@@ -6,19 +6,31 @@ import ./selection { Selection }
 
 pub type Selections = Map<Text, Selection>
 
-// Whether the selections light a record up, leaving out the one with the name `except`.
-pub spec fn is_lit(combine: Combine, selections: Selections, except: Text?, record: Int) -> Bool {
+// A selection takes part unless it has the name `except`, or is on the chart `off_chart`.
+spec fn takes_part(name: Text, one: Selection, except: Text?, off_chart: Text?) -> Bool {
+  except != name and off_chart != one.chart
+}
+
+// Whether the selections that take part light a record up.
+pub spec fn is_lit(
+  combine: Combine,
+  selections: Selections,
+  except: Text?,
+  off_chart: Text?,
+  record: Int,
+) -> Bool {
   match combine {
     :union => any name, one in selections {
-      except != name and has_record(one.caught.words, record)
+      takes_part(name, one, except, off_chart) and has_record(one.caught.words, record)
     }
-    :intersection => has_others(selections, except)
-      and every name, one in selections { except == name or has_record(one.caught.words, record) }
+    :intersection => has_others(selections, except, off_chart) and every name, one in selections {
+      not takes_part(name, one, except, off_chart) or has_record(one.caught.words, record)
+    }
   }
 }
 
-spec fn has_others(selections: Selections, except: Text?) -> Bool {
-  any name, _ in selections { except != name }
+pub spec fn has_others(selections: Selections, except: Text?, off_chart: Text?) -> Bool {
+  any name, one in selections { takes_part(name, one, except, off_chart) }
 }
 
 pub spec fn have_size(selections: Selections, size: Int) -> Bool {
@@ -26,21 +38,29 @@ pub spec fn have_size(selections: Selections, size: Int) -> Bool {
 }
 
 // The words hold just the records that the selections light up.
-pub spec fn are_lit(words: [u64], combine: Combine, selections: Selections, except: Text?) -> Bool {
+pub spec fn are_lit(
+  words: [u64],
+  combine: Combine,
+  selections: Selections,
+  except: Text?,
+  off_chart: Text?,
+) -> Bool {
   have_size(selections, words.size) and every record in 0..64 * words.size {
-    has_record(words, record) == is_lit(combine, selections, except, record)
+    has_record(words, record) == is_lit(combine, selections, except, off_chart, record)
   }
 }
 
 // The other selections, combined, while one is dragged. A move then reads two masks, however many
-// selections there are. `words` is none if there are no others.
-pub data Backdrop { dragged: Text, words: List<u64>? }
+// selections there are. `words` is none if there are no others. A histogram leaves out the
+// selections on its own chart, which is `off_chart`.
+pub data Backdrop { dragged: Text, off_chart: Text?, words: List<u64>? }
 
 pub spec fn Backdrop.is_current(self, combine: Combine, selections: Selections) -> Bool {
   if @words is some(words) {
-    has_others(selections, @dragged) and are_lit(words, combine, selections, @dragged)
+    has_others(selections, @dragged, @off_chart)
+      and are_lit(words, combine, selections, @dragged, @off_chart)
   } else {
-    not has_others(selections, @dragged)
+    not has_others(selections, @dragged, @off_chart)
   }
 }
 
@@ -62,8 +82,8 @@ pub proof fn stays_current(
   claim backdrop.is_current(combine, after)
 
   prove every record in 0..64 * size {
-    is_lit(combine, before, backdrop.dragged, record)
-      == is_lit(combine, after, backdrop.dragged, record)
+    is_lit(combine, before, backdrop.dragged, backdrop.off_chart, record)
+      == is_lit(combine, after, backdrop.dragged, backdrop.off_chart, record)
   }
 }
 
@@ -74,6 +94,7 @@ pub proof fn unmarked_stay_lit(
   combine: Combine,
   before: Selections,
   after: Selections,
+  off_chart: Text?,
 ) {
   require before.has(name) and after.has(name)
   require mask.marks_changes(marks, before[name].caught.words, after[name].caught.words)
@@ -83,17 +104,29 @@ pub proof fn unmarked_stay_lit(
 
   claim every record in 0..64 * after[name].caught.words.size {
     is_marked(marks, record / 64 / block_words)
-      or is_lit(combine, after, none, record) == is_lit(combine, before, none, record)
+      or is_lit(combine, after, none, off_chart, record)
+        == is_lit(combine, before, none, off_chart, record)
   }
 
   prove every other, one in after { other == name or identical(before.get(other), one) }
 }
 
-internal fn Backdrop.new(dragged: Str, combine: Combine, selections: Selections) -> Backdrop {
+internal fn Backdrop.new(
+  dragged: Str,
+  combine: Combine,
+  selections: Selections,
+  off_chart: Str?,
+) -> Backdrop {
   proved require every _, one in selections { have_size(selections, one.caught.words.size) }
-  claim result.dragged == dragged and result.is_current(combine, selections)
+  claim result.dragged == dragged
+    and result.off_chart == off_chart
+    and result.is_current(combine, selections)
 
-  Backdrop { dragged, words: combined(combine, selections, except: dragged) }
+  Backdrop {
+    dragged,
+    off_chart,
+    words: combined(combine, selections, except: dragged, off_chart: off_chart),
+  }
 }
 
 // Brings the highlight up to date after the dragged selection has changed in some blocks.
@@ -105,12 +138,14 @@ internal fn Backdrop.refresh(
   is_stale: [Bool],
 ) -> Change {
   proved require @is_current(combine, selections) and have_size(selections, highlighted.words.size)
+  proved require selections.get(@dragged) is some(one) and @off_chart != one.chart
   proved require every record in 0..64 * highlighted.words.size {
     is_marked(is_stale, record / 64 / block_words)
-      or has_record(highlighted.words, record) == is_lit(combine, selections, none, record)
+      or has_record(highlighted.words, record)
+        == is_lit(combine, selections, none, @off_chart, record)
   }
 
-  claim are_lit(highlighted.words, combine, selections, none)
+  claim are_lit(highlighted.words, combine, selections, none, @off_chart)
   claim highlighted.words.size == (old highlighted).words.size
   claim result.leads((old highlighted).words, highlighted.words)
   claim if (old highlighted).is_counted() { highlighted.is_counted() }
@@ -120,7 +155,7 @@ internal fn Backdrop.refresh(
 
   // Combining these two is the same as combining all of the selections.
   prove every record in 0..64 * first.size {
-    is_lit(combine, selections, none, record)
+    is_lit(combine, selections, none, @off_chart, record)
       == combine.holds(has_record(first, record), has_record(second, record))
   }
 
@@ -132,15 +167,16 @@ internal fn refresh_all(
   edit highlighted: Mask,
   combine: Combine,
   selections: Selections,
+  off_chart: Str?,
 ) -> Change {
   proved require have_size(selections, highlighted.words.size)
-  claim are_lit(highlighted.words, combine, selections, none)
+  claim are_lit(highlighted.words, combine, selections, none, off_chart)
   claim highlighted.words.size == (old highlighted).words.size
   claim result.leads((old highlighted).words, highlighted.words)
   claim if (old highlighted).is_counted() { highlighted.is_counted() }
 
-  words =
-    combined(combine, selections, except: none) else List.filled(highlighted.words.size, u64(0))
+  words = combined(combine, selections, except: none, off_chart: off_chart)
+    else List.filled(highlighted.words.size, u64(0))
   is_stale = highlighted.every_block(true)
   change =
     highlight.refresh(edit highlighted, Goal { combine, first: words, second: words }, is_stale)
@@ -148,27 +184,30 @@ internal fn refresh_all(
 }
 
 // Returns the words of the selections combined, or none if there are no selections to combine.
-fn combined(combine: Combine, selections: Selections, except: Str?) -> List<u64>? {
-  claim (result is not none) == has_others(selections, except)
+fn combined(combine: Combine, selections: Selections, except: Str?, off_chart: Str?) -> List<u64>? {
+  claim (result is not none) == has_others(selections, except, off_chart)
   claim if result is some(words) {
     any _, one in selections { one.caught.words.size == words.size }
   }
 
   claim if result is some(words) {
     every record in 0..64 * words.size {
-      has_record(words, record) == is_lit(combine, selections, except, record)
+      has_record(words, record) == is_lit(combine, selections, except, off_chart, record)
     }
   }
 
   var total: List<u64>? = none
   for name, each_selection in selections {
-    invariant (total is not none)
-      == any other, _ in selections { except != other and not _rest.has(other) }
+    invariant (total is not none) == any other, one in selections {
+      takes_part(other, one, except, off_chart) and not _rest.has(other)
+    }
 
     invariant if total is some(words) and combine == :union {
       every record in 0..64 * words.size {
         has_record(words, record) == any other, one in selections {
-          except != other and not _rest.has(other) and has_record(one.caught.words, record)
+          takes_part(other, one, except, off_chart)
+            and not _rest.has(other)
+            and has_record(one.caught.words, record)
         }
       }
     }
@@ -176,12 +215,14 @@ fn combined(combine: Combine, selections: Selections, except: Str?) -> List<u64>
     invariant if total is some(words) and combine == :intersection {
       every record in 0..64 * words.size {
         has_record(words, record) == every other, one in selections {
-          except == other or _rest.has(other) or has_record(one.caught.words, record)
+          not takes_part(other, one, except, off_chart)
+            or _rest.has(other)
+            or has_record(one.caught.words, record)
         }
       }
     }
 
-    if except == name { continue }
+    if except == name or off_chart == each_selection.chart { continue }
     if edit total is some(words) {
       combine.add_to(edit words, each_selection.caught.words)
     } else {

@@ -28,6 +28,13 @@ inline fn find_group(record: Record, shown: Mask, xs: Reader, ys: Reader, grid: 
   grid.bin_of(xs.value(record), ys.value(record)) else grid.bin_count
 }
 
+pub fn Groups.size(self) -> Size {
+  match self {
+    :narrow(numbers) => numbers.size
+    :wide(numbers) => numbers.size
+  }
+}
+
 pub inline fn Groups.of(self, record: Int) -> Int {
   match self {
     :narrow(numbers) => numbers[record]

@@ -42,6 +42,10 @@ fn lit(board: Dashboard, name: Str) -> Text {
   written(board.histogram(name), bin => bin.highlighted)
 }
 
+fn filtered(board: Dashboard, name: Str) -> Text {
+  written(board.histogram(name), bin => bin.filtered)
+}
+
 fn changed(board: Dashboard, name: Str) -> List<Int> { board.histogram(name).changed }
 
 // Edges at 1, 2, 3 and so on.
@@ -52,35 +56,59 @@ test "each record is in a bin, outside or unshown" {
   expect totals(board, "bars") == "2 2 2; 1; 1" and totals(board, "grid") == "2 0 1 3; 0; 2"
 }
 
-test "with no selection, nothing is highlighted or has changed" {
+test "with no selection, every record passes, and nothing is highlighted or has changed" {
   board = trips(each(linked.Combine.all))
   expect lit(board, "bars") == "0 0 0; 0; 0" and lit(board, "grid") == "0 0 0 0; 0; 0"
-  expect changed(board, each("bars", "grid")) == []
+  name = each("bars", "grid")
+  expect filtered(board, name) == totals(board, name) and changed(board, name) == []
 }
 
 test "selections on two charts narrow each other's histograms" {
   var board = trips()
   board.draw("near", "strip", :x_range(0.0, 150.0))
   expect lit(board, "bars") == "2 0 0; 0; 0" and changed(board, "bars") == [0]
-  expect lit(board, "grid") == "1 0 0 0; 0; 1"
+  expect filtered(board, "bars") == "2 2 2; 1; 1"
+  expect lit(board, "grid") == "1 0 0 0; 0; 1" and filtered(board, "grid") == "1 0 0 0; 0; 1"
+  expect changed(board, "grid") == [0, 2, 3]
 
   board.draw("price", "fares", :y_range(150.0, 250.0))
   expect lit(board, "bars") == "0 0 0; 0; 0" and lit(board, "grid") == "0 0 0 0; 0; 0"
+  expect filtered(board, "bars") == "0 1 1; 1; 1" and changed(board, "bars") == [0, 1, 2]
+
+  // The filter changes though the highlight doesn't.
+  expect board.draw("price", "fares", :y_range(0.0, 250.0)) == Change {}
+  expect filtered(board, "bars") == "0 1 2; 1; 1" and changed(board, "bars") == [2]
+  expect changed(board, "grid") == []
 }
 
 test "a bin that swaps one record for another hasn't changed, and a selection can move" {
   var board = trips()
   board.draw("price", "fares", :y_range(150.0, 250.0))
-  expect lit(board, "bars") == "0 1 1; 1; 1"
+  expect lit(board, "bars") == "0 1 1; 1; 1" and filtered(board, "bars") == "0 1 1; 1; 1"
   board.draw("price", "fares", :y_range(350.0, 450.0))
-  expect lit(board, "bars") == "1 1 0; 0; 0" and changed(board, "bars") == [0, 2]
+  expect lit(board, "bars") == "1 1 0; 0; 0" and filtered(board, "bars") == "1 1 0; 0; 0"
+  expect changed(board, "bars") == [0, 2]
 
   board.draw("price", "strip", :x_range(0.0, 150.0))
-  expect lit(board, "bars") == "2 0 0; 0; 0"
+  expect lit(board, "bars") == "2 0 0; 0; 0" and filtered(board, "bars") == "2 2 2; 1; 1"
+  expect changed(board, "bars") == [0, 1, 2]
 
   board.clear("nothing")
-  expect lit(board, "bars") == "2 0 0; 0; 0"
+  expect lit(board, "bars") == "2 0 0; 0; 0" and filtered(board, "bars") == "2 2 2; 1; 1"
   expect changed(board, "bars") == [] and changed(board, "grid") == []
+}
+
+test "a union lets through what any other chart's selection holds" {
+  var board = trips(:union)
+  board.draw("near", "strip", :x_range(0.0, 150.0))
+  board.draw("price", "fares", :y_range(150.0, 250.0))
+  expect lit(board, "bars") == "2 1 1; 1; 1" and filtered(board, "bars") == "0 1 1; 1; 1"
+  expect lit(board, "grid") == "1 0 1 2; 0; 2" and filtered(board, "grid") == "1 0 1 2; 0; 2"
+
+  board.remove_chart("strip")
+  expect board.histogram("bars") fails :no_histogram("bars")
+  expect lit(board, "grid") == "0 0 1 2; 0; 1" and filtered(board, "grid") == "0 0 1 2; 0; 1"
+  expect changed(board, "grid") == [0]
 }
 
 test "a record is unshown even if it's the axis without edges that can't show it" {

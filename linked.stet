@@ -6,6 +6,7 @@ part proofs/linked
 
 import ./backdrop as backdrops { Backdrop, are_lit }
 import ./chart as charts { Chart, look_alike }
+import ./filter { Drag }
 import ./grid as grids { Grid }
 import ./highlight
 import ./histogram as histograms { Histogram }
@@ -84,10 +85,12 @@ pub type Dashboard {
   recent: Recent = Recent.new(),
 }
   // The highlight holds just the records that the selections, combined, light up.
-  claim are_lit(@highlighted.words, @combine, @selections, except: none)
+  claim are_lit(@highlighted.words, @combine, @selections, except: none, off_chart: none)
   claim @record_count <= max_records and mask.is_below(@highlighted.words, @record_count)
   claim @highlighted.is_counted() and @highlighted.words.size == (@record_count + 63) / 64
-  claim if @backdrop is some(backdrop) { backdrop.is_current(@combine, @selections) }
+  claim if @backdrop is some(backdrop) {
+    backdrop.off_chart is none and backdrop.is_current(@combine, @selections)
+  }
 
   // Each shape is one that `draw` takes.
   claim every _, one in @selections { one.shape.is_in_range() }
@@ -208,11 +211,11 @@ pub fn Dashboard.remove_chart(edit self, chart: Str) -> ignorable Change fails P
   @selections.retain((_, each_selection) => each_selection.chart != chart)
   @histograms.retain((_, histogram) => histogram.chart != chart)
   @backdrop = none
-  change = backdrops.refresh_all(edit @highlighted, @combine, @selections)
+  change = backdrops.refresh_all(edit @highlighted, @combine, @selections, off_chart: none)
   proof highlight_is_below(@highlighted.words, @combine, @selections, @charts, @record_count)
   proof highlight.stays_below(change, old @highlighted.words, @highlighted.words, @record_count)
   @recent.follow(change, proof_only(old @highlighted.words), @highlighted, edit @charts)
-  histograms.follow(edit @histograms, change)
+  histograms.follow(edit @histograms, change, @combine, @selections, drag: none)
   change
 }
 
@@ -256,7 +259,7 @@ pub fn Dashboard.set_edges(edit self, histogram: Str, take edges: Edges) fails P
 fn Dashboard.new_histogram(self, chart: Str, take edges: Edges) -> Histogram fails Problem {
   target = @chart_named(chart)
   grid = Grid.new(edges, target.view) catch reason { fail :bad_edges(reason) }
-  Histogram.new(chart, target, grid, @highlighted)
+  Histogram.new(chart, target, grid, @highlighted, @combine, @selections)
 }
 
 pub fn Dashboard.remove_histogram(edit self, histogram: Str) fails Problem {
@@ -289,15 +292,15 @@ pub fn Dashboard.draw(edit self, name: Str, chart: Str, take shape: Shape) -> ig
   target = @charts.get(chart) else fail :no_chart(chart)
   if not shape.is_in_range() { fail :shape_out_of_range }
 
-  is_stale = if edit @selections.get(name) is some(existing)
+  (is_drag, is_stale) = if edit @selections.get(name) is some(existing)
       and existing.chart == chart
       and existing.view == target.view {
     marks = existing.redraw(target, shape)
-    proof backdrops.unmarked_stay_lit(name, marks, @combine, old @selections, @selections)
-    marks
+    proof backdrops.unmarked_stay_lit(name, marks, @combine, old @selections, @selections, none)
+    (true, marks)
   } else {
     @selections[name] = Selection.new(chart, target, shape, @record_count)
-    @highlighted.every_block(true)
+    (false, @highlighted.every_block(true))
   }
 
   prove target.view == target.view  // No scale holds a NaN.
@@ -305,13 +308,17 @@ pub fn Dashboard.draw(edit self, name: Str, chart: Str, take shape: Shape) -> ig
     backdrops.stays_current(kept, @combine, old @selections, @selections, @highlighted.words.size)
   }
 
-  if @backdrop?.dragged != name { @backdrop = Backdrop.new(name, @combine, @selections) }
+  if @backdrop?.dragged != name {
+    @backdrop = Backdrop.new(name, @combine, @selections, off_chart: none)
+  }
+
   backdrop = @backdrop else panic("it was just made")
   change = backdrop.refresh(edit @highlighted, @combine, @selections, is_stale)
   proof highlight_is_below(@highlighted.words, @combine, @selections, @charts, @record_count)
   proof highlight.stays_below(change, old @highlighted.words, @highlighted.words, @record_count)
   @recent.follow(change, proof_only(old @highlighted.words), @highlighted, edit @charts)
-  histograms.follow(edit @histograms, change)
+  drag = if is_drag { Drag { name, is_stale } } else { none }
+  histograms.follow(edit @histograms, change, @combine, @selections, drag)
   change
 }
 
@@ -332,11 +339,11 @@ pub fn Dashboard.clear(edit self, name: Str) -> ignorable Change {
 
   _ = @selections.swap_remove(name)
   @backdrop = none
-  change = backdrops.refresh_all(edit @highlighted, @combine, @selections)
+  change = backdrops.refresh_all(edit @highlighted, @combine, @selections, off_chart: none)
   proof highlight_is_below(@highlighted.words, @combine, @selections, @charts, @record_count)
   proof highlight.stays_below(change, old @highlighted.words, @highlighted.words, @record_count)
   @recent.follow(change, proof_only(old @highlighted.words), @highlighted, edit @charts)
-  histograms.follow(edit @histograms, change)
+  histograms.follow(edit @histograms, change, @combine, @selections, drag: none)
   change
 }
 

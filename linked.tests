@@ -246,6 +246,7 @@ fn PlainBoard.highlighted(self) -> List<Record> {
 // Returns a tally for each bin, and then those of outside and unshown.
 fn PlainBoard.recount(self, bins: plain.Histogram) -> List<Tally> {
   lit = Set.of(@highlighted())
+  voters = @selections.count((_, one) => one.chart != bins.chart)
   var all = List.filled(bins.bin_count() + 2, Tally {})
   for record in 0..@size {
     at = match bins.group(@charts[bins.chart], record) {
@@ -256,6 +257,8 @@ fn PlainBoard.recount(self, bins: plain.Histogram) -> List<Tally> {
 
     all[at].total += 1
     all[at].highlighted += Int(lit.has(Record(record)))
+    votes = @selections.count((_, one) => one.chart != bins.chart and one.caught[record])
+    all[at].filtered += Int(votes == voters or (@combine == :union and votes > 0))
   }
 
   all

@@ -9,7 +9,7 @@ proof fn highlight_is_below(
   all_charts: Map<Text, Chart>,
   count: Int,
 ) {
-  require are_lit(words, combine, all, none)
+  require are_lit(words, combine, all, none, none)
   require every _, one in all {
     all_charts.get(one.chart) is some(chart) and one.fits(chart) and chart.size == count
   }
