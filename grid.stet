@@ -1,6 +1,7 @@
 // A histogram's edges, and which of its bins some values are in.
 
 import ./scale { Kind, View }
+import ./shape { Extent }
 
 // Edges are in a column's own values. Giving them for both axes makes a heat map.
 pub data Edges { x: List<F64>? = none, y: List<F64>? = none }
@@ -65,4 +66,41 @@ inline fn bin_along(axis: List<F64>?, value: F64) -> Int? {
   }
 
   first
+}
+
+// The bins from one column to another and from one row to another, with both ends included.
+pub type Block { columns: (Int, Int), rows: (Int, Int) }
+
+// Returns the block that has two bins at opposite corners.
+pub fn Grid.block(self, a: Int, b: Int) -> Block {
+  require 0 <= a < @bin_count, 0 <= b < @bin_count
+
+  width = bins_along(@edges.x)
+  Block { columns: in_order(a % width, b % width), rows: in_order(a / width, b / width) }
+}
+
+fn in_order(a: Int, b: Int) -> (Int, Int) { (min(a, b), max(a, b)) }
+
+// Returns whether each bin is in a block.
+pub fn Grid.marks(self, block: Block) -> List<Bool> {
+  Block { columns, rows } = block
+  width = bins_along(@edges.x)
+  List.filled_by(@bin_count, bin => {
+    columns.0 <= bin % width <= columns.1 and rows.0 <= bin / width <= rows.1
+  })
+}
+
+// Returns a block's outer edges.
+pub fn Grid.extent(self, block: Block) -> Extent {
+  match (outer_edges(@edges.x, block.columns), outer_edges(@edges.y, block.rows)) {
+    (some(xs), some(ys)) => :box(xs, ys)
+    (some(xs), none) => :x_range(xs)
+    (none, some(ys)) => :y_range(ys)
+    (none, none) => panic("a grid has edges")
+  }
+}
+
+fn outer_edges(axis: List<F64>?, bins: (Int, Int)) -> (F64, F64)? {
+  edges = try axis
+  (edges[bins.0], edges[bins.1 + 1])
 }

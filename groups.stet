@@ -1,6 +1,7 @@
 // Which of a histogram's groups each record is in. The groups are its bins, then one for the
 // records that are outside those, and then one for the records that its chart can't show.
 
+import masks
 import parallel
 import ./chart as charts { Chart }
 import ./grid as grids { Grid }
@@ -48,4 +49,14 @@ pub fn Groups.of_each(self, records: [Record]) -> List<u32> {
     :narrow(numbers) => parallel.map(records, record => u32(numbers[record]))
     :wide(numbers) => parallel.map(records, record => numbers[record])
   }
+}
+
+// Returns the records of the bins that are marked.
+pub fn Groups.records_in(self, marked_bins: [Bool]) -> Mask {
+  is_wanted = marked_bins + [false, false]
+  Mask.of(parallel.filled_by(@size().ceil_div(64), at => @word_of(is_wanted, 64 * at)))
+}
+
+inline fn Groups.word_of(self, is_wanted: [Bool], first: Int) -> u64 {
+  masks.bitmask_x64(k => first + k < @size() and is_wanted[@of(first + k)])
 }

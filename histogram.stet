@@ -7,6 +7,7 @@ import ./grid as grids { Grid }
 import ./groups as grouping { Groups }
 import ./highlight { Change, Combine }
 import ./mask { Mask }
+import ./selection { Selection }
 import ./tally { Tallies }
 
 pub type Histogram {
@@ -30,6 +31,12 @@ internal fn Histogram.new(
   _ = filter.follow(chart_name, combine, selections, none, chart.size)
   tallies = Tallies.new(groups, grid.bin_count, highlighted, filter.passing)
   Histogram { chart: chart_name, grid, groups, tallies, filter }
+}
+
+// Returns a selection of the block of bins that has these two at opposite corners.
+internal fn Histogram.pick(self, a: Int, b: Int) -> Selection {
+  block = @grid.block(a, b)
+  Selection.picked(@chart, @grid.extent(block), @groups.records_in(@grid.marks(block)))
 }
 
 // Brings each histogram up to date after a call that changed the highlight by `lit`.

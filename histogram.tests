@@ -1,6 +1,7 @@
 import ./grid { EdgeError, Edges }
 import ./linked { Axis, Dashboard }
 import ./scale { Scale }
+import ./shape { Point }
 import ./tally { Tally }
 
 fn km() -> Axis {
@@ -111,6 +112,55 @@ test "a union lets through what any other chart's selection holds" {
   expect changed(board, "grid") == [0]
 }
 
+test "picking selects just the bins' records, and drawing the outline takes its borders too" {
+  var board = trips()
+  expect board.pick("p", "bars", 0, 0) == Change { entered: [0, 1] }
+  expect board.outline("p") == :x_range(0.0, 200.0)
+  expect board.draw("p", "strip", :x_range(0.0, 200.0)) == Change { entered: [2, 3] }
+  expect board.pick("p", "bars", 2, 1) == Change { entered: [4, 5], left: [0, 1] }
+  expect board.pick("p", "grid", 0, 2) == Change { entered: [0], left: [4, 5] }
+  expect filtered(board, "bars") == "1 2 0; 0; 0"
+  expect filtered(board, "grid") == totals(board, "grid")
+}
+
+test "any two opposite corners pick the same block" {
+  var board = trips()
+  corner = each(0..4)
+  expect board.pick("p", "grid", corner, 3 - corner).entered == [0, 2, 3, 4, 5, 6]
+  expect board.outline("p") == :box(Point { x: 0.0, y: 600.0 }, Point { x: 800.0, y: 0.0 })
+  expect board.remove_chart("scatter").left == [0, 2, 3, 4, 5, 6]
+}
+
+test "picked records outlast a zoom, new edges and their histogram" {
+  var board = trips()
+  expect board.pick("p", "bars", 1, 1).entered == [2, 3]
+  before = copy board.histogram("bars")
+  backward = Scale.linear((4.0, 0.0), (0.0, 400.0))
+  board.rescale("strip", backward, backward)
+  expect board.histogram("bars") == before and changed(board, "bars") == [1]
+  expect board.outline("p") == :x_range(200.0, 0.0)
+
+  board.set_edges("bars", Edges { x: [1.0, 2.0, 7.0] })
+  expect totals(board, "bars") == "1 5; 1; 1" and filtered(board, "bars") == "1 5; 1; 1"
+  expect lit(board, "bars") == "0 2; 0; 0" and changed(board, "bars") == []
+  expect changed(board, "grid") == [0, 2, 3]
+
+  board.remove_histogram("bars")
+  expect board.selection("p")?.list() == [2, 3] and board.outline("p") == :x_range(200.0, 0.0)
+}
+
+test "the outline of picked bins doesn't depend on the zoom that they were picked in" {
+  var board = trips()
+  (end, pixel) = each((1e-200, 1e150), (1e200, 100.0))
+  extreme = Scale.linear((0.0, end), (100.0, 900.0))
+  board.rescale("strip", extreme, extreme)
+  expect board.pick("p", "bars", 1, 1).entered == [2, 3]
+  expect board.outline("p") == :x_range(pixel, pixel)
+
+  board.rescale("strip", km().scale, km().scale)
+  expect board.outline("p") == :x_range(200.0, 400.0)
+}
+
 test "a record is unshown even if it's the axis without edges that can't show it" {
   var board = trips()
   board.add_histogram("scatter", "scatter", Edges { x: [0.0, 2.0, 4.0, 6.0] })
@@ -123,6 +173,9 @@ test "values beside an edge are compared exactly" {
   var board = only_fares([100.0.nextafter(0.0), 100.0, 1000.0.nextafter(2000.0)], fare())
   board.add_histogram("bars", "fares", Edges { y: [1.0, 100.0, 1000.0] })
   expect totals(board, "bars") == "1 1; 1; 0"
+  expect board.pick("p", "bars", 0, 0) == Change { entered: [0] }
+  expect board.pick("p", "bars", 1, 1) == Change { entered: [1], left: [0] }
+  expect board.outline("p") == :y_range(200.0, 0.0)
 }
 
 test "the two zeros are one value, and edges may be as far apart as floats go" {
@@ -138,6 +191,8 @@ test "the last bin, outside and unshown stay apart however many bins there are" 
   board.add_histogram("bars", "fares", Edges { x: whole_edges(bins) })
   bars = board.histogram("bars")
   expect (bars.bins()[bins - 1].total, bars.outside().total, bars.unshown().total) == (1, 2, 3)
+  expect board.pick("p", "bars", 0, bins - 1).entered == [0]
+    and changed(board, "bars") == [bins - 1]
 }
 
 test "a histogram goes with its chart, or by itself, and frees its name" {
@@ -158,6 +213,9 @@ test "bad names and edges are refused, and change nothing" {
   expect board.add_histogram("new", "bars", good) fails :no_chart("bars")
   expect board.set_edges("strip", good) fails :no_histogram("strip")
   expect board.remove_histogram("near") fails :no_histogram("near")
+  expect board.pick("near", "strip", 0, 0) fails :no_histogram("strip")
+  expect board.pick("near", "bars", 0, 3) fails :no_bin(3)
+  expect board.pick("near", "bars", -1, 0) fails :no_bin(-1)
 
   cases: List<(Text, Edges, EdgeError)> = [
     ("bars", Edges {}, :no_axis),

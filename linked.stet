@@ -49,6 +49,7 @@ pub type Problem =
   | scale_kind_changed
   | shape_out_of_range
   | no_histogram(Text)
+  | no_bin(Int)
   | bad_edges(EdgeError)
 
 Problem is Shown {
@@ -63,6 +64,7 @@ Problem is Shown {
       :scale_kind_changed => "a chart's scales can't change their kind"
       :shape_out_of_range => "a shape's pixels have to be numbers within {shapes.max_pixel} of zero"
       :no_histogram(name) => "there's no histogram named {name}"
+      :no_bin(bin) => "there's no bin {bin}"
       :bad_edges(reason) => "{reason}"
     }
   }
@@ -93,7 +95,9 @@ pub type Dashboard {
   }
 
   // Each shape is one that `draw` takes.
-  claim every _, one in @selections { one.shape.is_in_range() }
+  claim every _, one in @selections {
+    if one.region is :drawn(shape, _) { shape.is_in_range() }
+  }
 
   // No selection holds a record that its chart can't show.
   claim every _, one in @selections { @charts.get(one.chart) is some(chart) and one.fits(chart) }
@@ -121,7 +125,7 @@ pub type Dashboard {
   }
 
   // Any other call has no change to report, so it mustn't make one.
-  claim every pub method except [draw, clear, remove_chart] {
+  claim every pub method except [draw, pick, clear, remove_chart] {
     identical(@selections, old @selections) and identical(@highlighted, old @highlighted)
   }
 
@@ -276,8 +280,9 @@ pub fn Dashboard.draw(edit self, name: Str, chart: Str, take shape: Shape) -> ig
   claim if succeeds {
     @selections.get(name) is some(drawn)
       and drawn.chart == chart
-      and identical(drawn.shape, old shape)
-      and drawn.view == @charts[chart].view
+      and drawn.region is :drawn(kept, view)
+      and identical(kept, old shape)
+      and view == @charts[chart].view
   }
 
   // Drawing one selection never disturbs another, or moves anything on a chart.
@@ -294,7 +299,7 @@ pub fn Dashboard.draw(edit self, name: Str, chart: Str, take shape: Shape) -> ig
 
   (is_drag, is_stale) = if edit @selections.get(name) is some(existing)
       and existing.chart == chart
-      and existing.view == target.view {
+      and existing.is_drawn_in(target.view) {
     marks = existing.redraw(target, shape)
     proof backdrops.unmarked_stay_lit(name, marks, @combine, old @selections, @selections, none)
     (true, marks)
@@ -319,6 +324,33 @@ pub fn Dashboard.draw(edit self, name: Str, chart: Str, take shape: Shape) -> ig
   @recent.follow(change, proof_only(old @highlighted.words), @highlighted, edit @charts)
   drag = if is_drag { Drag { name, is_stale } } else { none }
   histograms.follow(edit @histograms, change, @combine, @selections, drag)
+  change
+}
+
+// Starts or replaces a selection with the records of two of a histogram's bins and those between
+// them. On a heat map, the two are opposite corners of a block.
+pub fn Dashboard.pick(edit self, name: Str, histogram: Str, a: Int, b: Int) -> ignorable Change
+    fails Problem {
+  // Picking one selection never disturbs another, or moves anything on a chart.
+  claim look_alike(old @charts, @charts)
+  claim every other: Text {
+    other == name or identical(@selections.get(other), (old @selections).get(other))
+  }
+
+  claim if succeeds { result.leads(old @highlighted.words, @highlighted.words) }
+  claim if fails { identical(self, old self) }
+
+  target = @histogram_named(histogram)
+  if not 0 <= a < target.grid.bin_count { fail :no_bin(a) }
+  if not 0 <= b < target.grid.bin_count { fail :no_bin(b) }
+
+  @selections[name] = target.pick(a, b)
+  @backdrop = none
+  change = backdrops.refresh_all(edit @highlighted, @combine, @selections, off_chart: none)
+  proof highlight_is_below(@highlighted.words, @combine, @selections, @charts, @record_count)
+  proof highlight.stays_below(change, old @highlighted.words, @highlighted.words, @record_count)
+  @recent.follow(change, proof_only(old @highlighted.words), @highlighted, edit @charts)
+  histograms.follow(edit @histograms, change, @combine, @selections, drag: none)
   change
 }
 
@@ -369,20 +401,25 @@ pub fn Dashboard.selection(self, name: Str) -> read Mask? {
 
 // Returns a selection's shape in its chart's current pixels, to draw or drag it after a zoom.
 pub fn Dashboard.outline(self, name: Str) -> Shape? {
-  // Each selection has one, and `draw` takes that of a box or a range.
+  // Each selection has one, and `draw` takes that of a box, a range or picked bins.
   claim (result is not none) == @selections.has(name)
   claim if result is some(outline) {
-    @selections[name].shape is :lasso(_) or outline.is_in_range()
+    @selections[name].region is :drawn(:lasso(_), _) or outline.is_in_range()
   }
 
   // A zoom doesn't change what it goes around.
   claim if result is some(outline) and @selections.get(name) is some(one) {
-    shapes.is_outline_of(outline, one.shape, one.view, @charts[one.chart].view)
+    if one.region is :drawn(shape, view) {
+      shapes.is_outline_of(outline, shape, view, @charts[one.chart].view)
+    }
   }
 
-  Selection { chart, shape, view, .. } = try @selections.get(name)
+  Selection { chart, region, .. } = try @selections.get(name)
   target = @charts.get(chart) else panic("a chart's selections are removed with it")
-  shapes.converted(shape, view, target.view)
+  match region {
+    :drawn(shape, view) => shapes.converted(shape, view, target.view)
+    :picked(extent) => extent.outline(target.view)
+  }
 }
 
 pub fn Dashboard.counts(self, chart: Str) -> Counts fails Problem {

@@ -329,6 +329,7 @@ type Step =
   | replace_chart(Panel)
   | set_edges(Plot, Panel)
   | remove_histogram(Plot)
+  | pick(Brush, Plot)
 
 // Takes a step in both dashboards, and returns the change that the real one reported.
 fn take_step(
@@ -376,7 +377,27 @@ fn take_step(
       if model.histograms.swap_remove(plot.name) is not none { board.remove_histogram(plot.name) }
       Change {}
     }
+    :pick(brush, plot) => pick_in_both(edit board, edit model, brush, plot, edit rng)
   }
+}
+
+fn pick_in_both(
+  edit board: Dashboard,
+  edit model: PlainBoard,
+  brush: Brush,
+  plot: Plot,
+  edit rng: random.Rng,
+) -> Change {
+  bins = model.histograms.get(plot.name)?.bins else return Change {}
+  (a, b) = (rng.below(bins.bin_count()), rng.below(bins.bin_count()))
+  change = board.pick(brush.name, plot.name, a, b)
+  caught = bins.select(model.charts[bins.chart], a, b)
+
+  // A later drag starts from the outline.
+  shape = board.outline(brush.name) else panic("it was picked")
+  model.selections[brush.name] = PlainSelection { chart: bins.chart, shape, caught }
+  model.repaint()
+  change
 }
 
 // Adds the histogram to the panel, unless it's on a chart already.
@@ -475,12 +496,13 @@ fn busy_steps(count: Size, seed: Int) -> List<Step> {
   var steps: List<Step> = [:set_edges(:first, :top), :set_edges(:second, :bottom)]
   for _ in 0..count {
     (brush, panel) = (Brush.all[rng.below(3)], Panel.all[rng.below(2)])
-    steps.push(match rng.below(16) {
+    steps.push(match rng.below(20) {
       0 => :zoom(panel)
       1 => :replace_chart(panel)
       2 | 3 => :set_edges(Plot.all[rng.below(3)], panel)
       4 | 5 => :clear(brush)
       6..=10 => :draw(brush, panel)
+      11..=13 => :pick(brush, Plot.all[rng.below(3)])
       else => :drag(brush)
     })
   }

@@ -155,6 +155,13 @@ internal fn Mask.new(size: Size) -> Mask {
   Mask { words: List.filled(size.ceil_div(64), 0), count: 0 }
 }
 
+internal simd fn Mask.of(take words: List<u64>) -> Mask {
+  claim result.words == old words and result.is_counted()
+
+  count = words.sum(word => word.count_ones())
+  Mask { words, count }
+}
+
 pub inline fn Mask.has(self, record: Record) -> Bool {
   claim result == has_record(@words, record)
 

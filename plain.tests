@@ -104,3 +104,13 @@ fn interval(edges: [F64], value: F64) -> Int? {
 
   none
 }
+
+// Returns whether each record is in the block that has two bins at its corners.
+pub fn Histogram.select(self, chart: Chart, a: Int, b: Int) -> List<Bool> {
+  width = @width()
+  List.filled_by(chart.xs.size, record => {
+    @group(chart, record) is :bin(bin)
+      and is_between(F64(bin % width), F64(a % width), F64(b % width))
+      and is_between(F64(bin / width), F64(a / width), F64(b / width))
+  })
+}

@@ -1,4 +1,4 @@
-// One selection: a shape on a chart, and the mask of the records that it catches.
+// One selection: a shape or some bins on a chart, and the mask of the records that it catches.
 
 import parallel
 import ./chart as charts { Chart }
@@ -6,15 +6,18 @@ import ./edge { Edge }
 import ./layout { Layout }
 import ./mask { Mask, block_words, count_in, is_within, marks_changes }
 import ./scale { View }
-import ./shape as shapes { Shape }
+import ./shape as shapes { Extent, Shape }
 import ./sweep
 
-// `view` is the scales that the chart had when the shape was drawn. Records are always tested where
-// those scales put them, which is why a later zoom can't change what the shape catches.
+// A shape is kept with the scales that the chart had when it was drawn. Records are always tested
+// where those scales put them, which is why a later zoom can't change what the shape catches.
+// Picked bins are kept as their outer edges, which don't depend on the histogram or on any zoom.
+pub type Region = drawn(Shape, View) | picked(Extent)
+
+// Only a shape has `layouts`.
 pub type Selection {
   pub readonly chart: Text,
-  pub readonly shape: Shape,
-  pub readonly view: View,
+  pub readonly region: Region,
   pub readonly caught: Mask,
   layouts: List<Layout>,
 }
@@ -28,15 +31,12 @@ pub spec fn Selection.fits(self, chart: Chart) -> Bool {
 pub fn Selection.new(chart_name: Str, chart: Chart, take shape: Shape, size: Size) -> Selection {
   claim result.caught.words.size == (size + 63) / 64
   claim if size == chart.size { result.fits(chart) }
-  claim result.chart == chart_name
-    and identical(result.shape, shape)
-    and identical(result.view, chart.view)
+  claim result.chart == chart_name and identical(result.region, :drawn(shape, chart.view))
 
   edges = edge.difference(none, shape)
   var selection = Selection {
     chart: chart_name,
-    shape,
-    view: chart.view,
+    region: :drawn(shape, chart.view),
     caught: Mask.new(size),
     layouts: parallel.map(chart.indexes, index => Layout.new(index, chart.view)),
   }
@@ -45,15 +45,24 @@ pub fn Selection.new(chart_name: Str, chart: Chart, take shape: Shape, size: Siz
   selection
 }
 
-// Changes the shape, on the chart and in the view that the selection was made in. Returns whether
+internal fn Selection.picked(chart_name: Str, extent: Extent, take caught: Mask) -> Selection {
+  proved require caught.is_counted()
+
+  Selection { chart: chart_name, region: :picked(extent), caught, layouts: [] }
+}
+
+pub fn Selection.is_drawn_in(self, view: View) -> Bool { @region is :drawn(_, own) and own == view }
+
+// Changes the shape, on the chart and in the view that the selection was drawn in. Returns whether
 // each block of the mask may have changed.
 pub fn Selection.redraw(edit self, chart: Chart, take shape: Shape) -> List<Bool> {
   claim marks_changes(result, old @caught.words, @caught.words)
-  claim identical(@shape, shape)
+  claim (old @region) is :drawn(_, kept) and identical(@region, :drawn(shape, kept))
   claim if (old self).fits(chart) { @fits(chart) }
 
-  edges = edge.difference(@shape, shape)
-  @shape = shape
+  :drawn(before, view) = @region else panic("only a shape can be dragged")
+  edges = edge.difference(before, shape)
+  @region = :drawn(shape, view)
   @flip_caught(chart, edges)
 }
 

@@ -116,3 +116,26 @@ fn converted_range(a: F64, b: F64, from: Scale, to: Scale) -> (F64, F64) {
 fn Point.converted(self, from: View, to: View) -> Point {
   Point { x: convert(@x, from.x, to.x), y: convert(@y, from.y, to.y) }
 }
+
+// A box or a range in a chart's own values, with the lowest and highest of them on each axis.
+pub type Extent = box((F64, F64), (F64, F64)) | x_range((F64, F64)) | y_range((F64, F64))
+
+// Returns the shape that a view draws it as. The view has to be able to show its values.
+pub fn Extent.outline(self, view: View) -> Shape {
+  View { x, y } = view
+  match self {
+    :box(xs, ys) => :box(
+      Point { x: border_at(xs.0, x), y: border_at(ys.0, y) },
+      Point { x: border_at(xs.1, x), y: border_at(ys.1, y) },
+    )
+    :x_range(xs) => :x_range(border_at(xs.0, x), border_at(xs.1, x))
+    :y_range(ys) => :y_range(border_at(ys.0, y), border_at(ys.1, y))
+  }
+}
+
+fn border_at(value: F64, along: Scale) -> F64 {
+  (along.position(value) else panic("a chart's scales keep their kinds")).clamp(
+    -max_pixel,
+    max_pixel,
+  )
+}
