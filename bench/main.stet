@@ -1,7 +1,7 @@
 // Times a dashboard of ten million records, or of as many as the first argument says. After each
 // gesture it checks the highlight against a plain recalculation, and exits with 1 if they differ.
 
-import linked { Axis, Dashboard, Point, Scale, Shape }
+import linked { Axis, Dashboard, Edges, Point, Scale, Shape }
 import math { tau }
 import parallel
 import random
@@ -22,6 +22,17 @@ fn main() {
   add_charts(edit board)
   Console.print("{count.with_commas()} records, 3 charts added in {Clock.monotonic() - start}")
 
+  gestures(edit board)
+  for chart in ["fares", "days"] {
+    began = Clock.monotonic()
+    points = board.highlights(chart).records.size
+    Console.print("{points.with_commas()} highlights on {chart} in {Clock.monotonic() - began}")
+  }
+
+  time_histograms(edit board)
+}
+
+fn gestures(edit board: Dashboard) {
   gesture(edit board, "grow a box", 100, step => {
     :box(Point { x: 200.0, y: 150.0 }, Point { x: 300.0 + step, y: 250.0 + step })
   })
@@ -29,12 +40,47 @@ fn main() {
   gesture(edit board, "slide a range", 100, step => :x_range(300.0 + step, 400.0 + step))
   gesture(edit board, "draw a lasso", 500, step => :lasso(wobbly_loop(step, 0.0)))
   gesture(edit board, "move the lasso", 50, step => :lasso(wobbly_loop(500.0, step)))
+}
 
-  for chart in ["fares", "days"] {
-    began = Clock.monotonic()
-    points = board.highlights(chart).records.size
-    Console.print("{points.with_commas()} highlights on {chart} in {Clock.monotonic() - began}")
+// Each chart gets two histograms, and then one of those becomes the largest heat map.
+fn time_histograms(edit board: Dashboard) {
+  year = 365.0 * day_ms
+  fares = even_edges(-1.0, 6.0, 50).map(power => power.exp())
+  began = Clock.monotonic()
+  board.add_histogram("distance", "fares", Edges { x: even_edges(0.0, 40.0, 40) })
+  board.add_histogram("fare", "fares", Edges { y: fares })
+  board.add_histogram("day", "days", Edges { x: even_edges(0.0, year, 365) })
+  board.add_histogram("riders", "days", Edges { y: even_edges(0.5, 6.5, 6) })
+  board.add_histogram("month", "seasons", Edges { x: even_edges(0.0, year, 12) })
+  board.add_histogram("heat", "seasons", Edges { x: even_edges(0.0, year, 52), y: fares })
+  Console.print("6 histograms added in {Clock.monotonic() - began}")
+  gestures(edit board)
+  time_picks(edit board, "distance", 40)
+
+  replaced = Clock.monotonic()
+  board.set_edges("heat", Edges { x: even_edges(0.0, year, 1024), y: even_edges(0.5, 100.0, 1024) })
+  Console.print("1,024 by 1,024 bins counted in {Clock.monotonic() - replaced}")
+  gestures(edit board)
+  time_picks(edit board, "heat", 40)
+}
+
+fn even_edges(low: F64, high: F64, bins: Size) -> List<F64> {
+  List.filled_by(bins + 1, at => low + (high - low) * F64(at) / F64(bins))
+}
+
+// Picks each of a histogram's first bins in turn.
+fn time_picks(edit board: Dashboard, histogram: Str, bins: Size) {
+  var times = List<Duration>()
+  for bin in 0..bins {
+    start = Clock.monotonic()
+    board.pick("brush", histogram, bin, bin)
+    times.push(Clock.monotonic() - start)
+    if board.highlighted.count != board.histogram(histogram).bins()[bin].total {
+      fail Mismatch { gesture: "pick a bin" }
+    }
   }
+
+  Console.print("pick a bin: a median of {times.sorted()[bins / 2]}")
 }
 
 type Usage {}
