@@ -1,7 +1,7 @@
 // Plays a short session on a dashboard of any size, and after each call compares every answer with
 // a plain recalculation from the columns. It exits with 1 at the first that differs.
 
-import linked { Axis, Change, Combine, Dashboard, Point, Record, Scale, Shape }
+import linked { Axis, Change, Combine, Dashboard, Edges, Point, Record, Scale, Shape, Tally }
 import math { tau }
 import random
 import ./plain { Picture, records_where }
@@ -40,17 +40,25 @@ fn main() {
   both.draw("loop", "days", :lasso(star(8, 0.0)))
   both.draw("loop", "days", :lasso(star(9, 0.0)))
 
+  // Histograms arrive among selections, and one has as many bins as it may.
+  both.add_histogram("bars", "riders", Edges { x: [2.0, 3.0, 5.0, 6.0] })
+  both.add_histogram("heat", "fares", Edges { x: fine_edges(0.035), y: fine_edges(0.08) })
+
   // An earlier selection is dragged on after a zoom, and another moves to a different chart.
   both.rescale("fares", plain.Axis { ..distance, domain: (10.0, 25.0), pixels: (700.0, 0.0) }, fare)
   both.draw("box", "fares", :box(at(-50.0, 200.0), at(400.0, 500.0)))
   both.draw("loop", "fares", :lasso(star(10, 0.0)))
   both.draw("loop", "fares", :lasso(star(10, 2.0)))
+  both.pick("range", "bars", 1, 2)
+  both.pick("box", "heat", 50 * 1024 + 300, 700 * 1024 + 1023)
   both.clear("range")
   both.remove_chart("fares")
   Console.print("{both.calls} calls agree on {count.with_commas()} records")
 }
 
 fn at(x: F64, y: F64) -> Point { Point { x, y } }
+
+fn fine_edges(step: F64) -> List<F64> { List.filled_by(1025, n => 1.0 + step * F64(n)) }
 
 // Returns the first points of a loop of 11 that crosses itself.
 fn star(points: Size, shift: F64) -> List<Point> {
@@ -71,11 +79,16 @@ fn trips(count: Size) -> List<List<F64>> {
   ]
 }
 
+// A histogram's last tallies, and the bins in which they differed from those before.
+type Painted { tallies: List<Tally>, changed: List<Int> = [] }
+
 // The real dashboard and the plain one, which are given the same calls.
 type Both {
   board: Dashboard,
   model: plain.Board,
   pictures: Map<Text, Picture> = Map(),
+  histograms: Map<Text, plain.Histogram> = Map(),
+  painted: Map<Text, Painted> = Map(),
   is_lit: List<Bool>,
   calls: Int = 0,
 }
@@ -114,7 +127,7 @@ fn Both.rescale(edit self, name: Str, x: plain.Axis, y: plain.Axis) {
 fn Both.show(edit self, name: Str, chart: plain.Chart) {
   @model.charts[name] = chart
   @pictures[name] = @model.picture(name)
-  @compare(Change {})
+  @compare(Change {}, is_repainted: false)
   all = @pictures[name].positions(records_where(@model.size, _ => true))
   @confirm(@board.positions(name) == all, "positions on {name}")
 }
@@ -126,6 +139,21 @@ fn Both.draw(edit self, name: Str, chart: Str, shape: Shape) {
   @confirm(change != Change {}, "a move that was meant to change the highlight")
 }
 
+fn Both.add_histogram(edit self, name: Str, chart: Str, edges: Edges) {
+  @board.add_histogram(name, chart, edges)
+  @histograms[name] = @model.histogram(chart, edges)
+  @painted[name] = Painted { tallies: @model.recount(@histograms[name], @is_lit) }
+  @compare_histograms(is_repainted: false)
+}
+
+fn Both.pick(edit self, name: Str, histogram: Str, first: Int, last: Int) {
+  bins = @histograms[histogram]
+  @model.selections[name] = plain.Selection { chart: bins.chart, caught: bins.select(first, last) }
+  change = @board.pick(name, histogram, first, last)
+  @compare(change)
+  @confirm(change != Change {}, "a pick that was meant to change the highlight")
+}
+
 fn Both.clear(edit self, name: Str) {
   _ = @model.selections.swap_remove(name)
   @compare(@board.clear(name))
@@ -134,10 +162,11 @@ fn Both.clear(edit self, name: Str) {
 fn Both.remove_chart(edit self, name: Str) {
   _ = @pictures.swap_remove(name)
   @model.selections.retain((_, selection) => selection.chart != name)
+  @histograms.retain((_, histogram) => histogram.chart != name)
   @compare(@board.remove_chart(name))
 }
 
-fn Both.compare(edit self, change: Change) {
+fn Both.compare(edit self, change: Change, is_repainted: Bool = true) {
   @calls += 1
   size = @model.size
   is_lit = @model.highlighted()
@@ -165,6 +194,22 @@ fn Both.compare(edit self, change: Change) {
   }
 
   @is_lit = is_lit
+  @compare_histograms(is_repainted)
+}
+
+fn Both.compare_histograms(edit self, is_repainted: Bool) {
+  for name, histogram in @histograms {
+    if is_repainted {
+      (before, tallies) = (@painted[name].tallies[..], @model.recount(histogram, @is_lit))
+      changed = List.filled_by(histogram.bin_count, n => n).filter(n => tallies[n] != before[n])
+      @painted[name] = Painted { tallies, changed }
+    }
+
+    found = @board.histogram(name)
+    all = found.bins() + [found.outside(), found.unshown()]
+    @confirm(all == @painted[name].tallies, "the counts of {name}")
+    @confirm(found.changed == @painted[name].changed, "the changed bins of {name}")
+  }
 }
 
 fn Both.confirm(self, is_same: Bool, answer: Str) {

@@ -1,7 +1,7 @@
 // A dashboard that works everything out one record at a time, for check/main.stet to compare with.
 // It takes only types from the package. A program can't import plain.tests, so this is its twin.
 
-import linked { Combine, Counts, Point, Positions, Record, ScaleKind, Shape }
+import linked { Combine, Counts, Edges, Point, Positions, Record, ScaleKind, Shape, Tally }
 import parallel
 
 // Each domain runs forward.
@@ -96,6 +96,57 @@ pub fn Board.highlighted(self) -> List<Bool> {
     votes = @selections.count((_, selection) => selection.caught[record])
     votes > 0 and (@combine == :union or votes == @selections.size)
   })
+}
+
+// `groups` has each record's bin, or the next number if it's outside, or the one after if it's
+// unshown.
+pub data Histogram { chart: Text, width: Int, bin_count: Int, groups: List<u32> }
+
+pub fn Board.histogram(self, chart: Str, edges: Edges) -> Histogram {
+  picture = @picture(chart)
+  (xs, ys) = (@columns[@charts[chart].x.column][..], @columns[@charts[chart].y.column][..])
+  width = (edges.x?.size else 2) - 1
+  bin_count = width * ((edges.y?.size else 2) - 1)
+  groups = parallel.filled_by(@size, record => {
+    if not picture.shows(record) { return u32(bin_count + 1) }
+    column = interval(edges.x, xs[record]) else return u32(bin_count)
+    row = interval(edges.y, ys[record]) else return u32(bin_count)
+    u32(column + width * row)
+  })
+
+  Histogram { chart, width, bin_count, groups }
+}
+
+fn interval(axis: List<F64>?, value: F64) -> Size? {
+  edges = axis else return 0
+  if value > edges[edges.size - 1] { return none }
+  Size.of(edges[..edges.size - 1].partition_point(edge => edge <= value) - 1)
+}
+
+// The first bin is the block's least corner, and the last is its greatest.
+pub fn Histogram.select(self, first: Int, last: Int) -> List<Bool> {
+  parallel.map(@groups, group => {
+    first <= group <= last and first % @width <= Int(group) % @width <= last % @width
+  })
+}
+
+pub fn Board.recount(self, histogram: Histogram, is_lit: [Bool]) -> List<Tally> {
+  var votes = List.filled(@size, u8(0)), voters = 0
+  for _, selection in @selections {
+    if selection.chart == histogram.chart { continue }
+    voters += 1
+    for record, is_caught in selection.caught { votes[record] += u8(Int(is_caught)) }
+  }
+
+  var tallies = List.filled(histogram.bin_count + 2, Tally {})
+  needed = if @combine == :union { min(voters, 1) } else { voters }
+  for record, group in histogram.groups {
+    tallies[group].total += 1
+    tallies[group].highlighted += Int(is_lit[record])
+    tallies[group].filtered += Int(votes[record] >= needed)
+  }
+
+  tallies
 }
 
 pub fn records_where(count: Size, is_in: fn(Int) -> Bool) -> List<Record> {
