@@ -96,7 +96,7 @@ pub proof fn unmarked_stay_lit(
   after: Selections,
   off_chart: Text?,
 ) {
-  require before.has(name) and after.has(name)
+  require before.has(name) and after.has(name) and before[name].chart == after[name].chart
   require mask.marks_changes(marks, before[name].caught.words, after[name].caught.words)
   require every other: Text {
     other == name or identical(after.get(other), before.get(other))
@@ -109,6 +109,28 @@ pub proof fn unmarked_stay_lit(
   }
 
   prove every other, one in after { other == name or identical(before.get(other), one) }
+}
+
+// Nor does it affect any record, if its chart is left out.
+pub proof fn off_chart_stays_lit(
+  name: Text,
+  chart: Text,
+  combine: Combine,
+  before: Selections,
+  after: Selections,
+) {
+  require before.get(name)?.chart == chart and after.get(name)?.chart == chart
+  require every other: Text {
+    other == name or identical(after.get(other), before.get(other))
+  }
+
+  claim has_others(after, none, chart) == has_others(before, none, chart)
+  claim every record: Int {
+    is_lit(combine, after, none, chart, record) == is_lit(combine, before, none, chart, record)
+  }
+
+  prove every other, one in after { other == name or identical(before.get(other), one) }
+  prove every other, one in before { other == name or identical(after.get(other), one) }
 }
 
 internal fn Backdrop.new(

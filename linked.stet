@@ -9,7 +9,7 @@ import ./chart as charts { Chart, look_alike }
 import ./filter { Drag }
 import ./grid as grids { Grid }
 import ./highlight
-import ./histogram as histograms { Histogram }
+import ./histogram as histograms { Call, Histogram, list_changes }
 import ./mask
 import ./recent { Recent }
 import ./scale { View }
@@ -115,6 +115,10 @@ pub type Dashboard {
   // Each chart's running count of the highlighted records that it shows is right.
   claim every _, chart in @charts { chart.has_counted(@highlighted.words) }
 
+  // A histogram has each record in the right group, and each of its counts is what a recount finds.
+  claim every _, one in @histograms { @charts.get(one.chart) is some(chart) and one.fits(chart) }
+  claim every _, one in @histograms { one.has_counted(@highlighted.words, @combine, @selections) }
+
   // What's kept of the last change is about this dashboard's records and columns.
   claim @recent.change.is_below(@record_count)
   claim every kept in @recent.sources { @columns.has(kept.column) }
@@ -129,11 +133,27 @@ pub type Dashboard {
     identical(@selections, old @selections) and identical(@highlighted, old @highlighted)
   }
 
+  // No other call, such as a zoom, alters a count or a list of changed bins.
+  claim every pub method except [
+    draw,
+    pick,
+    clear,
+    remove_chart,
+    add_histogram,
+    set_edges,
+    remove_histogram,
+  ] { identical(@histograms, old @histograms) }
+
 // The source is the named column.
 spec fn Dashboard.feeds(self, column: Text, source: Source) -> Bool {
   @column_ids.get(column) is some(id) and every record in 0..@record_count {
     identical(source.column.value(record), @columns.value(id, record))
   }
+}
+
+// There's such a chart, and a histogram on it may have these edges.
+spec fn Dashboard.accepts(self, chart: Text, edges: Edges) -> Bool {
+  @charts.get(chart) is some(target) and edges.suit(target.view.x.kind, target.view.y.kind)
 }
 
 pub fn Dashboard.new(record_count: Int, combine: Combine = :intersection) -> Dashboard
@@ -207,6 +227,16 @@ pub fn Dashboard.remove_chart(edit self, chart: Str) -> ignorable Change fails P
     }
   }
 
+  claim if succeeds {
+    every name: Text {
+      if (old @histograms).get(name) is some(was) and was.chart != chart {
+        @histograms.get(name) is some(now) and now.follows(was)
+      } else {
+        not @histograms.has(name)
+      }
+    }
+  }
+
   claim if succeeds { result.leads(old @highlighted.words, @highlighted.words) }
   claim if fails { identical(self, old self) }
 
@@ -219,7 +249,9 @@ pub fn Dashboard.remove_chart(edit self, chart: Str) -> ignorable Change fails P
   proof highlight_is_below(@highlighted.words, @combine, @selections, @charts, @record_count)
   proof highlight.stays_below(change, old @highlighted.words, @highlighted.words, @record_count)
   @recent.follow(change, proof_only(old @highlighted.words), @highlighted, edit @charts)
-  histograms.follow(edit @histograms, change, @combine, @selections, drag: none)
+  prove every _, one in @histograms { @charts.get(one.chart) is some(own) and one.fits(own) }
+  spec call = Call.of(old @selections, old @highlighted, @highlighted)
+  histograms.follow(edit @histograms, change, @combine, @selections, none, proof_only(call))
   change
 }
 
@@ -251,22 +283,65 @@ pub fn Dashboard.rescale(edit self, chart: Str, x: Scale, y: Scale) fails Proble
 
 // Adds a histogram or a heat map to a chart, and counts its records.
 pub fn Dashboard.add_histogram(edit self, name: Str, chart: Str, take edges: Edges) fails Problem {
+  claim succeeds == (not (old @histograms).has(name) and @accepts(chart, old edges))
+  claim if succeeds {
+    @histograms.get(name) is some(added) and added.is_new(chart, old edges)
+  }
+
+  claim every other: Text {
+    other == name or identical(@histograms.get(other), (old @histograms).get(other))
+  }
+
+  claim identical(@charts, old @charts)
+  claim if fails { identical(self, old self) }
+
   if @histograms.has(name) { fail :name_taken(name) }
   @histograms[name] = @new_histogram(chart, edges)
 }
 
 // Replaces all of a histogram's edges, and counts its records again.
 pub fn Dashboard.set_edges(edit self, histogram: Str, take edges: Edges) fails Problem {
+  claim succeeds
+    == ((old @histograms).get(histogram) is some(was) and @accepts(was.chart, old edges))
+  claim if succeeds {
+    @histograms.get(histogram) is some(now)
+      and now.is_new((old @histograms)[histogram].chart, old edges)
+  }
+
+  claim every other: Text {
+    other == histogram or identical(@histograms.get(other), (old @histograms).get(other))
+  }
+
+  claim identical(@charts, old @charts)
+  claim if fails { identical(self, old self) }
+
   @histograms[histogram] = @new_histogram(@histogram_named(histogram).chart, edges)
 }
 
 fn Dashboard.new_histogram(self, chart: Str, take edges: Edges) -> Histogram fails Problem {
+  claim succeeds == @accepts(chart, old edges)
+  claim if succeeds {
+    result.is_new(chart, old edges) and result.fits(@charts[chart])
+  }
+
+  claim if succeeds {
+    result.has_counted(@highlighted.words, @combine, @selections)
+  }
+
   target = @chart_named(chart)
   grid = Grid.new(edges, target.view) catch reason { fail :bad_edges(reason) }
   Histogram.new(chart, target, grid, @highlighted, @combine, @selections)
 }
 
 pub fn Dashboard.remove_histogram(edit self, histogram: Str) fails Problem {
+  claim succeeds == (old @histograms).has(histogram) and not @histograms.has(histogram)
+  claim every other: Text {
+    other == histogram or identical(@histograms.get(other), (old @histograms).get(other))
+  }
+
+  claim identical(@charts, old @charts)
+  claim if fails { identical(self, old self) }
+
   if not @histograms.has(histogram) { fail :no_histogram(histogram) }
   @histograms.swap_remove(histogram)
 }
@@ -292,6 +367,7 @@ pub fn Dashboard.draw(edit self, name: Str, chart: Str, take shape: Shape) -> ig
   }
 
   claim if succeeds { result.leads(old @highlighted.words, @highlighted.words) }
+  claim if succeeds { list_changes(old @histograms, @histograms) }
   claim if fails { identical(self, old self) }
 
   target = @charts.get(chart) else fail :no_chart(chart)
@@ -323,7 +399,8 @@ pub fn Dashboard.draw(edit self, name: Str, chart: Str, take shape: Shape) -> ig
   proof highlight.stays_below(change, old @highlighted.words, @highlighted.words, @record_count)
   @recent.follow(change, proof_only(old @highlighted.words), @highlighted, edit @charts)
   drag = if is_drag { Drag { name, is_stale } } else { none }
-  histograms.follow(edit @histograms, change, @combine, @selections, drag)
+  spec call = Call.of(old @selections, old @highlighted, @highlighted)
+  histograms.follow(edit @histograms, change, @combine, @selections, drag, proof_only(call))
   change
 }
 
@@ -331,6 +408,18 @@ pub fn Dashboard.draw(edit self, name: Str, chart: Str, take shape: Shape) -> ig
 // them. On a heat map, the two are opposite corners of a block.
 pub fn Dashboard.pick(edit self, name: Str, histogram: Str, a: Int, b: Int) -> ignorable Change
     fails Problem {
+  // Any two of its bins are taken, and the selection has just the records that the block counts.
+  claim succeeds
+    == ((old @histograms).get(histogram) is some(one)
+      and 0 <= a < one.grid.bin_count
+      and 0 <= b < one.grid.bin_count)
+  claim if succeeds {
+    @selections.get(name) is some(picked)
+      and (old @histograms).get(histogram) is some(one)
+      and picked.chart == one.chart
+      and one.is_block(picked.caught.words, a, b)
+  }
+
   // Picking one selection never disturbs another, or moves anything on a chart.
   claim look_alike(old @charts, @charts)
   claim every other: Text {
@@ -338,19 +427,23 @@ pub fn Dashboard.pick(edit self, name: Str, histogram: Str, a: Int, b: Int) -> i
   }
 
   claim if succeeds { result.leads(old @highlighted.words, @highlighted.words) }
+  claim if succeeds { list_changes(old @histograms, @histograms) }
   claim if fails { identical(self, old self) }
 
   target = @histogram_named(histogram)
   if not 0 <= a < target.grid.bin_count { fail :no_bin(a) }
   if not 0 <= b < target.grid.bin_count { fail :no_bin(b) }
 
-  @selections[name] = target.pick(a, b)
+  block = target.pick(a, b)
+  proof histograms.block_is_shown(target, @charts[target.chart], block, a, b)
+  @selections[name] = block
   @backdrop = none
   change = backdrops.refresh_all(edit @highlighted, @combine, @selections, off_chart: none)
   proof highlight_is_below(@highlighted.words, @combine, @selections, @charts, @record_count)
   proof highlight.stays_below(change, old @highlighted.words, @highlighted.words, @record_count)
   @recent.follow(change, proof_only(old @highlighted.words), @highlighted, edit @charts)
-  histograms.follow(edit @histograms, change, @combine, @selections, drag: none)
+  spec call = Call.of(old @selections, old @highlighted, @highlighted)
+  histograms.follow(edit @histograms, change, @combine, @selections, none, proof_only(call))
   change
 }
 
@@ -362,10 +455,11 @@ pub fn Dashboard.clear(edit self, name: Str) -> ignorable Change {
   }
 
   claim result.leads(old @highlighted.words, @highlighted.words)
+  claim list_changes(old @histograms, @histograms)
 
   proof highlight.nothing_changed(@highlighted.words)
   if not @selections.has(name) {
-    histograms.forget_changes(edit @histograms)
+    histograms.forget_changes(edit @histograms, @highlighted.words, @combine, @selections)
     return Change {}
   }
 
@@ -375,7 +469,8 @@ pub fn Dashboard.clear(edit self, name: Str) -> ignorable Change {
   proof highlight_is_below(@highlighted.words, @combine, @selections, @charts, @record_count)
   proof highlight.stays_below(change, old @highlighted.words, @highlighted.words, @record_count)
   @recent.follow(change, proof_only(old @highlighted.words), @highlighted, edit @charts)
-  histograms.follow(edit @histograms, change, @combine, @selections, drag: none)
+  spec call = Call.of(old @selections, old @highlighted, @highlighted)
+  histograms.follow(edit @histograms, change, @combine, @selections, none, proof_only(call))
   change
 }
 
@@ -442,6 +537,17 @@ pub fn Dashboard.counts(self, chart: Str) -> Counts fails Problem {
 
 // Lends a histogram's counts, in constant time.
 pub fn Dashboard.histogram(self, name: Str) -> read Tallies fails Problem {
+  claim succeeds == @histograms.has(name)
+  claim if succeeds { identical(result, @histograms[name].tallies) }
+
+  // Each way of reading it gives the right group.
+  claim if succeeds and @histograms.get(name) is some(one) {
+    result.bins().size == one.grid.bin_count
+      and (every bin, own in result.bins() { own.total == one.groups.list().count_of(bin) })
+      and result.outside().total == one.groups.list().count_of(one.grid.bin_count)
+      and result.unshown().total == one.groups.list().count_of(one.grid.bin_count + 1)
+  }
+
   @histogram_named(name).tallies
 }
 

@@ -122,6 +122,8 @@ pub type Extent = box((F64, F64), (F64, F64)) | x_range((F64, F64)) | y_range((F
 
 // Returns the shape that a view draws it as. The view has to be able to show its values.
 pub fn Extent.outline(self, view: View) -> Shape {
+  claim result.is_in_range()
+
   View { x, y } = view
   match self {
     :box(xs, ys) => :box(
@@ -134,8 +136,9 @@ pub fn Extent.outline(self, view: View) -> Shape {
 }
 
 fn border_at(value: F64, along: Scale) -> F64 {
-  (along.position(value) else panic("a chart's scales keep their kinds")).clamp(
-    -max_pixel,
-    max_pixel,
-  )
+  claim result.abs() <= max_pixel
+
+  pixel = along.position(value) else panic("a chart's scales keep their kinds")
+  if pixel.is_nan() { panic("a positive number has a logarithm") }
+  pixel.clamp(-max_pixel, max_pixel)
 }

@@ -325,6 +325,8 @@ pub inline fn Column.lone_reader(self) -> Reader {
 pub fn Reader.reads_rows(self) -> Bool { @codes.is_empty() }
 
 pub inline fn Reader.value(self, record: u32) -> F64 {
+  claim identical(result, @stored(record))
+
   if @dictionary.is_empty() { @plain_value(record) } else { @dictionary[@code(record)] }
 }
 
