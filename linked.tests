@@ -394,7 +394,8 @@ fn pick_in_both(
   caught = bins.select(model.charts[bins.chart], a, b)
 
   // A later drag starts from the outline.
-  shape = board.outline(brush.name) else panic("it was picked")
+  shape = bins.outline(model.charts[bins.chart], a, b)
+  expect board.outline(brush.name) == shape
   model.selections[brush.name] = PlainSelection { chart: bins.chart, shape, caught }
   model.repaint()
   change

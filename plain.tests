@@ -114,3 +114,20 @@ pub fn Histogram.select(self, chart: Chart, a: Int, b: Int) -> List<Bool> {
       and is_between(F64(bin / width), F64(a / width), F64(b / width))
   })
 }
+
+// Returns the range or the box at that block's outer edges.
+pub fn Histogram.outline(self, chart: Chart, a: Int, b: Int) -> Shape {
+  width = @width()
+  xs = outer_pixels(chart.x, @x_edges, a % width, b % width)
+  ys = outer_pixels(chart.y, @y_edges, a / width, b / width)
+  if ys.is_empty() { return :x_range(xs[0], xs[1]) }
+  if xs.is_empty() { return :y_range(ys[0], ys[1]) }
+  :box(Point { x: xs[0], y: ys[0] }, Point { x: xs[1], y: ys[1] })
+}
+
+fn outer_pixels(axis: Axis, edges: [F64], a: Int, b: Int) -> List<F64> {
+  if edges.is_empty() { return [] }
+  [edges[min(a, b)], edges[max(a, b) + 1]].map(edge => {
+    (axis.position(edge) else panic("edges can be shown")).clamp(-1e150, 1e150)
+  })
+}
