@@ -1,7 +1,7 @@
 // Plays one case, and exits with 1 if that raises the program's peak memory by too much. A peak
 // never goes down, so each case needs a run of its own.
 
-import linked { Axis, Dashboard, Point, Scale }
+import linked { Axis, Dashboard, Edges, Point, Scale }
 import random
 import unix
 
@@ -18,6 +18,7 @@ const count = 1 << 22
 fn main() {
   [name] = Env.args() else fail Usage {}
   if name == "adding" or name == "removing" { return change_charts(is_adding: name == "adding") }
+  if name == "histograms" { return drag_histograms() }
   scribble(Spread.all.first_where(spread => name == spread.name) else fail Usage {})
 }
 
@@ -97,4 +98,31 @@ fn change_charts(is_adding: Bool) {
 fn add_strip(edit board: Dashboard, number: Int) {
   axis = Axis { column: "{number}", scale: Scale.linear((0.0, 1.0), (0.0, 1.0)) }
   board.add_chart("{number}", axis, axis)
+}
+
+// By the README, each of these histograms takes 9 MB, and the largest change about 32 MB more. The
+// rest allows for how the cores share out their lists.
+fn drag_histograms() {
+  var board = Dashboard.new(count)
+  for number in 0..2 {
+    board.add_column("{number}", List.filled_by(count, record => F64(record % (1000 + number))))
+    add_strip(edit board, number)
+  }
+
+  slide_range(edit board)  // What this takes without histograms doesn't count.
+  before = peak_megabytes()
+  edges = Edges { x: List.filled_by(101, at => 10.0 * F64(at)) }
+  for number in 0..32 { board.add_histogram("{number}", "1", edges) }
+  slide_range(edit board)
+  expect_growth_within(32 * 9 + 60, before)
+}
+
+fn slide_range(edit board: Dashboard) {
+  board.draw("still", "0", :x_range(0.0, 500.0))
+  for step in 0..100 {
+    board.draw("range", "0", :x_range(F64(step), F64(step + 100)))
+  }
+
+  board.clear("still")
+  board.clear("range")
 }

@@ -5,4 +5,4 @@ set -e
 folder=$(mktemp -d)
 trap 'rm -r "$folder"' EXIT
 stet build check/memory.stet -o "$folder/memory"
-for name in even outliers huddled whole adding removing; do "$folder/memory" $name; done
+for name in even outliers huddled whole adding removing histograms; do "$folder/memory" $name; done
