@@ -1,7 +1,8 @@
 # linked
 A Stet package that keeps box, range and lasso selections consistent among several charts of
 millions of records. You give it columns, scales and shapes. It gives back the positions to
-highlight, counts, and the records that just entered or left. It draws nothing itself.
+highlight, counts, and the records that just entered or left. It also keeps histograms and heat maps
+up to date, and selects their bins. It draws nothing itself.
 
 Add it to a project with `stet add DIR charts/linked`, where DIR is this folder.
 
@@ -39,14 +40,15 @@ fn main() {
 For a longer program, try `stet run demo/main.stet`, which prints two linked charts.
 
 ## Calls
-A record is its row number. Columns, charts and selections go by the names that you give them.
+A record is its row number. Columns, charts, selections and histograms go by the names that you give
+them, and each kind has its own set of names.
 
 | Call | What it does |
 |-|-|
 | `Dashboard.new(count, combine)` | Holds up to 2^32 records. A record is highlighted when all selections hold it, or with `:union` when any does. With no selections, nothing is. |
 | `add_column(name, values)` | Adds an F64 for each record. Use NaN for a missing value, and milliseconds since 1970 for a time. |
 | `Scale.linear`, `.log`, `.time` | Makes a scale. Its domain and its pixels may each run backward, but can't be empty. `position(value)` gives one value's pixel. |
-| `add_chart(name, x, y)`, `remove_chart(name)` | Adds and indexes a chart, or removes it with its selections. |
+| `add_chart(name, x, y)`, `remove_chart(name)` | Adds and indexes a chart, or removes it with its selections and histograms. |
 | `rescale(chart, x, y)` | Zooms, pans or resizes, in constant time. The scales keep their kinds. |
 | `draw(name, chart, shape)`, `clear(name)` | Starts, changes or removes a selection. Returns the records that `entered` and `left` the highlight, in ascending order. |
 | `highlighted`, `selection(name)` | The highlight's mask, or one selection's, with `count`, `has(record)`, `list()` and `words`. |
@@ -65,6 +67,60 @@ outline keeps its records. A lasso's is rounded, so it may gain or lose a record
 A chart can't show a record if either value is NaN or infinite, is zero or less on a logarithmic
 scale, or is over 18,000 years from 1970 on a time scale. A record that's only out of view still
 has a position, so clip what you draw.
+
+## Histograms and heat maps
+```stet
+import charts/linked { Axis, Dashboard, Edges, Scale }
+
+fn main() {
+  var board = Dashboard.new(5)
+  board.add_column("km", [1.0, 2.0, 2.0, 6.0, 7.0])
+  board.add_column("fare", [10.0, 10.0, 100.0, 100.0, 100.0])
+  km = Axis { column: "km", scale: Scale.linear((0.0, 8.0), (0.0, 800.0)) }
+  fare = Axis { column: "fare", scale: Scale.log((1.0, 1000.0), (600.0, 0.0)) }
+  board.add_chart("strip", km, km)
+  board.add_chart("fares", fare, fare)
+
+  // Edges are values, and not pixels. Give both x and y for a heat map.
+  board.add_histogram("bars", "strip", Edges { x: [0.0, 2.0, 4.0, 6.0] })
+  Console.print("{board.histogram("bars").outside().total} outside")  // 1 outside
+
+  // After each change of the selections, repaint just the bins that are listed.
+  board.draw("price", "fares", :y_range(150.0, 250.0))
+  bars = board.histogram("bars")
+  for bin in bars.changed {
+    tally = bars.bins()[bin]
+    Console.print("{bin}: {tally.filtered} of {tally.total}")  // 0: 0 of 1, 1: 1 of 2, 2: 1 of 1
+  }
+
+  // A click on a bar selects just its records.
+  board.pick("clicked", "bars", 1, 1)
+  Console.print("{board.highlighted.list()}")  // [2]
+}
+```
+
+| Call | What it does |
+|-|-|
+| `add_histogram(name, chart, edges)` | Adds one, with `Edges` for `x`, `y` or both. An axis needs two or more, which strictly rise and which its scale can show. There may be 1,048,576 bins in all. |
+| `set_edges(histogram, edges)`, `remove_histogram(histogram)` | Replaces all of its edges, or removes it. No selection changes. |
+| `histogram(name)` | Lends its counts, in constant time: a `Tally` for each of `bins()`, one each for `outside()` and `unshown()`, and the list `changed`. |
+| `pick(name, histogram, a, b)` | Starts or replaces a selection, with the records of two bins and those between them, or on a heat map of the block with those corners. Returns what `entered` and `left`. |
+
+A bin includes its lower edge but not its upper, except that an axis's last bin includes both. Bins
+are numbered from 0 by rising value, with x running fastest. A record is `unshown` if the chart
+can't show one or both of its values, and `outside` if it's shown but in no bin. A zoom changes no
+count.
+
+A `Tally` has the `total` of its records, how many are `highlighted`, and how many are `filtered`,
+which means that the selections on *other* charts, combined, let them through. If no other chart has
+a selection, every record passes, even in a union.
+
+`changed` has the bins in which any count changed, in ascending order, during the last `draw`,
+`pick`, `clear` or `remove_chart` that was accepted. It's empty for a histogram that has been added
+or given new edges since then, so paint all of that one.
+
+A picked selection is on the histogram's chart, and outlasts the histogram. Its `outline` is the
+range or box at its outer edges. Drawing that makes an ordinary shape, which includes its borders.
 
 ## Speed
 A drag's cost follows what it changed:
@@ -104,6 +160,26 @@ on a chart of only such columns). Rows of columns are rounded up to 8 bytes, and
 that packs them briefly holds both copies. A chart takes about 5.5 bytes, or less if most records
 share a few points, and a selection 3 bits. What's kept of the last change takes up to about 80 MB.
 
+A histogram remembers each record's bin (groups.stet) and which records pass its filter
+(filter.stet), so a drag counts just the records that changed, and looks at just their bins
+(tally.stet). The same benchmark then gives each of its three charts two histograms:
+
+| Job, with six histograms of ten million records | Records changed | Of 6 to 2,600 bins | If one has 1,048,576 |
+|-|-:|-:|-:|
+| Add a histogram, or replace its edges | | 70 ms | 250 ms |
+| Grow a box by a pixel | 18,000 | 1.1 ms | 2 ms |
+| Add a point to a lasso of up to 500 | 10,000 | 0.8 ms | 1.2 ms |
+| Move that whole lasso by a pixel | 48,000 | 3 ms | 5 ms |
+| Slide a range by a pixel | 59,000 | 3.5 ms | 7 ms |
+| Start a selection with that whole lasso | 4,000,000 | 100 ms | 190 ms |
+
+A pick reads every record's bin, and so takes 7 to 35 ms there, by how much it changes.
+
+For each record, a histogram takes 2 bytes, or 4 if it has over 65,534 bins, and up to 2 bits for
+its filter. So six of ten million records take 135 MB. Each bin takes 25 bytes, and 8 more once it's
+been listed as changed. A call briefly takes about 16 bytes for each record that it changes, however
+many histograms there are. A dashboard without histograms keeps nothing for them.
+
 ## What's proved, and what's tested
 The proofs cover every call that returns. They don't rule out a panic, since indexes, sums and a few
 sizes that the compiler couldn't prove safe are checked at run time.
@@ -111,8 +187,8 @@ sizes that the compiler couldn't prove safe are checked at run time.
 Proved:
 - **The highlight.** After any calls, it's exactly the intersection or the union of the selections,
   and each mask's `count` and `list()` match its records.
-- **What entered and left.** `draw`, `clear` and `remove_chart` report just the records that entered
-  and left the highlight, each once and in ascending order. No other call changes it.
+- **What entered and left.** `draw`, `pick`, `clear` and `remove_chart` report just the records that
+  entered and left the highlight, each once and in ascending order. No other call changes it.
 - **Records that can't be shown.** No selection holds a record that its chart can't show, and
   `counts` is exact. A linear scale shows just the finite values, a logarithmic one just the finite
   positive ones, and a time scale just those within 2^59 microseconds of 1970.
@@ -125,9 +201,18 @@ Proved:
   that the shape did, unless that's now beyond 1e150 pixels, and any other is right on its border.
 - **Scales.** Each has the kind that was asked for. A linear or logarithmic one draws each end of
   its domain at the pixel that it was given.
-- **Other calls.** Drawing or clearing one selection leaves the others as they were, and moves
-  nothing on any chart. A refused `add_column`, `add_chart`, `remove_chart`, `rescale` or `draw`
-  changes nothing.
+- **Histograms' counts.** After any calls, each record is in the one bin that holds its values, or
+  else is outside or unshown. Each total, highlighted and filtered count is what a recount finds,
+  going by the records that the selections hold. A zoom changes none of them.
+- **Changed bins.** `draw`, `pick`, `clear` and `remove_chart` leave each histogram listing just the
+  bins whose counts differ, each once and in ascending order. One that's new, or has new edges, lists
+  none. No other call changes a list.
+- **Picking.** `pick` accepts any two of a histogram's bins, and selects just the records that their
+  block's totals count. Changing or removing a histogram changes no selection.
+- **Edges.** They're accepted just if they follow the rules above.
+- **Other calls.** Drawing, picking or clearing one selection leaves the others as they were, and
+  moves nothing on any chart. Adding, changing or removing one histogram leaves the others as they
+  were. A call that's refused changes nothing.
 
 That a selection holds exactly the records inside its shape is **only tested**. These parts of it
 are proved:
@@ -144,7 +229,7 @@ that the right tiles are visited, and that the margins in lanes.stet cover every
 Only tested:
 - Selections are exactly those of a plain full recalculation (plain.tests), through random drags and
   zooms over data with ties and extremes.
-- So is every answer of the optimized build, but for outlines, through 15 calls on about 16.8 million
+- So is every answer of the optimized build, but for outlines, through 19 calls on about 16.8 million
   records, in four shards and in eight (check/main.stet). No chart has been run at the limit of 2^32
   records, whose column alone takes 32 GB.
 - A tile's bytes never give a wrong answer, even on scales that round, overflow or underflow badly,
@@ -152,10 +237,12 @@ Only tested:
 - A scale's `position` is within rounding of what exact arithmetic gives (exact.tests), taking
   `log10` on trust. A lasso of any size agrees with a count in whole numbers, except on its
   border.
-- Bad scales, and shapes that are out of range, are refused.
+- Bad scales, and shapes that are out of range, are refused. Each refusal gives the right reason.
+- The outline of picked bins is at their outer edges, in any zoom.
 - The session's answers are those that the package gave before it was tuned: all of them on a
   million records, and a sample on ten million.
 - A lasso's outline follows a zoom, to within rounding. If a box's or a range's border was on a
   value, its outline only gains one that's now drawn on the same pixel as a value that it held.
 - A long scribble takes little memory, even beside stray values, and what's kept of the last change
-  stays small as charts come and go (check/memory.stet).
+  stays small as charts come and go. Histograms take the memory that's given above
+  (check/memory.stet).
