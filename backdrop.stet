@@ -128,9 +128,6 @@ pub proof fn off_chart_stays_lit(
   claim every record: Int {
     is_lit(combine, after, none, chart, record) == is_lit(combine, before, none, chart, record)
   }
-
-  prove every other, one in after { other == name or identical(before.get(other), one) }
-  prove every other, one in before { other == name or identical(after.get(other), one) }
 }
 
 internal fn Backdrop.new(

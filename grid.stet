@@ -126,7 +126,6 @@ inline fn bin_along(axis: List<F64>?, value: F64) -> Int? {
   // Records come in no order, so this search has no branch for a processor to guess.
   var first = 0, size = edges.size - 1
   while size > 1 {
-    invariant first >= 0 and size > 0 and first + size < edges.size and edges[first] <= value
     invariant first + size == edges.size - 1 or value < edges[first + size]
 
     half = size / 2

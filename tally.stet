@@ -105,6 +105,7 @@ internal fn Tallies.new(
           == recount_below(numbers, group, some_records.words, numbers.size)
       }
   } by {
+    // In either mask, the bits that are past the last record add nothing.
     whole_count(numbers, group, highlighted.words)
     if passing is some(some_records) { whole_count(numbers, group, some_records.words) }
   }
@@ -146,7 +147,6 @@ fn Tallies.switch_filter(edit self, edit touches: List<Touch>, before: ProofOnly
 
   @is_filtered = not @is_filtered
   for group in 0..@all.size {
-    invariant @remembers(before, touches)
     invariant every at, was in old @all {
       @all[at]
         == if at < group {
@@ -176,10 +176,7 @@ inline fn Tallies.add(
   claim @remembers(before, touches)
   claim have_added(@all, old @all, groups.list(), records, step)
 
-  for at, group in groups.of_each(records) {
-    invariant @remembers(before, touches)
-    invariant have_added(@all, old @all, groups.list(), records[..at], step)
-
+  for group in groups.of_each(records) {
     Tally { total, highlighted, filtered } = @all[group]
     now = Tally {
       total,

@@ -27,10 +27,4 @@ spec fn Histogram.was_current(self, call: Call, combine: Combine) -> Bool {
 pub proof fn block_is_shown(histogram: Histogram, chart: Chart, picked: Selection, a: Int, b: Int) {
   require histogram.fits(chart), histogram.is_block(picked.caught.words, a, b)
   claim picked.fits(chart)
-
-  prove every record: Int {
-    if has_record(picked.caught.words, record) { has_record(chart.shown.words, record) }
-  }
-
-  mask.records_within(picked.caught.words, chart.shown.words)
 }

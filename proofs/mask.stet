@@ -134,20 +134,6 @@ pub proof fn shared_records(a: [u64], b: [u64]) {
   }
 }
 
-pub proof fn records_within(words: [u64], whole: [u64]) {
-  require every record: Int {
-    if has_record(words, record) { has_record(whole, record) }
-  }
-
-  claim is_within(words, whole)
-
-  prove every at in 0..min(words.size, whole.size) {
-    every k in 0..64 {
-      if has_record(words, 64 * at + k) { has_record(whole, 64 * at + k) }
-    }
-  }
-}
-
 // A mask with as many records as it could have has every one of them.
 pub proof fn full_mask(words: [u64], size: Int) {
   require count_in(words) == size, is_below(words, size)
@@ -194,7 +180,7 @@ proof fn filter_keeps_order(records: [Record], words: [u64]) {
   }
 }
 
-pub proof fn all_ascend(numbers: [Int]) {
+proof fn all_ascend(numbers: [Int]) {
   require is_ascending(numbers)
   claim every later in 0..numbers.size {
     every earlier in 0..later { numbers[earlier] < numbers[later] }

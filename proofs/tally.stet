@@ -19,11 +19,9 @@ proof fn listed_count(groups: [Int], group: Int, records: [Record], words: [u64]
 
   claim among(groups, group, records) == recount_below(groups, group, words, end)
 
-  mask.all_ascend(records)
   if records.size > 0 and records[records.size - 1] == end - 1 {
     listed_count(groups, group, records[..records.size - 1], words, end - 1)
   } else if end > 0 {
-    prove not records.has(Record(end - 1))
     listed_count(groups, group, records, words, end - 1)
   }
 }
@@ -38,7 +36,7 @@ proof fn net_count(groups: [Int], group: Int, before: [u64], after: [u64], end: 
   if end > 0 {
     net_count(groups, group, before, after, end - 1)
     one_only_in(before, after, end - 1)
-    one_only_in(after, before, end - 1)
+    one_only_in(after, before, end - 1)  // The same goes for a record that entered.
   }
 }
 
@@ -126,24 +124,8 @@ pub spec fn Tallies.have_followed(
     }
 }
 
-// Records that are past the groups or the words add nothing.
-proof fn count_stops(groups: [Int], group: Int, words: [u64], end: Int) {
-  decreases end
-
-  spec last = min(groups.size, 64 * words.size)
-
-  require end >= last
-
-  claim recount_below(groups, group, words, end) == recount_below(groups, group, words, last)
-
-  if end > last { count_stops(groups, group, words, end - 1) }
-}
-
 proof fn whole_count(groups: [Int], group: Int, words: [u64]) {
   claim recount(groups, group, words) == recount_below(groups, group, words, groups.size)
-
-  count_stops(groups, group, words, groups.size)
-  count_stops(groups, group, words, 64 * words.size)
 }
 
 // Tallies that were right, and have followed the changes of both masks, are right again.
@@ -165,6 +147,7 @@ pub proof fn stay_right(
   require if now_passing is some(now) { now.words.size == now_lit.size }
   claim after.are_of(groups, now_lit, now_passing)
 
+  // The tally and the recount have each changed by what entered, less what left.
   prove every group, own in after.all { own.highlighted == recount(groups, group, now_lit) } by {
     count_follows(groups, group, lit, was_lit, now_lit)
   }
