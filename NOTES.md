@@ -1,7 +1,10 @@
 # Notes
 
 ## Open questions
-None.
+- **Does a series of picks count as a drag, whose cost has to follow what it changed?** Here only
+  moving a drawn shape does. Each pick reads every record's bin, which takes several milliseconds for
+  ten million records, even if it changes nothing. The alternative is to list the records by bin, at
+  4 more bytes a record for each histogram.
 
 ## Rules that must always hold
 1. After any series of drags, the selected records are exactly those that a plain full

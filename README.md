@@ -205,8 +205,8 @@ Proved:
   else is outside or unshown. Each total, highlighted and filtered count is what a recount finds,
   going by the records that the selections hold. A zoom changes none of them.
 - **Changed bins.** `draw`, `pick`, `clear` and `remove_chart` leave each histogram listing just the
-  bins whose counts differ, each once and in ascending order. One that's new, or has new edges, lists
-  none. No other call changes a list.
+  bins whose counts differ, each once and in ascending order. One that's new, or has new edges,
+  lists none. No other call changes a list.
 - **Picking.** `pick` accepts any two of a histogram's bins, and selects just the records that their
   block's totals count. Changing or removing a histogram changes no selection.
 - **Edges.** They're accepted just if they follow the rules above.
@@ -229,9 +229,9 @@ that the right tiles are visited, and that the margins in lanes.stet cover every
 Only tested:
 - Selections are exactly those of a plain full recalculation (plain.tests), through random drags and
   zooms over data with ties and extremes.
-- So is every answer of the optimized build, but for outlines, through 19 calls on about 16.8 million
-  records, in four shards and in eight (check/main.stet). No chart has been run at the limit of 2^32
-  records, whose column alone takes 32 GB.
+- So is every answer of the optimized build, but for outlines, through 17 calls on about 16.8
+  million records, in four shards and in eight, with two histograms (check/main.stet). No chart has
+  been run at the limit of 2^32 records, whose column alone takes 32 GB.
 - A tile's bytes never give a wrong answer, even on scales that round, overflow or underflow badly,
   and placing a record uses under a 64th of the slack that's allowed for it.
 - A scale's `position` is within rounding of what exact arithmetic gives (exact.tests), taking
