@@ -1,16 +1,17 @@
 # Notes
 
 ## Open questions
-- **Does a series of picks count as a drag, whose cost has to follow what it changed?** Here only
-  moving a drawn shape does. Each pick reads every record's bin, which takes several milliseconds for
-  ten million records, even if it changes nothing. The alternative is to list the records by bin, at
-  4 more bytes a record for each histogram.
+- **Should inverting take the records that the selection's chart can't show?** The ticket says that
+  it "takes the others", but SPEC.md and rule 3 say that no shape on that chart catches those. The
+  rule is kept, so they're in neither a selection nor its inverse. Inverting a bad week thus also
+  leaves out the records that have no date.
 
 ## Rules that must always hold
 1. After any series of drags, the selected records are exactly those that a plain full
    recalculation finds.
 2. Zooming or resizing a chart never changes an existing selection.
-3. A record that a chart can't show is counted separately, and no shape on that chart catches it.
+3. A record that a chart can't show is counted separately, and no shape on that chart catches it,
+   even one that's inverted.
 4. The same records light up on every chart that can show them, each where that chart draws it.
 5. If I apply what entered and left to what I had, I get what's highlighted now. Nothing is
    reported that didn't change.
@@ -20,6 +21,9 @@
 8. If I repaint just the listed bins whenever selections change, every bar is right, and none was
    repainted needlessly.
 9. Picking bins selects exactly the records that their totals count.
+10. Inverting a selection twice gives me back just the records that it held.
+11. After any drag, an inverted selection holds just what I'd get by drawing its last shape afresh
+    and inverting that.
 
 ## Other rules
 - A record that's zoomed out of view isn't one that "a scale can't show". It keeps its position,
@@ -38,7 +42,12 @@
 - Drawing a selection on another chart moves it there, and its old shape is forgotten. So does
   picking it from another chart's histogram.
 - A shape that catches nothing, such as a lasso of under three points, is still a selection, and so
-  is a pick of empty bins. It empties an intersection until it's cleared.
+  is a pick of empty bins. It empties an intersection, and its inverse holds all that its chart can
+  show.
+- Only moving a drawn shape, inverted or not, is a drag, whose cost has to follow what it changed. A
+  series of picks isn't one, and nor is inverting.
+- A selection stays inverted when it's drawn again on its chart, even if it had been picked. Picking
+  it, drawing it on another chart, or using its name after it's gone starts it afresh, not inverted.
 - Clearing a selection that doesn't exist only empties the lists of changed bins.
 - A scale with no width, as a hidden chart might have, is refused. Keep the chart's last scales.
 - So is a scale whose domain's width times its pixels' is beyond about 1e308, or under 1e-308.
