@@ -51,6 +51,7 @@ pub type Problem =
   | no_histogram(Text)
   | no_bin(Int)
   | bad_edges(EdgeError)
+  | no_selection(Text)
 
 Problem is Shown {
   fn text(self) -> Text {
@@ -66,6 +67,7 @@ Problem is Shown {
       :no_histogram(name) => "there's no histogram named {name}"
       :no_bin(bin) => "there's no bin {bin}"
       :bad_edges(reason) => "{reason}"
+      :no_selection(name) => "there's no selection named {name}"
     }
   }
 }
@@ -129,7 +131,7 @@ pub type Dashboard {
   }
 
   // Any other call has no change to report, so it mustn't make one.
-  claim every pub method except [draw, pick, clear, remove_chart] {
+  claim every pub method except [draw, pick, invert, clear, remove_chart] {
     identical(@selections, old @selections) and identical(@highlighted, old @highlighted)
   }
 
@@ -137,6 +139,7 @@ pub type Dashboard {
   claim every pub method except [
     draw,
     pick,
+    invert,
     clear,
     remove_chart,
     add_histogram,
@@ -447,6 +450,18 @@ pub fn Dashboard.pick(edit self, name: Str, histogram: Str, a: Int, b: Int) -> i
   change
 }
 
+// Swaps a selection's records for the others that its chart can show. Its outline stays the same.
+pub fn Dashboard.invert(edit self, name: Str) -> ignorable Change fails Problem {
+  edit one = @selections.get(name) else fail :no_selection(name)
+  one.invert(@charts[one.chart])
+  @backdrop = none
+  change = backdrops.refresh_all(edit @highlighted, @combine, @selections, off_chart: none)
+  @recent.follow(change, proof_only(old @highlighted.words), @highlighted, edit @charts)
+  spec call = Call.of(old @selections, old @highlighted, @highlighted)
+  histograms.follow(edit @histograms, change, @combine, @selections, none, proof_only(call))
+  change
+}
+
 // Removes a selection, if there is one.
 pub fn Dashboard.clear(edit self, name: Str) -> ignorable Change {
   claim not @selections.has(name) and look_alike(old @charts, @charts)
@@ -493,6 +508,9 @@ pub fn Dashboard.selection(self, name: Str) -> read Mask? {
   proof caught_is_shown(one, @charts[one.chart])
   one.caught
 }
+
+// Returns whether a selection holds what's outside its outline, or none if there's no such one.
+pub fn Dashboard.is_inverted(self, name: Str) -> Bool? { @selections.get(name)?.is_inverted }
 
 // Returns a selection's shape in its chart's current pixels, to draw or drag it after a zoom.
 pub fn Dashboard.outline(self, name: Str) -> Shape? {

@@ -170,6 +170,14 @@ pub inline fn Mask.has(self, record: Record) -> Bool {
 
 inline fn bit_of(record: Record) -> u64 { u64(1) << (record % 64) }
 
+// Returns the records that aren't in the other mask.
+internal fn Mask.without(self, other: Mask) -> Mask {
+  require @words.size == other.words.size
+  claim result.words == only_in(@words, other.words) and result.is_counted()
+
+  Mask.of(List.filled_by(@words.size, at => @words[at] & ~other.words[at]))
+}
+
 // Returns how many records are in both masks.
 internal fn Mask.overlap(self, other: Mask) -> Int { overlap_of(@words, other.words) }
 

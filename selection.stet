@@ -14,11 +14,12 @@ import ./sweep
 // Picked bins are kept as their outer edges, which don't depend on the histogram or on any zoom.
 pub type Region = drawn(Shape, View) | picked(Extent)
 
-// Only a shape has `layouts`.
+// Only a shape has `layouts`. If it's inverted, `caught` has the records outside its region.
 pub type Selection {
   pub readonly chart: Text,
   pub readonly region: Region,
   pub readonly caught: Mask,
+  pub readonly is_inverted: Bool = false,
   layouts: List<Layout>,
 }
   claim @caught.is_counted()
@@ -53,8 +54,15 @@ internal fn Selection.picked(chart_name: Str, extent: Extent, take caught: Mask)
 
 pub fn Selection.is_drawn_in(self, view: View) -> Bool { @region is :drawn(_, own) and own == view }
 
+// Swaps its records for the others that its chart can show.
+pub fn Selection.invert(edit self, chart: Chart) {
+  @caught = chart.shown.without(@caught)
+  @is_inverted = not @is_inverted
+}
+
 // Changes the shape, on the chart and in the view that the selection was drawn in. Returns whether
-// each block of the mask may have changed.
+// each block of the mask may have changed. The records that change sides are flipped, which is just
+// as right for an inverted selection.
 pub fn Selection.redraw(edit self, chart: Chart, take shape: Shape) -> List<Bool> {
   claim marks_changes(result, old @caught.words, @caught.words)
   claim (old @region) is :drawn(_, kept) and identical(@region, :drawn(shape, kept))

@@ -1,0 +1,98 @@
+import ./grid { Edges }
+import ./highlight { Change, Combine }
+import ./linked { Axis, Dashboard }
+import ./mask { Record }
+import ./scale { Scale }
+import ./shape { Point }
+import ./tally { Tally }
+
+// "Near" is drawn on the strip, and holds records 0 and 1.
+fn near_trips(combine: Combine = :intersection) -> Dashboard {
+  var board = trips(combine)
+  expect board.draw("near", "strip", :x_range(100.0, 200.0)).entered == [0, 1]
+  board
+}
+
+fn trips(combine: Combine = :intersection) -> Dashboard {
+  trips_of([1.0, 2.0, 3.0, 5.0, 7.0, 9.0], [10.0, 100.0, 10.0, 100.0, 1000.0, 10.0], combine)
+}
+
+fn trips_of(take kms: List<F64>, take fares: List<F64>, combine: Combine) -> Dashboard {
+  var board = Dashboard.new(kms.size, combine)
+  board.add_column("km", kms)
+  board.add_column("fare", fares)
+  km = Axis { column: "km", scale: Scale.linear((0.0, 8.0), (0.0, 800.0)) }
+  fare = Axis { column: "fare", scale: Scale.log((1.0, 1000.0), (600.0, 0.0)) }
+  board.add_chart("strip", km, km)
+  board.add_chart("fares", fare, fare)
+  board.add_chart("scatter", km, fare)
+  board.add_histogram("bars", "strip", Edges { x: [0.0, 2.0, 4.0, 6.0] })
+  board.add_histogram("prices", "fares", Edges { y: [1.0, 100.0, 1000.0] })
+  board
+}
+
+fn held(board: Dashboard, name: Str) -> List<Record>? { board.selection(name)?.list() }
+
+fn lit(board: Dashboard, name: Str) -> List<Int> {
+  board.histogram(name).bins().map(bin => bin.highlighted)
+}
+
+fn filtered(board: Dashboard, name: Str) -> List<Int> {
+  board.histogram(name).bins().map(bin => bin.filtered)
+}
+
+test "inverting takes the other records, even out of view, and inverting again turns it back" {
+  var board = near_trips()
+  expect board.is_inverted("near") == false
+  expect board.invert("near") == Change { entered: [2, 3, 4, 5], left: [0, 1] }
+  expect board.is_inverted("near") == true and board.outline("near") == :x_range(100.0, 200.0)
+  expect board.invert("near") == Change { entered: [0, 1], left: [2, 3, 4, 5] }
+  expect board.is_inverted("near") == false
+}
+
+test "an inverted selection combines with the others" {
+  combine = each(Combine.all)
+  var board = near_trips(combine)
+  board.draw("price", "fares", :y_range(150.0, 250.0))
+  expect board.invert("near") == match combine {
+    :intersection => Change { entered: [3], left: [1] }
+    :union => Change { entered: [2, 4, 5], left: [0] }
+  }
+
+  expect held(board, "price") == [1, 3] and board.is_inverted("price") == false
+}
+
+test "histograms follow an inversion, and list their changed bins" {
+  var board = near_trips()
+  expect lit(board, "bars") == [1, 1, 0] and filtered(board, "bars") == [1, 2, 1]
+  expect board.histogram("bars").outside().highlighted == 0
+  expect lit(board, "prices") == [1, 1] and filtered(board, "prices") == [1, 1]
+
+  board.invert("near")
+  expect lit(board, "bars") == [0, 1, 1] and filtered(board, "bars") == [1, 2, 1]
+  expect board.histogram("bars").outside().highlighted == 2
+  expect lit(board, "prices") == [2, 2] and filtered(board, "prices") == [2, 2]
+  expect board.histogram("bars").changed == [0, 2] and board.histogram("prices").changed == [0, 1]
+}
+
+test "a record that the chart can't show is in neither a selection nor its inverse" {
+  var board = trips_of([1.0, F64.nan(), 3.0, 5.0], [10.0, 10.0, 0.0, 10.0], :intersection)
+  board.draw("near", "scatter", :x_range(100.0, 200.0))
+  expect board.invert("near") == Change { entered: [3], left: [0] }
+  expect board.histogram("bars").unshown() == Tally { total: 1 }
+  expect board.invert("near") == Change { entered: [0], left: [3] }
+}
+
+test "a refusal leaves an inverted selection, the counts and the changed bins as they were" {
+  var board = near_trips()
+  board.invert("near")
+  before = copy board
+
+  expect board.invert("far") fails :no_selection("far")
+  expect board.draw("near", "strip", :x_range(0.0, F64.infinity())) fails :shape_out_of_range
+  expect board.is_inverted("near") == true and board.is_inverted("far") is none
+  expect held(board, "near") == [2, 3, 4, 5] and board.highlighted.list() == [2, 3, 4, 5]
+  expect board.outline("near") == :x_range(100.0, 200.0)
+  for name in ["bars", "prices"] { expect board.histogram(name) == before.histogram(name) }
+  for name in ["strip", "fares", "scatter"] { expect board.counts(name) == before.counts(name) }
+}
