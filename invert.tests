@@ -6,6 +6,10 @@ import ./scale { Scale }
 import ./shape { Point }
 import ./tally { Tally }
 
+fn km() -> Axis {
+  Axis { column: "km", scale: Scale.linear((0.0, 8.0), (0.0, 800.0)) }
+}
+
 // "Near" is drawn on the strip, and holds records 0 and 1.
 fn near_trips(combine: Combine = :intersection) -> Dashboard {
   var board = trips(combine)
@@ -21,11 +25,10 @@ fn trips_of(take kms: List<F64>, take fares: List<F64>, combine: Combine) -> Das
   var board = Dashboard.new(kms.size, combine)
   board.add_column("km", kms)
   board.add_column("fare", fares)
-  km = Axis { column: "km", scale: Scale.linear((0.0, 8.0), (0.0, 800.0)) }
   fare = Axis { column: "fare", scale: Scale.log((1.0, 1000.0), (600.0, 0.0)) }
-  board.add_chart("strip", km, km)
+  board.add_chart("strip", km(), km())
   board.add_chart("fares", fare, fare)
-  board.add_chart("scatter", km, fare)
+  board.add_chart("scatter", km(), fare)
   board.add_histogram("bars", "strip", Edges { x: [0.0, 2.0, 4.0, 6.0] })
   board.add_histogram("prices", "fares", Edges { y: [1.0, 100.0, 1000.0] })
   board
@@ -47,6 +50,67 @@ test "inverting takes the other records, even out of view, and inverting again t
   expect board.invert("near") == Change { entered: [2, 3, 4, 5], left: [0, 1] }
   expect board.is_inverted("near") == true and board.outline("near") == :x_range(100.0, 200.0)
   expect board.invert("near") == Change { entered: [0, 1], left: [2, 3, 4, 5] }
+  expect board.is_inverted("near") == false
+}
+
+test "the hole can be dragged, before and after a zoom" {
+  var board = near_trips()
+  board.invert("near")
+  expect board.draw("near", "strip", :x_range(200.0, 300.0)) == Change { entered: [0], left: [2] }
+
+  narrow = Scale.linear((0.0, 8.0), (0.0, 400.0))
+  board.rescale("strip", narrow, narrow)
+  expect held(board, "near") == [0, 3, 4, 5] and board.outline("near") == :x_range(100.0, 150.0)
+  expect board.draw("near", "strip", :x_range(100.0, 250.0)) == Change { left: [3] }
+  expect board.is_inverted("near") == true
+}
+
+test "inverted bins stay inverted when they're drawn, but not when they're picked again" {
+  var board = trips()
+  board.pick("p", "bars", 1, 1)
+  expect board.invert("p") == Change { entered: [0, 3, 4, 5], left: [1, 2] }
+  expect board.outline("p") == :x_range(200.0, 400.0)
+  expect board.draw("p", "strip", :x_range(200.0, 500.0)) == Change { left: [3] }
+  expect board.is_inverted("p") == true
+  expect board.pick("p", "bars", 0, 1) == Change { entered: [1, 2], left: [4, 5] }
+  expect board.is_inverted("p") == false
+}
+
+test "an inverted lasso starts with every record, and lets go of those that it goes around" {
+  var board = trips()
+  path =
+    [(50.0, 450.0), (350.0, 450.0), (350.0, 350.0), (50.0, 350.0)].map(((x, y)) => Point { x, y })
+  board.draw("loop", "scatter", :lasso(path[..2].list()))
+  expect board.invert("loop") == Change { entered: [0, 1, 2, 3, 4, 5] }
+  expect board.draw("loop", "scatter", :lasso(path[..3].list())) == Change { left: [2] }
+  expect board.draw("loop", "scatter", :lasso(path)) == Change { left: [0] }
+}
+
+test "a selection starts afresh on another chart, or after it's cleared" {
+  var board = near_trips()
+  board.invert("near")
+  expect board.draw("near", "fares", :y_range(150.0, 250.0))
+    == Change { entered: [1], left: [2, 4, 5] }
+  expect board.is_inverted("near") == false
+
+  board.invert("near")
+  board.clear("near")
+  board.draw("near", "strip", :x_range(100.0, 200.0))
+  expect held(board, "near") == [0, 1] and board.is_inverted("near") == false
+}
+
+test "it does on a chart of the same name too, after it's cleared or its chart is removed" {
+  var board = near_trips()
+  board.invert("near")
+  if each(true, false) {
+    board.clear("near")
+  } else {
+    board.remove_chart("strip")
+    board.add_chart("strip", km(), km())
+  }
+
+  expect board.invert("near") fails :no_selection("near")
+  expect board.draw("near", "strip", :x_range(100.0, 200.0)) == Change { entered: [0, 1] }
   expect board.is_inverted("near") == false
 }
 

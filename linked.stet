@@ -351,6 +351,7 @@ pub fn Dashboard.remove_histogram(edit self, histogram: Str) fails Problem {
 
 // Starts a selection, or replaces its shape. Call it for each move of the pointer, with the whole
 // shape in the chart's current pixels. A selection that was on another chart moves to this one.
+// One that's inverted stays so, unless it moves.
 pub fn Dashboard.draw(edit self, name: Str, chart: Str, take shape: Shape) -> ignorable Change
     fails Problem {
   // Any shape that's in range is taken, and is kept with the view that it was drawn in.
@@ -383,7 +384,12 @@ pub fn Dashboard.draw(edit self, name: Str, chart: Str, take shape: Shape) -> ig
     proof backdrops.unmarked_stay_lit(name, marks, @combine, old @selections, @selections, none)
     (true, marks)
   } else {
-    @selections[name] = Selection.new(chart, target, shape, @record_count)
+    var fresh = Selection.new(chart, target, shape, @record_count)
+    if @selections.get(name) is some(was) and was.chart == chart and was.is_inverted {
+      fresh.invert(target)
+    }
+
+    @selections[name] = fresh
     (false, @highlighted.every_block(true))
   }
 

@@ -223,7 +223,15 @@ test "positions are the plain ones, across several batches" {
 }
 
 // The plain dashboard decides what a shape catches when it's drawn, and never looks at it again.
-type PlainSelection { chart: Text, shape: Shape, caught: List<Bool> }
+type PlainSelection { chart: Text, shape: Shape, caught: List<Bool>, is_inverted: Bool = false }
+
+fn PlainSelection.invert(edit self, on: plain.Chart) {
+  for record, edit is_caught in @caught {
+    is_caught = not is_caught and on.position(record) is not none
+  }
+
+  @is_inverted = not @is_inverted
+}
 
 // `painted` is what a caller last drew, and `changed` is the bins that it then had to repaint.
 type PlainHistogram { bins: plain.Histogram, painted: List<Tally>, changed: List<Int> = [] }
@@ -264,7 +272,7 @@ fn PlainBoard.recount(self, bins: plain.Histogram) -> List<Tally> {
   all
 }
 
-// Follows each call that draws, picks or clears a selection, or removes a chart.
+// Follows each call that draws, picks, inverts or clears a selection, or removes a chart.
 fn PlainBoard.repaint(edit self) {
   for name in @histograms.keys() {
     now = @recount(@histograms[name].bins)
@@ -296,6 +304,7 @@ fn expect_same(board: Dashboard, model: PlainBoard) {
       model.selections.get(name).map(s => plain.records_where(model.size, r => s.caught[r]))
     expect board.selection(name)?.list() == expected
     expect board.selection(name)?.count == expected?.size
+    expect board.is_inverted(name) == model.selections.get(name)?.is_inverted
   }
 
   for name, chart in model.charts {
@@ -330,6 +339,7 @@ type Step =
   | set_edges(Plot, Panel)
   | remove_histogram(Plot)
   | pick(Brush, Plot)
+  | invert(Brush)
 
 // Takes a step in both dashboards, and returns the change that the real one reported.
 fn take_step(
@@ -378,7 +388,22 @@ fn take_step(
       Change {}
     }
     :pick(brush, plot) => pick_in_both(edit board, edit model, brush, plot, edit rng)
+    :invert(brush) => invert_in_both(edit board, edit model, brush)
   }
+}
+
+fn invert_in_both(edit board: Dashboard, edit model: PlainBoard, brush: Brush) -> Change {
+  edit selected = model.selections.get(brush.name) else {
+    expect board.invert(brush.name) fails :no_selection(_)
+    return Change {}
+  }
+
+  selected.invert(model.charts[selected.chart])
+  model.repaint()
+  outline = board.outline(brush.name)
+  change = board.invert(brush.name)
+  expect board.outline(brush.name) == outline
+  change
 }
 
 fn pick_in_both(
@@ -432,8 +457,12 @@ fn draw_in_both(
   chart: Str,
   shape: Shape,
 ) -> Change {
-  caught = model.charts[chart].select(shape)
-  model.selections[brush.name] = PlainSelection { chart, shape, caught }
+  var drawn = PlainSelection { chart, shape, caught: model.charts[chart].select(shape) }
+  if model.selections.get(brush.name) is some(last) and last.chart == chart and last.is_inverted {
+    drawn.invert(model.charts[chart])
+  }
+
+  model.selections[brush.name] = drawn
   model.repaint()
   board.draw(brush.name, chart, shape)
 }
@@ -491,19 +520,37 @@ test "that holds across several shards and pieces" {
   expect_plain_steps(steps, each(Combine.all), 9000, each(0..3))
 }
 
+test "it does for inverted selections too" {
+  steps: List<Step> = [
+    :set_edges(:first, :bottom),
+    :draw(:red, :top),
+    :invert(:red),
+    :drag(:red),
+    :draw(:green, :bottom),
+    :invert(:green),
+    :zoom(:top),
+    :drag(:red),
+    :drag(:red),
+    :invert(:red),
+  ]
+
+  expect_plain_steps(steps, each(Combine.all), 9000, each(0..3))
+}
+
 // Most of these steps change the selections, so that histograms live through many changes.
 fn busy_steps(count: Size, seed: Int) -> List<Step> {
   var rng = random.new(seed)
   var steps: List<Step> = [:set_edges(:first, :top), :set_edges(:second, :bottom)]
   for _ in 0..count {
     (brush, panel) = (Brush.all[rng.below(3)], Panel.all[rng.below(2)])
-    steps.push(match rng.below(20) {
+    steps.push(match rng.below(24) {
       0 => :zoom(panel)
       1 => :replace_chart(panel)
       2 | 3 => :set_edges(Plot.all[rng.below(3)], panel)
       4 | 5 => :clear(brush)
       6..=10 => :draw(brush, panel)
       11..=13 => :pick(brush, Plot.all[rng.below(3)])
+      14..=17 => :invert(brush)
       else => :drag(brush)
     })
   }
@@ -512,12 +559,12 @@ fn busy_steps(count: Size, seed: Int) -> List<Step> {
 }
 
 test "histograms agree with a recount through a long session" (combine: Combine, seed: u32) {
-  expect_plain_steps(busy_steps(30, seed), combine, [0, 1, 20, 64, 130][seed % 5], seed)
+  expect_plain_steps(busy_steps(36, seed), combine, [0, 1, 20, 64, 130][seed % 5], seed)
 }
 
 test "they do across several shards too" {
   seed = each(0..3)
-  expect_plain_steps(busy_steps(12, seed), each(Combine.all), 9000, seed)
+  expect_plain_steps(busy_steps(15, seed), each(Combine.all), 9000, seed)
 }
 
 test "charts that share columns each get their own positions of a change" {
