@@ -22,6 +22,7 @@ fn main() {
   add_charts(edit board)
   Console.print("{count.with_commas()} records, 3 charts added in {Clock.monotonic() - start}")
 
+  gestures(edit board, is_inverted: true)
   gestures(edit board)
   for chart in ["fares", "days"] {
     began = Clock.monotonic()
@@ -32,14 +33,20 @@ fn main() {
   time_histograms(edit board)
 }
 
-fn gestures(edit board: Dashboard) {
-  gesture(edit board, "grow a box", 100, step => {
+fn gestures(edit board: Dashboard, is_inverted: Bool = false) {
+  gesture(edit board, "grow a box", 100, is_inverted, step => {
     :box(Point { x: 200.0, y: 150.0 }, Point { x: 300.0 + step, y: 250.0 + step })
   })
 
-  gesture(edit board, "slide a range", 100, step => :x_range(300.0 + step, 400.0 + step))
-  gesture(edit board, "draw a lasso", 500, step => :lasso(wobbly_loop(step, 0.0)))
-  gesture(edit board, "move the lasso", 50, step => :lasso(wobbly_loop(500.0, step)))
+  gesture(
+    edit board,
+    "slide a range",
+    100,
+    is_inverted,
+    step => :x_range(300.0 + step, 400.0 + step),
+  )
+  gesture(edit board, "draw a lasso", 500, is_inverted, step => :lasso(wobbly_loop(step, 0.0)))
+  gesture(edit board, "move the lasso", 50, is_inverted, step => :lasso(wobbly_loop(500.0, step)))
 }
 
 // Each chart gets two histograms, and then one of those becomes the largest heat map.
@@ -54,12 +61,14 @@ fn time_histograms(edit board: Dashboard) {
   board.add_histogram("month", "seasons", Edges { x: even_edges(0.0, year, 12) })
   board.add_histogram("heat", "seasons", Edges { x: even_edges(0.0, year, 52), y: fares })
   Console.print("6 histograms added in {Clock.monotonic() - began}")
+  gestures(edit board, is_inverted: true)
   gestures(edit board)
   time_picks(edit board, "distance", 40)
 
   replaced = Clock.monotonic()
   board.set_edges("heat", Edges { x: even_edges(0.0, year, 1024), y: even_edges(0.5, 100.0, 1024) })
   Console.print("1,024 by 1,024 bins counted in {Clock.monotonic() - replaced}")
+  gestures(edit board, is_inverted: true)
   gestures(edit board)
   time_picks(edit board, "heat", 40)
 }
@@ -124,7 +133,13 @@ fn wobbly_loop(points: F64, shift: F64) -> List<Point> {
   })
 }
 
-fn gesture(edit board: Dashboard, name: Str, steps: Int, shape_at: fn(F64) -> Shape) {
+fn gesture(
+  edit board: Dashboard,
+  name: Str,
+  steps: Int,
+  is_inverted: Bool,
+  shape_at: fn(F64) -> Shape,
+) {
   board.clear("brush")
   var times = List<Duration>(), changed = 0
   for step in 0..=steps {
@@ -133,6 +148,7 @@ fn gesture(edit board: Dashboard, name: Str, steps: Int, shape_at: fn(F64) -> Sh
     change = board.draw("brush", "fares", shape)
     times.push(Clock.monotonic() - start)
     if step > 0 { changed += change.entered.size + change.left.size }
+    if step == 0 and is_inverted { time_inverting(edit board) }
   }
 
   moves = times[1..].sorted()
@@ -141,17 +157,24 @@ fn gesture(edit board: Dashboard, name: Str, steps: Int, shape_at: fn(F64) -> Sh
       + " to change {(changed / steps).with_commas()} records"
   )
 
-  if board.highlighted.list() != recalculated(board, shape_at(F64(steps))) {
+  if board.highlighted.list() != recalculated(board, shape_at(F64(steps)), is_inverted) {
     fail Mismatch { gesture: name }
   }
 }
 
-fn recalculated(board: Dashboard, shape: Shape) -> List<linked.Record> {
+fn time_inverting(edit board: Dashboard) {
+  start = Clock.monotonic()
+  change = board.invert("brush")
+  changed = change.entered.size + change.left.size
+  Console.print("invert {changed.with_commas()} records in {Clock.monotonic() - start}, and then")
+}
+
+fn recalculated(board: Dashboard, shape: Shape, is_inverted: Bool) -> List<linked.Record> {
   all = board.positions("fares")
   is_caught = parallel.filled_by(all.records.size, at => contains(shape, all.xs[at], all.ys[at]))
   var caught = List<linked.Record>()
   for at, record in all.records {
-    if is_caught[at] { caught.push(record) }
+    if is_caught[at] != is_inverted { caught.push(record) }
   }
 
   caught
