@@ -51,6 +51,13 @@ fn main() {
   both.draw("loop", "fares", :lasso(star(10, 2.0)))
   both.pick("range", "bars", 1, 2)
   both.pick("box", "heat", 50 * 1024 + 300, 700 * 1024 + 1023)
+
+  // Holes are dragged among tiles and among crowds, and one of them starts as picked bins.
+  both.invert("loop")
+  both.draw("loop", "fares", :lasso(star(10, 5.0)))
+  both.invert("range")
+  both.draw("range", "riders", :x_range(150.0, 225.0))
+  both.draw("range", "riders", :x_range(225.0, 375.0))
   both.clear("range")
   both.remove_chart("fares")
   Console.print("{both.calls} calls agree on {count.with_commas()} records")
@@ -133,7 +140,10 @@ fn Both.show(edit self, name: Str, chart: plain.Chart) {
 }
 
 fn Both.draw(edit self, name: Str, chart: Str, shape: Shape) {
-  @model.selections[name] = plain.Selection { chart, caught: @pictures[chart].select(shape) }
+  drawn = plain.Selection { chart, caught: @pictures[chart].select(shape) }
+  is_inverted =
+    @model.selections.get(name) is some(last) and last.chart == chart and last.is_inverted
+  @model.selections[name] = if is_inverted { @pictures[chart].inverse(drawn) } else { drawn }
   change = @board.draw(name, chart, shape)
   @compare(change)
   @confirm(change != Change {}, "a move that was meant to change the highlight")
@@ -152,6 +162,14 @@ fn Both.pick(edit self, name: Str, histogram: Str, first: Int, last: Int) {
   change = @board.pick(name, histogram, first, last)
   @compare(change)
   @confirm(change != Change {}, "a pick that was meant to change the highlight")
+}
+
+fn Both.invert(edit self, name: Str) {
+  @model.selections[name] =
+    @pictures[@model.selections[name].chart].inverse(@model.selections[name])
+  change = @board.invert(name)
+  @compare(change)
+  @confirm(change != Change {}, "an inversion that was meant to change the highlight")
 }
 
 fn Both.clear(edit self, name: Str) {
@@ -179,6 +197,7 @@ fn Both.compare(edit self, change: Change, is_repainted: Bool = true) {
     caught = records_where(size, record => selection.caught[record])
     mask = @board.selection(name)
     @confirm(mask?.list() == caught and mask?.count == caught.size, "the selection {name}")
+    @confirm(@board.is_inverted(name) == selection.is_inverted, "whether {name} is inverted")
   }
 
   // This begins and ends like the change, and mustn't be given the change's positions.

@@ -10,7 +10,7 @@ pub data Axis { column: Int, kind: ScaleKind, domain: (F64, F64), pixels: (F64, 
 pub data Chart { x: Axis, y: Axis }
 
 // What a shape caught when it was drawn.
-pub data Selection { chart: Text, caught: List<Bool> }
+pub data Selection { chart: Text, caught: List<Bool>, is_inverted: Bool = false }
 
 pub data Board {
   size: Size,
@@ -66,6 +66,14 @@ pub fn Picture.counts(self, lit: [Record]) -> Counts {
 
 pub fn Picture.select(self, shape: Shape) -> List<Bool> {
   parallel.filled_by(@xs.size, r => @shows(r) and contains(shape, Point { x: @xs[r], y: @ys[r] }))
+}
+
+pub fn Picture.inverse(self, selection: Selection) -> Selection {
+  Selection {
+    chart: selection.chart,
+    caught: parallel.filled_by(@xs.size, r => @shows(r) and not selection.caught[r]),
+    is_inverted: not selection.is_inverted,
+  }
 }
 
 // A box's first corner is its least, and so is a range's first end.
