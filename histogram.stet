@@ -95,6 +95,7 @@ internal fn Histogram.new(
 internal fn Histogram.pick(self, a: Int, b: Int) -> Selection {
   claim result.chart == @chart
     and result.region is :picked(_)
+    and not result.is_inverted
     and @is_block(result.caught.words, a, b)
 
   block = @grid.block(a, b)

@@ -364,6 +364,12 @@ pub fn Dashboard.draw(edit self, name: Str, chart: Str, take shape: Shape) -> ig
       and view == @charts[chart].view
   }
 
+  // It's inverted just if it was before, on this chart.
+  claim if succeeds {
+    @selections[name].is_inverted
+      == ((old @selections).get(name) is some(was) and was.chart == chart and was.is_inverted)
+  }
+
   // Drawing one selection never disturbs another, or moves anything on a chart.
   claim look_alike(old @charts, @charts)
   claim every other: Text {
@@ -426,6 +432,7 @@ pub fn Dashboard.pick(edit self, name: Str, histogram: Str, a: Int, b: Int) -> i
     @selections.get(name) is some(picked)
       and (old @histograms).get(histogram) is some(one)
       and picked.chart == one.chart
+      and not picked.is_inverted
       and one.is_block(picked.caught.words, a, b)
   }
 
@@ -458,10 +465,28 @@ pub fn Dashboard.pick(edit self, name: Str, histogram: Str, a: Int, b: Int) -> i
 
 // Swaps a selection's records for the others that its chart can show. Its outline stays the same.
 pub fn Dashboard.invert(edit self, name: Str) -> ignorable Change fails Problem {
+  claim succeeds == (old @selections).has(name)
+  claim if succeeds {
+    @selections.get(name) is some(now)
+      and now.is_inverse_of((old @selections)[name], @charts[now.chart])
+  }
+
+  // Inverting one selection never disturbs another, or moves anything on a chart.
+  claim look_alike(old @charts, @charts)
+  claim every other: Text {
+    other == name or identical(@selections.get(other), (old @selections).get(other))
+  }
+
+  claim if succeeds { result.leads(old @highlighted.words, @highlighted.words) }
+  claim if succeeds { list_changes(old @histograms, @histograms) }
+  claim if fails { identical(self, old self) }
+
   edit one = @selections.get(name) else fail :no_selection(name)
   one.invert(@charts[one.chart])
   @backdrop = none
   change = backdrops.refresh_all(edit @highlighted, @combine, @selections, off_chart: none)
+  proof highlight_is_below(@highlighted.words, @combine, @selections, @charts, @record_count)
+  proof highlight.stays_below(change, old @highlighted.words, @highlighted.words, @record_count)
   @recent.follow(change, proof_only(old @highlighted.words), @highlighted, edit @charts)
   spec call = Call.of(old @selections, old @highlighted, @highlighted)
   histograms.follow(edit @histograms, change, @combine, @selections, none, proof_only(call))
@@ -516,7 +541,12 @@ pub fn Dashboard.selection(self, name: Str) -> read Mask? {
 }
 
 // Returns whether a selection holds what's outside its outline, or none if there's no such one.
-pub fn Dashboard.is_inverted(self, name: Str) -> Bool? { @selections.get(name)?.is_inverted }
+pub fn Dashboard.is_inverted(self, name: Str) -> Bool? {
+  claim (result is not none) == @selections.has(name)
+  claim if result is some(answer) { answer == @selections[name].is_inverted }
+
+  @selections.get(name)?.is_inverted
+}
 
 // Returns a selection's shape in its chart's current pixels, to draw or drag it after a zoom.
 pub fn Dashboard.outline(self, name: Str) -> Shape? {

@@ -4,7 +4,7 @@ import parallel
 import ./chart as charts { Chart }
 import ./edge { Edge }
 import ./layout { Layout }
-import ./mask { Mask, block_words, count_in, is_within, marks_changes }
+import ./mask { Mask, block_words, count_in, has_record, is_within, marks_changes }
 import ./scale { View }
 import ./shape as shapes { Extent, Shape }
 import ./sweep
@@ -29,10 +29,25 @@ pub spec fn Selection.fits(self, chart: Chart) -> Bool {
   @caught.words.size == chart.shown.words.size and is_within(@caught.words, chart.shown.words)
 }
 
+// Of the records that the chart can show, it holds just those that the other doesn't, and it holds
+// none of the rest. It has the same chart and region.
+pub spec fn Selection.is_inverse_of(self, other: Selection, chart: Chart) -> Bool {
+  @chart == other.chart
+    and identical(@region, other.region)
+    and @is_inverted != other.is_inverted
+    and every record: Int {
+      has_record(@caught.words, record)
+        == (0 <= record < chart.size
+          and chart.shows(record)
+          and not has_record(other.caught.words, record))
+    }
+}
+
 pub fn Selection.new(chart_name: Str, chart: Chart, take shape: Shape, size: Size) -> Selection {
   claim result.caught.words.size == (size + 63) / 64
   claim if size == chart.size { result.fits(chart) }
   claim result.chart == chart_name and identical(result.region, :drawn(shape, chart.view))
+  claim not result.is_inverted
 
   edges = edge.difference(none, shape)
   var selection = Selection {
@@ -56,6 +71,8 @@ pub fn Selection.is_drawn_in(self, view: View) -> Bool { @region is :drawn(_, ow
 
 // Swaps its records for the others that its chart can show.
 pub fn Selection.invert(edit self, chart: Chart) {
+  claim @is_inverse_of(old self, chart) and @fits(chart)
+
   @caught = chart.shown.without(@caught)
   @is_inverted = not @is_inverted
 }
