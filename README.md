@@ -51,6 +51,7 @@ them, and each kind has its own set of names.
 | `add_chart(name, x, y)`, `remove_chart(name)` | Adds and indexes a chart, or removes it with its selections and histograms. |
 | `rescale(chart, x, y)` | Zooms, pans or resizes, in constant time. The scales keep their kinds. |
 | `draw(name, chart, shape)`, `clear(name)` | Starts, changes or removes a selection. Returns the records that `entered` and `left` the highlight, in ascending order. |
+| `invert(name)`, `is_inverted(name)` | Inverts a selection, and returns what `entered` and `left`, or says whether it's inverted. |
 | `highlighted`, `selection(name)` | The highlight's mask, or one selection's, with `count`, `has(record)`, `list()` and `words`. |
 | `highlights(chart)` | The highlighted records that the chart can show, with their pixels. |
 | `positions(chart)`, `positions_of(chart, records)` | The same for all records, or for some. It's quickest for the last change's `entered` or `left`, passed whole. |
@@ -116,11 +117,42 @@ which means that the selections on *other* charts, combined, let them through. I
 a selection, every record passes, even in a union.
 
 `changed` has the bins in which any count changed, in ascending order, during the last `draw`,
-`pick`, `clear` or `remove_chart` that was accepted. It's empty for a histogram that has been added
-or given new edges since then, so paint all of that one.
+`pick`, `invert`, `clear` or `remove_chart` that was accepted. It's empty for a histogram that has
+been added or given new edges since then, so paint all of that one.
 
 A picked selection is on the histogram's chart, and outlasts the histogram. Its `outline` is the
 range or box at its outer edges. Drawing that makes an ordinary shape, which includes its borders.
+
+## Inverting
+```stet
+import charts/linked { Axis, Dashboard, Scale }
+
+fn main() {
+  var board = Dashboard.new(5)
+  board.add_column("km", [1.0, 2.0, 3.0, 9.0, F64.nan()])
+  km = Axis { column: "km", scale: Scale.linear((0.0, 8.0), (0.0, 800.0)) }
+  board.add_chart("strip", km, km)
+  board.draw("near", "strip", :x_range(100.0, 200.0))
+
+  // Record 3 is only out of view, but the chart can't show record 4.
+  change = board.invert("near")
+  Console.print("{change.entered} entered, {change.left} left")  // [2, 3] entered, [0, 1] left
+
+  // Drawing it again drags the hole.
+  board.draw("near", "strip", :x_range(200.0, 300.0))
+  Console.print("{board.highlighted.list()}")  // [0, 3]
+  if board.is_inverted("near") == true { Console.print("shade the outside") }
+}
+```
+
+`invert` makes a drawn or picked selection let go of its records, and take the others that its chart
+can show. One that the chart can't show is in neither. The selection keeps its chart and its
+`outline`, and combines with the others as any does. If there's no selection of that name, `invert`
+fails with `:no_selection`, and `is_inverted` returns none.
+
+It stays inverted when it's drawn again on the same chart, with any shape and after any zoom, until
+it's inverted again. Picking it, or drawing it on another chart, starts it afresh and not inverted.
+So does using its name after it was cleared or its chart was removed.
 
 ## Speed
 A drag's cost follows what it changed:
@@ -146,10 +178,12 @@ fifth or more. To time your machine, run `stet build bench/main.stet -o tmp/benc
 | Move that whole lasso by a pixel | 48,000 | 1.3 ms |
 | Slide a range by a pixel | 59,000 | 1 ms |
 | Start a selection with that whole lasso | 4,000,000 | 16 ms |
+| Invert a selection | 9,900,000 | 20 ms |
 | Get all of a chart's highlights | 4,000,000 | 25 ms |
 
 A selection's first move after a zoom or a resize costs as much as starting it. A few stray values,
 such as 999999, make the bytes of their strip useless, so a shape is slower where it crosses that.
+Dragging an inverted selection costs what it would if it weren't inverted.
 
 bench/session.stet plays a whole session on six charts, with 11,000 moves, and reads back all that a
 caller would draw. It takes 11 to 13 s, and its memory peaks at 900 MB, of which 200 MB is one
@@ -172,6 +206,7 @@ A histogram remembers each record's bin (groups.stet) and which records pass its
 | Move that whole lasso by a pixel | 48,000 | 3 ms | 5 ms |
 | Slide a range by a pixel | 59,000 | 3.5 ms | 7 ms |
 | Start a selection with that whole lasso | 4,000,000 | 100 ms | 190 ms |
+| Invert a selection | 9,900,000 | 330 ms | 550 ms |
 
 A pick reads every record's bin, and so takes 7 to 35 ms there, by how much it changes.
 
@@ -187,8 +222,9 @@ sizes that the compiler couldn't prove safe are checked at run time.
 Proved:
 - **The highlight.** After any calls, it's exactly the intersection or the union of the selections,
   and each mask's `count` and `list()` match its records.
-- **What entered and left.** `draw`, `pick`, `clear` and `remove_chart` report just the records that
-  entered and left the highlight, each once and in ascending order. No other call changes it.
+- **What entered and left.** `draw`, `pick`, `invert`, `clear` and `remove_chart` report just the
+  records that entered and left the highlight, each once and in ascending order. No other call
+  changes it.
 - **Records that can't be shown.** No selection holds a record that its chart can't show, and
   `counts` is exact. A linear scale shows just the finite values, a logarithmic one just the finite
   positive ones, and a time scale just those within 2^59 microseconds of 1970.
@@ -204,18 +240,22 @@ Proved:
 - **Histograms' counts.** After any calls, each record is in the one bin that holds its values, or
   else is outside or unshown. Each total, highlighted and filtered count is what a recount finds,
   going by the records that the selections hold. A zoom changes none of them.
-- **Changed bins.** `draw`, `pick`, `clear` and `remove_chart` leave each histogram listing just the
-  bins whose counts differ, each once and in ascending order. One that's new, or has new edges,
-  lists none. No other call changes a list.
+- **Changed bins.** `draw`, `pick`, `invert`, `clear` and `remove_chart` leave each histogram
+  listing just the bins whose counts differ, each once and in ascending order. One that's new, or
+  has new edges, lists none. No other call changes a list.
 - **Picking.** `pick` accepts any two of a histogram's bins, and selects just the records that their
   block's totals count. Changing or removing a histogram changes no selection.
 - **Edges.** They're accepted just if they follow the rules above.
-- **Other calls.** Drawing, picking or clearing one selection leaves the others as they were, and
-  moves nothing on any chart. Adding, changing or removing one histogram leaves the others as they
-  were. A call that's refused changes nothing.
+- **Inverting.** `invert` accepts any selection, which then holds just the records that its chart
+  can show and that it didn't hold, and keeps its chart and its shape or bins. Inverting twice gives
+  back just the records that it held (proved.stet). `is_inverted` switches each time. After a draw
+  it's true just if it was before, on the same chart, and after a pick it's false.
+- **Other calls.** Drawing, picking, inverting or clearing one selection leaves the others as they
+  were, and moves nothing on any chart. Adding, changing or removing one histogram leaves the others
+  as they were. A call that's refused changes nothing.
 
-That a selection holds exactly the records inside its shape is **only tested**. These parts of it
-are proved:
+That a drawn selection holds exactly the records inside its shape, or those outside if it's
+inverted, is **only tested**. These parts of it are proved:
 - The edges of a change (step 1 above) catch just the finite pixels that one of its two shapes does
   and the other doesn't. For a lasso, that's by the even-odd rule as floats work it out, with each
   side lengthened to avoid underflow. That the lengthening does no harm is only tested.
@@ -228,8 +268,9 @@ that the right tiles are visited, and that the margins in lanes.stet cover every
 
 Only tested:
 - Selections are exactly those of a plain full recalculation (plain.tests), through random drags and
-  zooms over data with ties and extremes.
-- So is every answer of the optimized build, but for outlines, through 17 calls on about 16.8
+  zooms over data with ties and extremes. For an inverted one, that's its last shape drawn afresh
+  and then inverted.
+- So is every answer of the optimized build, but for outlines, through 22 calls on about 16.8
   million records, in four shards and in eight, with two histograms (check/main.stet). No chart has
   been run at the limit of 2^32 records, whose column alone takes 32 GB.
 - A tile's bytes never give a wrong answer, even on scales that round, overflow or underflow badly,

@@ -540,7 +540,7 @@ pub fn Dashboard.selection(self, name: Str) -> read Mask? {
   one.caught
 }
 
-// Returns whether a selection holds what's outside its outline, or none if there's no such one.
+// Returns whether a selection holds what's outside its outline, or none if it doesn't exist.
 pub fn Dashboard.is_inverted(self, name: Str) -> Bool? {
   claim (result is not none) == @selections.has(name)
   claim if result is some(answer) { answer == @selections[name].is_inverted }
