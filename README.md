@@ -63,7 +63,8 @@ ranges include their borders. A lasso follows the even-odd rule, and includes on
 the sides of smaller x and y. A shape's pixels have to be within 1e150 of zero.
 
 A zoom never changes a selection, but drawing its outline makes a new one. A box's or a range's
-outline keeps its records. A lasso's is rounded, so it may gain or lose a record that's on a side.
+outline goes around all that it did, and also any record that the zoom has rounded onto its border,
+which an inverted selection then loses. A lasso's may gain or lose a record that's on a side.
 
 A chart can't show a record if either value is NaN or infinite, is zero or less on a logarithmic
 scale, or is over 18,000 years from 1970 on a time scale. A record that's only out of view still
@@ -219,6 +220,9 @@ many histograms there are. A dashboard without histograms keeps nothing for them
 The proofs cover every call that returns. They don't rule out a panic, since indexes, sums and a few
 sizes that the compiler couldn't prove safe are checked at run time.
 
+That a drawn selection holds exactly the records inside its shape, or those outside if it's
+inverted, is **only tested**. The rules below go by the records that the selections do hold.
+
 Proved:
 - **The highlight.** After any calls, it's exactly the intersection or the union of the selections,
   and each mask's `count` and `list()` match its records.
@@ -233,52 +237,56 @@ Proved:
   passed to `add_column`. That includes answers from what's kept of the last change.
 - **Zooming.** `rescale` accepts any scales of the chart's kinds. It leaves every selection, the
   highlight, the chart's counts and the other charts as they were.
-- **Outlines of boxes and ranges.** After any zoom, `draw` accepts one. It goes around every value
-  that the shape did, unless that's now beyond 1e150 pixels, and any other is right on its border.
+- **Outlines of drawn boxes and ranges.** After any zoom, `draw` accepts the outline. It goes around
+  every value that the shape did, up to 1e150 pixels away. It can take in another value only right
+  on its border, so drawing it can add a record to a selection, or take one from an inverted one.
 - **Scales.** Each has the kind that was asked for. A linear or logarithmic one draws each end of
-  its domain at the pixel that it was given.
+  its domain at the pixel that it was given. Where other values go is only tested.
 - **Histograms' counts.** After any calls, each record is in the one bin that holds its values, or
-  else is outside or unshown. Each total, highlighted and filtered count is what a recount finds,
-  going by the records that the selections hold. A zoom changes none of them.
+  else is outside or unshown. Each total, highlighted and filtered count is what a recount finds. A
+  zoom changes none of them.
 - **Changed bins.** `draw`, `pick`, `invert`, `clear` and `remove_chart` leave each histogram
-  listing just the bins whose counts differ, each once and in ascending order. One that's new, or
-  has new edges, lists none. No other call changes a list.
-- **Picking.** `pick` accepts any two of a histogram's bins, and selects just the records that their
-  block's totals count. Changing or removing a histogram changes no selection.
-- **Edges.** They're accepted just if they follow the rules above.
+  listing just the bins whose counts changed, each once and in ascending order. Outside and unshown
+  aren't bins, and are never listed. A histogram that's new, or has new edges, lists none. No other
+  call changes a list.
+- **Picking.** `pick` accepts any two of a histogram's bins, and selects just the records in those
+  and in the bins between them, or on a heat map in the block with those corners. Changing or
+  removing a histogram changes no selection.
+- **A histogram's edges.** They're accepted just if they follow the rules given for `add_histogram`.
 - **Inverting.** `invert` accepts any selection, which then holds just the records that its chart
   can show and that it didn't hold, and keeps its chart and its shape or bins. Inverting twice gives
-  back just the records that it held (proved.stet). `is_inverted` switches each time. After a draw
-  it's true just if it was before, on the same chart, and after a pick it's false.
+  back just the records that it held (proved.stet). `is_inverted` switches each time. A draw on the
+  same chart leaves that as it was, and any other draw or a pick makes it false.
 - **Other calls.** Drawing, picking, inverting or clearing one selection leaves the others as they
   were, and moves nothing on any chart. Adding, changing or removing one histogram leaves the others
   as they were. A call that's refused changes nothing.
 
-That a drawn selection holds exactly the records inside its shape, or those outside if it's
-inverted, is **only tested**. These parts of it are proved:
-- The edges of a change (step 1 above) catch just the finite pixels that one of its two shapes does
-  and the other doesn't. For a lasso, that's by the even-odd rule as floats work it out, with each
-  side lengthened to avoid underflow. That the lengthening does no harm is only tested.
+Some parts of finding a shape's records are proved too. The steps are those under Speed.
+- Step 1 finds just the finite pixels that are in the old shape or the new one, but not in both. For
+  a lasso, that's by the even-odd rule as floats work it out, with each side lengthened to avoid
+  underflow. That the lengthening does no harm is only tested.
 - Rounding never reverses the order of two values' pixels, or on a logarithmic scale of two
   logarithms' pixels. So whatever is between a tile's ends is drawn between them.
 - A sweep reports each block that it changed, and no strip has more tiles than its buffer holds.
 
-The proof stops at steps 2 and 3: that each shown record is in the index once and in the right tile,
-that the right tiles are visited, and that the margins in lanes.stet cover every rounding.
+It isn't proved that each shown record is in the index once and in the right tile, that the right
+tiles are visited, that the margins in lanes.stet cover every rounding, or that `draw` puts these
+steps together correctly.
 
 Only tested:
 - Selections are exactly those of a plain full recalculation (plain.tests), through random drags and
   zooms over data with ties and extremes. For an inverted one, that's its last shape drawn afresh
   and then inverted.
-- So is every answer of the optimized build, but for outlines, through 22 calls on about 16.8
-  million records, in four shards and in eight, with two histograms (check/main.stet). No chart has
-  been run at the limit of 2^32 records, whose column alone takes 32 GB.
+- The optimized build's answers, apart from outlines, match a plain recalculation through 22 calls
+  on about 16.8 million records, in four shards and in eight, with two histograms (check/main.stet).
+  No chart has been run at the limit of 2^32 records, whose column alone takes 32 GB.
 - A tile's bytes never give a wrong answer, even on scales that round, overflow or underflow badly,
   and placing a record uses under a 64th of the slack that's allowed for it.
 - A scale's `position` is within rounding of what exact arithmetic gives (exact.tests), taking
   `log10` on trust. A lasso of any size agrees with a count in whole numbers, except on its
   border.
-- Bad scales, and shapes that are out of range, are refused. Each refusal gives the right reason.
+- Good scales are accepted. Bad ones, and shapes that are out of range, are refused. Each refusal
+  gives the right reason.
 - The outline of picked bins is at their outer edges, in any zoom.
 - The session's answers are those that the package gave before it was tuned: all of them on a
   million records, and a sample on ten million.
