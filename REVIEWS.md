@@ -50,3 +50,61 @@ README.md or NOTES.md names each of these, so they aren't counted as bugs.
    with 0 to 1 on pixels 0 to 1000. The inverse of the x range 0 to 300 holds the second. After a
    zoom out to -1 to 1, drawing its outline unmoved loses it. NOTES.md says only that a range can
    gain a record in this way, and README.md said that its outline keeps its records.
+
+## 2027-01-09, second review, at 9e57b91
+No wrong answer, lost data or panic was found. There are two minor bugs, one in what a drag costs
+and one in memory. Neither changes an answer.
+
+### What was tried
+It ran in a separate project that added the package, and went where the review above didn't.
+- About 1,350 random sessions of 200 steps on up to 400,000 records, compared with a model after
+  each step. Columns came up to 35 at a time, between charts. Names were reused, empty or odd.
+  Dashboards were copied and put back, as for undo, and four tasks went on from copies at once.
+  Lassos were reversed, rotated, doubled and cut short, and `positions_of` was given the last change
+  with one record altered.
+- Those ran with and without AVX-512, and 140 of them as JavaScript or as Wasm (without tasks).
+  Builds for ARM, macOS and Windows weren't tried, since this machine lacks their runtimes.
+- What that review took on trust: 120,000 linear and logarithmic positions against 60-digit
+  arithmetic, every power of ten, and the order of 100 million pairs of neighboring floats.
+- Times with 190 charts, with 1,000 selections, with two selections dragged in turn, at a zoom of
+  10,000, and of the calls that should take constant time. Memory through 400 rounds of replacing a
+  chart, a histogram and a selection, and for columns of many kinds of values.
+- Three named gaps that the review above doesn't list, none of which seems likely to hurt a user.
+  On ten million records, panning on each move of a drag takes 1.5 ms in place of 0.2, and stray
+  values make a scribble three times slower. An outline that stops at 1e150 pixels drops a picked
+  record at 1.8e308 when it's drawn.
+
+### Bug 1: a drag costs tens of times as much if the x values are large and close together
+It takes a column such as 16-digit ids, or nanoseconds since 1970 over a few milliseconds.
+
+**Input.** Ten million records have x = 1e15 + a random whole number below 1,000, and y spread
+evenly from 0 to 100. Linear scales put them on pixels 0 to 800 and 600 to 0. Move the 500-point
+lasso of the review above by a pixel in x, or slide the x range 100 to 300 by a pixel.
+
+**Right answer.** It costs about what it does without the 1e15, since the same records are at the
+same pixels and the same ones change. NOTES.md says that a drag's cost "has to follow what it
+changed". README.md's only exceptions are stray values and the first move after a zoom.
+
+**What it did.** These are medians of 21 moves.
+
+| x values | Lasso, 28,000 records changed | Range, 25,000 changed |
+|-|-:|-:|
+| 0 to 999 | 0.4 ms | 0.3 ms |
+| 1e15 + 0 to 999 | 17 ms | 5 ms |
+| The same, with that column on the y axis | 0.5 ms | 0.4 ms |
+| 1.7987616e18 + 0 to 1e7 (10 ms of nanoseconds) | 9 ms | 3.6 ms |
+| 1.7987616e18 + 0 to 1e9 (a second) | 0.7 ms | 0.4 ms |
+
+Moving a scribble of 2,000 sides, each as tall as the chart, took 4.4 s with the 1e15, and 0.06 s on
+x values from 0 to 100.
+
+### Bug 2: some columns with under 65,536 different values take 8 bytes a record, and not 2
+**Input.** Add 16 columns to a dashboard of ten million records. Record i has the value
+`F64(F32(F64(i % 60_000) / 1000.0))`, which is a reading from 0 to 59.999 that was stored as a
+32-bit float. A random order does the same.
+
+**Right answer.** They take about 320 MB. README.md says that for each record a column takes 2 bytes
+"if it has under 65,536 different values", and these have 60,000.
+
+**What it did.** Resident memory grew by 1,304 MB. It grew by 357 MB without the `F32`, and also
+with 50,000 such values.
