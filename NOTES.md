@@ -1,17 +1,14 @@
 # Notes
 
 ## Open questions
-- **Should inverting take the records that the selection's chart can't show?** The ticket says that
-  it "takes the others", but SPEC.md and rule 3 say that no shape on that chart catches those. The
-  rule is kept, so they're in neither a selection nor its inverse. Inverting a bad week thus also
-  leaves out the records that have no date.
+None.
 
 ## Rules that must always hold
 1. After any series of drags, the selected records are exactly those that a plain full
    recalculation finds.
 2. Zooming or resizing a chart never changes an existing selection.
-3. A record that a chart can't show is counted separately, and no shape on that chart catches it,
-   even one that's inverted.
+3. A record that a chart can't show, on either axis, is counted separately, and no shape on that
+   chart catches it. It's in neither a selection nor its inverse.
 4. The same records light up on every chart that can show them, each where that chart draws it.
 5. If I apply what entered and left to what I had, I get what's highlighted now. Nothing is
    reported that didn't change.
