@@ -1,0 +1,65 @@
+// To grab a selection is to draw its current outline, under its name and on its chart.
+
+import ./grid { Edges }
+import ./highlight { Change }
+import ./linked { Axis, Dashboard }
+import ./mask { Record }
+import ./scale { Scale }
+import ./shape { Point }
+
+fn on_pixels(start: F64, end: F64) -> Scale { Scale.linear((0.0, 8.0), (start, end)) }
+
+fn scores() -> Dashboard {
+  var board = Dashboard.new(7)
+  board.add_column("score", [1.0, 2.0, 2.0, 3.0, 3.0, 3.0, 4.0])
+  x = Axis { column: "score", scale: on_pixels(0.0, 800.0) }
+  board.add_chart("chart", x, Axis { ..x, scale: on_pixels(800.0, 0.0) })
+  edges: List<F64> = [1.0, 2.0, 3.0, 4.0]
+  board.add_histogram("bars", "chart", Edges { x: edges })
+  board.add_histogram("grid", "chart", Edges { x: edges, y: edges })
+  board
+}
+
+fn reverse_x(edit board: Dashboard) {
+  board.rescale("chart", on_pixels(800.0, 0.0), on_pixels(800.0, 0.0))
+}
+
+fn grab(edit board: Dashboard, name: Str) -> Change {
+  board.draw(name, "chart", board.outline(name) else panic("it's selected"))
+}
+
+fn held(board: Dashboard, name: Str) -> List<Record>? { board.selection(name)?.list() }
+
+fn at(x: F64, y: F64) -> Point { Point { x, y } }
+
+test "a picked bar leaves out the next, until it's drawn up to that one's edge" {
+  var board = scores()
+  expect board.pick("p", "bars", 1, 1) == Change { entered: [1, 2] }
+  expect board.outline("p") == :x_range(200.0, 299.99999999999994)
+  expect grab(edit board, "p") == Change {}
+  expect board.draw("p", "chart", :x_range(100.0, 299.99999999999994)) == Change { entered: [0] }
+  expect board.draw("p", "chart", :x_range(100.0, 300.0)) == Change { entered: [3, 4, 5] }
+  expect board.pick("p", "bars", 2, 2) == Change { entered: [6], left: [0, 1, 2] }
+  expect board.outline("p") == :x_range(300.0, 400.0)
+}
+
+test "so does one that's inverted, on a reversed axis and without its histogram" {
+  var board = scores()
+  board.pick("p", "bars", 1, 1)
+  board.invert("p")
+  board.remove_histogram("bars")
+  reverse_x(edit board)
+  expect board.outline("p") == :x_range(600.0, 500.00000000000006)
+  expect grab(edit board, "p") == Change {} and held(board, "p") == [0, 3, 4, 5, 6]
+  expect board.draw("p", "chart", :x_range(700.0, 500.00000000000006)) == Change { left: [0] }
+  expect board.is_inverted("p") == true
+}
+
+test "a heat map's outline stops short on just the axis that leaves out its upper edge" {
+  var board = scores()
+  expect board.pick("p", "grid", 5, 4) == Change { entered: [1, 2] }
+  expect board.outline("p") == :box(at(200.0, 600.0), at(400.0, 500.00000000000006))
+  expect grab(edit board, "p") == Change {}
+  board.rescale("chart", on_pixels(0.0, 800.0), on_pixels(400.0, 0.0))
+  expect board.outline("p") == :box(at(200.0, 300.0), at(400.0, 250.00000000000003))
+}
