@@ -567,6 +567,29 @@ test "they do across several shards too" {
   expect_plain_steps(busy_steps(15, seed), each(Combine.all), 9000, seed)
 }
 
+// Whether a shape can tell a record's value from each of an axis's edges that it isn't equal to.
+fn is_told_apart(value: F64, along: plain.Axis, edges: [F64]) -> Bool {
+  pixel = along.position(value) else return true
+  pixel.abs() < 1e150 and edges.all(edge => edge == value or along.position(edge) != pixel)
+}
+
+test "the outline of picked bins goes around just their records, in any zoom" (seed: u32) {
+  var rng = random.new(seed), board = Dashboard.new(130)
+  var model = PlainBoard { size: 130, combine: :intersection }
+  model.charts["top"] = samples.chart(edit rng, 130)
+  board.add_plain("top", model.charts["top"])
+  steps: List<Step> = [:set_edges(:first, :top), :pick(:red, :first), :zoom(:top)]
+  for step in steps { _ = take_step(step, edit board, edit model, edit rng) }
+
+  (chart, bins) = (model.charts["top"], model.histograms["first"].bins)
+  for record, is_inside in chart.select(board.outline("red") else panic("it was picked")) {
+    if is_told_apart(chart.xs[record], chart.x, bins.x_edges)
+        and is_told_apart(chart.ys[record], chart.y, bins.y_edges) {
+      expect is_inside == model.selections["red"].caught[record]
+    }
+  }
+}
+
 test "charts that share columns each get their own positions of a change" {
   var board = shop()
   price = Axis { column: "price", scale: log() }
