@@ -48,8 +48,9 @@ None.
 - Clearing a selection that doesn't exist only empties the lists of changed bins.
 - A scale with no width, as a hidden chart might have, is refused. Keep the chart's last scales.
 - So is a scale whose domain's width times its pixels' is beyond about 1e308, or under 1e-308.
-- The outline of a box, a range or picked bins stops at 1e150 pixels. A lasso's doesn't, so after a
-  zoom that takes it past that, `draw` refuses it and the selection stays.
+- The outline of a box, a range or picked bins stops at 1e150 pixels. For bins, that applies after
+  stopping short of an edge. A lasso's doesn't stop, so after a zoom that takes it past that, `draw`
+  refuses it and the selection stays.
 - The outline of picked bins gives the pixels of their lowest edges first, whichever way the scales
   run and whichever bin was named first.
 - A histogram's new edges replace all of the old ones, so bars can become a heat map, or the

@@ -122,7 +122,9 @@ a selection, every record passes, even in a union.
 been added or given new edges since then, so paint all of that one.
 
 A picked selection is on the histogram's chart, and outlasts the histogram. Its `outline` is the
-range or box at its outer edges. Drawing that makes an ordinary shape, which includes its borders.
+range or box at its outer edges. A shape includes its borders, so where the bins exclude their upper
+edge, the outline stops at the very next number from that edge's pixel toward the lower edge's. If
+the two edges share a pixel, it stays there.
 
 ## Inverting
 ```stet
@@ -287,7 +289,9 @@ Only tested:
   border.
 - Good scales are accepted. Bad ones, and shapes that are out of range, are refused. Each refusal
   gives the right reason.
-- The outline of picked bins is at their outer edges, in any zoom.
+- The outline of picked bins is at their outer edges, or just short of one that they exclude. In any
+  zoom it goes around just their records, apart from any that are drawn on an edge's pixel without
+  being on that edge, or are beyond 1e150 pixels.
 - The session's answers are those that the package gave before it was tuned: all of them on a
   million records, and a sample on ten million.
 - A lasso's outline follows a zoom, to within rounding. If a box's or a range's border was on a

@@ -63,3 +63,14 @@ test "a heat map's outline stops short on just the axis that leaves out its uppe
   board.rescale("chart", on_pixels(0.0, 800.0), on_pixels(400.0, 0.0))
   expect board.outline("p") == :box(at(200.0, 300.0), at(400.0, 250.00000000000003))
 }
+
+test "an outline stops short before it's kept to 1e150 pixels" {
+  var board = scores()
+  board.pick("p", "bars", 1, 1)
+
+  // The upper edge is right at the limit, and then beyond it.
+  (at_limit, last) = each((3.0, 1e150.nextafter(0.0)), (2.5, 1e150))
+  huge = Scale.linear((2.0, at_limit), (0.0, 1e150))
+  board.rescale("chart", huge, huge)
+  expect board.outline("p") == :x_range(0.0, last)
+}

@@ -1,7 +1,7 @@
 // A histogram's edges, and which of its bins some values are in.
 
 import ./scale { Kind, View }
-import ./shape { Extent }
+import ./shape { Extent, Interval }
 
 // Edges are in a column's own values. Giving them for both axes makes a heat map.
 pub data Edges { x: List<F64>? = none, y: List<F64>? = none }
@@ -168,7 +168,7 @@ pub fn Grid.extent(self, block: Block) -> Extent {
   }
 }
 
-fn outer_edges(axis: List<F64>?, bins: (Int, Int)) -> (F64, F64)? {
+fn outer_edges(axis: List<F64>?, bins: (Int, Int)) -> Interval? {
   edges = try axis
-  (edges[bins.0], edges[bins.1 + 1])
+  Interval { low: edges[bins.0], high: edges[bins.1 + 1], includes_high: bins.1 == edges.size - 2 }
 }

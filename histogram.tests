@@ -112,10 +112,10 @@ test "a union lets through what any other chart's selection holds" {
   expect changed(board, "grid") == [0]
 }
 
-test "picking selects just the bins' records, and drawing the outline takes its borders too" {
+test "picking selects just the bins' records, and a range up to their edge takes that too" {
   var board = trips()
   expect board.pick("p", "bars", 0, 0) == Change { entered: [0, 1] }
-  expect board.outline("p") == :x_range(0.0, 200.0)
+  expect board.outline("p") == :x_range(0.0, 199.99999999999997)
   expect board.draw("p", "strip", :x_range(0.0, 200.0)) == Change { entered: [2, 3] }
   expect board.pick("p", "bars", 2, 1) == Change { entered: [4, 5], left: [0, 1] }
   expect board.pick("p", "grid", 0, 2) == Change { entered: [0], left: [4, 5] }
@@ -138,7 +138,7 @@ test "picked records outlast a zoom, new edges and their histogram" {
   backward = Scale.linear((4.0, 0.0), (0.0, 400.0))
   board.rescale("strip", backward, backward)
   expect board.histogram("bars") == before and changed(board, "bars") == [1]
-  expect board.outline("p") == :x_range(200.0, 0.0)
+  expect board.outline("p") == :x_range(200.0, 5e-324)
 
   board.set_edges("bars", Edges { x: [1.0, 2.0, 7.0] })
   expect totals(board, "bars") == "1 5; 1; 1" and filtered(board, "bars") == "1 5; 1; 1"
@@ -146,7 +146,7 @@ test "picked records outlast a zoom, new edges and their histogram" {
   expect changed(board, "grid") == [0, 2, 3]
 
   board.remove_histogram("bars")
-  expect board.selection("p")?.list() == [2, 3] and board.outline("p") == :x_range(200.0, 0.0)
+  expect board.selection("p")?.list() == [2, 3] and board.outline("p") == :x_range(200.0, 5e-324)
 }
 
 test "the outline of picked bins doesn't depend on the zoom that they were picked in" {
@@ -158,7 +158,7 @@ test "the outline of picked bins doesn't depend on the zoom that they were picke
   expect board.outline("p") == :x_range(pixel, pixel)
 
   board.rescale("strip", km().scale, km().scale)
-  expect board.outline("p") == :x_range(200.0, 400.0)
+  expect board.outline("p") == :x_range(200.0, 399.99999999999994)
 }
 
 test "a record is unshown even if it's the axis without edges that can't show it" {

@@ -69,7 +69,7 @@ test "inverted bins stay inverted when they're drawn, but not when they're picke
   var board = trips()
   board.pick("p", "bars", 1, 1)
   expect board.invert("p") == Change { entered: [0, 3, 4, 5], left: [1, 2] }
-  expect board.outline("p") == :x_range(200.0, 400.0)
+  expect board.outline("p") == :x_range(200.0, 399.99999999999994)
   expect board.draw("p", "strip", :x_range(200.0, 500.0)) == Change { left: [3] }
   expect board.is_inverted("p") == true
   expect board.pick("p", "bars", 0, 1) == Change { entered: [1, 2], left: [4, 5] }

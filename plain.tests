@@ -115,7 +115,7 @@ pub fn Histogram.select(self, chart: Chart, a: Int, b: Int) -> List<Bool> {
   })
 }
 
-// Returns the range or the box at that block's outer edges.
+// Returns the range or the box at that block's outer edges, or just short of one that it excludes.
 pub fn Histogram.outline(self, chart: Chart, a: Int, b: Int) -> Shape {
   width = @width()
   xs = outer_pixels(chart.x, @x_edges, a % width, b % width)
@@ -127,7 +127,11 @@ pub fn Histogram.outline(self, chart: Chart, a: Int, b: Int) -> Shape {
 
 fn outer_pixels(axis: Axis, edges: [F64], a: Int, b: Int) -> List<F64> {
   if edges.is_empty() { return [] }
-  [edges[min(a, b)], edges[max(a, b) + 1]].map(edge => {
-    (axis.position(edge) else panic("edges can be shown")).clamp(-1e150, 1e150)
+  var pixels = [edges[min(a, b)], edges[max(a, b) + 1]].map(edge => {
+    axis.position(edge) else panic("edges can be shown")
   })
+
+  is_last_bin = edges[max(a, b) + 1] == edges.last()
+  if not is_last_bin and pixels[0] != pixels[1] { pixels[1] = pixels[1].nextafter(pixels[0]) }
+  pixels.map(pixel => pixel.clamp(-1e150, 1e150))
 }

@@ -117,28 +117,43 @@ fn Point.converted(self, from: View, to: View) -> Point {
   Point { x: convert(@x, from.x, to.x), y: convert(@y, from.y, to.y) }
 }
 
-// A box or a range in a chart's own values, with the lowest and highest of them on each axis.
-pub type Extent = box((F64, F64), (F64, F64)) | x_range((F64, F64)) | y_range((F64, F64))
+// A box or a range in a chart's own values.
+pub type Extent = box(Interval, Interval) | x_range(Interval) | y_range(Interval)
+
+// The values from `low` up to `high`, on one axis.
+pub data Interval { low: F64, high: F64, includes_high: Bool }
 
 // Returns the shape that a view draws it as. The view has to be able to show its values.
 pub fn Extent.outline(self, view: View) -> Shape {
   claim result.is_in_range()
 
-  View { x, y } = view
   match self {
-    :box(xs, ys) => :box(
-      Point { x: border_at(xs.0, x), y: border_at(ys.0, y) },
-      Point { x: border_at(xs.1, x), y: border_at(ys.1, y) },
-    )
-    :x_range(xs) => :x_range(border_at(xs.0, x), border_at(xs.1, x))
-    :y_range(ys) => :y_range(border_at(ys.0, y), border_at(ys.1, y))
+    :box(xs, ys) => {
+      ((x1, x2), (y1, y2)) = (xs.borders(view.x), ys.borders(view.y))
+      :box(Point { x: x1, y: y1 }, Point { x: x2, y: y2 })
+    }
+    :x_range(xs) => {
+      (first, last) = xs.borders(view.x)
+      :x_range(first, last)
+    }
+    :y_range(ys) => {
+      (first, last) = ys.borders(view.y)
+      :y_range(first, last)
+    }
   }
 }
 
-fn border_at(value: F64, along: Scale) -> F64 {
-  claim result.abs() <= max_pixel
+// A shape includes its borders, so it has to stop just short of an end that's left out.
+fn Interval.borders(self, along: Scale) -> (F64, F64) {
+  claim result.0.abs() <= max_pixel and result.1.abs() <= max_pixel
 
+  (first, end) = (pixel_of(@low, along), pixel_of(@high, along))
+  last = if @includes_high { end } else { end.nextafter(first) }
+  (first.clamp(-max_pixel, max_pixel), last.clamp(-max_pixel, max_pixel))
+}
+
+fn pixel_of(value: F64, along: Scale) -> F64 {
   pixel = along.position(value) else panic("a chart's scales keep their kinds")
   if pixel.is_nan() { panic("a positive number has a logarithm") }
-  pixel.clamp(-max_pixel, max_pixel)
+  pixel
 }
