@@ -4,8 +4,9 @@ import ./grid { Edges }
 import ./highlight { Change }
 import ./linked { Axis, Dashboard }
 import ./mask { Record }
+import ./plain
 import ./scale { Scale }
-import ./shape { Point }
+import ./shape { Point, Shape }
 
 fn on_pixels(start: F64, end: F64) -> Scale { Scale.linear((0.0, 8.0), (start, end)) }
 
@@ -73,4 +74,42 @@ test "an outline stops short before it's kept to 1e150 pixels" {
   huge = Scale.linear((2.0, at_limit), (0.0, 1e150))
   board.rescale("chart", huge, huge)
   expect board.outline("p") == :x_range(0.0, last)
+}
+
+fn upright_lasso(left: F64, right: F64) -> Shape {
+  :lasso([at(left, 0.0), at(right, 0.0), at(right, 900.0), at(left, 900.0)])
+}
+
+test "a lasso keeps its records when it's grabbed at any size" {
+  var board = Dashboard.new(101)
+  board.add_column("share", List.filled_by(101, record => F64(record) / 100.0))
+  axis = Axis { column: "share", scale: Scale.linear((0.0, 1.0), (40.0, 840.0)) }
+  board.add_chart("chart", axis, axis)
+  board.draw("loop", "chart", upright_lasso(96.0, 504.0))
+  is_inverted = each(false, true)
+  if is_inverted { board.invert("loop") }
+
+  expected = plain.records_where(101, record => (7 <= record <= 58) != is_inverted)
+  expect held(board, "loop") == expected
+  for end in 300..1300 {
+    resized = Scale.linear((0.0, 1.0), (40.0, F64(end)))
+    board.rescale("chart", resized, resized)
+    expect grab(edit board, "loop") == Change {} and held(board, "loop") == expected
+    expect board.is_inverted("loop") == is_inverted
+  }
+}
+
+test "only an unmoved outline keeps a selection as it was" {
+  var board = scores()
+  expect board.draw("loop", "chart", upright_lasso(200.0, 300.0)) == Change { entered: [1, 2] }
+  reverse_x(edit board)
+  outline = upright_lasso(600.0, 500.0)
+  expect board.histogram("bars").changed == [1] and board.outline("loop") == outline
+  expect grab(edit board, "loop") == Change {} and board.histogram("bars").changed == []
+
+  board.draw("other", "chart", outline)
+  expect held(board, "other") == [3, 4, 5]
+  board.clear("other")
+  moved: Shape = :lasso([at(600.0, 0.0), at(500.0, 0.0), at(500.0, 900.0), at(600.0, 901.0)])
+  expect board.draw("loop", "chart", moved) == Change { entered: [3, 4, 5], left: [1, 2] }
 }
