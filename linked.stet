@@ -354,6 +354,9 @@ pub fn Dashboard.remove_histogram(edit self, histogram: Str) fails Problem {
 // One that's inverted stays so, unless it moves.
 pub fn Dashboard.draw(edit self, name: Str, chart: Str, take shape: Shape) -> ignorable Change
     fails Problem {
+  spec is_grab =
+    (old @selections).get(name)?.chart == chart and (old self).outline(name) == old shape
+
   // Any shape that's in range is taken, and is kept with the view that it was drawn in.
   claim succeeds == ((old @charts).has(chart) and (old shape).is_in_range())
   claim if succeeds {
@@ -362,6 +365,14 @@ pub fn Dashboard.draw(edit self, name: Str, chart: Str, take shape: Shape) -> ig
       and drawn.region is :drawn(kept, view)
       and identical(kept, old shape)
       and view == @charts[chart].view
+  }
+
+  // Grabbing a selection without moving it changes nothing, and leaves no bin to repaint.
+  claim if succeeds and is_grab {
+    identical(@selections, old @selections)
+      and identical(@highlighted, old @highlighted)
+      and result == (Change {})
+      and every _, one in @histograms { one.tallies.changed.is_empty() }
   }
 
   // It's inverted just if it was before, on this chart.

@@ -333,6 +333,7 @@ type Plot = first | second | third
 type Step =
   | draw(Brush, Panel)
   | drag(Brush)
+  | grab(Brush)
   | clear(Brush)
   | zoom(Panel)
   | replace_chart(Panel)
@@ -359,6 +360,7 @@ fn take_step(
       moved = samples.dragged(edit rng, model.charts[chart], shape)
       draw_in_both(edit board, edit model, brush, chart, moved)
     }
+    :grab(brush) => grab_in_both(edit board, edit model, brush)
     :clear(brush) => {
       _ = model.selections.swap_remove(brush.name)
       model.repaint()
@@ -390,6 +392,17 @@ fn take_step(
     :pick(brush, plot) => pick_in_both(edit board, edit model, brush, plot, edit rng)
     :invert(brush) => invert_in_both(edit board, edit model, brush)
   }
+}
+
+fn grab_in_both(edit board: Dashboard, edit model: PlainBoard, brush: Brush) -> Change {
+  chart = copy (model.selections.get(brush.name) else return Change {}).chart
+  outline = board.outline(brush.name) else panic("it's selected")
+  if outline is :lasso(points) and points.any(at => max(at.x.abs(), at.y.abs()) > 1e150) {
+    expect board.draw(brush.name, chart, outline) fails :shape_out_of_range
+    return Change {}
+  }
+
+  draw_in_both(edit board, edit model, brush, chart, outline)
 }
 
 fn invert_in_both(edit board: Dashboard, edit model: PlainBoard, brush: Brush) -> Change {
@@ -458,8 +471,12 @@ fn draw_in_both(
   shape: Shape,
 ) -> Change {
   var drawn = PlainSelection { chart, shape, caught: model.charts[chart].select(shape) }
-  if model.selections.get(brush.name) is some(last) and last.chart == chart and last.is_inverted {
-    drawn.invert(model.charts[chart])
+  if model.selections.get(brush.name) is some(last) and last.chart == chart {
+    if board.outline(brush.name) == shape {
+      drawn = PlainSelection { ..last, shape }  // A later drag starts from the outline.
+    } else if last.is_inverted {
+      drawn.invert(model.charts[chart])
+    }
   }
 
   model.selections[brush.name] = drawn
@@ -535,6 +552,14 @@ test "it does for inverted selections too" {
   ]
 
   expect_plain_steps(steps, each(Combine.all), 9000, each(0..3))
+}
+
+test "it does when any selection is grabbed after a zoom, and then dragged" (seed: u32) {
+  var steps: List<Step> = [:set_edges(:first, :top), :draw(:green, :bottom)]
+  steps.push(each(Step.draw(:red, :top), :pick(:red, :first)))
+  if each(false, true) { steps.push(:invert(:red)) }
+  steps.append([:zoom(:top), :grab(:red), :zoom(:top), :grab(:red), :drag(:red), :grab(:red)])
+  expect_plain_steps(steps, Combine.all[seed % 2], 64, seed)
 }
 
 // Most of these steps change the selections, so that histograms live through many changes.
