@@ -21,6 +21,7 @@ None.
 10. Inverting a selection twice gives me back just the records that it held.
 11. After any drag, an inverted selection holds just what I'd get by drawing its last shape afresh
     and inverting that.
+12. Grabbing a selection without moving it never changes its records, whatever zooms came before.
 
 ## Other rules
 - A record that's zoomed out of view isn't one that "a scale can't show". It keeps its position,
@@ -30,9 +31,10 @@ None.
 - A lasso follows the even-odd rule, so an area that's circled twice is outside.
 - A chart can't switch between kinds of scale, such as linear and logarithmic. Add another chart.
 - A dashboard's records are fixed. Columns can be added, but not edited.
-- A drawn shape always catches what's inside it now, even if it's an outline that's drawn again. A
-  lasso can then gain or lose a record that's on a side, and reversing an axis swaps the borders
-  that it includes. A box or a range can gain a record that the zoom has put on its border.
+- A grab isn't a drag or a new shape, so rules 1 and 11 still go by the earlier shape and its
+  scales, or by the pick. The two zeros are equal numbers there.
+- Any other draw catches what's inside its shape now, even an outline that's drawn under another
+  name, or that's moved away and back. Reversing an axis swaps the borders that a lasso includes.
 - Pixels far beyond any screen are as floats give them. A record within about 1e-16 of a lasso
   side's length from that side may fall either way, which is a pixel for a side of 1e16. A record
   that's more than 1e154 pixels from its chart may be given an infinite position.

@@ -62,9 +62,12 @@ A shape is `:box(corner, corner)`, `:x_range(a, b)`, `:y_range(a, b)` or `:lasso
 ranges include their borders. A lasso follows the even-odd rule, and includes only its borders on
 the sides of smaller x and y. A shape's pixels have to be within 1e150 of zero.
 
-A zoom never changes a selection, but drawing its outline makes a new one. A box's or a range's
-outline goes around all that it did, and also any record that the zoom has rounded onto its border,
-which an inverted selection then loses. A lasso's may gain or lose a record that's on a side.
+A zoom never changes a selection, and nor does grabbing it, which is drawing exactly its `outline`
+on its own chart: the same kind of shape, with equal numbers in the same order. Nothing enters or
+leaves, and no bin is listed as changed. That goes for any selection, drawn or picked, inverted or
+not. But once a shape moves at all, records on its borders may change sides, even on a border that
+didn't move. A box or a range takes in any record that a zoom has rounded onto its border, which an
+inverted one loses. A lasso may gain or lose one that's on a side.
 
 A chart can't show a record if either value is NaN or infinite, is zero or less on a logarithmic
 scale, or is over 18,000 years from 1970 on a time scale. A record that's only out of view still
@@ -239,9 +242,11 @@ Proved:
   passed to `add_column`. That includes answers from what's kept of the last change.
 - **Zooming.** `rescale` accepts any scales of the chart's kinds. It leaves every selection, the
   highlight, the chart's counts and the other charts as they were.
-- **Outlines of drawn boxes and ranges.** After any zoom, `draw` accepts the outline. It goes around
-  every value that the shape did, up to 1e150 pixels away. It can take in another value only right
-  on its border, so drawing it can add a record to a selection, or take one from an inverted one.
+- **Grabbing.** Drawing any selection's outline on its own chart leaves every selection and the
+  highlight as they were, whatever zooms came before. It reports no change, and lists no bins. Only
+  a lasso's outline can be refused, if it's out of range.
+- **Outlines of drawn boxes and ranges.** After any zoom, the outline goes around every value that
+  the shape did, up to 1e150 pixels away. It can take in another value only right on its border.
 - **Scales.** Each has the kind that was asked for. A linear or logarithmic one draws each end of
   its domain at the pixel that it was given. Where other values go is only tested.
 - **Histograms' counts.** After any calls, each record is in the one bin that holds its values, or

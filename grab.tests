@@ -113,3 +113,44 @@ test "only an unmoved outline keeps a selection as it was" {
   moved: Shape = :lasso([at(600.0, 0.0), at(500.0, 0.0), at(500.0, 900.0), at(600.0, 901.0)])
   expect board.draw("loop", "chart", moved) == Change { entered: [3, 4, 5], left: [1, 2] }
 }
+
+test "a grab needs the same kind of shape, the same order and the same chart" {
+  var board = scores()
+  x = Axis { column: "score", scale: on_pixels(800.0, 0.0) }
+  board.add_chart("twin", x, x)
+  board.draw("loop", "chart", upright_lasso(200.0, 300.0))
+  reverse_x(edit board)
+
+  cases: List<(Text, Shape, List<Record>)> = [
+    ("chart", upright_lasso(500.0, 600.0), [3, 4, 5]),
+    ("chart", :box(at(600.0, 0.0), at(500.0, 900.0)), [1, 2, 3, 4, 5]),
+    ("twin", upright_lasso(600.0, 500.0), [3, 4, 5]),
+    (
+      "chart",
+      :lasso([at(600.0, -0.0), at(500.0, 0.0), at(500.0, 900.0), at(600.0, 900.0)]),
+      [1, 2],
+    ),
+  ]
+
+  (chart, shape, expected) = cases[each(0..4)]
+  board.draw("loop", chart, shape)
+  expect held(board, "loop") == expected
+}
+
+test "a grab keeps the pick, even in a zoom that puts every record on one pixel" {
+  var board = scores()
+  board.pick("p", "bars", 1, 1)
+  tiny = Scale.linear((0.0, 1e200), (100.0, 900.0))
+  board.rescale("chart", tiny, tiny)
+  expect board.outline("p") == :x_range(100.0, 100.0) and grab(edit board, "p") == Change {}
+  reverse_x(edit board)
+  expect board.outline("p") == :x_range(600.0, 500.00000000000006) and held(board, "p") == [1, 2]
+}
+
+test "an outline that's out of range is refused, and changes nothing" {
+  var board = scores()
+  board.draw("loop", "chart", upright_lasso(200.0, 1e150))
+  board.rescale("chart", on_pixels(0.0, 1600.0), on_pixels(800.0, 0.0))
+  expect grab(edit board, "loop") fails :shape_out_of_range
+  expect held(board, "loop") == [1, 2, 3, 4, 5, 6] and board.histogram("bars").changed == [1, 2]
+}

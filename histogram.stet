@@ -166,13 +166,17 @@ internal fn forget_changes(
 ) {
   proved require every _, one in all { one.has_counted(_lit, _combine, _selections) }
   claim every _, one in all { one.has_counted(_lit, _combine, _selections) }
-  claim list_changes(old all, all)
+  claim list_changes(old all, all) and every _, one in all { one.tallies.changed.is_empty() }
 
   for _, edit histogram in all {
     invariant every name, now in all {
       (old all).get(name) is some(was)
         and now.has_counted(_lit, _combine, _selections)
-        and if _rest.has(name) { identical(now, was) } else { now.follows(was) }
+        and if _rest.has(name) {
+          identical(now, was)
+        } else {
+          now.follows(was) and now.tallies.changed.is_empty()
+        }
     }
 
     histogram.tallies.forget_changes()

@@ -351,15 +351,16 @@ pub fn Dashboard.remove_histogram(edit self, histogram: Str) fails Problem {
 
 // Starts a selection, or replaces its shape. Call it for each move of the pointer, with the whole
 // shape in the chart's current pixels. A selection that was on another chart moves to this one.
-// One that's inverted stays so, unless it moves.
+// One that's inverted stays so, unless it moves. Drawing a selection's own `outline` on its own
+// chart leaves it as it was.
 pub fn Dashboard.draw(edit self, name: Str, chart: Str, take shape: Shape) -> ignorable Change
     fails Problem {
   spec is_grab =
     (old @selections).get(name)?.chart == chart and (old self).outline(name) == old shape
 
-  // Any shape that's in range is taken, and is kept with the view that it was drawn in.
+  // Any shape that's in range is taken, and a new one is kept with the view that it was drawn in.
   claim succeeds == ((old @charts).has(chart) and (old shape).is_in_range())
-  claim if succeeds {
+  claim if succeeds and not is_grab {
     @selections.get(name) is some(drawn)
       and drawn.chart == chart
       and drawn.region is :drawn(kept, view)
@@ -393,6 +394,13 @@ pub fn Dashboard.draw(edit self, name: Str, chart: Str, take shape: Shape) -> ig
 
   target = @charts.get(chart) else fail :no_chart(chart)
   if not shape.is_in_range() { fail :shape_out_of_range }
+
+  // After a zoom, the outline's pixels may not say which side of a border a record was on.
+  if @selections.get(name)?.chart == chart and @outline(name) == shape {
+    proof highlight.nothing_changed(@highlighted.words)
+    histograms.forget_changes(edit @histograms, @highlighted.words, @combine, @selections)
+    return Change {}
+  }
 
   (is_drag, is_stale) = if edit @selections.get(name) is some(existing)
       and existing.chart == chart
