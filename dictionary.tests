@@ -16,3 +16,9 @@ test "codes are used for as many values as they can number, and no more" {
   values = List.filled_by(300_000, n => F64(n % distinct) / 100.0)
   expect (encode(values) is some(coded) and decodes_to(coded, values)) == (distinct == 65_535)
 }
+
+test "readings that were stored as 32-bit floats are coded" {
+  distinct = each(60_000, 65_535)
+  values = List.filled_by(300_000, n => F64(F32(F64(n % distinct) / 1000.0)))
+  expect encode(values) is some(coded) and decodes_to(coded, values)
+}

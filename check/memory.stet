@@ -19,6 +19,7 @@ fn main() {
   [name] = Env.args() else fail Usage {}
   if name == "adding" or name == "removing" { return change_charts(is_adding: name == "adding") }
   if name == "histograms" { return drag_histograms() }
+  if name == "readings" { return add_readings() }
   scribble(Spread.all.first_where(spread => name == spread.name) else fail Usage {})
 }
 
@@ -125,4 +126,20 @@ fn slide_range(edit board: Dashboard) {
 
   board.clear("still")
   board.clear("range")
+}
+
+// By the README these take 320 MB. The rest allows for the list of 80 MB that's being added, and
+// for the dictionaries. A single column that took 8 bytes a record would add 60 MB.
+fn add_readings() {
+  size = 10_000_000
+  var rng = random.new(1), board = Dashboard.new(size)
+  before = peak_megabytes()
+  for number in 0..16 {
+    (distinct, is_shuffled) = ([60_000, 65_535][number % 2], number % 4 >= 2)
+    board.add_column("{number}", List.filled_by(size, record => {
+      F64(F32(F64(if is_shuffled { rng.below(distinct) } else { record % distinct }) / 1000.0))
+    }))
+  }
+
+  expect_growth_within(320 + 130, before)
 }
