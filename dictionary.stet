@@ -124,6 +124,7 @@ const max_probes = 64
 inline fn Dictionary.code_of(edit self, bits: u64) -> u16? {
   claim (old @entries).is_prefix_of(@entries)
   claim if result is some(code) { is_code(code, bits, @entries) }
+  claim if result is none { @entries.size >= @capacity }
 
   hash = (bits ^ (bits >> 32)) *% 0x9e37_79b9_7f4a_7c15
   home = Int(hash.mul_high(u64(@slots.size - max_probes)))

@@ -1,3 +1,5 @@
+import random
+
 fn decodes_to(coded: Coded, values: [F64]) -> Bool {
   coded.codes.map(code => coded.values[code].bits()) == values.map(value => value.bits())
 }
@@ -21,4 +23,36 @@ test "readings that were stored as 32-bit floats are coded" {
   distinct = each(60_000, 65_535)
   values = List.filled_by(300_000, n => F64(F32(F64(n % distinct) / 1000.0)))
   expect encode(values) is some(coded) and decodes_to(coded, values)
+}
+
+type Pattern = decimals | narrow_floats | spaced_bits | colliding
+
+// Returns a pattern's nth value. `variety` picks one of many columns with that pattern.
+fn Pattern.value(self, n: Int, variety: Int) -> F64 {
+  decimal = F64(n + 1000 * (variety % 7)) / 10.0.powi(variety % 5)
+  match self {
+    :decimals => decimal
+    :narrow_floats => F64(F32(decimal))
+    :spaced_bits => F64.from_bits(u64(n) << (variety % 48))
+    :colliding => {
+      // This undoes the dictionary's hash, so that all of these want its first slot.
+      folded = u64(n + variety) *% 0xf1de_83e1_9937_733d
+      F64.from_bits(folded ^ (folded >> 32))
+    }
+  }
+}
+
+test "whether a column is coded depends only on how many values it has" (
+  pattern: Pattern,
+  seed: u32,
+) {
+  var rng = random.new(seed)
+  most = if rng.chance(0.1) { 65_535 } else { rng.between(1, 3000) }
+  (distinct, variety) = (most + rng.below(2), rng.below(1680))
+  var values = List.filled_by(4 * most, n => pattern.value(n % distinct, variety))
+  if rng.chance(0.5) { rng.shuffle(edit values) }
+
+  coded = encode(values)
+  expect coded?.values.size == if distinct == most { distinct } else { none }
+  expect coded is not some(own) or decodes_to(own, values)
 }
