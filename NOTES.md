@@ -22,6 +22,7 @@ None.
 11. After any drag, an inverted selection holds just what I'd get by drawing its last shape afresh
     and inverting that.
 12. Grabbing a selection without moving it never changes its records, whatever zooms came before.
+13. A column takes the memory that README.md gives.
 
 ## Other rules
 - A record that's zoomed out of view isn't one that "a scale can't show". It keeps its position,

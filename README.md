@@ -196,9 +196,13 @@ caller would draw. It takes 11 to 13 s, and its memory peaks at 900 MB, of which
 chart's `positions`.
 
 For each record, a column takes 8 bytes, or 2 if it has under 65,536 different values (4 once it's
-on a chart of only such columns). Rows of columns are rounded up to 8 bytes, and the `add_chart`
-that packs them briefly holds both copies. A chart takes about 5.5 bytes, or less if most records
-share a few points, and a selection 3 bits. What's kept of the last change takes up to about 80 MB.
+on a chart of only such columns), whatever those values are. It then also keeps each of them once,
+in 8 bytes. All NaNs are one value, and 0 and -0 are two. Short columns are the exception: one with
+fewer than four records for each different value takes 8 bytes a record, or about 2 MB at most.
+
+Rows of columns are rounded up to 8 bytes, and the `add_chart` that packs them briefly holds both
+copies. For each record, a chart takes about 5.5 bytes, or less if most records share a few points,
+and a selection 3 bits. What's kept of the last change takes up to about 80 MB.
 
 A histogram remembers each record's bin (groups.stet) and which records pass its filter
 (filter.stet), so a drag counts just the records that changed, and looks at just their bins
@@ -302,5 +306,7 @@ Only tested:
 - A lasso's outline follows a zoom, to within rounding. If a box's or a range's border was on a
   value, its outline only gains one that's now drawn on the same pixel as a value that it held.
 - A long scribble takes little memory, even beside stray values, and what's kept of the last change
-  stays small as charts come and go. Histograms take the memory that's given above
-  (check/memory.stet).
+  stays small as charts come and go. Histograms, and columns of 32-bit readings, take the memory
+  that's given above (check/memory.stet).
+- Whether a column takes 2 bytes a record depends only on its length and how many different values
+  it has, even if those were made to collide (dictionary.tests).

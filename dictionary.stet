@@ -110,15 +110,23 @@ fn encode_part(values: [F64], capacity: Size, edit codes: [u16]) -> Dictionary? 
   dictionary
 }
 
-// A hash table. Each slot is 0, or one more than the position of an entry.
-type Dictionary { capacity: Size, entries: List<u64> = [], slots: List<u16> }
+// A hash table. Each slot is 0, or one more than the position of an entry. `overflow` has the
+// positions of the entries that found no slot.
+type Dictionary {
+  capacity: Size,
+  entries: List<u64> = [],
+  slots: List<u16>,
+  overflow: Map<u64, u16> = Map(),
+}
+  claim every bits, code in @overflow { is_code(code, bits, @entries) }
 
 fn Dictionary.new(capacity: Size) -> Dictionary {
   Dictionary { capacity, slots: List.filled(4 * capacity + max_probes, 0) }
 }
 
-// Giving up after this many keeps values that were chosen to collide from taking long.
-const max_probes = 64
+// The slots' hash is quick, but some values crowd together under it. After this many slots, those
+// go to a Map, whose hash is slower and can't be predicted.
+const max_probes = 8
 
 // Returns a value's code, giving it the next one if it's new, or none if there's no room.
 inline fn Dictionary.code_of(edit self, bits: u64) -> u16? {
@@ -138,5 +146,14 @@ inline fn Dictionary.code_of(edit self, bits: u64) -> u16? {
     if @entries[slot - 1] == bits { return slot - 1 }
   }
 
-  none
+  @overflow_code_of(bits)
+}
+
+fn Dictionary.overflow_code_of(edit self, bits: u64) -> u16? {
+  if @overflow.get(bits) is some(code) { return code }
+  if @entries.size == @capacity { return none }
+  code = u16(@entries.size)
+  @entries.push(bits)
+  @overflow[bits] = code
+  code
 }

@@ -49,7 +49,10 @@ test "whether a column is coded depends only on how many values it has" (
   var rng = random.new(seed)
   most = if rng.chance(0.1) { 65_535 } else { rng.between(1, 3000) }
   (distinct, variety) = (most + rng.below(2), rng.below(1680))
-  var values = List.filled_by(4 * most, n => pattern.value(n % distinct, variety))
+
+  // A few colliding patterns are NaNs, which are all one value.
+  pool = List.filled_by(2 * distinct, n => pattern.value(n, variety)).filter(v => not v.is_nan())
+  var values = List.filled_by(4 * most, n => pool[n % distinct])
   if rng.chance(0.5) { rng.shuffle(edit values) }
 
   coded = encode(values)
