@@ -31,6 +31,9 @@ fn expect_sound(xs: [F64], ys: [F64], first: Int) {
     spans = index.spans[strip.first_tile..][..strip.tile_count]
     expect spans.is_sorted_by(span => span.low) and spans.is_sorted_by(span => span.high)
     for at, span in spans {
+      // An edge cuts every tile that spans it, so they may only meet at their ends.
+      expect at == 0 or spans[at - 1].high <= span.low
+
       tile = strip.first_tile + at
       mask.each_bit(if at == spans.size - 1 { strip.last_lanes } else { u64.max_value() }, lane => {
         record = index.record(tile, lane)
@@ -65,6 +68,22 @@ test "values that differ only in their last bits keep their spans in order" {
   var rng = random.new(1)
   xs = List.filled_by(1000, _ => 1.0 + F64(rng.below(1000)) * F64.epsilon())
   expect_sound(xs, List.filled(1000, 1.0), 0)
+}
+
+test "tiles don't overlap, however large and close the values are, or what's beside them" (
+  seed: u32,
+) {
+  var rng = random.new(seed)
+  middles =
+    List.filled_by(rng.between(1, 3), _ => (rng.float() - 0.5).ldexp(rng.between(-1070, 1020)))
+  floats_apart = 1 << rng.below(30)
+  xs = List.filled_by(600, _ => {
+    if rng.chance(0.01) { return 0.0 }
+    middle = middles[rng.below(middles.size)]
+    F64.from_ordered_bits(middle.ordered_bits() + u64(rng.below(floats_apart)))
+  })
+
+  expect_sound(xs, List.filled_by(600, _ => 1.0 + rng.float()), 0)
 }
 
 test "a value that's too common for one strip gets several" {
