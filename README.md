@@ -189,7 +189,8 @@ fifth or more. To time your machine, run `stet build bench/main.stet -o tmp/benc
 
 A selection's first move after a zoom or a resize costs as much as starting it. A few stray values,
 such as 999999, make the bytes of their strip useless, so a shape is slower where it crosses that.
-Dragging an inverted selection costs what it would if it weren't inverted.
+Dragging an inverted selection costs what it would if it weren't inverted. How far the values are
+from zero makes no difference to a drag (bench/drags.stet).
 
 bench/session.stet plays a whole session on six charts, with 11,000 moves, and reads back all that a
 caller would draw. It takes 11 to 13 s, and its memory peaks at 900 MB, of which 200 MB is one

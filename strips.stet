@@ -1,9 +1,9 @@
 // A chart's index of one shard, which lets a drag skip the records that are far from what it
 // changed.
 //
-// The records are cut into strips by y, and each strip into tiles by x. The order only affects
-// speed, since each span is measured from its contents. Everything here is in coordinates and not
-// pixels, so a zoom or a resize doesn't touch it.
+// The records are cut into strips by y, and each strip into tiles by x. Each span is measured from
+// its contents. Everything here is in coordinates and not pixels, so a zoom or a resize doesn't
+// touch it.
 
 part proofs/strips
 
@@ -47,7 +47,7 @@ pub type Strip {
   claim 0 < @tile_count <= max_strip_tiles
 
 // Each record is in a crowd or in a tile. `spans`, `spots` and `members` have an item for each
-// tile. Along a strip, neither end of the tiles' x spans ever goes down.
+// tile. Along a strip, the tiles' x spans are in ascending order, and meet at most at their ends.
 pub type Index {
   pub readonly first_record: Int,
   pub readonly count: Int,
@@ -230,10 +230,17 @@ inline fn Limits.bucket_of(self, value: F64) -> Int {
   16 * group + masks.bitmask_x16(k => value >= starts[k]).count_ones() - 1
 }
 
-// One strip's coordinates. Each key ends with a position in those, and the keys are in order of x.
-type Scratch { xs: List<F64> = [], ys: List<F64> = [], keys: List<u64> = [] }
+// One strip's coordinates. Each key ends with a position in those. The keys are in order of tile,
+// and `spans` has each tile's span of x.
+type Scratch {
+  xs: List<F64> = [],
+  ys: List<F64> = [],
+  keys: List<u64> = [],
+  spans: List<Span> = [],
+}
 
 const position_bits = u64(max_strip_size - 1)
+const position_width = position_bits.bit_width()
 
 inline fn position_in(key: u64) -> Int { Int(key & position_bits) }
 
@@ -248,6 +255,35 @@ simd fn Scratch.load(edit self, records: [Record], x: Source, y: Source) {
 
   for at, edit key in @keys { key = (@xs[at].ordered_bits() & ~position_bits) | u64(at) }
   if not @keys.is_sorted() { numbers.sort_u64s(edit @keys) }
+  @spans = tile_spans(self)
+
+  // The keys leave out the last bits of x, which may be all that large values differ in.
+  if overlap(@spans) {
+    sort_exactly(edit @keys, @xs)
+    @spans = tile_spans(self)
+  }
+}
+
+// Finishes sorting keys that are in order of x's first bits. Replacing those by their rank makes
+// room for the last bits.
+inline fn sort_exactly(edit keys: [u64], xs: [F64]) {
+  var rank: u64 = 0, first_bits = keys[0] >> position_width
+  for edit key in keys {
+    rank += u64(key >> position_width != first_bits)
+    first_bits = key >> position_width
+    last_bits = xs[position_in(key)].ordered_bits() & position_bits
+    key = (rank << (2 * position_width)) | (last_bits << position_width) | (key & position_bits)
+  }
+
+  numbers.sort_u64s(edit keys)
+}
+
+fn overlap(spans: [Span]) -> Bool {
+  for at in 1..spans.size {
+    if spans[at].low < spans[at - 1].high { return true }
+  }
+
+  false
 }
 
 fn resize<T: Copy>(edit items: List<T>, size: Size, filler: T) {
@@ -270,7 +306,7 @@ simd fn Index.add_strip(edit self, records: [Record], scratch: Scratch) {
     last_lanes: u64.max_value() >> (tile_count * tile_size - records.size),
   }
 
-  @spans.append(tile_spans(scratch))
+  @spans.extend(scratch.spans)
 
   var xs = [0.0; tile_size], ys = [0.0; tile_size], offsets = [u32(0); tile_size]
   for tile, span in @spans[strip.first_tile..] {
@@ -294,7 +330,6 @@ simd fn Index.add_strip(edit self, records: [Record], scratch: Scratch) {
   @strips.push(strip)
 }
 
-// The keys leave out the last bits of x, so spans may have to be widened to be in order.
 inline fn tile_spans(scratch: Scratch) -> List<Span> {
   var xs = [0.0; tile_size], spans = List<Span>()
   for keys in scratch.keys.chunks(tile_size) {
@@ -302,8 +337,6 @@ inline fn tile_spans(scratch: Scratch) -> List<Span> {
     spans.push(span_of(xs[..keys.size]))
   }
 
-  for at in 1..spans.size { spans[at].high = max(spans[at].high, spans[at - 1].high) }
-  for at in reverse 1..spans.size { spans[at - 1].low = min(spans[at - 1].low, spans[at].low) }
   spans
 }
 
