@@ -1,3 +1,4 @@
+import math { tau }
 import random
 import ./plain
 import ./samples
@@ -28,6 +29,19 @@ test "the edges of a change catch the pixels that just one of its shapes does" (
 test "adding a point to a long lasso leaves three edges to test" {
   points = List.filled_by(500, i => at(F64(i).cos(), F64(i).sin()))
   expect difference(:lasso(points[..499].list()), :lasso(points)).size == 3
+}
+
+test "moving a long lasso's first point leaves four edges to test, as moving its last does" {
+  size = each(500, 5000, 50_000)
+  points = List.filled_by(size, i => {
+    angle = tau * F64(i) / F64(size)
+    radius = 250.0 + 20.0 * (17.0 * angle).sin()
+    at(400.0 + radius * angle.cos(), 300.0 + radius * angle.sin())
+  })
+
+  var moved = copy points
+  moved[each(0, size - 1)].x += 1.0
+  expect difference(:lasso(points), :lasso(moved)).size == 4
 }
 
 test "the sides of a box that didn't move leave nothing to test" {

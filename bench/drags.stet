@@ -24,6 +24,22 @@ fn main() {
     _ = gesture.time(edit near, "x from 0 to 1e7")
     _ = gesture.time(edit far, "1.7987616e18 more")
   }
+
+  for size in [500, 5000, 50_000] { time_points(edit near, size) }
+  near.invert("brush")
+  Console.print("inverted:")
+  for size in [500, 5000, 50_000] { time_points(edit near, size) }
+}
+
+fn time_points(edit board: Dashboard, size: Size) {
+  points = wavy_loop(size, 0.0)
+  for at in [0, size / 2, size - 1] {
+    _ = time_moves(edit board, "move point {at} of {size}", shift => {
+      var moved = copy points
+      moved[at].x += shift
+      :lasso(moved)
+    })
+  }
 }
 
 // X is `offset` plus a whole number below `spread`, and y is from 0 to 100.
