@@ -44,6 +44,29 @@ test "moving a long lasso's first point leaves four edges to test, as moving its
   expect difference(:lasso(points), :lasso(moved)).size == 4
 }
 
+type Edit = move | insert | remove
+
+test "changing a few of a lasso's points leaves a few edges, wherever they are" (seed: u32) {
+  var rng = random.new(seed)
+
+  // With so few heights, sides often become level or stop being so, and a level side has no edge.
+  before = List.filled_by(300, _ => at(rng.float(), F64(rng.below(4))))
+  var after = copy before
+  for edits in 1..=4 {
+    place = [0, 1, after.size - 1, rng.below(after.size)][rng.below(4)]
+    point = at(rng.float(), F64(rng.below(4)))
+    match Edit.all[rng.below(3)] {
+      :move => after[place] = point
+      :insert => after.insert(place, point)
+      :remove => _ = after.remove(place)
+    }
+
+    // Sides that are between two nearby changes may be left in.
+    edges = difference(:lasso(before), :lasso(after))
+    expect edges.size <= if edits == 1 { 4 } else { 8 * edits }
+  }
+}
+
 test "the sides of a box that didn't move leave nothing to test" {
   edges = difference(:box(at(1.0, 1.0), at(7.0, 7.0)), :box(at(1.0, 1.0), at(8.0, 8.0)))
   expect edges.all(edge => edge.x > 7.0 or edge.min_y > 7.0)
