@@ -23,6 +23,8 @@ None.
     and inverting that.
 12. Grabbing a selection without moving it never changes its records, whatever zooms came before.
 13. A column takes the memory that README.md gives.
+14. A drag's cost follows what it changed, whichever point I move and however far the values are
+    from zero.
 
 ## Other rules
 - A record that's zoomed out of view isn't one that "a scale can't show". It keeps its position,

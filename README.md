@@ -189,8 +189,8 @@ fifth or more. To time your machine, run `stet build bench/main.stet -o tmp/benc
 
 A selection's first move after a zoom or a resize costs as much as starting it. A few stray values,
 such as 999999, make the bytes of their strip useless, so a shape is slower where it crosses that.
-Dragging an inverted selection costs what it would if it weren't inverted. How far the values are
-from zero makes no difference to a drag (bench/drags.stet).
+Dragging an inverted selection costs what it would if it weren't inverted. It makes no difference
+how far the values are from zero, or which of a lasso's points is moved (bench/drags.stet).
 
 bench/session.stet plays a whole session on six charts, with 11,000 moves, and reads back all that a
 caller would draw. It takes 11 to 13 s, and its memory peaks at 900 MB, of which 200 MB is one
@@ -306,6 +306,8 @@ Only tested:
   million records, and a sample on ten million.
 - A lasso's outline follows a zoom, to within rounding. If a box's or a range's border was on a
   value, its outline only gains one that's now drawn on the same pixel as a value that it held.
+- A strip's tiles don't overlap, however close together its values are, and changing a few of a
+  lasso's points leaves only a few edges to test, wherever they are.
 - A long scribble takes little memory, even beside stray values, and what's kept of the last change
   stays small as charts come and go. Histograms, and columns of 32-bit readings, take the memory
   that's given above (check/memory.stet).

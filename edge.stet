@@ -76,32 +76,73 @@ pub fn difference(before: Shape?, after: Shape) -> List<Edge> {
   var edges = sides(after), ends = corners(after)
   if before is some(shape) {
     ends.append(corners(shape))
-    cancel(edit edges, sides(shape))
+    edges = unshared(edges, sides(shape))
   }
 
   add_uprights(edit edges, ends)
   edges
 }
 
-// Adds the others to the edges, and leaves out some that are in both.
-fn cancel(edit edges: List<Edge>, others: [Edge]) {
+// Returns the edges of two lassos, and leaves out the stretches that are in both.
+fn unshared(first: [Edge], second: [Edge]) -> List<Edge> {
   claim every pixel: Point {
-    catches_of(edges, pixel) % 2 == (catches_of(old edges, pixel) + catches_of(others, pixel)) % 2
+    catch_together(result, pixel) == disagree(first, second, pixel)
   }
 
-  // A drag adds, moves or removes points in one place, so the shared edges are at the two ends.
-  head = edges.common_prefix(others).size
-  tail = edges[head..].common_suffix(others[head..]).size
+  // Even one point can change the lists in two places, as the first is on the first and last sides.
+  var edges = List<Edge>(), rest = trimmed(first, second)
+  while not rest.0.is_empty() or not rest.1.is_empty() {
+    invariant every pixel: Point {
+      (catch_together(edges, pixel) != disagree(rest.0, rest.1, pixel))
+        == disagree(first, second, pixel)
+    }
+
+    (a, b) = rest
+    (a_end, b_end) = next_meeting(a, b)
+    (a_own, b_own) = trimmed(a[..a_end], b[..b_end])
+    edges.extend(a_own)
+    edges.extend(b_own)
+    rest = trimmed(a[a_end..], b[b_end..])
+  }
+
+  edges
+}
+
+// Returns two lists without the edges that they both begin or both end with.
+fn trimmed(a: [Edge], b: [Edge]) -> ([Edge], [Edge]) {
+  claim every pixel: Point { disagree(result.0, result.1, pixel) == disagree(a, b, pixel) }
+
+  head = a.common_prefix(b).size
+  tail = a[head..].common_suffix(b[head..]).size
   prove every pixel: Point {
-    (catches_of(edges[head..edges.size - tail] + others[head..others.size - tail], pixel)) % 2
-      == (catches_of(edges, pixel) + catches_of(others, pixel)) % 2
+    disagree(a[head..a.size - tail], b[head..b.size - tail], pixel) == disagree(a, b, pixel)
   } by {
-    shared_ends_cancel(edges, others, head, tail, pixel)
+    shared_ends_cancel(a, b, head, tail, pixel)
   }
 
-  edges.truncate(edges.size - tail)
-  edges.remove_range(0, head)
-  edges.extend(others[head..others.size - tail])
+  (a[head..a.size - tail], b[head..b.size - tail])
+}
+
+// A lasso may go over a side many times, so this many edges are compared to tell those apart.
+const compared_edges = 16
+
+// Returns a place in each list from which they agree, or their sizes if none is found. It looks
+// twice as far each time, so its work follows how far apart the lists have gone.
+fn next_meeting(a: [Edge], b: [Edge]) -> (Int, Int) {
+  var at = 1
+  while at < a.size {
+    wanted = a[at..].first_items(compared_edges)
+    var best = 0, longest = 0
+    for other in 0..min(2 * at + 2, b.size) {
+      length = wanted.common_prefix(b[other..]).size
+      if length > longest { (best, longest) = (other, length) }
+    }
+
+    if longest > 0 { return (at, best) }
+    at *= 2
+  }
+
+  (a.size, b.size)
 }
 
 // Joining the corners in order leaves out what two sides on the same line share.

@@ -67,6 +67,17 @@ test "changing a few of a lasso's points leaves a few edges, wherever they are" 
   }
 }
 
+test "moving one point leaves few edges even if the lasso keeps going over the same sides" (
+  seed: u32,
+) {
+  var rng = random.new(seed)
+  width = rng.between(2, 4)
+  before = List.filled_by(1000, _ => at(F64(rng.below(width)), F64(rng.below(width))))
+  var after = copy before
+  after[[0, 999, rng.below(1000)][rng.below(3)]].y += F64(rng.between(-1, 1))
+  expect difference(:lasso(before), :lasso(after)).size <= 4
+}
+
 test "the sides of a box that didn't move leave nothing to test" {
   edges = difference(:box(at(1.0, 1.0), at(7.0, 7.0)), :box(at(1.0, 1.0), at(8.0, 8.0)))
   expect edges.all(edge => edge.x > 7.0 or edge.min_y > 7.0)

@@ -8,6 +8,10 @@ spec fn catches_of(edges: [Edge], pixel: Point) -> Int {
   edges.count(each_edge => each_edge.catches(pixel.x, pixel.y))
 }
 
+spec fn disagree(a: [Edge], b: [Edge], pixel: Point) -> Bool {
+  catch_together(a, pixel) != catch_together(b, pixel)
+}
+
 proof fn equal_edges(a: Edge, b: Edge, pixel: Point) {
   require a == b
   claim a.catches(pixel.x, pixel.y) == b.catches(pixel.x, pixel.y)
