@@ -289,7 +289,7 @@ Only tested:
 - Selections are exactly those of a plain full recalculation (plain.tests), through random drags and
   zooms over data with ties and extremes. For an inverted one, that's its last shape drawn afresh
   and then inverted.
-- The optimized build's answers, apart from outlines, match a plain recalculation through 22 calls
+- The optimized build's answers, apart from outlines, match a plain recalculation through 24 calls
   on about 16.8 million records, in four shards and in eight, with two histograms (check/main.stet).
   No chart has been run at the limit of 2^32 records, whose column alone takes 32 GB.
 - A tile's bytes never give a wrong answer, even on scales that round, overflow or underflow badly,

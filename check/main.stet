@@ -44,8 +44,10 @@ fn main() {
   both.add_histogram("bars", "riders", Edges { x: [2.0, 3.0, 5.0, 6.0] })
   both.add_histogram("heat", "fares", Edges { x: fine_edges(0.035), y: fine_edges(0.08) })
 
-  // An earlier selection is dragged on after a zoom, and another moves to a different chart.
+  // An earlier selection is grabbed and dragged after a zoom, and another moves to a different
+  // chart.
   both.rescale("fares", plain.Axis { ..distance, domain: (10.0, 25.0), pixels: (700.0, 0.0) }, fare)
+  both.grab("box")
   both.draw("box", "fares", :box(at(-50.0, 200.0), at(400.0, 500.0)))
   both.draw("loop", "fares", :lasso(star(10, 0.0)))
   both.draw("loop", "fares", :lasso(star(10, 2.0)))
@@ -56,6 +58,7 @@ fn main() {
   both.invert("loop")
   both.draw("loop", "fares", :lasso(star(10, 5.0)))
   both.invert("range")
+  both.grab("range")
   both.draw("range", "riders", :x_range(150.0, 225.0))
   both.draw("range", "riders", :x_range(225.0, 375.0))
   both.clear("range")
@@ -147,6 +150,12 @@ fn Both.draw(edit self, name: Str, chart: Str, shape: Shape) {
   change = @board.draw(name, chart, shape)
   @compare(change)
   @confirm(change != Change {}, "a move that was meant to change the highlight")
+}
+
+// Draws a selection's own outline, which leaves the plain one as it was.
+fn Both.grab(edit self, name: Str) {
+  outline = @board.outline(name) else panic("it's selected")
+  @compare(@board.draw(name, @model.selections[name].chart, outline))
 }
 
 fn Both.add_histogram(edit self, name: Str, chart: Str, edges: Edges) {
