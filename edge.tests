@@ -1,9 +1,8 @@
 import math { tau }
 import random
+import ./helpers { at }
 import ./plain
 import ./samples
-
-fn at(x: F64, y: F64) -> Point { Point { x, y } }
 
 test "the edges of a change catch the pixels that just one of its shapes does" (seed: u32) {
   var rng = random.new(seed)

@@ -1,12 +1,13 @@
 // To grab a selection is to draw its current outline, under its name and on its chart.
 
 import ./grid { Edges }
+import ./helpers { at, changed, held }
 import ./highlight { Change }
 import ./linked { Axis, Dashboard }
 import ./mask { Record }
 import ./plain
 import ./scale { Scale }
-import ./shape { Point, Shape }
+import ./shape { Shape }
 
 fn on_pixels(start: F64, end: F64) -> Scale { Scale.linear((0.0, 8.0), (start, end)) }
 
@@ -28,10 +29,6 @@ fn reverse_x(edit board: Dashboard) {
 fn grab(edit board: Dashboard, name: Str) -> Change {
   board.draw(name, "chart", board.outline(name) else panic("it's selected"))
 }
-
-fn held(board: Dashboard, name: Str) -> List<Record>? { board.selection(name)?.list() }
-
-fn at(x: F64, y: F64) -> Point { Point { x, y } }
 
 test "a picked bar leaves out the next, until it's drawn up to that one's edge" {
   var board = scores()
@@ -104,8 +101,8 @@ test "only an unmoved outline keeps a selection as it was" {
   expect board.draw("loop", "chart", upright_lasso(200.0, 300.0)) == Change { entered: [1, 2] }
   reverse_x(edit board)
   outline = upright_lasso(600.0, 500.0)
-  expect board.histogram("bars").changed == [1] and board.outline("loop") == outline
-  expect grab(edit board, "loop") == Change {} and board.histogram("bars").changed == []
+  expect changed(board, "bars") == [1] and board.outline("loop") == outline
+  expect grab(edit board, "loop") == Change {} and changed(board, "bars") == []
 
   board.draw("other", "chart", outline)
   expect held(board, "other") == [3, 4, 5]
@@ -152,5 +149,5 @@ test "an outline that's out of range is refused, and changes nothing" {
   board.draw("loop", "chart", upright_lasso(200.0, 1e150))
   board.rescale("chart", on_pixels(0.0, 1600.0), on_pixels(800.0, 0.0))
   expect grab(edit board, "loop") fails :shape_out_of_range
-  expect held(board, "loop") == [1, 2, 3, 4, 5, 6] and board.histogram("bars").changed == [1, 2]
+  expect held(board, "loop") == [1, 2, 3, 4, 5, 6] and changed(board, "bars") == [1, 2]
 }

@@ -1,71 +1,39 @@
 import ./grid { EdgeError, Edges }
-import ./linked { Axis, Dashboard }
+import ./helpers { at, changed, fare, filtered, held, km, lit, strip_of, totals, trips }
+import ./linked { Dashboard }
 import ./scale { Scale }
-import ./shape { Point }
-import ./tally { Tally }
 
-fn km() -> Axis {
-  Axis { column: "km", scale: Scale.linear((0.0, 8.0), (0.0, 800.0)) }
-}
+// Most of these trips are right on an edge of a bin.
+fn trips_on_edges(combine: Combine = :intersection) -> Dashboard {
+  var board = trips(
+    [0.0, 1.0, 2.0, 2.0, 4.0, 6.0, 7.0, F64.nan()],
+    [10.0, 0.0, 10.0, 100.0, 100.0, 1000.0, 100.0, 100.0],
+    combine,
+  )
 
-fn fare() -> Axis {
-  Axis { column: "fare", scale: Scale.log((1.0, 1000.0), (600.0, 0.0)) }
-}
-
-fn trips(combine: linked.Combine = :intersection) -> Dashboard {
-  var board = Dashboard.new(8, combine)
-  board.add_column("km", [0.0, 1.0, 2.0, 2.0, 4.0, 6.0, 7.0, F64.nan()])
-  board.add_column("fare", [10.0, 0.0, 10.0, 100.0, 100.0, 1000.0, 100.0, 100.0])
-  board.add_chart("strip", km(), km())
-  board.add_chart("fares", fare(), fare())
   board.add_chart("scatter", km(), fare())
   board.add_histogram("bars", "strip", Edges { x: [0.0, 2.0, 4.0, 6.0] })
   board.add_histogram("grid", "scatter", Edges { x: [0.0, 4.0, 8.0], y: [1.0, 100.0, 1000.0] })
   board
 }
 
-fn only_fares(take values: List<F64>, axis: Axis) -> Dashboard {
-  var board = Dashboard.new(values.size)
-  board.add_column(axis.column, values)
-  board.add_chart("fares", axis, axis)
-  board
-}
-
-// Writes one of a histogram's counts as "bins; outside; unshown".
-fn written(tallies: Tallies, count: fn(Tally) -> Int) -> Text {
-  bins = tallies.bins().map(bin => "{count(bin)}").join(" ")
-  "{bins}; {count(tallies.outside())}; {count(tallies.unshown())}"
-}
-
-fn totals(board: Dashboard, name: Str) -> Text { written(board.histogram(name), bin => bin.total) }
-
-fn lit(board: Dashboard, name: Str) -> Text {
-  written(board.histogram(name), bin => bin.highlighted)
-}
-
-fn filtered(board: Dashboard, name: Str) -> Text {
-  written(board.histogram(name), bin => bin.filtered)
-}
-
-fn changed(board: Dashboard, name: Str) -> List<Int> { board.histogram(name).changed }
-
 // Edges at 1, 2, 3 and so on.
-fn whole_edges(bins: Size) -> List<F64> { List.filled_by(bins + 1, at => F64(at + 1)) }
+fn whole_edges(bins: Size) -> List<F64> { List.filled_by(bins + 1, edge => F64(edge + 1)) }
 
 test "each record is in a bin, outside or unshown" {
-  board = trips(each(linked.Combine.all))
+  board = trips_on_edges(each(Combine.all))
   expect totals(board, "bars") == "2 2 2; 1; 1" and totals(board, "grid") == "2 0 1 3; 0; 2"
 }
 
 test "with no selection, every record passes, and nothing is highlighted or has changed" {
-  board = trips(each(linked.Combine.all))
+  board = trips_on_edges(each(Combine.all))
   expect lit(board, "bars") == "0 0 0; 0; 0" and lit(board, "grid") == "0 0 0 0; 0; 0"
   name = each("bars", "grid")
   expect filtered(board, name) == totals(board, name) and changed(board, name) == []
 }
 
 test "selections on two charts narrow each other's histograms" {
-  var board = trips()
+  var board = trips_on_edges()
   board.draw("near", "strip", :x_range(0.0, 150.0))
   expect lit(board, "bars") == "2 0 0; 0; 0" and changed(board, "bars") == [0]
   expect filtered(board, "bars") == "2 2 2; 1; 1"
@@ -83,7 +51,7 @@ test "selections on two charts narrow each other's histograms" {
 }
 
 test "a bin that swaps one record for another hasn't changed, and a selection can move" {
-  var board = trips()
+  var board = trips_on_edges()
   board.draw("price", "fares", :y_range(150.0, 250.0))
   expect lit(board, "bars") == "0 1 1; 1; 1" and filtered(board, "bars") == "0 1 1; 1; 1"
   board.draw("price", "fares", :y_range(350.0, 450.0))
@@ -100,7 +68,7 @@ test "a bin that swaps one record for another hasn't changed, and a selection ca
 }
 
 test "a union lets through what any other chart's selection holds" {
-  var board = trips(:union)
+  var board = trips_on_edges(:union)
   board.draw("near", "strip", :x_range(0.0, 150.0))
   board.draw("price", "fares", :y_range(150.0, 250.0))
   expect lit(board, "bars") == "2 1 1; 1; 1" and filtered(board, "bars") == "0 1 1; 1; 1"
@@ -113,7 +81,7 @@ test "a union lets through what any other chart's selection holds" {
 }
 
 test "picking selects just the bins' records, and a range up to their edge takes that too" {
-  var board = trips()
+  var board = trips_on_edges()
   expect board.pick("p", "bars", 0, 0) == Change { entered: [0, 1] }
   expect board.outline("p") == :x_range(0.0, 199.99999999999997)
   expect board.draw("p", "strip", :x_range(0.0, 200.0)) == Change { entered: [2, 3] }
@@ -124,15 +92,15 @@ test "picking selects just the bins' records, and a range up to their edge takes
 }
 
 test "any two opposite corners pick the same block" {
-  var board = trips()
+  var board = trips_on_edges()
   corner = each(0..4)
   expect board.pick("p", "grid", corner, 3 - corner).entered == [0, 2, 3, 4, 5, 6]
-  expect board.outline("p") == :box(Point { x: 0.0, y: 600.0 }, Point { x: 800.0, y: 0.0 })
+  expect board.outline("p") == :box(at(0.0, 600.0), at(800.0, 0.0))
   expect board.remove_chart("scatter").left == [0, 2, 3, 4, 5, 6]
 }
 
 test "picked records outlast a zoom, new edges and their histogram" {
-  var board = trips()
+  var board = trips_on_edges()
   expect board.pick("p", "bars", 1, 1).entered == [2, 3]
   before = copy board.histogram("bars")
   backward = Scale.linear((4.0, 0.0), (0.0, 400.0))
@@ -146,11 +114,11 @@ test "picked records outlast a zoom, new edges and their histogram" {
   expect changed(board, "grid") == [0, 2, 3]
 
   board.remove_histogram("bars")
-  expect board.selection("p")?.list() == [2, 3] and board.outline("p") == :x_range(200.0, 5e-324)
+  expect held(board, "p") == [2, 3] and board.outline("p") == :x_range(200.0, 5e-324)
 }
 
 test "the outline of picked bins doesn't depend on the zoom that they were picked in" {
-  var board = trips()
+  var board = trips_on_edges()
   (end, pixel) = each((1e-200, 1e150), (1e200, 100.0))
   extreme = Scale.linear((0.0, end), (100.0, 900.0))
   board.rescale("strip", extreme, extreme)
@@ -162,7 +130,7 @@ test "the outline of picked bins doesn't depend on the zoom that they were picke
 }
 
 test "a record is unshown even if it's the axis without edges that can't show it" {
-  var board = trips()
+  var board = trips_on_edges()
   board.add_histogram("scatter", "scatter", Edges { x: [0.0, 2.0, 4.0, 6.0] })
   expect totals(board, "scatter") == "1 2 2; 1; 2"
   board.set_edges("scatter", Edges { y: [10.0, 100.0, 101.0] })
@@ -170,8 +138,8 @@ test "a record is unshown even if it's the axis without edges that can't show it
 }
 
 test "values beside an edge are compared exactly" {
-  var board = only_fares([100.0.nextafter(0.0), 100.0, 1000.0.nextafter(2000.0)], fare())
-  board.add_histogram("bars", "fares", Edges { y: [1.0, 100.0, 1000.0] })
+  var board = strip_of([100.0.nextafter(0.0), 100.0, 1000.0.nextafter(2000.0)], fare().scale)
+  board.add_histogram("bars", "strip", Edges { y: [1.0, 100.0, 1000.0] })
   expect totals(board, "bars") == "1 1; 1; 0"
   expect board.pick("p", "bars", 0, 0) == Change { entered: [0] }
   expect board.pick("p", "bars", 1, 1) == Change { entered: [1], left: [0] }
@@ -180,15 +148,15 @@ test "values beside an edge are compared exactly" {
 
 test "the two zeros are one value, and edges may be as far apart as floats go" {
   most = F64.max_value()
-  var board = only_fares([-most, -5e-324, -0.0, 0.0, most, F64.infinity()], km())
-  board.add_histogram("bars", "fares", Edges { x: [-most, each(0.0, -0.0), most] })
+  var board = strip_of([-most, -5e-324, -0.0, 0.0, most, F64.infinity()], km().scale)
+  board.add_histogram("bars", "strip", Edges { x: [-most, each(0.0, -0.0), most] })
   expect totals(board, "bars") == "2 3; 0; 1"
 }
 
 test "the last bin, outside and unshown stay apart however many bins there are" {
   bins = each(65_534, 65_535, 65_536)
-  var board = only_fares([F64(bins + 1), 0.5, 0.5, 0.0, 0.0, 0.0], fare())
-  board.add_histogram("bars", "fares", Edges { x: whole_edges(bins) })
+  var board = strip_of([F64(bins + 1), 0.5, 0.5, 0.0, 0.0, 0.0], fare().scale)
+  board.add_histogram("bars", "strip", Edges { x: whole_edges(bins) })
   bars = board.histogram("bars")
   expect (bars.bins()[bins - 1].total, bars.outside().total, bars.unshown().total) == (1, 2, 3)
   expect board.pick("p", "bars", 0, bins - 1).entered == [0]
@@ -196,7 +164,7 @@ test "the last bin, outside and unshown stay apart however many bins there are" 
 }
 
 test "a histogram goes with its chart, or by itself, and frees its name" {
-  var board = trips()
+  var board = trips_on_edges()
   if each(true, false) { board.remove_chart("strip") } else { board.remove_histogram("bars") }
   expect board.histogram("bars") fails :no_histogram("bars")
   board.add_histogram("bars", "fares", Edges { x: [1.0, 10.0] })
@@ -204,7 +172,7 @@ test "a histogram goes with its chart, or by itself, and frees its name" {
 }
 
 test "bad names and edges are refused, and change nothing" {
-  var board = trips()
+  var board = trips_on_edges()
   board.draw("near", "strip", :x_range(0.0, 150.0))
   before = copy board
 
@@ -236,20 +204,20 @@ test "bad names and edges are refused, and change nothing" {
   }
 
   expect board.histogram("new") fails :no_histogram("new")
-  expect board.selection("near")?.list() == [0, 1]
+  expect held(board, "near") == [0, 1]
   for name in ["bars", "grid"] { expect board.histogram(name) == before.histogram(name) }
 }
 
 test "a time scale refuses an edge that isn't a date" {
   year = Scale.time((Moment.epoch(), Moment.epoch() + 24h * 365), (0.0, 800.0))
-  var board = only_fares([1.0], Axis { column: "start", scale: year })
-  expect board.add_histogram("bars", "fares", Edges { x: [0.0, 1e15] }) fails :bad_edges(
+  var board = strip_of([1.0], year)
+  expect board.add_histogram("bars", "strip", Edges { x: [0.0, 1e15] }) fails :bad_edges(
     :not_showable
   )
 }
 
 test "a heat map may have 1,024 by 1,024 bins" {
-  var board = trips()
+  var board = trips_on_edges()
   board.set_edges("grid", Edges { x: whole_edges(1024), y: whole_edges(1024) })
   bins = board.histogram("grid").bins()
   expect bins.size == 1_048_576 and bins[999 * 1024 + 5].total == 1

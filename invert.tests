@@ -1,47 +1,31 @@
 import ./grid { Edges }
+import ./helpers { at, changed, fare, filtered, held, km, lit, trips }
 import ./highlight { Change, Combine }
-import ./linked { Axis, Dashboard }
-import ./mask { Record }
+import ./linked { Dashboard }
 import ./scale { Scale }
 import ./shape { Point }
 import ./tally { Tally }
 
-fn km() -> Axis {
-  Axis { column: "km", scale: Scale.linear((0.0, 8.0), (0.0, 800.0)) }
-}
-
-// "Near" is drawn on the strip, and holds records 0 and 1.
-fn near_trips(combine: Combine = :intersection) -> Dashboard {
-  var board = trips(combine)
-  expect board.draw("near", "strip", :x_range(100.0, 200.0)).entered == [0, 1]
-  board
-}
-
-fn trips(combine: Combine = :intersection) -> Dashboard {
-  trips_of([1.0, 2.0, 3.0, 5.0, 7.0, 9.0], [10.0, 100.0, 10.0, 100.0, 1000.0, 10.0], combine)
-}
-
-fn trips_of(take kms: List<F64>, take fares: List<F64>, combine: Combine) -> Dashboard {
-  var board = Dashboard.new(kms.size, combine)
-  board.add_column("km", kms)
-  board.add_column("fare", fares)
-  fare = Axis { column: "fare", scale: Scale.log((1.0, 1000.0), (600.0, 0.0)) }
-  board.add_chart("strip", km(), km())
-  board.add_chart("fares", fare, fare)
-  board.add_chart("scatter", km(), fare)
+fn with_scatter_and_histograms(take bare: Dashboard) -> Dashboard {
+  var board = bare
+  board.add_chart("scatter", km(), fare())
   board.add_histogram("bars", "strip", Edges { x: [0.0, 2.0, 4.0, 6.0] })
   board.add_histogram("prices", "fares", Edges { y: [1.0, 100.0, 1000.0] })
   board
 }
 
-fn held(board: Dashboard, name: Str) -> List<Record>? { board.selection(name)?.list() }
-
-fn lit(board: Dashboard, name: Str) -> List<Int> {
-  board.histogram(name).bins().map(bin => bin.highlighted)
+// Every chart can show all of these trips, though the last is out of view.
+fn shown_trips(combine: Combine = :intersection) -> Dashboard {
+  with_scatter_and_histograms(
+    trips([1.0, 2.0, 3.0, 5.0, 7.0, 9.0], [10.0, 100.0, 10.0, 100.0, 1000.0, 10.0], combine)
+  )
 }
 
-fn filtered(board: Dashboard, name: Str) -> List<Int> {
-  board.histogram(name).bins().map(bin => bin.filtered)
+// "Near" is drawn on the strip, and holds records 0 and 1.
+fn near_trips(combine: Combine = :intersection) -> Dashboard {
+  var board = shown_trips(combine)
+  expect board.draw("near", "strip", :x_range(100.0, 200.0)).entered == [0, 1]
+  board
 }
 
 test "inverting takes the other records, even out of view, and inverting again turns it back" {
@@ -66,7 +50,7 @@ test "the hole can be dragged, before and after a zoom" {
 }
 
 test "inverted bins stay inverted when they're drawn, but not when they're picked again" {
-  var board = trips()
+  var board = shown_trips()
   board.pick("p", "bars", 1, 1)
   expect board.invert("p") == Change { entered: [0, 3, 4, 5], left: [1, 2] }
   expect board.outline("p") == :x_range(200.0, 399.99999999999994)
@@ -77,9 +61,8 @@ test "inverted bins stay inverted when they're drawn, but not when they're picke
 }
 
 test "an inverted lasso starts with every record, and lets go of those that it goes around" {
-  var board = trips()
-  path =
-    [(50.0, 450.0), (350.0, 450.0), (350.0, 350.0), (50.0, 350.0)].map(((x, y)) => Point { x, y })
+  var board = shown_trips()
+  path: List<Point> = [at(50.0, 450.0), at(350.0, 450.0), at(350.0, 350.0), at(50.0, 350.0)]
   board.draw("loop", "scatter", :lasso(path[..2].list()))
   expect board.invert("loop") == Change { entered: [0, 1, 2, 3, 4, 5] }
   expect board.draw("loop", "scatter", :lasso(path[..3].list())) == Change { left: [2] }
@@ -128,19 +111,19 @@ test "an inverted selection combines with the others" {
 
 test "histograms follow an inversion, and list their changed bins" {
   var board = near_trips()
-  expect lit(board, "bars") == [1, 1, 0] and filtered(board, "bars") == [1, 2, 1]
-  expect board.histogram("bars").outside().highlighted == 0
-  expect lit(board, "prices") == [1, 1] and filtered(board, "prices") == [1, 1]
+  expect lit(board, "bars") == "1 1 0; 0; 0" and filtered(board, "bars") == "1 2 1; 2; 0"
+  expect lit(board, "prices") == "1 1; 0; 0" and filtered(board, "prices") == "1 1; 0; 0"
 
   board.invert("near")
-  expect lit(board, "bars") == [0, 1, 1] and filtered(board, "bars") == [1, 2, 1]
-  expect board.histogram("bars").outside().highlighted == 2
-  expect lit(board, "prices") == [2, 2] and filtered(board, "prices") == [2, 2]
-  expect board.histogram("bars").changed == [0, 2] and board.histogram("prices").changed == [0, 1]
+  expect lit(board, "bars") == "0 1 1; 2; 0" and filtered(board, "bars") == "1 2 1; 2; 0"
+  expect lit(board, "prices") == "2 2; 0; 0" and filtered(board, "prices") == "2 2; 0; 0"
+  expect changed(board, "bars") == [0, 2] and changed(board, "prices") == [0, 1]
 }
 
 test "a record that the chart can't show is in neither a selection nor its inverse" {
-  var board = trips_of([1.0, F64.nan(), 3.0, 5.0], [10.0, 10.0, 0.0, 10.0], :intersection)
+  var board = with_scatter_and_histograms(
+    trips([1.0, F64.nan(), 3.0, 5.0], [10.0, 10.0, 0.0, 10.0], :intersection)
+  )
   board.draw("near", "scatter", :x_range(100.0, 200.0))
   expect board.invert("near") == Change { entered: [3], left: [0] }
   expect board.histogram("bars").unshown() == Tally { total: 1 }

@@ -1,4 +1,5 @@
 import random
+import ./helpers { held, strip_of }
 import ./plain
 import ./samples
 
@@ -66,8 +67,8 @@ test "selections keep their own masks, and combine as the dashboard says" {
   var board = shop(combine)
   board.draw("narrow", "sizes", :x_range(0.0, 30.0))
   board.draw("dear", "prices", :y_range(100.0, 300.0))
-  expect board.selection("narrow")?.list() == [0, 1, 2]
-  expect board.selection("dear")?.list() == [2, 3, 4]
+  expect held(board, "narrow") == [0, 1, 2]
+  expect held(board, "dear") == [2, 3, 4]
   expect board.highlighted.list() == if combine == :union { [0, 1, 2, 3, 4] } else { [2] }
 }
 
@@ -130,15 +131,6 @@ test "every kind of outline follows a resize, and comes back exactly" {
   expect board.outline("brush") == resized
   board.rescale("sizes", linear(), linear())
   expect board.outline("brush") == drawn
-}
-
-// One column on both axes of a chart called "strip".
-fn strip_of(take values: List<F64>, along: Scale) -> Dashboard {
-  var board = Dashboard.new(values.size)
-  board.add_column("value", values)
-  axis = Axis { column: "value", scale: along }
-  board.add_chart("strip", axis, axis)
-  board
 }
 
 fn Dashboard.rescale_strip(edit self, along: Scale) { @rescale("strip", along, along) }

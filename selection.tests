@@ -1,4 +1,5 @@
 import random
+import ./helpers { at }
 import ./plain
 import ./samples
 import ./shape { Point }
@@ -18,8 +19,6 @@ fn grid() -> plain.Chart {
 fn caught_on_grid(drawn: Shape) -> List<mask.Record> {
   Selection.new("grid", real_chart(grid()), drawn, 100).caught.list()
 }
-
-fn at(x: F64, y: F64) -> Point { Point { x, y } }
 
 test "boxes and ranges include their borders, whichever way they're drawn" {
   expect caught_on_grid(:box(at(2.0, 3.0), at(3.0, 4.0))) == [32, 33, 42, 43]
