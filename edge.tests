@@ -1,4 +1,3 @@
-import math { tau }
 import random
 import ./helpers { at }
 import ./plain
@@ -32,12 +31,7 @@ test "adding a point to a long lasso leaves three edges to test" {
 
 test "moving a long lasso's first point leaves four edges to test, as moving its last does" {
   size = each(500, 5000, 50_000)
-  points = List.filled_by(size, i => {
-    angle = tau * F64(i) / F64(size)
-    radius = 250.0 + 20.0 * (17.0 * angle).sin()
-    at(400.0 + radius * angle.cos(), 300.0 + radius * angle.sin())
-  })
-
+  points = samples.wavy_loop(size)
   var moved = copy points
   moved[each(0, size - 1)].x += 1.0
   expect difference(:lasso(points), :lasso(moved)).size == 4

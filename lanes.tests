@@ -2,18 +2,11 @@ import random
 import ./plain { Chart }
 import ./samples
 import ./shape { Point, Shape }
-import ./strips { Index }
-
-fn index_of(chart: Chart) -> Index {
-  (x, y) = samples.sources_of(chart)
-  var shown = List.filled(chart.xs.size.ceil_div(64), u64(0))
-  Index.new(0, chart.xs.size, x, y, edit shown)
-}
 
 // Checks every verdict on every tile, and returns how many records were left in doubt.
 fn doubts(chart: Chart, drawn: Shape) -> Int {
   view = samples.view_of(chart)
-  index = index_of(chart)
+  index = samples.indexed(chart).index
   var count = 0
   for edge in edges.difference(none, drawn) {
     for strip in index.strips {
@@ -65,7 +58,7 @@ fn expect_near_step(pixel: F64, ruler: Ruler, spot: u8) {
 test "a record's pixel is in its step, give or take a small part of the slack" (seed: u32) {
   var rng = random.new(seed)
   chart = each(samples.huddled_chart(edit rng, 150), samples.strained_chart(edit rng, 150))
-  (view, index) = (samples.view_of(chart), index_of(chart))
+  (view, index) = (samples.view_of(chart), samples.indexed(chart).index)
   for strip in index.strips {
     y = Ruler.new(pixels_of(strip.y, view.y), view.y)
     for tile in strip.first_tile..strip.first_tile + strip.tile_count {

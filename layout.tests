@@ -1,4 +1,3 @@
-import math { tau }
 import random
 import ./plain
 import ./samples
@@ -14,20 +13,14 @@ fn offset_layout(offset: F64, spread: Int) -> Layout {
     y: plain.Axis { kind: :linear, domain: (0.0, 100.0), pixels: (600.0, 0.0) },
   }
 
-  (x, y) = samples.sources_of(chart)
-  var shown = List.filled(chart.xs.size.ceil_div(64), u64(0))
-  Layout.new(Index.new(0, chart.xs.size, x, y, edit shown), samples.view_of(chart))
+  Layout.new(samples.indexed(chart).index, samples.view_of(chart))
 }
 
 type Gesture = lasso | range | scribble
 
 fn Gesture.shape(self, shift: F64) -> Shape {
   match self {
-    :lasso => :lasso(List.filled_by(500, i => {
-      angle = tau * F64(i) / 500.0
-      radius = 250.0 + 20.0 * (17.0 * angle).sin()
-      Point { x: 400.0 + shift + radius * angle.cos(), y: 300.0 + radius * angle.sin() }
-    }))
+    :lasso => :lasso(samples.wavy_loop(500, shift))
     :range => :x_range(100.0 + shift, 300.0 + shift)
     :scribble => :lasso(List.filled_by(2000, i => Point {
       x: 100.0 + shift + 0.3 * F64(i),

@@ -1,11 +1,13 @@
 // Random charts and shapes, with many ties, extremes and values that can't be shown.
 
+import math { tau }
 import random { Rng }
 import ./mask { Mask }
 import ./plain { Axis, Chart }
 import ./scale { Kind, Scale, View }
 import ./shape { Point, Shape }
 import ./source { Source }
+import ./strips { Index }
 import ./table { Columns }
 
 const odd_values = [
@@ -69,22 +71,25 @@ pub fn sources_of(plain_chart: Chart) -> (Source, Source) {
   (Source { column: x_column, kind: x.kind }, Source { column: y_column, kind: y.kind })
 }
 
+// `shown` has the words of the mask that indexing fills in.
+pub data Indexed { index: Index, shown: List<u64> }
+
+// Indexes a plain chart's records from `first` on, as one shard.
+pub fn indexed(plain_chart: Chart, first: Int = 0) -> Indexed {
+  (x, y) = sources_of(plain_chart)
+  var shown = List.filled((plain_chart.xs.size - first).ceil_div(64), u64(0))
+  index = Index.new(first, plain_chart.xs.size, x, y, edit shown)
+  Indexed { index, shown }
+}
+
 // Returns the mask of the numbers below `size` that pass a test.
 pub fn mask_where(size: Size, passes: fn(Int) -> Bool) -> Mask {
-  var words = List.filled(size.ceil_div(64), u64(0)), built = Mask.new(size)
+  var words = List.filled(size.ceil_div(64), u64(0))
   for n in 0..size {
     if passes(n) { words[n / 64] |= u64(1) << (n % 64) }
   }
 
-  _ = built.edit_shards(
-    gain => gain,
-    (_, first, edit part) => {
-      part.copy_from(words[first..first + part.size])
-      part.sum(word => word.count_ones())
-    },
-  )
-
-  built
+  Mask.of(words)
 }
 
 // Returns the package's scales for a plain chart.
@@ -130,6 +135,15 @@ pub fn new_shape(edit rng: Rng, on: Chart) -> Shape {
     2 | 3 => :box(a, b)
     else => :lasso(List.filled_by(rng.below(9), _ => point(edit rng, on)))
   }
+}
+
+// Returns a lasso's points, around the middle of 800 by 600 pixels and then moved right by `shift`.
+pub fn wavy_loop(size: Size, shift: F64 = 0.0) -> List<Point> {
+  List.filled_by(size, i => {
+    angle = tau * F64(i) / F64(size)
+    radius = 250.0 + 20.0 * (17.0 * angle).sin()
+    Point { x: 400.0 + shift + radius * angle.cos(), y: 300.0 + radius * angle.sin() }
+  })
 }
 
 // Returns the shape as it might be after the pointer has moved.

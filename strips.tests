@@ -1,18 +1,16 @@
 import random
 import ./plain
-import ./samples
+import ./samples { Indexed }
 
 // Returns the index, and the records that it should have.
-fn index_of(xs: [F64], ys: [F64], first: Int) -> (Index, List<Record>) {
+fn index_and_records(xs: [F64], ys: [F64], first: Int) -> (Index, List<Record>) {
   axis = plain.Axis { kind: :linear, domain: (1.0, 2.0), pixels: (0.0, 1.0) }
   chart = plain.Chart { xs, ys, x: axis, y: plain.Axis { ..axis, kind: :log } }
-  shown = samples.mask_where(xs.size, n => n >= first and chart.position(n) is not none)
+  expected = samples.mask_where(xs.size, n => n >= first and chart.position(n) is not none)
 
-  (x, y) = samples.sources_of(chart)
-  var words = List.filled((xs.size - first).ceil_div(64), u64(0))
-  index = Index.new(first, xs.size, x, y, edit words)
-  expect words == shown.words[first / 64..]
-  (index, shown.list())
+  Indexed { index, shown } = samples.indexed(chart, first)
+  expect shown == expected.words[first / 64..]
+  (index, expected.list())
 }
 
 // Halves, with a little to spare, since a span can be as wide as the floats are.
@@ -24,12 +22,11 @@ fn is_in_step(value: F64, span: Span, step: u8) -> Bool {
 }
 
 fn expect_sound(xs: [F64], ys: [F64], first: Int) {
-  (index, shown) = index_of(xs, ys, first)
+  (index, shown) = index_and_records(xs, ys, first)
   var records = List<Record>()
   for strip in index.strips {
     expect 0 < strip.tile_count <= max_strip_tiles
     spans = index.spans[strip.first_tile..][..strip.tile_count]
-    expect spans.is_sorted_by(span => span.low) and spans.is_sorted_by(span => span.high)
     for at, span in spans {
       // An edge cuts every tile that spans it, so they may only meet at their ends.
       expect at == 0 or spans[at - 1].high <= span.low
@@ -94,14 +91,14 @@ test "a value that's too common for one strip gets several" {
 test "common points become crowds, and the rest stay in tiles" {
   values = List.filled_by(5000, n => if n % 10 == 0 { F64(n) } else { F64(1 + n % 3) })
   expect_sound(values, values, 0)
-  expect index_of(values, values, 0).0.crowds.map(each_crowd => each_crowd.values.x)
+  expect index_and_records(values, values, 0).0.crowds.map(each_crowd => each_crowd.values.x)
     == [1.0, 2.0, 3.0]
 }
 
 test "tiles overlap little, so a drag touches few of them" {
   var rng = random.new(1)
   xs = List.filled_by(20_000, _ => rng.float())
-  (index, _) = index_of(xs, List.filled_by(20_000, _ => 10.0.pow(rng.float())), 0)
+  (index, _) = index_and_records(xs, List.filled_by(20_000, _ => 10.0.pow(rng.float())), 0)
   area = index.strips.sum(strip => {
     spans = index.spans[strip.first_tile..][..strip.tile_count]
     (strip.y.high - strip.y.low) * spans.sum(span => span.high - span.low)
