@@ -41,7 +41,7 @@ test "a picked bar leaves out the next, until it's drawn up to that one's edge" 
   expect board.outline("p") == :x_range(300.0, 400.0)
 }
 
-test "so does one that's inverted, on a reversed axis and without its histogram" {
+test "a picked bar leaves out the next, even inverted, reversed and without its histogram" {
   var board = scores()
   board.pick("p", "bars", 1, 1)
   board.invert("p")

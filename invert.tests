@@ -82,7 +82,7 @@ test "a selection starts afresh on another chart, or after it's cleared" {
   expect held(board, "near") == [0, 1] and board.is_inverted("near") == false
 }
 
-test "it does on a chart of the same name too, after it's cleared or its chart is removed" {
+test "a selection starts afresh on the same chart, after a clear or the chart's removal" {
   var board = near_trips()
   board.invert("near")
   if each(true, false) {

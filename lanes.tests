@@ -33,13 +33,13 @@ test "a record that isn't in doubt has the exact answer" (seed: u32) {
   _ = doubts(chart, samples.new_shape(edit rng, chart))
 }
 
-test "that holds where rounding, overflow or underflow is larger than a step" (seed: u32) {
+test "a sure verdict is right where rounding, overflow or underflow exceeds a step" (seed: u32) {
   var rng = random.new(seed)
   chart = samples.strained_chart(edit rng, 150)
   _ = doubts(chart, samples.shape_through_records(edit rng, chart))
 }
 
-test "that holds where every operation rounds by about a step" (seed: u32) {
+test "a sure verdict is right where every operation rounds by about a step" (seed: u32) {
   var rng = random.new(seed)
   chart = samples.huddled_chart(edit rng, 150)
   for _ in 0..3 {

@@ -160,7 +160,7 @@ test "after a resize, dragging one end of a range keeps the records on the other
   expect board.draw("brush", "strip", :x_range(left, 500.0)) == Change { entered: [3] }
 }
 
-test "nor does it pick up a record that was just outside" {
+test "after a resize, dragging one end of a range adds no record that was just outside the other" {
   var board = strip_of([2.3, 3.0], Scale.linear((0.0, 10.0), (0.0, 700.0)))
   expect board.draw("brush", "strip", :x_range(161.0, 400.0)).entered == [1]
   board.rescale_strip(Scale.linear((0.0, 10.0), (0.0, 800.0)))
@@ -514,7 +514,7 @@ test "a dashboard agrees with a full recalculation after every step" (
   expect_plain_steps(steps, combine, [0, 1, 64, 130, 400][seed % 5], seed)
 }
 
-test "that holds across several shards and pieces" {
+test "drags agree with a full recalculation across several shards and pieces" {
   steps: List<Step> = [
     :draw(:red, :top),
     :drag(:red),
@@ -529,7 +529,7 @@ test "that holds across several shards and pieces" {
   expect_plain_steps(steps, each(Combine.all), 9000, each(0..3))
 }
 
-test "it does for inverted selections too" {
+test "inverted selections agree with a full recalculation across several shards" {
   steps: List<Step> = [
     :set_edges(:first, :bottom),
     :draw(:red, :top),
@@ -546,7 +546,7 @@ test "it does for inverted selections too" {
   expect_plain_steps(steps, each(Combine.all), 9000, each(0..3))
 }
 
-test "it does when any selection is grabbed after a zoom, and then dragged" (seed: u32) {
+test "a selection that's zoomed, grabbed and dragged agrees with a full recalculation" (seed: u32) {
   var steps: List<Step> = [:set_edges(:first, :top), :draw(:green, :bottom)]
   steps.push(each(Step.draw(:red, :top), :pick(:red, :first)))
   if each(false, true) { steps.push(:invert(:red)) }
@@ -579,7 +579,7 @@ test "histograms agree with a recount through a long session" (combine: Combine,
   expect_plain_steps(busy_steps(36, seed), combine, [0, 1, 20, 64, 130][seed % 5], seed)
 }
 
-test "they do across several shards too" {
+test "histograms agree with a recount across several shards" {
   seed = each(0..3)
   expect_plain_steps(busy_steps(15, seed), each(Combine.all), 9000, seed)
 }
@@ -632,7 +632,7 @@ test "records that only begin and end like the last change get their own positio
   expect board.positions_of("prices", [0, 5, 3]) fails :no_record(5)
 }
 
-test "that holds for a change that's long enough for cores to share" {
+test "records that are nearly the last change get their own positions when cores share the work" {
   size = each(2047, 2048, 9000)
   axis = plain.Axis { kind: :linear, domain: (0.0, 1.0), pixels: (0.0, 1.0) }
   values = List.filled_by(2 * size, record => F64(record))

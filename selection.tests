@@ -96,7 +96,7 @@ test "a drag catches just the records that the plain version does" (seed: u32) {
   expect_plain_drags(seed, [0, 1, 64, 300, 1500][seed % 5])
 }
 
-test "that holds where rounding, overflow or underflow is large" (seed: u32) {
+test "a drag catches the plain records where rounding, overflow or underflow is large" (seed: u32) {
   var rng = random.new(seed)
   model = samples.strained_chart(edit rng, 800)
   chart = real_chart(model)
@@ -109,7 +109,9 @@ test "that holds where rounding, overflow or underflow is large" (seed: u32) {
   }
 }
 
-test "that holds across several shards" { expect_plain_drags(each(0..12), 17_000) }
+test "a drag catches the plain records across several shards" {
+  expect_plain_drags(each(0..12), 17_000)
+}
 
 test "a range takes and drops whole crowds, including one on its border" {
   axis = plain.Axis { kind: :log, domain: (1.0, 6.0), pixels: (800.0, 0.0) }
