@@ -109,7 +109,7 @@ fn main() {
 | `add_histogram(name, chart, edges)` | Adds one, with `Edges` for `x`, `y` or both. An axis needs two or more, which strictly rise and which its scale can show. There may be 1,048,576 bins in all. |
 | `set_edges(histogram, edges)`, `remove_histogram(histogram)` | Replaces all of its edges, or removes it. No selection changes. |
 | `histogram(name)` | Lends its counts, in constant time: a `Tally` for each of `bins()`, one each for `outside()` and `unshown()`, and the list `changed`. |
-| `pick(name, histogram, a, b)` | Starts or replaces a selection, with the records of two bins and those between them, or on a heat map of the block with those corners. Returns what `entered` and `left`. |
+| `pick(name, histogram, a, b)` | Starts or replaces a selection, with the records of two bins and those between them, or on a heat map of the rectangle with those corners. Returns what `entered` and `left`. |
 
 A bin includes its lower edge but not its upper, except that an axis's last bin includes both. Bins
 are numbered from 0 by rising value, with x running fastest. A record is `unshown` if the chart
@@ -262,7 +262,7 @@ Proved:
   aren't bins, and are never listed. A histogram that's new, or has new edges, lists none. No other
   call changes a list.
 - **Picking.** `pick` accepts any two of a histogram's bins, and selects just the records in those
-  and in the bins between them, or on a heat map in the block with those corners. Changing or
+  and in the bins between them, or on a heat map in the rectangle with those corners. Changing or
   removing a histogram changes no selection.
 - **A histogram's edges.** They're accepted just if they follow the rules given for `add_histogram`.
 - **Inverting.** `invert` accepts any selection, which then holds just the records that its chart

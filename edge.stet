@@ -224,9 +224,9 @@ fn corners(shape: Shape) -> List<Point> {
 
   endless = [-infinity, infinity]
   (xs, ys) = match shape {
-    :box(a, b) => (borders(a.x, b.x), borders(a.y, b.y))
-    :x_range(a, b) => (borders(a, b), endless)
-    :y_range(a, b) => (endless, borders(a, b))
+    :box(a, b) => (half_open_ends(a.x, b.x), half_open_ends(a.y, b.y))
+    :x_range(a, b) => (half_open_ends(a, b), endless)
+    :y_range(a, b) => (endless, half_open_ends(a, b))
     :lasso(_) => return []
   }
 
@@ -234,7 +234,7 @@ fn corners(shape: Shape) -> List<Point> {
 }
 
 // Returns the first pixel that's in a range, and the first that's past it.
-fn borders(a: F64, b: F64) -> [F64; 2] {
+fn half_open_ends(a: F64, b: F64) -> [F64; 2] {
   claim if a.is_finite() and b.is_finite() {
     result[0] < result[1] and every pixel: F64 {
       (result[0] <= pixel < result[1]) == (a <= pixel <= b or b <= pixel <= a)

@@ -69,7 +69,7 @@ pub spec fn Grid.holds(self, bin: Int, x: F64, y: F64) -> Bool {
   is_in_bin(x, @edges.x, @column(bin)) and is_in_bin(y, @edges.y, @row(bin))
 }
 
-// The bin is in the block that has `a` and `b` at opposite corners.
+// The bin is in the rectangle that has `a` and `b` at opposite corners.
 pub spec fn Grid.is_between(self, bin: Int, a: Int, b: Int) -> Bool {
   0 <= bin < @bin_count
     and min(@column(a), @column(b)) <= @column(bin) <= max(@column(a), @column(b))
@@ -137,30 +137,30 @@ inline fn bin_along(axis: List<F64>?, value: F64) -> Int? {
 }
 
 // The bins from one column to another and from one row to another, with both ends included.
-pub type Block { columns: (Int, Int), rows: (Int, Int) }
+pub type Rectangle { columns: (Int, Int), rows: (Int, Int) }
 
-// Returns the block that has two bins at opposite corners.
-pub fn Grid.block(self, a: Int, b: Int) -> Block {
+// Returns the rectangle that has two bins at opposite corners.
+pub fn Grid.rectangle(self, a: Int, b: Int) -> Rectangle {
   require 0 <= a < @bin_count, 0 <= b < @bin_count
 
   width = bins_along(@edges.x)
-  Block { columns: in_order(a % width, b % width), rows: in_order(a / width, b / width) }
+  Rectangle { columns: in_order(a % width, b % width), rows: in_order(a / width, b / width) }
 }
 
 fn in_order(a: Int, b: Int) -> (Int, Int) { (min(a, b), max(a, b)) }
 
-// Returns whether each bin is in a block.
-pub fn Grid.marks(self, block: Block) -> List<Bool> {
-  Block { columns, rows } = block
+// Returns whether each bin is in a rectangle.
+pub fn Grid.marks(self, rectangle: Rectangle) -> List<Bool> {
+  Rectangle { columns, rows } = rectangle
   width = bins_along(@edges.x)
   List.filled_by(@bin_count, bin => {
     columns.0 <= bin % width <= columns.1 and rows.0 <= bin / width <= rows.1
   })
 }
 
-// Returns a block's outer edges.
-pub fn Grid.extent(self, block: Block) -> Extent {
-  match (outer_edges(@edges.x, block.columns), outer_edges(@edges.y, block.rows)) {
+// Returns a rectangle's outer edges.
+pub fn Grid.extent(self, rectangle: Rectangle) -> Extent {
+  match (outer_edges(@edges.x, rectangle.columns), outer_edges(@edges.y, rectangle.rows)) {
     (some(xs), some(ys)) => :box(xs, ys)
     (some(xs), none) => :x_range(xs)
     (none, some(ys)) => :y_range(ys)

@@ -39,7 +39,7 @@ spec fn is_group_of(group: Int, record: Int, x: Source, y: Source, grid: Grid) -
 pub fn Groups.new(chart: Chart, grid: Grid) -> Groups {
   claim result.are_of(chart.x, chart.y, chart.size, grid)
 
-  (xs, ys) = (chart.x.column.lone_reader(), chart.y.column.lone_reader())
+  (xs, ys) = (chart.x.column.reader(), chart.y.column.reader())
   if grid.bin_count + 1 <= u16.max_value() {
     :narrow(
       parallel.filled_by(chart.size, at => u16(find_group(Record(at), chart.shown, xs, ys, grid)))

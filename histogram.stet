@@ -63,8 +63,8 @@ pub spec fn list_changes(before: Map<Text, Histogram>, after: Map<Text, Histogra
   }
 }
 
-// The words have just the records of the block of bins with `a` and `b` at opposite corners.
-pub spec fn Histogram.is_block(self, words: [u64], a: Int, b: Int) -> Bool {
+// The words have just the records of the rectangle of bins with `a` and `b` at opposite corners.
+pub spec fn Histogram.is_rectangle(self, words: [u64], a: Int, b: Int) -> Bool {
   words.size == (@groups.list().size + 63) / 64 and every record: Int {
     has_record(words, record)
       == (@groups.list().get(record) is some(group) and @grid.is_between(group, a, b))
@@ -91,15 +91,15 @@ internal fn Histogram.new(
   Histogram { chart: chart_name, grid, groups, tallies, filter }
 }
 
-// Returns a selection of the block of bins that has these two at opposite corners.
+// Returns a selection of the rectangle of bins that has these two at opposite corners.
 internal fn Histogram.pick(self, a: Int, b: Int) -> Selection {
   claim result.chart == @chart
     and result.region is :picked(_)
     and not result.is_inverted
-    and @is_block(result.caught.words, a, b)
+    and @is_rectangle(result.caught.words, a, b)
 
-  block = @grid.block(a, b)
-  Selection.picked(@chart, @grid.extent(block), @groups.records_in(@grid.marks(block)))
+  rectangle = @grid.rectangle(a, b)
+  Selection.picked(@chart, @grid.extent(rectangle), @groups.records_in(@grid.marks(rectangle)))
 }
 
 // Brings each histogram up to date after a call that changed the highlight by `lit`.

@@ -91,7 +91,7 @@ test "picking selects just the bins' records, and a range up to their edge takes
   expect filtered(board, "grid") == totals(board, "grid")
 }
 
-test "any two opposite corners pick the same block" {
+test "any two opposite corners pick the same rectangle" {
   var board = trips_on_edges()
   corner = each(0..4)
   expect board.pick("p", "grid", corner, 3 - corner).entered == [0, 2, 3, 4, 5, 6]

@@ -439,10 +439,10 @@ pub fn Dashboard.draw(edit self, name: Str, chart: Str, take shape: Shape) -> ig
 }
 
 // Starts or replaces a selection with the records of two of a histogram's bins and those between
-// them. On a heat map, the two are opposite corners of a block.
+// them. On a heat map, the two are opposite corners of a rectangle.
 pub fn Dashboard.pick(edit self, name: Str, histogram: Str, a: Int, b: Int) -> ignorable Change
     fails Problem {
-  // Any two of its bins are taken, and the selection has just the records that the block counts.
+  // Any two of its bins are taken, and the selection has just the records of their rectangle.
   claim succeeds
     == ((old @histograms).get(histogram) is some(one)
       and 0 <= a < one.grid.bin_count
@@ -452,7 +452,7 @@ pub fn Dashboard.pick(edit self, name: Str, histogram: Str, a: Int, b: Int) -> i
       and (old @histograms).get(histogram) is some(one)
       and picked.chart == one.chart
       and not picked.is_inverted
-      and one.is_block(picked.caught.words, a, b)
+      and one.is_rectangle(picked.caught.words, a, b)
   }
 
   // Picking one selection never disturbs another, or moves anything on a chart.
@@ -469,9 +469,9 @@ pub fn Dashboard.pick(edit self, name: Str, histogram: Str, a: Int, b: Int) -> i
   if not 0 <= a < target.grid.bin_count { fail :no_bin(a) }
   if not 0 <= b < target.grid.bin_count { fail :no_bin(b) }
 
-  block = target.pick(a, b)
-  proof histograms.block_is_shown(target, @charts[target.chart], block, a, b)
-  @selections[name] = block
+  selected = target.pick(a, b)
+  proof histograms.rectangle_is_shown(target, @charts[target.chart], selected, a, b)
+  @selections[name] = selected
   @backdrop = none
   change = backdrops.refresh_all(edit @highlighted, @combine, @selections, off_chart: none)
   proof highlight_is_below(@highlighted.words, @combine, @selections, @charts, @record_count)

@@ -105,7 +105,7 @@ fn interval(edges: [F64], value: F64) -> Int? {
   none
 }
 
-// Returns whether each record is in the block that has two bins at its corners.
+// Returns whether each record is in the rectangle that has two bins at its corners.
 pub fn Histogram.select(self, chart: Chart, a: Int, b: Int) -> List<Bool> {
   width = @width()
   List.filled_by(chart.xs.size, record => {
@@ -115,7 +115,8 @@ pub fn Histogram.select(self, chart: Chart, a: Int, b: Int) -> List<Bool> {
   })
 }
 
-// Returns the range or the box at that block's outer edges, or just short of one that it excludes.
+// Returns the range or the box at that rectangle's outer edges, or just short of one that it
+// excludes.
 pub fn Histogram.outline(self, chart: Chart, a: Int, b: Int) -> Shape {
   width = @width()
   xs = outer_pixels(chart.x, @x_edges, a % width, b % width)

@@ -129,22 +129,23 @@ pub fn Extent.outline(self, view: View) -> Shape {
 
   match self {
     :box(xs, ys) => {
-      ((x1, x2), (y1, y2)) = (xs.borders(view.x), ys.borders(view.y))
+      ((x1, x2), (y1, y2)) = (xs.closed_ends(view.x), ys.closed_ends(view.y))
       :box(Point { x: x1, y: y1 }, Point { x: x2, y: y2 })
     }
     :x_range(xs) => {
-      (first, last) = xs.borders(view.x)
+      (first, last) = xs.closed_ends(view.x)
       :x_range(first, last)
     }
     :y_range(ys) => {
-      (first, last) = ys.borders(view.y)
+      (first, last) = ys.closed_ends(view.y)
       :y_range(first, last)
     }
   }
 }
 
-// A shape includes its borders, so it has to stop just short of an end that's left out.
-fn Interval.borders(self, along: Scale) -> (F64, F64) {
+// Returns the first and the last pixel that are in the interval. A shape includes its borders, so
+// it has to stop just short of an end that's left out.
+fn Interval.closed_ends(self, along: Scale) -> (F64, F64) {
   claim result.0.abs() <= max_pixel and result.1.abs() <= max_pixel
 
   (first, end) = (pixel_of(@low, along), pixel_of(@high, along))

@@ -40,7 +40,7 @@ pub fn cursors(sources: [Source], records: [Record]) -> List<Cursor> {
   for at, source in sources {
     turn = sources[..at].count(other => other.column.is_beside(source.column))
     turns = sources.count(other => other.column.is_beside(source.column))
-    all.push(Cursor.new(source.column.reader(), source.kind, records, turn, turns))
+    all.push(Cursor.new(source.column.row_reader(), source.kind, records, turn, turns))
   }
 
   all
@@ -71,7 +71,7 @@ pub inline fn Cursor.read_row(self, number: Int, edit row: Row) -> ignorable u64
 }
 
 pub spec fn Cursor.reads(self, source: Source, records: [Record]) -> Bool {
-  @kind == source.kind and @records == records and identical(@values, source.column.reader())
+  @kind == source.kind and @records == records and identical(@values, source.column.row_reader())
 }
 
 inline fn Cursor.prefetch(self, number: Int) {
@@ -89,7 +89,7 @@ pub inline fn each_row(
 ) {
   var xs: Row = [1.0; row_size], ys: Row = [1.0; row_size]
   is_same = x.id() == y.id()
-  (x_values, y_values) = (x.column.lone_reader(), y.column.lone_reader())
+  (x_values, y_values) = (x.column.reader(), y.column.reader())
   is_shared =
     not is_same and x.column.is_beside(y.column) and x_values.reads_rows() and y_values.reads_rows()
   turns = if is_shared { 2 } else { 1 }

@@ -123,7 +123,11 @@ fn sample_of(first: Int, end: Int, x: Source, y: Source) -> (List<Point>, Size) 
   for n in 0..size {
     // Steps of the golden ratio spread evenly, and don't fall in with data that repeats.
     record = Record(first + Int((u64(n) *% 0x9e37_79b9_7f4a_7c15).mul_high(u64(end - first))))
-    values = Point { x: x.column.reader().value(record), y: y.column.reader().value(record) }
+    values = Point {
+      x: x.column.row_reader().value(record),
+      y: y.column.row_reader().value(record),
+    }
+
     if x.kind.can_show(values.x) and y.kind.can_show(values.y) { sample.push(values) }
   }
 
@@ -149,7 +153,7 @@ simd fn bucketed(
   var rest = List.filled(shown.size, u64(0)), buckets = List.filled(shown.size, [u8(0); 64])
   var starts = List.filled(max_buckets + 1, 0)
   var xs: Row = [0.0; 64], ys: Row = [0.0; 64], in_word = [Record(0); 64]
-  (x_values, y_values) = (x.column.lone_reader(), y.column.lone_reader())
+  (x_values, y_values) = (x.column.reader(), y.column.reader())
   for index, edit word in shown {
     invariant are_shown(shown[..index], first, end, x, y) and is_within(rest, shown[..index])
     invariant every each_crowd in crowds { is_within(each_crowd.words, shown[..index]) }

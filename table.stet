@@ -163,7 +163,7 @@ fn Column.is_coded(self) -> Bool { not @dictionary.is_empty() }
 
 fn Column.with_codes(take self, size: Size) -> Column {
   if not @codes.is_empty() { return self }
-  reader = @reader()
+  reader = @row_reader()
   codes = Frozen.of(parallel.filled_by(size, record => reader.code(u32(record))))
   Column { ..self, codes }
 }
@@ -309,10 +309,9 @@ pub spec fn Reader.stored(self, record: Int) -> F64 {
   value_in(@words, @stride, @quarter, @dictionary, record)
 }
 
-// This one reads the rows, which is best when the other columns are wanted too.
-pub inline fn Column.reader(self) -> Reader { Reader { ..@lone_reader(), codes: @codes[..0] } }
-
-pub inline fn Column.lone_reader(self) -> Reader {
+// Reads the column in the way that's quickest when it's wanted alone, which is from its own copy of
+// its codes if it has one.
+pub inline fn Column.reader(self) -> Reader {
   Reader {
     words: @table.words,
     stride: @table.stride,
@@ -321,6 +320,9 @@ pub inline fn Column.lone_reader(self) -> Reader {
     codes: @codes,
   }
 }
+
+// Always reads the table's rows, which is best when the other columns in them are wanted too.
+pub inline fn Column.row_reader(self) -> Reader { Reader { ..@reader(), codes: @codes[..0] } }
 
 pub fn Reader.reads_rows(self) -> Bool { @codes.is_empty() }
 

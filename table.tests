@@ -12,11 +12,11 @@ test "packed columns read back as they were added" {
     (xs, ys) = columns.pair(x, y, size)
     expect xs.id == x and ys.id == y
     var values = List.filled(size, 0.0)
-    xs.lone_reader().read(List.filled_by(size, record => u32(record)), edit values)
+    xs.reader().read(List.filled_by(size, record => u32(record)), edit values)
     expect values.map(value => value.bits()) == lists[x].map(value => value.bits())
     for record in 0..size {
-      expect xs.reader().value(u32(record)).bits() == lists[x][record].bits()
-      expect ys.reader().value(u32(record)).bits() == lists[y][record].bits()
+      expect xs.row_reader().value(u32(record)).bits() == lists[x][record].bits()
+      expect ys.row_reader().value(u32(record)).bits() == lists[y][record].bits()
     }
   }
 }

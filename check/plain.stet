@@ -131,7 +131,7 @@ fn interval(axis: List<F64>?, value: F64) -> Size? {
   Size.of(edges[..edges.size - 1].partition_point(edge => edge <= value) - 1)
 }
 
-// The first bin is the block's least corner, and the last is its greatest.
+// The first bin is the rectangle's least corner, and the last is its greatest.
 pub fn Histogram.select(self, first: Int, last: Int) -> List<Bool> {
   parallel.map(@groups, group => {
     first <= group <= last and first % @width <= Int(group) % @width <= last % @width

@@ -24,7 +24,13 @@ spec fn Histogram.was_current(self, call: Call, combine: Combine) -> Bool {
     and call.now_lit.size == (@groups.list().size + 63) / 64
 }
 
-pub proof fn block_is_shown(histogram: Histogram, chart: Chart, picked: Selection, a: Int, b: Int) {
-  require histogram.fits(chart), histogram.is_block(picked.caught.words, a, b)
+pub proof fn rectangle_is_shown(
+  histogram: Histogram,
+  chart: Chart,
+  picked: Selection,
+  a: Int,
+  b: Int,
+) {
+  require histogram.fits(chart), histogram.is_rectangle(picked.caught.words, a, b)
   claim picked.fits(chart)
 }
