@@ -29,22 +29,14 @@ pub inline fn Kind.can_show(self, value: F64) -> Bool {
 pub const row_size = 64
 pub type Row = [F64; row_size]
 
-// Turns values into coordinates. Just those that this kind can't show then aren't finite.
+// Turns values into coordinates. A lane whose value this kind can't show holds nothing of use.
 pub inline fn transform_row(kind: Kind, edit row: Row) {
   claim every lane in 0..row_size {
     if kind.can_show((old row)[lane]) { identical(row[lane], kind.transform((old row)[lane])) }
   }
 
-  claim every lane in 0..row_size {
-    kind == :log or row[lane].is_finite() == kind.can_show((old row)[lane])
-  }
-
-  match kind {
-    :linear => {}
-    :log => for lane in 0..row_size { row[lane] = row[lane].log10() }
-    :time => for lane in 0..row_size {
-      row[lane] = if Kind.time.can_show(row[lane]) { row[lane] } else { F64.nan() }
-    }
+  if kind is :log {
+    for lane in 0..row_size { row[lane] = row[lane].log10() }
   }
 }
 

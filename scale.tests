@@ -62,11 +62,12 @@ test "pixels keep the order of values" (domain: (F64, F64), pixels: (F64, F64), 
   expect placed.all(pixel => not pixel.is_nan()) and placed.is_sorted()
 }
 
-test "a coordinate is finite just when its value can be shown" (value: F64, kind: Kind) {
+// The index measures its spans from these.
+test "a value that can be shown has a finite coordinate" (value: F64, kind: Kind) {
   var row = [each(value, 0.0, -0.0, 5e-324, infinity, -infinity, nan); row_size]
   is_shown = kind.can_show(row[0])
   transform_row(kind, edit row)
-  expect row.all(coordinate => coordinate.is_finite() == is_shown)
+  expect not is_shown or row.all(coordinate => coordinate.is_finite())
 }
 
 // Any float that's finite, of any size, but most often of an ordinary or an extreme one.

@@ -51,8 +51,8 @@ fn Cursor.new(values: Reader, kind: Kind, records: [Record], turn: Int, turns: I
   Cursor { values, kind, records, first_lane, end_lane }
 }
 
-// Returns a bit for each coordinate that the kind of scale can show. Any lanes that are past the
-// end of the records hold nothing of use.
+// Returns a bit for each coordinate that the kind of scale can show. The other lanes, and any that
+// are past the end of the records, hold nothing of use.
 pub inline fn Cursor.read_row(self, number: Int, edit row: Row) -> ignorable u64 {
   spec first = number * row_size
   claim number >= 0 and every lane in 0..min(row_size, @records.size - first) {
@@ -81,6 +81,7 @@ inline fn Cursor.prefetch(self, number: Int) {
 }
 
 // Passes each row of some records' x and y coordinates to `visit`, with the position of its first.
+// Both sources have to be able to show all of the records.
 pub inline fn each_row(
   x: Source,
   y: Source,
