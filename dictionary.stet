@@ -137,12 +137,7 @@ inline fn Dictionary.code_of(edit self, bits: u64) -> u16? {
   hash = (bits ^ (bits >> 32)) *% 0x9e37_79b9_7f4a_7c15
   home = Int(hash.mul_high(u64(@slots.size - max_probes)))
   for edit slot in @slots[home..home + max_probes] {
-    if slot == 0 {
-      if @entries.size == @capacity { return none }
-      @entries.push(bits)
-      slot = u16(@entries.size)
-    }
-
+    if slot == 0 { slot = 1 + try add_entry(edit @entries, @capacity, bits) }
     if @entries[slot - 1] == bits { return slot - 1 }
   }
 
@@ -151,9 +146,14 @@ inline fn Dictionary.code_of(edit self, bits: u64) -> u16? {
 
 fn Dictionary.overflow_code_of(edit self, bits: u64) -> u16? {
   if @overflow.get(bits) is some(code) { return code }
-  if @entries.size == @capacity { return none }
-  code = u16(@entries.size)
-  @entries.push(bits)
+  code = try add_entry(edit @entries, @capacity, bits)
   @overflow[bits] = code
   code
+}
+
+// Returns the next code, which is now the value's, or none if there's no room.
+inline fn add_entry(edit entries: List<u64>, capacity: Size, bits: u64) -> u16? {
+  if entries.size == capacity { return none }
+  entries.push(bits)
+  u16(entries.size - 1)
 }
