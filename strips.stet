@@ -97,6 +97,7 @@ pub fn Index.new(first: Int, end: Int, x: Source, y: Source, edit shown: [u64]) 
   for bucket in 1..starts.size {
     for strip in records[starts[bucket - 1]..starts[bucket]].chunks(max_strip_size) {
       scratch.load(strip, x, y)
+      scratch.cut_into_tiles()
       index.add_strip(strip, scratch)
     }
   }
@@ -243,43 +244,65 @@ type Scratch {
   spans: List<Span> = [],
 }
 
+// A key is a u64 that sorts by x, and its lowest 15 bits are a position in the strip. That leaves
+// no room for all 64 bits of x, so there are two layouts:
+//
+//   a rough key:   | x's first bits (49)                          | position (15) |
+//   an exact key:  | unused (19) | rank (15) | x's last bits (15) | position (15) |
+//
+// The rank says how many different first bits are smaller in the strip. That's fewer than the strip
+// has records, so it's no wider than a position.
 const position_bits = u64(max_strip_size - 1)
 const position_width = position_bits.bit_width()
 
+expect 3 * position_width <= 64
+
+inline fn rough_key(x: F64, position: Int) -> u64 {
+  (x.ordered_bits() & ~position_bits) | u64(position)
+}
+
+inline fn exact_key(rank: u64, x: F64, position: Int) -> u64 {
+  last_bits = x.ordered_bits() & position_bits
+  (rank << (2 * position_width)) | (last_bits << position_width) | u64(position)
+}
+
+inline fn first_bits_in(rough: u64) -> u64 { rough >> position_width }
 inline fn position_in(key: u64) -> Int { Int(key & position_bits) }
 
 simd fn Scratch.load(edit self, records: [Record], x: Source, y: Source) {
   resize(edit @xs, records.size, 0.0)
   resize(edit @ys, records.size, 0.0)
-  resize(edit @keys, records.size, 0)
   source.each_row(x, y, records, (first, edit xs, edit ys) => {
     scale.store_row(xs, edit @xs[first..])
     scale.store_row(ys, edit @ys[first..])
   })
+}
 
-  for at, edit key in @keys { key = (@xs[at].ordered_bits() & ~position_bits) | u64(at) }
-  if not @keys.is_sorted() { numbers.sort_u64s(edit @keys) }
-  @spans = tile_spans(self)
-
-  // The keys leave out the last bits of x, which may be all that large values differ in.
+// Orders the loaded records so that no two tiles overlap. Rough keys do that, unless the values are
+// so large and close together that they differ only in their last bits.
+simd fn Scratch.cut_into_tiles(edit self) {
+  resize(edit @keys, @xs.size, 0)
+  for at, edit key in @keys { key = rough_key(@xs[at], at) }
+  @sort_and_measure()
   if overlap(@spans) {
-    sort_exactly(edit @keys, @xs)
-    @spans = tile_spans(self)
+    make_exact(edit @keys, @xs)
+    @sort_and_measure()
   }
 }
 
-// Finishes sorting keys that are in order of x's first bits. Replacing those by their rank makes
-// room for the last bits.
-inline fn sort_exactly(edit keys: [u64], xs: [F64]) {
-  var rank: u64 = 0, first_bits = keys[0] >> position_width
-  for edit key in keys {
-    rank += u64(key >> position_width != first_bits)
-    first_bits = key >> position_width
-    last_bits = xs[position_in(key)].ordered_bits() & position_bits
-    key = (rank << (2 * position_width)) | (last_bits << position_width) | (key & position_bits)
-  }
+inline fn Scratch.sort_and_measure(edit self) {
+  if not @keys.is_sorted() { numbers.sort_u64s(edit @keys) }
+  @spans = tile_spans(self)
+}
 
-  numbers.sort_u64s(edit keys)
+// Replaces rough keys, which have to be sorted, with exact ones.
+inline fn make_exact(edit keys: [u64], xs: [F64]) {
+  var rank: u64 = 0, first_bits = first_bits_in(keys[0])
+  for edit key in keys {
+    rank += u64(first_bits_in(key) != first_bits)
+    first_bits = first_bits_in(key)
+    key = exact_key(rank, xs[position_in(key)], position_in(key))
+  }
 }
 
 fn overlap(spans: [Span]) -> Bool {
