@@ -236,11 +236,11 @@ fn shown_count(parts: [Part], _chart: Chart, _records: [Record]) -> Int {
   count
 }
 
-// One of the four jobs that make an answer.
-type Job {
-  positions: Positions = Positions { records: [], xs: [], ys: [] },
-  is_match: Bool = false,
-}
+type Direction = x | y
+
+// The work of answering `positions`, which cores can do side by side. Three jobs each fill one of
+// the answer's lists, and the comparison finds whether the records are the ones that were kept.
+type Job = pixels(Direction, List<F64>) | records(List<Record>) | comparison(Bool)
 
 // Returns the records' positions on a chart, if they're the ones that entered or those that left.
 internal fn Recent.positions(self, chart: Chart, records: [Record]) -> Positions? {
@@ -254,41 +254,74 @@ internal fn Recent.positions(self, chart: Chart, records: [Record]) -> Positions
   kept = if is_entered { @change.entered[..] } else { @change.left[..] }
   if records.is_empty() or records.size != kept.size or records[0] != kept[0] { return none }
   parts = try @parts(chart, is_entered)
-  proof charts.all_are_shown(chart, kept)
 
   // Each list is written by one core from start to end. Sharing a list would need it zeroed first,
-  // and moving those zeros between cores takes longer than the work does. Meanwhile the fourth core
-  // checks that the rest of the records are the ones that were kept.
-  var jobs = [Job {}, Job {}, Job {}, Job {}]
-  jobs[0].positions.xs.reserve_exact(kept.size)
-  jobs[1].positions.ys.reserve_exact(kept.size)
-  jobs[2].positions.records.reserve_exact(kept.size)
-  jobs.parallel_chunks(if kept.size < min_shared { 4 } else { 1 }, (first, edit some_jobs) => {
+  // and moving those zeros between cores takes longer than the work does.
+  var jobs: [Job; 4] = [
+    :pixels(:x, with_room(kept.size)),
+    :pixels(:y, with_room(kept.size)),
+    :records(with_room(kept.size)),
+    :comparison(false),
+  ]
+
+  spec planned = jobs
+  jobs_per_core = if kept.size < min_shared { jobs.size } else { 1 }
+  jobs.parallel_chunks(jobs_per_core, (first, edit some_jobs) => {
+    invariant every number, job in jobs { job.is_like(planned[number]) }
     invariant every number, job in jobs {
-      if number < first { job.is_done(number, chart, kept, records) } else { job.is_fresh() }
+      if number < first { job.is_done(chart, kept, records) } else { job.is_fresh() }
     }
 
     for at, edit job in some_jobs {
+      invariant every k, other in some_jobs { other.is_like(planned[first + k]) }
       invariant every k, other in some_jobs {
-        if k < at { other.is_done(first + k, chart, kept, records) } else { other.is_fresh() }
+        if k < at { other.is_done(chart, kept, records) } else { other.is_fresh() }
       }
 
-      edit lists = job.positions
-      match first + at {
-        0 => lists.xs = placed(parts, chart, true, lists.xs.take(), kept)
-        1 => lists.ys = placed(parts, chart, false, lists.ys.take(), kept)
-        2 if chart.shows_all() => lists.records.extend(kept)
-        2 => lists.records = shown_records(parts, kept, lists.records.take(), chart)
-        else => job.is_match = records == kept
-      }
+      job.run(parts, chart, kept, records)
     }
   })
 
-  if not jobs[3].is_match { return none }
-  Positions {
-    xs: jobs[0].positions.xs.take(),
-    ys: jobs[1].positions.ys.take(),
-    records: jobs[2].positions.records.take(),
+  answer_of(jobs)
+}
+
+// Puts the finished jobs' lists together, unless the comparison failed.
+fn answer_of(take jobs: [Job; 4]) -> Positions? {
+  claim if result is some(found)
+      and old jobs is [:pixels(:x, xs), :pixels(:y, ys), :records(shown), :comparison(is_match)] {
+    is_match and identical(found.xs, xs) and identical(found.ys, ys) and found.records == shown
+  }
+
+  var found = Positions { records: [], xs: [], ys: [] }
+  for edit job in jobs {
+    match edit job {
+      :pixels(:x, list) => found.xs = list.take()
+      :pixels(:y, list) => found.ys = list.take()
+      :records(list) => found.records = list.take()
+      :comparison(is_match) => if not is_match { return none }
+    }
+  }
+
+  found
+}
+
+fn with_room<T: Plain>(size: Size) -> List<T> {
+  var list = List<T>()
+  list.reserve_exact(size)
+  list
+}
+
+fn Job.run(edit self, parts: [Part], chart: Chart, kept: [Record], asked: [Record]) {
+  proved require @is_fresh() and are_parts(parts, chart, kept)
+  proved require every record in kept { record < chart.size }
+  claim @is_done(chart, kept, asked) and @is_like(old self)
+
+  proof charts.all_are_shown(chart, kept)
+  match edit self {
+    :pixels(direction, list) => list = placed(parts, chart, direction, list.take(), kept)
+    :records(list) if chart.shows_all() => list.extend(kept)
+    :records(list) => list = shown_records(parts, kept, list.take(), chart)
+    :comparison(is_match) => is_match = asked == kept
   }
 }
 
@@ -297,35 +330,35 @@ internal fn Recent.positions(self, chart: Chart, records: [Record]) -> Positions
 simd fn placed(
   parts: [Part],
   chart: Chart,
-  is_x: Bool,
+  direction: Direction,
   take list: List<F64>,
   _records: [Record],
 ) -> List<F64> {
   proved require are_parts(parts, chart, _records)
-  claim line_up(result, chart, is_x, chart.shown_of(_records))
+  claim line_up(result, chart, direction, chart.shown_of(_records))
 
-  along = if is_x { chart.view.x } else { chart.view.y }
+  along = if direction == :x { chart.view.x } else { chart.view.y }
   var pixels = list, row: Row = [0.0; row_size]
   pixels.clear()
   for at, Part { x, y } in parts {
     spec start = share_start(_records.size, at, parts.size)
     spec earlier = chart.shown_of(_records[..start])
 
-    invariant line_up(pixels, chart, is_x, earlier)
+    invariant line_up(pixels, chart, direction, earlier)
 
     spec own = share(_records, at, parts.size)
     proof one_more_share(chart, _records, at, parts.size)
-    rows = if is_x { x.rows[..] } else { y.rows[..] }
+    rows = if direction == :x { x.rows[..] } else { y.rows[..] }
     for number, coordinates in rows {
       invariant line_up(
         pixels,
         chart,
-        is_x,
+        direction,
         earlier + chart.shown_of(own[..min(row_size * number, own.size)]),
       )
 
       place_ahead(along, coordinates, rows[min(number + 4, rows.size - 1)], edit row)
-      proof picked_pixels(pixels, row, parts[at], chart, is_x, earlier, own, number, row_size)
+      proof picked_pixels(pixels, row, parts[at], chart, direction, earlier, own, number, row_size)
       add_lanes(edit pixels, edit row, x.shown[number] & y.shown[number])
     }
   }

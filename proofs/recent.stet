@@ -204,21 +204,21 @@ proof fn part_count(each_part: Part, chart: Chart, records: [Record], rows: Int)
   }
 }
 
-spec fn is_on_axis(pixel: F64, chart: Chart, is_x: Bool, record: Int) -> Bool {
-  if is_x {
+spec fn is_on_axis(pixel: F64, chart: Chart, direction: Direction, record: Int) -> Bool {
+  if direction == :x {
     charts.is_pixel(pixel, chart.view.x, chart.x, record)
   } else {
     charts.is_pixel(pixel, chart.view.y, chart.y, record)
   }
 }
 
-spec fn line_up(pixels: [F64], chart: Chart, is_x: Bool, records: [Record]) -> Bool {
+spec fn line_up(pixels: [F64], chart: Chart, direction: Direction, records: [Record]) -> Bool {
   pixels.size == records.size
-    and every at, record in records { is_on_axis(pixels[at], chart, is_x, record) }
+    and every at, record in records { is_on_axis(pixels[at], chart, direction, record) }
 }
 
-spec fn Part.is_placed(self, row: Row, chart: Chart, is_x: Bool, number: Int) -> Bool {
-  (along, rows) = if is_x { (chart.view.x, @x.rows) } else { (chart.view.y, @y.rows) }
+spec fn Part.is_placed(self, row: Row, chart: Chart, direction: Direction, number: Int) -> Bool {
+  (along, rows) = if direction == :x { (chart.view.x, @x.rows) } else { (chart.view.y, @y.rows) }
   0 <= number < rows.size
     and every lane, pixel in row { identical(pixel, scale.place(along, rows[number][lane])) }
 }
@@ -228,7 +228,7 @@ proof fn picked_pixels(
   row: Row,
   each_part: Part,
   chart: Chart,
-  is_x: Bool,
+  direction: Direction,
   earlier: [Record],
   records: [Record],
   number: Int,
@@ -237,20 +237,20 @@ proof fn picked_pixels(
   spec first = row_size * number
 
   require each_part.is_of(chart, records),
-    each_part.is_placed(row, chart, is_x, number),
+    each_part.is_placed(row, chart, direction, number),
     0 <= count <= row_size
-  require line_up(pixels, chart, is_x, earlier + chart.shown_of(records[..first]))
+  require line_up(pixels, chart, direction, earlier + chart.shown_of(records[..first]))
 
   claim line_up(
     pixels + picked(row, each_part.lanes(number), count),
     chart,
-    is_x,
+    direction,
     earlier + chart.shown_of(records[..min(first + count, records.size)]),
   )
 
   if count > 0 {
     lane = count - 1
-    picked_pixels(pixels, row, each_part, chart, is_x, earlier, records, number, lane)
+    picked_pixels(pixels, row, each_part, chart, direction, earlier, records, number, lane)
     one_more_lane(each_part, chart, records, number, lane)
     if has_bit(each_part.lanes(number), lane) {
       charts.placed_coordinate(
@@ -269,14 +269,24 @@ proof fn picked_pixels(
   }
 }
 
-spec fn Job.is_fresh(self) -> Bool { @positions.records.is_empty() }
+spec fn Job.is_fresh(self) -> Bool {
+  if self is :records(list) { list.is_empty() }
+}
 
-spec fn Job.is_done(self, number: Int, chart: Chart, kept: [Record], asked: [Record]) -> Bool {
-  match number {
-    0 => line_up(@positions.xs, chart, true, chart.shown_of(kept))
-    1 => line_up(@positions.ys, chart, false, chart.shown_of(kept))
-    2 => @positions.records == chart.shown_of(kept)
-    else => @is_match == (asked == kept)
+// The two are the same job, however far each has got.
+spec fn Job.is_like(self, other: Job) -> Bool {
+  match self {
+    :pixels(direction, _) => other is :pixels(same, _) and same == direction
+    :records(_) => other is :records(_)
+    :comparison(_) => other is :comparison(_)
+  }
+}
+
+spec fn Job.is_done(self, chart: Chart, kept: [Record], asked: [Record]) -> Bool {
+  match self {
+    :pixels(direction, list) => line_up(list, chart, direction, chart.shown_of(kept))
+    :records(list) => list == chart.shown_of(kept)
+    :comparison(is_match) => is_match == (asked == kept)
   }
 }
 
