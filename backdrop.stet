@@ -1,4 +1,10 @@
-// Combines the selections into the highlight.
+// Keeps a mask equal to some selections, combined, as they change.
+//
+// A dashboard's highlight is such a mask, of all of the selections. So is each histogram's filter,
+// which leaves out those on its own chart, `off_chart`. Each has a Backdrop beside it, and
+// `Backdrop.refresh` is the one way to bring either up to date.
+
+part proofs/backdrop
 
 import ./highlight { Change, Combine, Goal }
 import ./mask { Mask, block_words, has_record, is_marked }
@@ -50,155 +56,176 @@ pub spec fn are_lit(
   }
 }
 
+// What a call did to the selections. A `drag` changed one in just the marked blocks, and left it on
+// its chart. A `fresh_shape` started or replaced one, which is likely to be dragged next. Anything
+// else, such as a pick, an inversion or a removal, is `other`.
+pub type Cause = drag(Str, List<Bool>) | fresh_shape(Str) | other
+
+pub spec fn Cause.leads(self, before: Selections, after: Selections) -> Bool {
+  match self {
+    :drag(name, is_stale) => before.get(name) is some(was)
+      and after.get(name) is some(now)
+      and now.chart == was.chart
+      and mask.marks_changes(is_stale, was.caught.words, now.caught.words)
+      and differ_only_in(name, before, after)
+    :fresh_shape(name) => after.has(name) and differ_only_in(name, before, after)
+    :other => true
+  }
+}
+
+pub spec fn differ_only_in(name: Text, before: Selections, after: Selections) -> Bool {
+  every other: Text {
+    other == name or identical(after.get(other), before.get(other))
+  }
+}
+
 // The other selections, combined, while one is dragged. A move then reads two masks, however many
-// selections there are. `words` is none if there are no others. A histogram leaves out the
-// selections on its own chart, which is `off_chart`.
-pub data Backdrop { dragged: Text, off_chart: Text?, words: List<u64>? }
+// selections there are. `words` is none if there are no others, or if none is being dragged.
+pub type Backdrop { dragged: Text? = none, words: List<u64>? = none }
 
-pub spec fn Backdrop.is_current(self, combine: Combine, selections: Selections) -> Bool {
-  if @words is some(words) {
-    has_others(selections, @dragged, @off_chart)
-      and are_lit(words, combine, selections, @dragged, @off_chart)
-  } else {
-    not has_others(selections, @dragged, @off_chart)
-  }
-}
+pub fn Backdrop.new() -> Backdrop { Backdrop {} }
 
-// Changing the dragged selection doesn't affect what the others light up.
-pub proof fn stays_current(
-  backdrop: Backdrop,
+pub spec fn Backdrop.is_current(
+  self,
   combine: Combine,
-  before: Selections,
-  after: Selections,
-  size: Int,
-) {
-  require backdrop.is_current(combine, before)
-    and have_size(before, size)
-    and have_size(after, size)
-  require every name: Text {
-    name == backdrop.dragged or identical(after.get(name), before.get(name))
-  }
-
-  claim backdrop.is_current(combine, after)
-
-  prove every record in 0..64 * size {
-    is_lit(combine, before, backdrop.dragged, backdrop.off_chart, record)
-      == is_lit(combine, after, backdrop.dragged, backdrop.off_chart, record)
-  }
-}
-
-// Nor does it affect a record whose word it leaves alone.
-pub proof fn unmarked_stay_lit(
-  name: Text,
-  marks: [Bool],
-  combine: Combine,
-  before: Selections,
-  after: Selections,
+  selections: Selections,
   off_chart: Text?,
-) {
-  require before.has(name) and after.has(name) and before[name].chart == after[name].chart
-  require mask.marks_changes(marks, before[name].caught.words, after[name].caught.words)
-  require every other: Text {
-    other == name or identical(after.get(other), before.get(other))
-  }
-
-  claim every record in 0..64 * after[name].caught.words.size {
-    is_marked(marks, record / 64 / block_words)
-      or is_lit(combine, after, none, off_chart, record)
-        == is_lit(combine, before, none, off_chart, record)
-  }
-
-  prove every other, one in after { other == name or identical(before.get(other), one) }
-}
-
-// Nor does it affect any record, if its chart is left out.
-pub proof fn off_chart_stays_lit(
-  name: Text,
-  chart: Text,
-  combine: Combine,
-  before: Selections,
-  after: Selections,
-) {
-  require before.get(name)?.chart == chart and after.get(name)?.chart == chart
-  require every other: Text {
-    other == name or identical(after.get(other), before.get(other))
-  }
-
-  claim has_others(after, none, chart) == has_others(before, none, chart)
-  claim every record: Int {
-    is_lit(combine, after, none, chart, record) == is_lit(combine, before, none, chart, record)
+) -> Bool {
+  if @words is some(words) {
+    has_others(selections, @dragged, off_chart)
+      and are_lit(words, combine, selections, @dragged, off_chart)
+  } else {
+    @dragged is none or not has_others(selections, @dragged, off_chart)
   }
 }
 
-internal fn Backdrop.new(
-  dragged: Str,
+// Brings a mask up to date after a call, and returns how it changed. The backdrop is only kept
+// while the same selection is being drawn, since a change to any other would put it out of date.
+internal fn Backdrop.refresh(
+  edit self,
+  edit lit: Mask,
   combine: Combine,
   selections: Selections,
   off_chart: Str?,
-) -> Backdrop {
-  proved require every _, one in selections { have_size(selections, one.caught.words.size) }
-  claim result.dragged == dragged
-    and result.off_chart == off_chart
-    and result.is_current(combine, selections)
+  cause: Cause,
+  before: ProofOnly<Selections>,
+) -> Change {
+  proved require have_size(selections, lit.words.size) and cause.leads(before, selections)
+  proved require if cause is not :other {
+    have_size(before, lit.words.size) and @is_current(combine, before, off_chart)
+  }
 
-  Backdrop {
-    dragged,
-    off_chart,
-    words: combined(combine, selections, except: dragged, off_chart: off_chart),
+  proved require if cause is :drag(_, _) { are_lit(lit.words, combine, before, none, off_chart) }
+
+  claim are_lit(lit.words, combine, selections, none, off_chart)
+  claim @is_current(combine, selections, off_chart)
+  claim lit.words.size == (old lit).words.size and result.leads((old lit).words, lit.words)
+  claim if (old lit).is_counted() { lit.is_counted() }
+
+  match cause {
+    :drag(name, _) if off_chart == selections[name].chart => {
+      proof off_chart_stays_lit(name, selections[name].chart, combine, before, selections)
+      proof highlight.nothing_changed(lit.words)
+      self = Backdrop {}
+      Change {}
+    }
+    :drag(name, is_stale) => {
+      proof unmarked_stay_lit(name, is_stale, combine, before, selections, off_chart)
+      @prepare_for(name, combine, selections, off_chart, before)
+      @refresh_blocks(edit lit, name, combine, selections, off_chart, is_stale)
+    }
+
+    // There may be many filters, so theirs take no memory until the shape moves.
+    :fresh_shape(name) if off_chart is none => {
+      is_stale = lit.every_block(true)
+      @prepare_for(name, combine, selections, off_chart, before)
+      @refresh_blocks(edit lit, name, combine, selections, off_chart, is_stale)
+    }
+    :fresh_shape(_) | :other => {
+      self = Backdrop {}
+      refresh_all(edit lit, combine, selections, off_chart)
+    }
   }
 }
 
-// Brings the highlight up to date after the dragged selection has changed in some blocks.
-internal fn Backdrop.refresh(
-  self,
-  edit highlighted: Mask,
+// Makes this the backdrop of the one selection that has changed, unless it is already.
+fn Backdrop.prepare_for(
+  edit self,
+  name: Str,
   combine: Combine,
   selections: Selections,
-  is_stale: [Bool],
-) -> Change {
-  proved require @is_current(combine, selections) and have_size(selections, highlighted.words.size)
-  proved require selections.get(@dragged) is some(one) and @off_chart != one.chart
-  proved require every record in 0..64 * highlighted.words.size {
-    is_marked(is_stale, record / 64 / block_words)
-      or has_record(highlighted.words, record)
-        == is_lit(combine, selections, none, @off_chart, record)
+  off_chart: Str?,
+  before: ProofOnly<Selections>,
+) {
+  spec size = selections[name].caught.words.size
+  proved require selections.has(name) and have_size(selections, size) and have_size(before, size)
+  proved require @is_current(combine, before, off_chart)
+    and differ_only_in(name, before, selections)
+  claim @dragged == name and @is_current(combine, selections, off_chart)
+
+  proof if @dragged == name {
+    stays_current(self, name, combine, before, selections, off_chart, size)
   }
 
-  claim are_lit(highlighted.words, combine, selections, none, @off_chart)
-  claim highlighted.words.size == (old highlighted).words.size
-  claim result.leads((old highlighted).words, highlighted.words)
-  claim if (old highlighted).is_counted() { highlighted.is_counted() }
+  if @dragged != name {
+    self = Backdrop {
+      dragged: name,
+      words: combined(combine, selections, except: name, off_chart: off_chart),
+    }
+  }
+}
 
-  first = (selections.get(@dragged) else panic("it was just drawn")).caught.words[..]
+// Works out the marked blocks of a mask again, from the dragged selection and its backdrop.
+fn Backdrop.refresh_blocks(
+  self,
+  edit lit: Mask,
+  name: Str,
+  combine: Combine,
+  selections: Selections,
+  _off_chart: Str?,
+  is_stale: [Bool],
+) -> Change {
+  proved require @dragged == name and @is_current(combine, selections, _off_chart)
+  proved require have_size(selections, lit.words.size)
+  proved require selections.get(name) is some(one) and _off_chart != one.chart
+  proved require every record in 0..64 * lit.words.size {
+    is_marked(is_stale, record / 64 / block_words)
+      or has_record(lit.words, record) == is_lit(combine, selections, none, _off_chart, record)
+  }
+
+  claim are_lit(lit.words, combine, selections, none, _off_chart)
+  claim lit.words.size == (old lit).words.size and result.leads((old lit).words, lit.words)
+  claim if (old lit).is_counted() { lit.is_counted() }
+
+  first = (selections.get(name) else panic("it was just drawn")).caught.words[..]
   second = if @words is some(words) { words[..] } else { first }
 
   // Combining these two is the same as combining all of the selections.
   prove every record in 0..64 * first.size {
-    is_lit(combine, selections, none, @off_chart, record)
+    is_lit(combine, selections, none, _off_chart, record)
       == combine.holds(has_record(first, record), has_record(second, record))
   }
 
-  highlight.refresh(edit highlighted, Goal { combine, first, second }, is_stale)
+  highlight.refresh(edit lit, Goal { combine, first, second }, is_stale)
 }
 
-// Works out the whole highlight again, since removing a selection can affect any record.
-internal fn refresh_all(
-  edit highlighted: Mask,
+// Works out the whole of a mask again from the selections, for a change that may affect any record.
+fn refresh_all(
+  edit lit: Mask,
   combine: Combine,
   selections: Selections,
   off_chart: Str?,
 ) -> Change {
-  proved require have_size(selections, highlighted.words.size)
-  claim are_lit(highlighted.words, combine, selections, none, off_chart)
-  claim highlighted.words.size == (old highlighted).words.size
-  claim result.leads((old highlighted).words, highlighted.words)
-  claim if (old highlighted).is_counted() { highlighted.is_counted() }
+  proved require have_size(selections, lit.words.size)
+  claim are_lit(lit.words, combine, selections, none, off_chart)
+  claim lit.words.size == (old lit).words.size
+  claim result.leads((old lit).words, lit.words)
+  claim if (old lit).is_counted() { lit.is_counted() }
 
   words = combined(combine, selections, except: none, off_chart: off_chart)
-    else List.filled(highlighted.words.size, u64(0))
-  is_stale = highlighted.every_block(true)
-  change =
-    highlight.refresh(edit highlighted, Goal { combine, first: words, second: words }, is_stale)
+    else List.filled(lit.words.size, u64(0))
+  is_stale = lit.every_block(true)
+  change = highlight.refresh(edit lit, Goal { combine, first: words, second: words }, is_stale)
   change
 }
 

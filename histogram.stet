@@ -2,9 +2,9 @@
 
 part proofs/histogram
 
-import ./backdrop { Selections, have_size }
+import ./backdrop { Cause, Selections, have_size }
 import ./chart as charts { Chart }
-import ./filter as filters { Drag, Filter }
+import ./filter as filters { Filter }
 import ./grid as grids { Edges, Grid }
 import ./groups as grouping { Groups }
 import ./highlight { Change, Combine }
@@ -86,7 +86,7 @@ internal fn Histogram.new(
 
   groups = Groups.new(chart, grid)
   var filter = Filter.new()
-  _ = filter.follow(chart_name, combine, selections, none, chart.size, proof_only(selections))
+  _ = filter.follow(chart_name, combine, selections, :other, chart.size, proof_only(selections))
   tallies = Tallies.new(groups, grid.bin_count, highlighted, filter.passing)
   Histogram { chart: chart_name, grid, groups, tallies, filter }
 }
@@ -108,10 +108,10 @@ internal fn follow(
   lit: Change,
   combine: Combine,
   selections: Selections,
-  drag: Drag?,
+  cause: Cause,
   call: ProofOnly<Call>,
 ) {
-  proved require call.made(lit, selections, drag)
+  proved require call.made(lit, selections, cause)
     and every _, one in all { one.was_current(call, combine) }
   claim every _, one in all { one.has_counted(call.now_lit, combine, selections) }
   claim list_changes(old all, all)
@@ -126,7 +126,7 @@ internal fn follow(
         }
     }
 
-    histogram.follow(lit, combine, selections, drag, call)
+    histogram.follow(lit, combine, selections, cause, call)
   }
 }
 
@@ -135,14 +135,14 @@ fn Histogram.follow(
   lit: Change,
   combine: Combine,
   selections: Selections,
-  drag: Drag?,
+  cause: Cause,
   call: ProofOnly<Call>,
 ) {
-  proved require call.made(lit, selections, drag) and @was_current(call, combine)
+  proved require call.made(lit, selections, cause) and @was_current(call, combine)
   claim @has_counted(call.now_lit, combine, selections) and @follows(old self)
 
   passed =
-    @filter.follow(@chart, combine, selections, drag, @groups.size(), proof_only(call.selections))
+    @filter.follow(@chart, combine, selections, cause, @groups.size(), proof_only(call.selections))
   @tallies.follow(@groups, lit, passed)
   proof tally.stay_right(
     old @tallies,

@@ -4,9 +4,8 @@ pub module
 
 part proofs/linked
 
-import ./backdrop as backdrops { Backdrop, are_lit }
+import ./backdrop { Backdrop, Cause, are_lit }
 import ./chart as charts { Chart, look_alike }
-import ./filter { Drag }
 import ./grid as grids { Grid }
 import ./highlight
 import ./histogram as histograms { Call, Histogram, list_changes }
@@ -85,16 +84,14 @@ pub type Dashboard {
   charts: Map<Text, Chart> = Map(),
   selections: Map<Text, Selection> = Map(),
   histograms: Map<Text, Histogram> = Map(),
-  backdrop: Backdrop? = none,
+  backdrop: Backdrop = Backdrop.new(),
   recent: Recent = Recent.new(),
 }
   // The highlight holds just the records that the selections, combined, light up.
   claim are_lit(@highlighted.words, @combine, @selections, except: none, off_chart: none)
   claim @record_count <= max_records and mask.is_below(@highlighted.words, @record_count)
   claim @highlighted.is_counted() and @highlighted.words.size == (@record_count + 63) / 64
-  claim if @backdrop is some(backdrop) {
-    backdrop.off_chart is none and backdrop.is_current(@combine, @selections)
-  }
+  claim @backdrop.is_current(@combine, @selections, off_chart: none)
 
   // Each shape is one that `draw` takes.
   claim every _, one in @selections {
@@ -247,14 +244,20 @@ pub fn Dashboard.remove_chart(edit self, chart: Str) -> ignorable Change fails P
   _ = @charts.swap_remove(chart)
   @selections.retain((_, each_selection) => each_selection.chart != chart)
   @histograms.retain((_, histogram) => histogram.chart != chart)
-  @backdrop = none
-  change = backdrops.refresh_all(edit @highlighted, @combine, @selections, off_chart: none)
+  change = @backdrop.refresh(
+    edit @highlighted,
+    @combine,
+    @selections,
+    none,
+    :other,
+    proof_only(old @selections),
+  )
   proof highlight_is_below(@highlighted.words, @combine, @selections, @charts, @record_count)
   proof highlight.stays_below(change, old @highlighted.words, @highlighted.words, @record_count)
   @recent.follow(change, proof_only(old @highlighted.words), @highlighted, edit @charts)
   prove every _, one in @histograms { @charts.get(one.chart) is some(own) and one.fits(own) }
   spec call = Call.of(old @selections, old @highlighted, @highlighted)
-  histograms.follow(edit @histograms, change, @combine, @selections, none, proof_only(call))
+  histograms.follow(edit @histograms, change, @combine, @selections, :other, proof_only(call))
   change
 }
 
@@ -402,12 +405,10 @@ pub fn Dashboard.draw(edit self, name: Str, chart: Str, take shape: Shape) -> ig
     return Change {}
   }
 
-  (is_drag, is_stale) = if edit @selections.get(name) is some(existing)
+  cause: Cause = if edit @selections.get(name) is some(existing)
       and existing.chart == chart
       and existing.is_drawn_in(target.view) {
-    marks = existing.redraw(target, shape)
-    proof backdrops.unmarked_stay_lit(name, marks, @combine, old @selections, @selections, none)
-    (true, marks)
+    :drag(name, existing.redraw(target, shape))
   } else {
     var fresh = Selection.new(chart, target, shape, @record_count)
     if @selections.get(name) is some(was) and was.chart == chart and was.is_inverted {
@@ -415,26 +416,23 @@ pub fn Dashboard.draw(edit self, name: Str, chart: Str, take shape: Shape) -> ig
     }
 
     @selections[name] = fresh
-    (false, @highlighted.every_block(true))
+    :fresh_shape(name)
   }
 
   prove target.view == target.view  // No scale holds a NaN.
-  proof if @backdrop is some(kept) and kept.dragged == name {
-    backdrops.stays_current(kept, @combine, old @selections, @selections, @highlighted.words.size)
-  }
-
-  if @backdrop?.dragged != name {
-    @backdrop = Backdrop.new(name, @combine, @selections, off_chart: none)
-  }
-
-  backdrop = @backdrop else panic("it was just made")
-  change = backdrop.refresh(edit @highlighted, @combine, @selections, is_stale)
+  change = @backdrop.refresh(
+    edit @highlighted,
+    @combine,
+    @selections,
+    none,
+    cause,
+    proof_only(old @selections),
+  )
   proof highlight_is_below(@highlighted.words, @combine, @selections, @charts, @record_count)
   proof highlight.stays_below(change, old @highlighted.words, @highlighted.words, @record_count)
   @recent.follow(change, proof_only(old @highlighted.words), @highlighted, edit @charts)
-  drag = if is_drag { Drag { name, is_stale } } else { none }
   spec call = Call.of(old @selections, old @highlighted, @highlighted)
-  histograms.follow(edit @histograms, change, @combine, @selections, drag, proof_only(call))
+  histograms.follow(edit @histograms, change, @combine, @selections, cause, proof_only(call))
   change
 }
 
@@ -472,13 +470,19 @@ pub fn Dashboard.pick(edit self, name: Str, histogram: Str, a: Int, b: Int) -> i
   selected = target.pick(a, b)
   proof histograms.rectangle_is_shown(target, @charts[target.chart], selected, a, b)
   @selections[name] = selected
-  @backdrop = none
-  change = backdrops.refresh_all(edit @highlighted, @combine, @selections, off_chart: none)
+  change = @backdrop.refresh(
+    edit @highlighted,
+    @combine,
+    @selections,
+    none,
+    :other,
+    proof_only(old @selections),
+  )
   proof highlight_is_below(@highlighted.words, @combine, @selections, @charts, @record_count)
   proof highlight.stays_below(change, old @highlighted.words, @highlighted.words, @record_count)
   @recent.follow(change, proof_only(old @highlighted.words), @highlighted, edit @charts)
   spec call = Call.of(old @selections, old @highlighted, @highlighted)
-  histograms.follow(edit @histograms, change, @combine, @selections, none, proof_only(call))
+  histograms.follow(edit @histograms, change, @combine, @selections, :other, proof_only(call))
   change
 }
 
@@ -502,13 +506,19 @@ pub fn Dashboard.invert(edit self, name: Str) -> ignorable Change fails Problem 
 
   edit one = @selections.get(name) else fail :no_selection(name)
   one.invert(@charts[one.chart])
-  @backdrop = none
-  change = backdrops.refresh_all(edit @highlighted, @combine, @selections, off_chart: none)
+  change = @backdrop.refresh(
+    edit @highlighted,
+    @combine,
+    @selections,
+    none,
+    :other,
+    proof_only(old @selections),
+  )
   proof highlight_is_below(@highlighted.words, @combine, @selections, @charts, @record_count)
   proof highlight.stays_below(change, old @highlighted.words, @highlighted.words, @record_count)
   @recent.follow(change, proof_only(old @highlighted.words), @highlighted, edit @charts)
   spec call = Call.of(old @selections, old @highlighted, @highlighted)
-  histograms.follow(edit @histograms, change, @combine, @selections, none, proof_only(call))
+  histograms.follow(edit @histograms, change, @combine, @selections, :other, proof_only(call))
   change
 }
 
@@ -529,13 +539,19 @@ pub fn Dashboard.clear(edit self, name: Str) -> ignorable Change {
   }
 
   _ = @selections.swap_remove(name)
-  @backdrop = none
-  change = backdrops.refresh_all(edit @highlighted, @combine, @selections, off_chart: none)
+  change = @backdrop.refresh(
+    edit @highlighted,
+    @combine,
+    @selections,
+    none,
+    :other,
+    proof_only(old @selections),
+  )
   proof highlight_is_below(@highlighted.words, @combine, @selections, @charts, @record_count)
   proof highlight.stays_below(change, old @highlighted.words, @highlighted.words, @record_count)
   @recent.follow(change, proof_only(old @highlighted.words), @highlighted, edit @charts)
   spec call = Call.of(old @selections, old @highlighted, @highlighted)
-  histograms.follow(edit @histograms, change, @combine, @selections, none, proof_only(call))
+  histograms.follow(edit @histograms, change, @combine, @selections, :other, proof_only(call))
   change
 }
 

@@ -9,14 +9,13 @@ pub spec fn Call.of(selections: Selections, before: Mask, after: Mask) -> Call {
   Call { selections, was_lit: before.words, now_lit: after.words }
 }
 
-spec fn Call.made(self, lit: Change, selections: Selections, drag: Drag?) -> Bool {
+spec fn Call.made(self, lit: Change, selections: Selections, cause: Cause) -> Bool {
   lit.leads(@was_lit, @now_lit)
     and @was_lit.size == @now_lit.size
     and @now_lit.size <= 1 << 26
     and have_size(selections, @now_lit.size)
-    and if drag is some(moved) {
-      moved.leads(@selections, selections) and have_size(@selections, @now_lit.size)
-    }
+    and have_size(@selections, @now_lit.size)
+    and cause.leads(@selections, selections)
 }
 
 spec fn Histogram.was_current(self, call: Call, combine: Combine) -> Bool {
