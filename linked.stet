@@ -4,7 +4,7 @@ pub module
 
 part proofs/linked
 
-import ./backdrop { Backdrop, Cause, are_lit }
+import ./backdrop { Backdrop, Cause, Selections, are_lit, differ_only_in }
 import ./chart as charts { Chart, look_alike }
 import ./grid as grids { Grid }
 import ./highlight
@@ -82,7 +82,7 @@ pub type Dashboard {
   column_ids: Map<Text, Int> = Map(),
   columns: Columns = Columns.new(),
   charts: Map<Text, Chart> = Map(),
-  selections: Map<Text, Selection> = Map(),
+  selections: Selections = Map(),
   histograms: Map<Text, Histogram> = Map(),
   backdrop: Backdrop = Backdrop.new(),
   recent: Recent = Recent.new(),
@@ -241,24 +241,7 @@ pub fn Dashboard.remove_chart(edit self, chart: Str) -> ignorable Change fails P
   claim if fails { identical(self, old self) }
 
   if not @charts.has(chart) { fail :no_chart(chart) }
-  _ = @charts.swap_remove(chart)
-  @selections.retain((_, each_selection) => each_selection.chart != chart)
-  @histograms.retain((_, histogram) => histogram.chart != chart)
-  change = @backdrop.refresh(
-    edit @highlighted,
-    @combine,
-    @selections,
-    none,
-    :other,
-    proof_only(old @selections),
-  )
-  proof highlight_is_below(@highlighted.words, @combine, @selections, @charts, @record_count)
-  proof highlight.stays_below(change, old @highlighted.words, @highlighted.words, @record_count)
-  @recent.follow(change, proof_only(old @highlighted.words), @highlighted, edit @charts)
-  prove every _, one in @histograms { @charts.get(one.chart) is some(own) and one.fits(own) }
-  spec call = Call.of(old @selections, old @highlighted, @highlighted)
-  histograms.follow(edit @histograms, change, @combine, @selections, :other, proof_only(call))
-  change
+  @apply(:remove_chart(chart))
 }
 
 // Zooms, pans or resizes a chart, in constant time.
@@ -395,45 +378,20 @@ pub fn Dashboard.draw(edit self, name: Str, chart: Str, take shape: Shape) -> ig
   claim if succeeds { list_changes(old @histograms, @histograms) }
   claim if fails { identical(self, old self) }
 
-  target = @charts.get(chart) else fail :no_chart(chart)
+  if not @charts.has(chart) { fail :no_chart(chart) }
   if not shape.is_in_range() { fail :shape_out_of_range }
 
   // After a zoom, the outline's pixels may not say which side of a border a record was on.
-  if @selections.get(name)?.chart == chart and @outline(name) == shape {
-    proof highlight.nothing_changed(@highlighted.words)
-    histograms.forget_changes(edit @histograms, @highlighted.words, @combine, @selections)
-    return Change {}
-  }
-
-  cause: Cause = if edit @selections.get(name) is some(existing)
-      and existing.chart == chart
-      and existing.is_drawn_in(target.view) {
-    :drag(name, existing.redraw(target, shape))
+  if @is_unmoved(name, chart, shape) {
+    @change_nothing()
   } else {
-    var fresh = Selection.new(chart, target, shape, @record_count)
-    if @selections.get(name) is some(was) and was.chart == chart and was.is_inverted {
-      fresh.invert(target)
-    }
-
-    @selections[name] = fresh
-    :fresh_shape(name)
+    @apply(:draw(name, chart, shape))
   }
+}
 
-  prove target.view == target.view  // No scale holds a NaN.
-  change = @backdrop.refresh(
-    edit @highlighted,
-    @combine,
-    @selections,
-    none,
-    cause,
-    proof_only(old @selections),
-  )
-  proof highlight_is_below(@highlighted.words, @combine, @selections, @charts, @record_count)
-  proof highlight.stays_below(change, old @highlighted.words, @highlighted.words, @record_count)
-  @recent.follow(change, proof_only(old @highlighted.words), @highlighted, edit @charts)
-  spec call = Call.of(old @selections, old @highlighted, @highlighted)
-  histograms.follow(edit @histograms, change, @combine, @selections, cause, proof_only(call))
-  change
+// Whether a shape is just a selection's own outline, on its own chart.
+fn Dashboard.is_unmoved(self, name: Str, chart: Str, shape: Shape) -> Bool {
+  @selections.get(name)?.chart == chart and @outline(name) == shape
 }
 
 // Starts or replaces a selection with the records of two of a histogram's bins and those between
@@ -469,21 +427,7 @@ pub fn Dashboard.pick(edit self, name: Str, histogram: Str, a: Int, b: Int) -> i
 
   selected = target.pick(a, b)
   proof histograms.rectangle_is_shown(target, @charts[target.chart], selected, a, b)
-  @selections[name] = selected
-  change = @backdrop.refresh(
-    edit @highlighted,
-    @combine,
-    @selections,
-    none,
-    :other,
-    proof_only(old @selections),
-  )
-  proof highlight_is_below(@highlighted.words, @combine, @selections, @charts, @record_count)
-  proof highlight.stays_below(change, old @highlighted.words, @highlighted.words, @record_count)
-  @recent.follow(change, proof_only(old @highlighted.words), @highlighted, edit @charts)
-  spec call = Call.of(old @selections, old @highlighted, @highlighted)
-  histograms.follow(edit @histograms, change, @combine, @selections, :other, proof_only(call))
-  change
+  @apply(:pick(name, selected))
 }
 
 // Swaps a selection's records for the others that its chart can show. Its outline stays the same.
@@ -504,22 +448,8 @@ pub fn Dashboard.invert(edit self, name: Str) -> ignorable Change fails Problem 
   claim if succeeds { list_changes(old @histograms, @histograms) }
   claim if fails { identical(self, old self) }
 
-  edit one = @selections.get(name) else fail :no_selection(name)
-  one.invert(@charts[one.chart])
-  change = @backdrop.refresh(
-    edit @highlighted,
-    @combine,
-    @selections,
-    none,
-    :other,
-    proof_only(old @selections),
-  )
-  proof highlight_is_below(@highlighted.words, @combine, @selections, @charts, @record_count)
-  proof highlight.stays_below(change, old @highlighted.words, @highlighted.words, @record_count)
-  @recent.follow(change, proof_only(old @highlighted.words), @highlighted, edit @charts)
-  spec call = Call.of(old @selections, old @highlighted, @highlighted)
-  histograms.follow(edit @histograms, change, @combine, @selections, :other, proof_only(call))
-  change
+  if not @selections.has(name) { fail :no_selection(name) }
+  @apply(:invert(name))
 }
 
 // Removes a selection, if there is one.
@@ -532,27 +462,97 @@ pub fn Dashboard.clear(edit self, name: Str) -> ignorable Change {
   claim result.leads(old @highlighted.words, @highlighted.words)
   claim list_changes(old @histograms, @histograms)
 
-  proof highlight.nothing_changed(@highlighted.words)
-  if not @selections.has(name) {
-    histograms.forget_changes(edit @histograms, @highlighted.words, @combine, @selections)
-    return Change {}
+  if @selections.has(name) { @apply(:clear(name)) } else { @change_nothing() }
+}
+
+// A call that changes the selections, once it has been accepted.
+type Action =
+  | draw(Str, Str, Shape)  // The selection's name comes first, and then the chart's.
+  | pick(Str, Selection)
+  | invert(Str)
+  | clear(Str)
+  | remove_chart(Str)
+
+// Every change to the selections is made here, and followed by all that depends on them. The two
+// halves can't be separate methods, since the dashboard's claims don't hold between them.
+fn Dashboard.apply(edit self, take action: Action) -> Change {
+  proved require @allows(action)
+  claim (old action).leads(old @selections, @selections, @charts)
+  claim (old action).keeps_charts(old @charts, @charts)
+  claim (old action).keeps_histograms(old @histograms, @histograms)
+  claim result.leads(old @highlighted.words, @highlighted.words)
+
+  var cause: Cause = :other
+  match take action {
+    :draw(name, chart, shape) =>
+      cause = set_shape(edit @selections, name, chart, @charts[chart], shape)
+    :pick(name, selected) => @selections[name] = selected
+    :invert(name) => {
+      edit one = @selections[name]
+      one.invert(@charts[one.chart])
+    }
+    :clear(name) => _ = @selections.swap_remove(name)
+    :remove_chart(chart) => {
+      _ = @charts.swap_remove(chart)
+      @selections.retain((_, each_selection) => each_selection.chart != chart)
+      @histograms.retain((_, histogram) => histogram.chart != chart)
+    }
   }
 
-  _ = @selections.swap_remove(name)
   change = @backdrop.refresh(
     edit @highlighted,
     @combine,
     @selections,
-    none,
-    :other,
-    proof_only(old @selections),
+    off_chart: none,
+    cause: cause,
+    before: proof_only(old @selections),
   )
   proof highlight_is_below(@highlighted.words, @combine, @selections, @charts, @record_count)
   proof highlight.stays_below(change, old @highlighted.words, @highlighted.words, @record_count)
   @recent.follow(change, proof_only(old @highlighted.words), @highlighted, edit @charts)
+  prove every _, one in @histograms { @charts.get(one.chart) is some(own) and one.fits(own) }
   spec call = Call.of(old @selections, old @highlighted, @highlighted)
-  histograms.follow(edit @histograms, change, @combine, @selections, :other, proof_only(call))
+  histograms.follow(edit @histograms, change, @combine, @selections, cause, proof_only(call))
   change
+}
+
+// Drags a selection to a shape if it was last drawn in this view of this chart, and otherwise
+// starts it afresh. Either way, one that's inverted stays so unless it comes from another chart.
+fn set_shape(
+  edit all: Selections,
+  name: Str,
+  chart_name: Str,
+  chart: Chart,
+  take shape: Shape,
+) -> Cause {
+  from name
+  claim result is not :other and result.leads(old all, all)
+  claim is_redrawn(all.get(name), (old all).get(name), chart_name, chart.view, old shape)
+  claim if (old all).get(name) is not some(was) or was.chart != chart_name or was.fits(chart) {
+    all[name].fits(chart)
+  }
+
+  if edit all.get(name) is some(existing)
+      and existing.chart == chart_name
+      and existing.is_drawn_in(chart.view) {
+    return :drag(name, existing.redraw(chart, shape))
+  }
+
+  var fresh = Selection.new(chart_name, chart, shape, chart.size)
+  if all.get(name) is some(was) and was.chart == chart_name and was.is_inverted {
+    fresh.invert(chart)
+  }
+
+  proof view_equals_itself(chart.view)
+  all[name] = fresh
+  :fresh_shape(name)
+}
+
+// Ends a call that was accepted, but that leaves the selections as they were.
+fn Dashboard.change_nothing(edit self) -> Change {
+  proof highlight.nothing_changed(@highlighted.words)
+  histograms.forget_changes(edit @histograms, @highlighted.words, @combine, @selections)
+  Change {}
 }
 
 // Returns the records that one selection holds, whatever the others do.
