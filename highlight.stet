@@ -14,6 +14,8 @@ pub type Combine = intersection | union
 // The records that a call added to the highlight and removed from it, each in ascending order.
 pub data Change { entered: List<Record> = [], left: List<Record> = [] }
 
+internal inline fn Change.is_empty(self) -> Bool { @entered.is_empty() and @left.is_empty() }
+
 internal inline fn Change.gain(self) -> Int { @entered.size - @left.size }
 
 pub spec fn Change.is_below(self, count: Int) -> Bool {

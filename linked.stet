@@ -6,6 +6,7 @@ part proofs/linked
 
 import ./backdrop { Backdrop, Cause, Selections, are_lit, differ_only_in }
 import ./chart as charts { Chart, look_alike }
+import ./counting
 import ./grid as grids { Grid }
 import ./highlight
 import ./histogram as histograms { Call, Histogram, list_changes }
@@ -509,7 +510,15 @@ fn Dashboard.apply(edit self, take action: Action) -> Change {
   )
   proof highlight_is_below(@highlighted.words, @combine, @selections, @charts, @record_count)
   proof highlight.stays_below(change, old @highlighted.words, @highlighted.words, @record_count)
-  @recent.follow(change, proof_only(old @highlighted.words), @highlighted, edit @charts)
+  is_kept = @recent.keep(change, @charts)
+  counting.follow(
+    edit @charts,
+    change,
+    @highlighted,
+    @recent,
+    is_kept,
+    proof_only(old @highlighted.words),
+  )
   prove every _, one in @histograms { @charts.get(one.chart) is some(own) and one.fits(own) }
   spec call = Call.of(old @selections, old @highlighted, @highlighted)
   histograms.follow(edit @histograms, change, @combine, @selections, cause, proof_only(call))

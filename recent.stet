@@ -1,15 +1,15 @@
 // The coordinates of the records that last entered or left the highlight, in every charted column.
 //
 // A caller nearly always asks for their positions next, one chart at a time. Gathering them
-// together reads each record from memory once and takes each logarithm once, and it gives the
-// charts' counts too. Columns never change, so what's kept here can't go out of date.
+// together reads each record from memory once and takes each logarithm once. Columns never change,
+// so what's kept here can't go out of date.
 
 part proofs/recent
 
 import masks
 import ./chart as charts { Chart, Positions }
 import ./highlight { Change }
-import ./mask { Mask, Record }
+import ./mask { Record }
 import ./scale { Row, Scale, row_size }
 import ./source { Source }
 
@@ -55,63 +55,22 @@ pub spec fn Recent.agrees_with(self, chart: Chart) -> Bool {
 
 pub fn Recent.new(limit: Size = max_coordinates) -> Recent { Recent { limit } }
 
-// Brings the charts' counts and the kept coordinates up to date after a change of the highlight.
-internal fn Recent.follow(
-  edit self,
-  change: Change,
-  before: ProofOnly<List<u64>>,
-  highlighted: Mask,
-  edit all_charts: Map<Text, Chart>,
-) {
-  proved require change.leads(before, highlighted.words) and highlighted.is_counted()
-  proved require before.size == highlighted.words.size and before.size <= 1 << 26
-  proved require every _, chart in all_charts {
-    is_ready(chart, change, before, highlighted.words)
-      and every _, other in all_charts { agree(chart, other) }
-  }
-
-  claim charts.look_alike(old all_charts, all_charts)
-  claim every _, chart in all_charts { chart.has_counted(highlighted.words) }
-  claim identical(self, old self) or (@change == change and are_charted(@sources, old all_charts))
-
-  prove every _, chart in all_charts {
-    chart.overlap(highlighted.words) - chart.overlap(before)
-      == chart.shown_of(change.entered).size - chart.shown_of(change.left).size
-  } by {
-    highlight.overlap_follows(change, before, highlighted.words, chart.shown.words)
-    charts.all_are_shown(chart, change.entered)
-    charts.all_are_shown(chart, change.left)
-  }
-
-  if change.entered.is_empty() and change.left.is_empty() { return }
-  is_kept = @keep(change, all_charts)
-  prove if is_kept {
-    every _, chart in all_charts { @agrees_with(chart) }
-  }
-
-  for _, edit chart in all_charts {
-    invariant every name, now in all_charts {
-      (old all_charts).get(name) is some(was)
-        and if _rest.has(name) { identical(now, was) } else { now.has_counted(highlighted.words) }
-    }
-
-    if is_kept { chart.add_to_count(@gain(chart)) } else { chart.recount(highlighted) }
-  }
-}
-
 pub spec fn are_charted(sources: [Source], all_charts: Map<Text, Chart>) -> Bool {
   every kept in sources {
     any _, chart in all_charts { identical(kept, chart.x) or identical(kept, chart.y) }
   }
 }
 
-// Gathers and keeps a change's coordinates, unless there are too many. Returns whether it did.
-fn Recent.keep(edit self, change: Change, all_charts: Map<Text, Chart>) -> Bool {
+// Gathers and keeps a change's coordinates, unless there are too many. Returns whether it did. An
+// empty change isn't kept either, so the one before it can still be asked about.
+internal fn Recent.keep(edit self, change: Change, all_charts: Map<Text, Chart>) -> Bool {
   claim if result {
     @change == change and are_charted(@sources, all_charts)
   } else {
     identical(self, old self)
   }
+
+  if change.is_empty() { return false }
 
   var sources = List<Source>()
   for _, chart in all_charts {
@@ -207,7 +166,7 @@ fn Recent.parts(self, chart: Chart, is_entered: Bool) -> List<Part>? {
 }
 
 // Returns how many more of the highlighted records a chart shows, after the change that was kept.
-fn Recent.gain(self, chart: Chart) -> Int {
+internal fn Recent.gain(self, chart: Chart) -> Int {
   proved require @agrees_with(chart) and @change.is_below(chart.size)
   claim result == chart.shown_of(@change.entered).size - chart.shown_of(@change.left).size
 

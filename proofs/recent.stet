@@ -289,15 +289,3 @@ spec fn Job.is_done(self, chart: Chart, kept: [Record], asked: [Record]) -> Bool
     :comparison(is_match) => is_match == (asked == kept)
   }
 }
-
-// The chart's count is that from before the change, and it has all of the records involved.
-spec fn is_ready(chart: Chart, change: Change, before: [u64], after: [u64]) -> Bool {
-  chart.has_counted(before)
-    and chart.shown.words.size == after.size
-    and change.is_below(chart.size)
-    and mask.is_below(after, chart.size)
-}
-
-spec fn agree(a: Chart, b: Chart) -> Bool {
-  a.x.agrees_with(b.x) and a.x.agrees_with(b.y) and a.y.agrees_with(b.x) and a.y.agrees_with(b.y)
-}
