@@ -1,6 +1,6 @@
 #!/bin/sh
-# Runs the optimized session, whose digests have to be those that the package gave before it was
-# tuned: of every answer on a million records, and of a sample of each on ten million.
+# Runs the optimized session, whose digests have to be the recorded ones: of every answer on a
+# million records, and of a sample of each on ten million.
 set -e
 
 folder=$(mktemp -d)
