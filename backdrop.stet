@@ -163,6 +163,7 @@ fn Backdrop.prepare_for(
     and differ_only_in(name, before, selections)
   claim @dragged == name and @is_current(combine, selections, off_chart)
 
+  // A backdrop leaves its own selection out, so that one's change doesn't put it out of date.
   proof if @dragged == name {
     stays_current(self, name, combine, before, selections, off_chart, size)
   }

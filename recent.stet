@@ -231,14 +231,7 @@ internal fn Recent.positions(self, chart: Chart, records: [Record]) -> Positions
       if number < first { job.is_done(chart, kept, records) } else { job.is_fresh() }
     }
 
-    for at, edit job in some_jobs {
-      invariant every k, other in some_jobs { other.is_like(planned[first + k]) }
-      invariant every k, other in some_jobs {
-        if k < at { other.is_done(chart, kept, records) } else { other.is_fresh() }
-      }
-
-      job.run(parts, chart, kept, records)
-    }
+    for edit job in some_jobs { job.run(parts, chart, kept, records) }
   })
 
   answer_of(jobs)
